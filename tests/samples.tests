@@ -1,0 +1,55 @@
+// Makes steps of many shapes, for the tests that compare the package with the plain version.
+
+import random
+
+pub data Sample { scores: List<F32>, states: List<u64>, parents: List<u32> }
+
+pub type Scores = scattered | few_values | rising | falling | all_equal | extreme | by_parent
+pub type States = distinct | mostly_distinct | crowded | same_for_each_parent
+pub type Parents = grouped | interleaved | shuffled
+
+pub data Shape { scores: Scores, states: States, parents: Parents }
+
+const extremes: List<F32> = [
+  -F32.infinity(),
+  F32.min_value(),
+  -0.0,
+  0.0,
+  F32.from_bits(1),
+  F32.infinity(),
+]
+
+pub fn sample(edit rng: random.Rng, shape: Shape, count: Int, parent_count: Int) -> Sample {
+  children = count.ceil_div(parent_count)
+  var made = Sample { scores: [], states: [], parents: [] }
+  for i in 0..count {
+    (parent, child) = match shape.parents {
+      :grouped => (i / children, i % children)
+      :interleaved => (i % parent_count, i / parent_count)
+      :shuffled => (rng.below(parent_count), rng.below(children))
+    }
+
+    score = match shape.scores {
+      :scattered => F32(rng.normal())
+      :few_values => F32(rng.below(5) - 2)
+      :rising => F32(i)
+      :falling => F32(-i)
+      :all_equal => F32(-1)
+      :extreme => extremes[rng.below(extremes.size)]
+      :by_parent => F32(rng.float() - F64(parent))
+    }
+
+    state = match shape.states {
+      :distinct => i
+      :mostly_distinct => rng.below(2 * count)
+      :crowded => rng.below(1 + count / 8)
+      :same_for_each_parent => child
+    }
+
+    made.scores.push(score)
+    made.states.push(u64(state))
+    made.parents.push(u32(parent))
+  }
+
+  made
+}
