@@ -1,0 +1,92 @@
+import random
+import ./tests/plain
+import ./tests/samples { Shape, sample }
+
+fn states_of(steps: [Survivor]) -> List<u64> { steps.map(step => step.state) }
+
+fn arrivals_of(steps: [Survivor]) -> List<u32> { steps.map(step => step.arrival) }
+
+test "a search begins with one survivor and no steps" {
+  search = Beam.new(3, start: 42)
+  expect search.survivors() == [Survivor { score: 0.0, state: 42, parent: 0, arrival: 0 }]
+  expect search.settled().is_empty() and search.best_path().is_empty()
+  expect search.path(1) is none and search.path(-1) is none and search.best_paths(5).size == 1
+}
+
+test "each state's best candidate survives, and a tie goes to the first to arrive" {
+  var search = Beam.new(3)
+  search.advance([1.0, 2.0, 2.0, 2.0, 1.0, 1.0], [5, 6, 5, 6, 7, 8], [0, 0, 0, 0, 0, 0])
+  expect arrivals_of(search.survivors()) == [1, 2, 4]
+}
+
+test "the two zeros tie, and infinities are ordinary scores" {
+  var search = Beam.new(9)
+  search.advance([-F32.infinity(), -0.0, 0.0, F32.infinity()], [1, 2, 3, u64.max_value()], [0; 4])
+  expect arrivals_of(search.survivors()) == [3, 1, 2, 0]
+  expect search.survivors()[1].score.bits() == 0x8000_0000
+}
+
+test "a path that was behind can win, and is settled only then" {
+  var search = Beam.new(2)
+  search.advance([-1.0, -2.0], [10, 11], [0, 0])
+  search.advance([-5.0, -3.0], [20, 21], [0, 1])
+  expect search.best_paths(9).map(path => states_of(path)) == [[11, 21], [10, 20]]
+  expect search.settled().is_empty()
+
+  search.advance([-4.0, -4.5, -6.0], [30, 31, 32], [0, 0, 1])
+  expect states_of(search.settled()) == [11, 21] and states_of(search.best_path()) == [11, 21, 30]
+}
+
+test "a step that's refused changes nothing, and the search can go on" {
+  var search = Beam.new(2)
+  search.advance([1.0, 2.0], [1, 2], [0, 0])
+  paths = search.best_paths(2)
+
+  expect search.advance([], [], []) fails :no_candidates
+  expect search.advance([1.0], [1, 2], [0]) fails :sizes_differ
+  expect search.advance([1.0], [1], []) fails :sizes_differ
+  expect search.advance([1.0, F32.nan()], [3, 4], [0, 0]) fails :score_is_nan(1)
+  expect search.advance([1.0, 1.0, 0.0], [3, 4, 5], [0, 1, 2]) fails :unknown_parent(2)
+  expect search.best_paths(2) == paths and search.settled().is_empty()
+
+  search.advance([0.0], [3], [1])
+  expect states_of(search.settled()) == [1, 3]
+}
+
+expect "{Refusal.unknown_parent(4)}" == "the parent of candidate 4 isn't in the beam"
+
+type Width = Int where 1 <= it <= 40
+type Count = Int where 1 <= it <= 300
+
+test "a whole search agrees with the plain version" (
+  seed: u32,
+  width: Width,
+  steps: List<(Shape, Count)>,
+) {
+  var rng = random.new(seed), search = Beam.new(width), paths: List<List<Survivor>> = [[]]
+  for (shape, count) in steps {
+    announced = copy search.settled()
+    step = sample(edit rng, shape, count, paths.size)
+    search.advance(step.scores, step.states, step.parents)
+
+    expected = plain.survivors(step.scores, step.states, width).map(at => Survivor {
+      score: step.scores[at],
+      state: step.states[at],
+      parent: step.parents[at],
+      arrival: u32(at),
+    })
+
+    paths = expected.map(survivor => paths[survivor.parent] + [survivor])
+    expect search.survivors() == expected[..]
+    expect search.best_paths(width) == paths and search.best_path() == paths[0]
+
+    var agreed = paths[0][..]
+    for rank, path in paths {
+      expect search.path(rank) == path
+      expect search.unsettled(rank) == copy path[search.settled().size..]
+      agreed = agreed.common_prefix(path)
+    }
+
+    expect search.settled() == agreed and search.settled().starts_with(announced)
+  }
+}
