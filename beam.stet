@@ -38,6 +38,7 @@ Refusal is Shown {
 // A search in progress.
 pub type Beam {
   width: Limit,
+  cap: Limit?,
   trail: Trail,
   pruner: Pruner = Pruner.new(),
   // The next beam, while it's being built. It's a field so that its memory is reused.
@@ -47,8 +48,15 @@ pub type Beam {
 // Begins a search that keeps at most `width` survivors. Until the first step there's one, whose
 // state is `start` and whose score is 0. It's the first step's parent 0, and isn't part of any
 // path.
-pub fn Beam.new(width: Limit, start: u64 = 0) -> Beam {
-  Beam { width, trail: Trail.new(Survivor { score: 0.0, state: start, parent: 0, arrival: 0 }) }
+//
+// With a `cap`, at most that many of each step's survivors have the same parent. That holds for the
+// first step too, where there's only one parent.
+pub fn Beam.new(width: Limit, start: u64 = 0, cap: Limit? = none) -> Beam {
+  Beam {
+    width,
+    cap,
+    trail: Trail.new(Survivor { score: 0.0, state: start, parent: 0, arrival: 0 }),
+  }
 }
 
 // Takes one step, and replaces the survivors with the best of its candidates. Candidate i has:
@@ -63,7 +71,7 @@ pub fn Beam.advance(edit self, scores: [F32], states: [u64], parents: [u32]) fai
   if scores.size > max_candidates { fail :too_many_candidates }
 
   candidates = Candidates { scores, states, parents, parent_count: u32(@trail.survivors.size) }
-  @pruner.select(candidates, @width) catch invalid {
+  @pruner.select(candidates, @width, @cap else @width) catch invalid {
     match invalid {
       :score_is_nan(at) => fail :score_is_nan(at)
       :unknown_parent(at) => fail :unknown_parent(at)

@@ -26,6 +26,22 @@ test "the two zeros tie, and infinities are ordinary scores" {
   expect search.survivors()[1].score.bits() == 0x8000_0000
 }
 
+test "the cap leaves room for a weaker parent's children" {
+  var search = Beam.new(4, cap: 2)
+  search.advance([3.0, 2.0, 1.0], [1, 2, 3], [0, 0, 0])
+  expect states_of(search.survivors()) == [1, 2]
+
+  search.advance([9.0, 8.0, 7.0, 1.0], [4, 5, 6, 7], [0, 0, 0, 1])
+  expect states_of(search.survivors()) == [4, 5, 7]
+}
+
+test "a state whose best candidate is over the cap gets no second chance" {
+  var search = Beam.new(4, cap: 2)
+  search.advance([3.0, 2.0], [1, 2], [0, 0])
+  search.advance([9.0, 8.0, 7.0, 6.0, 1.0], [4, 5, 6, 6, 7], [0, 0, 0, 1, 1])
+  expect states_of(search.survivors()) == [4, 5, 7]
+}
+
 test "a path that was behind can win, and is settled only then" {
   var search = Beam.new(2)
   search.advance([-1.0, -2.0], [10, 11], [0, 0])
@@ -56,25 +72,28 @@ test "a step that's refused changes nothing, and the search can go on" {
 expect "{Refusal.unknown_parent(4)}" == "the parent of candidate 4 isn't in the beam"
 
 type Width = Int where 1 <= it <= 40
+type Cap = Int where 1 <= it <= 5
 type Count = Int where 1 <= it <= 300
 
 test "a whole search agrees with the plain version" (
   seed: u32,
   width: Width,
+  cap: Cap?,
   steps: List<(Shape, Count)>,
 ) {
-  var rng = random.new(seed), search = Beam.new(width), paths: List<List<Survivor>> = [[]]
+  var rng = random.new(seed), search = Beam.new(width, cap: cap), paths: List<List<Survivor>> = [[]]
   for (shape, count) in steps {
     announced = copy search.settled()
     step = sample(edit rng, shape, count, paths.size)
     search.advance(step.scores, step.states, step.parents)
 
-    expected = plain.survivors(step.scores, step.states, width).map(at => Survivor {
-      score: step.scores[at],
-      state: step.states[at],
-      parent: step.parents[at],
-      arrival: u32(at),
-    })
+    expected = plain.survivors(step.scores, step.states, step.parents, width, cap)
+      .map(at => Survivor {
+        score: step.scores[at],
+        state: step.states[at],
+        parent: step.parents[at],
+        arrival: u32(at),
+      })
 
     paths = expected.map(survivor => paths[survivor.parent] + [survivor])
     expect search.survivors() == expected[..]

@@ -1,15 +1,25 @@
-// The best candidates so far in a step, and the cutoff that a newcomer has to beat.
+// The best candidates so far in a step, and the cutoffs that a newcomer has to beat.
 
-import ./keys { Arrival, SortKey, arrival_of, no_key }
+import ./keys { Arrival, SortKey, arrival_of, no_key, score_to_beat }
 import ./network
 
+// How many leaders to keep under a cap. Each parent may have `spares` beyond its cap, and those
+// don't count toward the width.
+pub data Quota { width: Size, cap: Size, spares: Size }
+
 pub type Leaders {
-  // The leaders as of the last call of `rank`, best first.
+  // The leaders as of the last ranking, best first.
   pub readonly ranked: List<SortKey> = [],
   // The newcomers since then, in order of arrival.
   pub readonly waiting: List<SortKey> = [],
   // The key of the last leader, once there are enough of them.
   pub readonly cutoff: SortKey = no_key,
+  // The same for each parent's own leaders, and the score that it takes to beat that key. Without a
+  // cap, these are empty.
+  pub readonly parent_cutoffs: List<SortKey> = [],
+  pub readonly parent_floors: List<F32> = [],
+  // How many of `ranked` each parent has.
+  child_counts: List<Size> = [],
   // Says, by arrival, whether a better candidate has turned up for the same state. An entry is only
   // meaningful once its candidate has been added, so the list is never cleared.
   is_beaten: List<Bool> = [],
@@ -17,10 +27,13 @@ pub type Leaders {
 
 pub fn Leaders.new() -> Leaders { Leaders {} }
 
-pub fn Leaders.reset(edit self, candidate_count: Size) {
+pub fn Leaders.reset(edit self, candidate_count: Size, capped_parent_count: Size) {
   @ranked.clear()
   @waiting.clear()
   @cutoff = no_key
+  refill(edit @parent_cutoffs, capped_parent_count, no_key)
+  refill(edit @parent_floors, capped_parent_count, score_to_beat(no_key))
+  refill(edit @child_counts, capped_parent_count, 0)
   @is_beaten.grow_to(candidate_count, false)
 }
 
@@ -29,17 +42,14 @@ pub inline fn Leaders.add(edit self, key: SortKey, arrival: Arrival) {
   @is_beaten[arrival] = false
 }
 
-// Notes that a candidate is no longer the best for its state. The next `rank` removes it.
+// Notes that a candidate is no longer the best for its state. The next ranking removes it.
 pub inline fn Leaders.mark_beaten(edit self, key: SortKey) { @is_beaten[arrival_of(key)] = true }
 
 // Sorts the newcomers in among the leaders, keeps the best `width`, and raises the cutoff.
 pub fn Leaders.rank(edit self, width: Size) {
   require width > 0
 
-  network.sort(edit @waiting)
-  network.merge_into(edit @ranked, @waiting)
-  @waiting.clear()
-
+  @merge_waiting()
   var kept: Size = 0
   for at in 0..@ranked.size {
     key = @ranked[at]
@@ -52,4 +62,60 @@ pub fn Leaders.rank(edit self, width: Size) {
   }
 
   @ranked.truncate(kept)
+}
+
+// Does what `rank` does, within a quota, and raises the parents' cutoffs too.
+pub fn Leaders.rank_capped(edit self, quota: Quota, parents: [u32]) {
+  require quota.width > 0, quota.cap > 0
+
+  @merge_waiting()
+  @child_counts.fill(0)
+  room = quota.cap + quota.spares
+  var kept: Size = 0, counted: Size = 0
+  for at in 0..@ranked.size {
+    key = @ranked[at]
+    arrival = arrival_of(key)
+    parent = parents[arrival]
+    siblings = @child_counts[parent]
+    if @is_beaten[arrival] or siblings == room { continue }
+
+    @ranked[kept] = key
+    kept += 1
+    @child_counts[parent] = siblings + 1
+    if siblings + 1 == room {
+      @parent_cutoffs[parent] = key
+      @parent_floors[parent] = score_to_beat(key)
+    }
+
+    counted += Int(siblings < quota.cap)
+    if counted == quota.width {
+      @cutoff = key
+      break
+    }
+  }
+
+  @ranked.truncate(kept)
+}
+
+// Says whether nothing that the cutoffs discarded could have survived, after a ranking with no
+// spares. That takes a full beam if there's a cutoff, and a full parent wherever one has its own
+// cutoff above that.
+pub fn Leaders.is_final(self, width: Size, cap: Size) -> Bool {
+  if @cutoff != no_key and @ranked.size < width { return false }
+  for parent, parent_cutoff in @parent_cutoffs {
+    if parent_cutoff > @cutoff and @child_counts[parent] < cap { return false }
+  }
+
+  true
+}
+
+fn Leaders.merge_waiting(edit self) {
+  network.sort(edit @waiting)
+  network.merge_into(edit @ranked, @waiting)
+  @waiting.clear()
+}
+
+fn refill<T: Copy + Owned>(edit list: List<T>, size: Size, value: T) {
+  list.clear()
+  list.grow_to(size, value)
 }

@@ -1,17 +1,26 @@
-// Chooses one step's survivors, in one pass over its candidates.
+// Chooses one step's survivors.
 //
-// The pass goes a batch at a time. The sieve discards what's below the cutoff, the table of states
-// discards what's been beaten for its state, and the rest are ranked among the leaders, which
-// raises the cutoff. A leader only loses its state to a better candidate, which takes its place, so
-// nothing that was discarded is ever needed again.
+// A scan goes through the candidates a batch at a time. The sieve discards what's below the cutoff,
+// the table of states discards what's been beaten for its state, and the rest are ranked among the
+// leaders, which raises the cutoff.
+//
+// Without a cap, one scan is exact. A leader only loses its state to a better candidate, which
+// takes its place, so nothing that was discarded is ever needed again.
+//
+// Under a cap, a leader can lose its state to a candidate that the cap turns away. That leaves a
+// gap, which something that was discarded should fill. So a capped scan keeps spares, and its
+// result is checked. If the spares ran out, it's repeated with more.
 
-import ./keys { SortKey, key_of, no_key, score_to_beat }
-import ./leaders { Leaders }
+import ./keys { SortKey, key_of, no_key, score_of, score_to_beat }
+import ./leaders { Leaders, Quota }
 import ./sieve { Candidates }
 import ./states { BestByState }
 
 // With fewer newcomers than this, ranking them costs more than the higher cutoff saves.
 const min_batch = 32
+
+const first_spares = 3
+const spares_growth = 4
 
 // A candidate that can't be ranked, by its position.
 pub type Invalid = score_is_nan(Int) | unknown_parent(Int)
@@ -26,45 +35,90 @@ pub type Pruner {
 pub fn Pruner.new() -> Pruner { Pruner {} }
 
 // Chooses the survivors, or fails on the first candidate that's invalid.
-pub fn Pruner.select(edit self, candidates: Candidates, width: Int) fails Invalid {
-  require width > 0, candidates.scores.size > 0
+pub fn Pruner.select(edit self, candidates: Candidates, width: Int, cap: Int) fails Invalid {
+  require width > 0, cap > 0, candidates.scores.size > 0
 
-  @scan(candidates, min(width, candidates.scores.size))
+  count = candidates.scores.size
+  most = min(width, count)
+  @best_by_state.reset(min(3 * max(most, min_batch), count))
+  if cap < most { return @select_capped(candidates, most, cap) }
+
+  @leaders.reset(count, 0)
+  @scan(candidates, most, (edit leaders) => leaders.rank(most))
 }
 
 // Returns the keys that the last `select` chose, best first.
 pub fn Pruner.chosen(self) -> [SortKey] { @leaders.ranked }
 
-fn Pruner.scan(edit self, candidates: Candidates, width: Size) fails Invalid {
-  count = candidates.scores.size
-  batch = max(width, min_batch)
-  @leaders.reset(count)
-  @best_by_state.reset(min(3 * batch, count))
+// The table of states is kept from one scan to the next, so each begins knowing more of the losers.
+// With as many spares as candidates there are no cutoffs, so the loop ends by then.
+fn Pruner.select_capped(edit self, candidates: Candidates, width: Size, cap: Size) fails Invalid {
+  var spares = first_spares
+  loop {
+    quota = Quota { width: width + spares * (1 + width / 16), cap, spares: spares * (1 + cap / 16) }
+    @leaders.reset(candidates.scores.size, candidates.parent_count)
+    @scan(candidates, width, (edit leaders) => leaders.rank_capped(quota, candidates.parents))
+    if @leaders.parent_cutoffs.any(cutoff => cutoff > @leaders.cutoff) { @find_rivals(candidates) }
 
-  var at: Size = 0
-  while at < count {
-    at = sieve.sift(candidates, at, score_to_beat(@leaders.cutoff), batch, edit @passed)
-    @admit_passed(candidates)
-    if 2 * @leaders.waiting.size >= batch or at == count { @leaders.rank(width) }
+    @leaders.rank_capped(Quota { width, cap, spares: 0 }, candidates.parents)
+    if @leaders.is_final(width, cap) { return }
+    spares *= spares_growth
   }
 }
 
-// Adds to the leaders those of the passed candidates that are the best so far for their states.
+fn Pruner.scan(edit self, candidates: Candidates, width: Size, rank: fn(edit Leaders))
+    fails Invalid {
+  count = candidates.scores.size
+  var at: Size = 0
+  while at < count {
+    batch = max(max(width, @leaders.ranked.size), min_batch)
+    floor = score_to_beat(@leaders.cutoff)
+    at = sieve.sift(candidates, at, floor, @leaders.parent_floors, batch, edit @passed)
+    @admit_passed(candidates)
+    if 2 * @leaders.waiting.size >= batch or at == count { rank(edit @leaders) }
+  }
+}
+
+// Adds to the leaders those of the passed candidates that beat the cutoffs, and are the best so far
+// for their states.
 fn Pruner.admit_passed(edit self, candidates: Candidates) fails Invalid {
   cutoff = @leaders.cutoff
   @best_by_state.make_room(@passed.size, cutoff)
   for position in @passed {
     arrival = Int(position)
-    score = candidates.scores[arrival]
+    (score, parent) = (candidates.scores[arrival], candidates.parents[arrival])
     if score.is_nan() { fail :score_is_nan(arrival) }
-    if candidates.parents[arrival] >= candidates.parent_count { fail :unknown_parent(arrival) }
+    if parent >= candidates.parent_count { fail :unknown_parent(arrival) }
 
+    // The sieve lets through a tie at infinity, and only sometimes applies a parent's cutoff.
     key = key_of(score, arrival)
-    if key < cutoff { continue }  // The sieve lets through a tie at infinity.
+    if key < cutoff { continue }
+    if @leaders.parent_cutoffs.get(parent) is some(parent_cutoff) and key < parent_cutoff {
+      continue
+    }
 
+    // The rival is the candidate itself if an earlier scan saw it.
     rival = @best_by_state.offer(candidates.states[arrival], key)
     if rival > key { continue }
-    if rival != no_key { @leaders.mark_beaten(rival) }
+    if no_key < rival < key { @leaders.mark_beaten(rival) }
     @leaders.add(key, arrival)
+  }
+}
+
+// A candidate that its parent's cutoff discarded may still be the best for a leader's state. This
+// looks at every candidate that's as good as the last leader, and marks the leaders that are
+// beaten.
+fn Pruner.find_rivals(edit self, candidates: Candidates) {
+  last = @leaders.ranked.last() else return
+  var at: Size = 0
+  while at < candidates.scores.size {
+    at = sieve.sift(candidates, at, score_of(last), [], 1024, edit @passed)
+    for position in @passed {
+      arrival = Int(position)
+      key = key_of(candidates.scores[arrival], arrival)
+      if @best_by_state.improve(candidates.states[arrival], key) is some(beaten) {
+        @leaders.mark_beaten(beaten)
+      }
+    }
   }
 }

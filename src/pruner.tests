@@ -3,15 +3,22 @@ import ./keys { arrival_of }
 import ../tests/plain
 import ../tests/samples { Parents, Sample, Scores, Shape, States, sample }
 
-fn Pruner.arrivals(edit self, step: Sample, parent_count: Int, width: Int) -> List<Int> {
+fn Pruner.arrivals(edit self, step: Sample, parent_count: Int, width: Int, cap: Int?) -> List<Int> {
   Sample { scores, states, parents } = step
   candidates = Candidates { scores, states, parents, parent_count: u32(parent_count) }
-  @select(candidates, width)
+  @select(candidates, width, cap else width)
   @chosen().map(key => Int(arrival_of(key)))
 }
 
-fn Pruner.check(edit self, step: Sample, parent_count: Int, width: Int) {
-  expect @arrivals(step, parent_count, width) == plain.survivors(step.scores, step.states, width)
+fn Pruner.check(edit self, step: Sample, parent_count: Int, width: Int, cap: Int?) {
+  expected = plain.survivors(step.scores, step.states, step.parents, width, cap)
+  expect @arrivals(step, parent_count, width, cap) == expected
+}
+
+fn Sample.add(edit self, score: Int, state: Int, parent: Int) {
+  @scores.push(F32(score))
+  @states.push(u64(state))
+  @parents.push(u32(parent))
 }
 
 type Count = Int where 1 <= it <= 1500
@@ -19,32 +26,55 @@ type Limit = Int where 1 <= it <= 200
 
 test "it agrees with the plain version" (seed: u32, shape: Shape, count: Count, width: Limit) {
   var rng = random.new(seed), pruner = Pruner.new()
-  pruner.check(sample(edit rng, shape, count, 7), 7, width)
+  pruner.check(sample(edit rng, shape, count, 7), 7, width, none)
+}
+
+test "it agrees with the plain version under a cap" (seed: u32, shape: Shape) {
+  var rng = random.new(seed), pruner = Pruner.new()
+  (parent_count, width) = (rng.between(1, 30), rng.between(2, 60))
+  step = sample(edit rng, shape, rng.between(1, 1500), parent_count)
+  for cap in [1, 2, rng.between(1, width)] { pruner.check(step, parent_count, width, cap) }
 }
 
 test "one pruner agrees with the plain version on steps of each shape and of changing sizes" {
-  shape = Shape { scores: each(Scores.all), states: each(States.all), parents: :grouped }
+  shape = Shape { scores: each(Scores.all), states: each(States.all), parents: each(Parents.all) }
+  limits = [(1000, 1), (1, 5), (2000, 100), (65, 64), (700, 9), (300, Int.max_value())]
   var rng = random.new(4), pruner = Pruner.new()
-  for (count, width) in [
-    (1000, 1),
-    (1, 5),
-    (2000, 100),
-    (65, 64),
-    (700, 9),
-    (300, Int.max_value()),
-  ] {
-    pruner.check(sample(edit rng, shape, count, 7), 7, width)
+  for (count, width) in limits {
+    step = sample(edit rng, shape, count, 7)
+    pruner.check(step, 7, width, none)
+    pruner.check(step, 7, width, 2)
   }
 }
 
+// Parent 0 comes last, and takes the states of all but the two worst candidates. It can keep only
+// one.
+test "candidates that fell below the cutoff come back when a full parent takes the leaders' states" {
+  var step = Sample { scores: [], states: [], parents: [] }, pruner = Pruner.new()
+  for state in 0..500 { step.add(-state, state, 1 + state % 50) }
+  for state in 0..498 { step.add(1000 - state, state, 0) }
+  expect pruner.arrivals(step, 51, 4, 1) == [500, 498, 499]
+}
+
+test "a candidate that the sieve discards for its parent still takes its state from a leader" {
+  var step = Sample { scores: [], states: [], parents: [] }, pruner = Pruner.new()
+  for state in 0..640 { step.add(1000 - state, state, 0) }
+  step.add(1000 - 600, 600, 1)  // This ties with the other candidate for its state, but is later.
+  step.add(1, 9999, 1)
+  expect pruner.arrivals(step, 2, 4, 1) == [0, 641]
+
+  step.parents[641] = 0
+  expect pruner.arrivals(step, 2, 4, 1) == [0]
+}
+
 test "the first invalid candidate is reported, even among those far below the cutoff" {
-  var rng = random.new(5), pruner = Pruner.new()
-  var step =
-    sample(edit rng, Shape { scores: :falling, states: :distinct, parents: :grouped }, 1000, 7)
+  cap: Int? = each(none, 1)
+  shape = Shape { scores: :falling, states: :distinct, parents: :grouped }
+  var rng = random.new(5), pruner = Pruner.new(), step = sample(edit rng, shape, 1000, 7)
   step.scores[999] = F32.nan()
-  expect pruner.arrivals(step, 7, 3) fails :score_is_nan(999)
+  expect pruner.arrivals(step, 7, 3, cap) fails :score_is_nan(999)
   step.parents[700] = 7
-  expect pruner.arrivals(step, 7, 3) fails :unknown_parent(700)
+  expect pruner.arrivals(step, 7, 3, cap) fails :unknown_parent(700)
   step.scores[500] = F32.nan()
-  expect pruner.arrivals(step, 7, 3) fails :score_is_nan(500)
+  expect pruner.arrivals(step, 7, 3, cap) fails :score_is_nan(500)
 }

@@ -14,11 +14,14 @@ pub data Candidates { scores: [F32], states: [u64], parents: [u32], parent_count
 // Replaces `passed` with the positions of the candidates that reach the floor, in order, starting
 // at `from`. It stops soon after it has found `wanted` of them, and returns where to resume.
 //
+// A block whose candidates all have one parent is held to that parent's floor too, if it has one.
+//
 // An invalid candidate always passes, so checking those that pass is as good as checking them all.
 pub simd fn sift(
   candidates: Candidates,
   from: Size,
   floor: F32,
+  parent_floors: [F32],
   wanted: Size,
   edit passed: List<u32>,
 ) -> Size {
@@ -28,7 +31,8 @@ pub simd fn sift(
   passed.clear()
   var at = from
   while at + block_size <= scores.size {
-    var mask = masks.bitmask_x64(k => passes(scores[at + k], parents[at + k], floor, parent_count))
+    bar = block_floor(parents[at..at + block_size], floor, parent_floors)
+    var mask = masks.bitmask_x64(k => passes(scores[at + k], parents[at + k], bar, parent_count))
     while mask != 0 {
       passed.push(u32(at + masks.first_set_bit(mask)))
       mask = masks.clear_first_set_bit(mask)
@@ -43,6 +47,15 @@ pub simd fn sift(
   }
 
   scores.size
+}
+
+inline fn block_floor(parents: [u32], floor: F32, parent_floors: [F32]) -> F32 {
+  require parents.size == block_size
+
+  first = parents[0]
+  parent_floor = parent_floors.get(first) else return floor
+  is_higher = parent_floor > floor and masks.bitmask_x64(k => parents[k] != first) == 0
+  if is_higher { parent_floor } else { floor }
 }
 
 // `score >= floor` would discard a NaN.

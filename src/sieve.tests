@@ -5,7 +5,7 @@ fn sift_all(scores: [F32], parents: [u32], floor: F32, wanted: Size) -> List<u32
   candidates = Candidates { scores, states, parents, parent_count: 4 }
   var all = List<u32>(), passed = List<u32>(), at = 0
   while at < scores.size {
-    at = sift(candidates, at, floor, wanted, edit passed)
+    at = sift(candidates, at, floor, [], wanted, edit passed)
     expect passed.size < wanted + block_size
     all.extend(passed)
   }
@@ -27,4 +27,13 @@ test "an invalid candidate passes any floor, wherever it is" {
   var scores = List.filled(150, F32(0)), parents = List.filled(150, u32(0))
   if each(true, false) { scores[at] = F32.nan() } else { parents[at] = each(4, 0xffff_ffff) }
   expect sift_all(scores, parents, F32.infinity(), 1) == [u32(at)]
+}
+
+test "a parent's floor applies to a block that's all its own, and never to another's candidate" {
+  parents = List.filled_by(192, i => u32(if i < 100 { 0 } else { 1 }))
+  (scores, states) = (List.filled(192, F32(1)), List.filled(192, u64(0)))
+  candidates = Candidates { scores, states, parents, parent_count: 2 }
+  var passed = List<u32>()
+  expect sift(candidates, 0, 0.0, [2.0, 1.0], 999, edit passed) == 192
+  expect passed == List.filled_by(128, i => u32(64 + i))
 }

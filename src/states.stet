@@ -54,6 +54,12 @@ pub inline fn BestByState.offer(edit self, state: u64, key: SortKey) -> SortKey 
   previous
 }
 
+// Records the key only if the state is already there with a worse one, and returns that one.
+pub inline fn BestByState.improve(edit self, state: u64, key: SortKey) -> SortKey? {
+  edit slot = @slots[@position_of(state)]
+  if no_key < slot.key < key { replace(edit slot.key, key) } else { none }
+}
+
 // Returns the position of the state's slot, or else of the empty one where it would go.
 inline fn BestByState.position_of(self, state: u64) -> Int {
   last = @slots.size - 1

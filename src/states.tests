@@ -33,3 +33,12 @@ test "states that are evenly spaced don't pile up" {
 
   expect distance < 2048
 }
+
+test "improve raises a state's key, and never adds a state" {
+  var table = BestByState.new()
+  table.reset(2)
+  _ = table.offer(0, 2.0)
+  expect table.improve(0, 1.0) is none and table.improve(0, 2.0) is none
+  expect table.improve(0, 3.0) == 2.0 and table.offer(0, 1.0) == 3.0
+  expect table.improve(1, 9.0) is none and table.offer(1, 1.0) == no_key
+}
