@@ -1,0 +1,114 @@
+// Times whole searches of several kinds, beside plainly sorting each step. It also compares every
+// step's survivors with the plain ones, and exits with 1 if any differ.
+//
+// With an argument, it runs only the searches whose names contain that.
+
+import beam { Beam, Survivor }
+import random
+import ../tests/plain
+
+// How the candidates' scores and states are made.
+type Kind =
+  // Every candidate has a state of its own, and a few of each parent's are far likelier than the
+  // rest.
+  | text
+  // The states are the cells of a grid, so neighboring parents reach the same ones.
+  | grid
+  // Every parent reaches every state, as in a hidden Markov model.
+  | dense
+  // Each candidate beats all those before it, so no cutoff discards anything.
+  | rising
+  // Each parent's candidates all beat those of the next parent.
+  | tiered
+
+data Search { name: Text, kind: Kind, width: Int, children: Int, steps: Int, cap: Int? = none }
+
+const searches: List<Search> = [
+  Search { name: "words", kind: :text, width: 16, children: 32_000, steps: 10 },
+  Search { name: "words, cap 2", kind: :text, width: 16, children: 32_000, steps: 10, cap: 2 },
+  Search { name: "letters", kind: :text, width: 100, children: 80, steps: 300 },
+  Search { name: "letters, cap 3", kind: :text, width: 100, children: 80, steps: 300, cap: 3 },
+  Search { name: "narrow", kind: :text, width: 8, children: 30, steps: 10_000 },
+  Search { name: "routes", kind: :grid, width: 1000, children: 9, steps: 300 },
+  Search { name: "routes, cap 2", kind: :grid, width: 1000, children: 9, steps: 300, cap: 2 },
+  Search { name: "dense", kind: :dense, width: 200, children: 256, steps: 50 },
+  Search { name: "dense, cap 8", kind: :dense, width: 200, children: 256, steps: 50, cap: 8 },
+  Search { name: "wide", kind: :text, width: 100_000, children: 20, steps: 7 },
+  Search { name: "rising", kind: :rising, width: 100, children: 1000, steps: 30 },
+  Search { name: "tiered, cap 2", kind: :tiered, width: 100, children: 1000, steps: 30, cap: 2 },
+]
+
+data Step { scores: List<F32> = [], states: List<u64> = [], parents: List<u32> = [] }
+
+fn Step.fill(edit self, search: Search, survivors: [Survivor], edit rng: random.Rng) {
+  @scores.clear()
+  @states.clear()
+  @parents.clear()
+  for rank, parent in survivors {
+    for child in 0..search.children {
+      own_state = parent.state *% 1_000_003 +% u64(child)
+      (score, state) = match search.kind {
+        :text => (parent.score + F32(3.0 * rng.normal()), own_state)
+        :grid => (parent.score - F32(rng.float()), neighbor(parent.state, child))
+        :dense => (parent.score - F32(10.0 * rng.float()), u64(child))
+        :rising => (F32(@scores.size), own_state)
+        :tiered => (F32(rng.float() - F64(rank)), own_state)
+      }
+
+      @scores.push(score)
+      @states.push(state)
+      @parents.push(u32(rank))
+    }
+  }
+}
+
+// A cell has its row in the high half of its number, and its column in the low half.
+fn neighbor(cell: u64, direction: Int) -> u64 {
+  cell + u64((direction / 3) << 32) + u64(direction % 3)
+}
+
+// Prints a line of times, and returns whether every step agreed with the plain version.
+fn run(search: Search) -> Bool {
+  var rng = random.new(1), pruned = Beam.new(search.width, cap: search.cap), step = Step {}
+  var fast_time = 0s, plain_time = 0s, total = 0, largest = 0
+  for _ in 0..search.steps {
+    step.fill(search, pruned.survivors(), edit rng)
+    total += step.scores.size
+    largest = max(largest, step.scores.size)
+
+    start = Clock.monotonic()
+    pruned.advance(step.scores, step.states, step.parents)
+    middle = Clock.monotonic()
+    expected = plain.survivors(step.scores, step.states, step.parents, search.width, search.cap)
+    fast_time += middle - start
+    plain_time += Clock.monotonic() - middle
+
+    if pruned.survivors().map(survivor => Int(survivor.arrival)) != expected { return false }
+  }
+
+  print_row(search.name, [
+    search.width.with_commas(),
+    largest.with_commas(),
+    (fast_time.float_seconds() * 1e9 / F64(total)).to_fixed(2),
+    (plain_time.float_seconds() * 1e9 / F64(total)).to_fixed(2),
+  ])
+
+  true
+}
+
+fn print_row(name: Str, cells: [Text]) {
+  Console.print(name.pad_end(16) + cells.map(cell => cell.pad_start(12)).join(""))
+}
+
+fn main() -> u8 {
+  wanted = Env.args().first()?.utf8_lossy() else ""
+  print_row("", ["width", "candidates", "ns each", "plain"])
+  for search in searches {
+    if search.name.contains(wanted) and not run(search) {
+      Log.line("{search.name}: the survivors differ from the plain version's")
+      return 1
+    }
+  }
+
+  0
+}
