@@ -1,6 +1,6 @@
 // The best candidates so far in a step, and the cutoffs that a newcomer has to beat.
 
-import ./keys { Arrival, SortKey, arrival_of, no_key, score_to_beat }
+import ./keys { SortKey, arrival_of, no_key, score_to_beat }
 import ./network
 
 // How many leaders to keep under a cap. Each parent may have `spares` beyond its cap, and those
@@ -21,7 +21,8 @@ pub type Leaders {
   // How many of `ranked` each parent has.
   child_counts: List<Size> = [],
   // Says, by arrival, whether a better candidate has turned up for the same state. An entry is only
-  // meaningful once its candidate has been added, so the list is never cleared.
+  // meaningful once its candidate has been added, so the list is never cleared. The last entry is
+  // for `no_key`, and is never read.
   is_beaten: List<Bool> = [],
 }
 
@@ -34,16 +35,24 @@ pub fn Leaders.reset(edit self, candidate_count: Size, capped_parent_count: Size
   refill(edit @parent_cutoffs, capped_parent_count, no_key)
   refill(edit @parent_floors, capped_parent_count, score_to_beat(no_key))
   refill(edit @child_counts, capped_parent_count, 0)
-  @is_beaten.grow_to(candidate_count, false)
+  @is_beaten.grow_to(candidate_count + 1, false)
 }
 
-pub inline fn Leaders.add(edit self, key: SortKey, arrival: Arrival) {
+// Adds a newcomer, unless `rival` is better. That's the best key that its state had before it,
+// which is `no_key` if there was none, or its own if an earlier scan saw it.
+//
+// Which of them wins is hard to predict, so every store is made either way.
+pub inline fn Leaders.enter(edit self, key: SortKey, rival: SortKey) {
+  @mark_beaten(if rival < key { rival } else { key })
+  @is_beaten[arrival_of(key)] = false
   @waiting.push(key)
-  @is_beaten[arrival] = false
+  @waiting.truncate(@waiting.size - Int(key < rival))
 }
 
 // Notes that a candidate is no longer the best for its state. The next ranking removes it.
-pub inline fn Leaders.mark_beaten(edit self, key: SortKey) { @is_beaten[arrival_of(key)] = true }
+pub inline fn Leaders.mark_beaten(edit self, key: SortKey) {
+  @is_beaten[min(arrival_of(key), @is_beaten.size - 1)] = true
+}
 
 // Sorts the newcomers in among the leaders, keeps the best `width`, and raises the cutoff.
 pub fn Leaders.rank(edit self, width: Size) {

@@ -11,7 +11,7 @@
 // gap, which something that was discarded should fill. So a capped scan keeps spares, and its
 // result is checked. If the spares ran out, it's repeated with more.
 
-import ./keys { SortKey, key_of, no_key, score_of, score_to_beat }
+import ./keys { SortKey, arrival_of, key_of, no_key, score_of, score_to_beat }
 import ./leaders { Leaders, Quota }
 import ./sieve { Candidates }
 import ./states { BestByState }
@@ -30,6 +30,7 @@ pub type Pruner {
   leaders: Leaders = Leaders.new(),
   best_by_state: BestByState = BestByState.new(),
   passed: List<u32> = [],
+  screened: List<SortKey> = [],
 }
 
 pub fn Pruner.new() -> Pruner { Pruner {} }
@@ -40,7 +41,7 @@ pub fn Pruner.select(edit self, candidates: Candidates, width: Int, cap: Int) fa
 
   count = candidates.scores.size
   most = min(width, count)
-  @best_by_state.reset(min(3 * max(most, min_batch), count))
+  @best_by_state.reset(min(3 * most + 256, count))
   if cap < most { return @select_capped(candidates, most, cap) }
 
   @leaders.reset(count, 0)
@@ -82,27 +83,33 @@ fn Pruner.scan(edit self, candidates: Candidates, width: Size, rank: fn(edit Lea
 // Adds to the leaders those of the passed candidates that beat the cutoffs, and are the best so far
 // for their states.
 fn Pruner.admit_passed(edit self, candidates: Candidates) fails Invalid {
-  cutoff = @leaders.cutoff
-  @best_by_state.make_room(@passed.size, cutoff)
-  for position in @passed {
+  @screened.grow_to(@passed.size, no_key)
+  count = screen(candidates, @passed, @leaders, edit @screened)
+  @best_by_state.make_room(count, @leaders.cutoff)
+  for key in @screened[..count] {
+    rival = @best_by_state.offer(candidates.states[arrival_of(key)], key)
+    @leaders.enter(key, rival)
+  }
+}
+
+// Checks the candidates that passed the sieve, and stores the keys of those that beat the cutoffs.
+// Returns how many do. The sieve lets through a tie at infinity, and can't always apply a parent's
+// cutoff.
+fn screen(candidates: Candidates, passed: [u32], leaders: Leaders, edit keys: [SortKey]) -> Size
+    fails Invalid {
+  var count: Size = 0
+  for position in passed {
     arrival = Int(position)
     (score, parent) = (candidates.scores[arrival], candidates.parents[arrival])
     if score.is_nan() { fail :score_is_nan(arrival) }
     if parent >= candidates.parent_count { fail :unknown_parent(arrival) }
 
-    // The sieve lets through a tie at infinity, and only sometimes applies a parent's cutoff.
     key = key_of(score, arrival)
-    if key < cutoff { continue }
-    if @leaders.parent_cutoffs.get(parent) is some(parent_cutoff) and key < parent_cutoff {
-      continue
-    }
-
-    // The rival is the candidate itself if an earlier scan saw it.
-    rival = @best_by_state.offer(candidates.states[arrival], key)
-    if rival > key { continue }
-    if no_key < rival < key { @leaders.mark_beaten(rival) }
-    @leaders.add(key, arrival)
+    keys[count] = key
+    count += Int((key > leaders.cutoff) & (key > (leaders.parent_cutoffs.get(parent) else no_key)))
   }
+
+  count
 }
 
 // A candidate that its parent's cutoff discarded may still be the best for a leader's state. This

@@ -28,7 +28,7 @@ test "states that are evenly spaced don't pile up" {
     state = u64(n) << shift
     _ = table.offer(state, 1.0)
     last = table.slots.size - 1
-    distance += (table.position_of(state) - Int(hash(state) & u64(last))) & last
+    distance += (table.slot_of(state) - Int(hash(state) & u64(last))) & last
   }
 
   expect distance < 2048
