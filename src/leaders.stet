@@ -1,6 +1,6 @@
 // The best candidates so far in a step, and the cutoffs that a newcomer has to beat.
 
-import ./keys { SortKey, arrival_of, no_key, score_to_beat }
+import ./keys { SortKey, arrival_of, key_of, max_candidates, no_key, score_to_beat }
 import ./network
 
 // How many leaders to keep under a cap. Each parent may have `spares` beyond its cap, and those
@@ -47,6 +47,14 @@ pub inline fn Leaders.enter(edit self, key: SortKey, rival: SortKey) {
   @is_beaten[arrival_of(key)] = false
   @waiting.push(key)
   @waiting.truncate(@waiting.size - Int(key < rival))
+}
+
+// From now on, turns away the parent's candidates that score less than `floor`.
+pub fn Leaders.raise_parent_floor(edit self, parent: u32, floor: F32) {
+  if floor > @parent_floors[parent] {
+    @parent_floors[parent] = floor
+    @parent_cutoffs[parent] = key_of(floor, max_candidates - 1)
+  }
 }
 
 // Notes that a candidate is no longer the best for its state. The next ranking removes it.

@@ -11,6 +11,7 @@
 // gap, which something that was discarded should fill. So a capped scan keeps spares, and its
 // result is checked. If the spares ran out, it's repeated with more.
 
+import ./floors
 import ./keys { SortKey, arrival_of, key_of, no_key, score_of, score_to_beat }
 import ./leaders { Leaders, Quota }
 import ./sieve { Candidates }
@@ -58,6 +59,11 @@ fn Pruner.select_capped(edit self, candidates: Candidates, width: Size, cap: Siz
   loop {
     quota = Quota { width: width + spares * (1 + width / 16), cap, spares: spares * (1 + cap / 16) }
     @leaders.reset(candidates.scores.size, candidates.parent_count)
+    floors.find_floors(candidates, cap + quota.spares, (parent, floor) => {
+      // The scan reports a parent that isn't in the beam.
+      if parent < candidates.parent_count { @leaders.raise_parent_floor(parent, floor) }
+    })
+
     @scan(candidates, width, (edit leaders) => leaders.rank_capped(quota, candidates.parents))
     if @leaders.parent_cutoffs.any(cutoff => cutoff > @leaders.cutoff) { @find_rivals(candidates) }
 
@@ -106,7 +112,9 @@ fn screen(candidates: Candidates, passed: [u32], leaders: Leaders, edit keys: [S
 
     key = key_of(score, arrival)
     keys[count] = key
-    count += Int((key > leaders.cutoff) & (key > (leaders.parent_cutoffs.get(parent) else no_key)))
+    count += Int(
+      (key >= leaders.cutoff) & (key >= (leaders.parent_cutoffs.get(parent) else no_key))
+    )
   }
 
   count

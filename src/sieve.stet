@@ -14,7 +14,8 @@ pub data Candidates { scores: [F32], states: [u64], parents: [u32], parent_count
 // Replaces `passed` with the positions of the candidates that reach the floor, in order, starting
 // at `from`. It stops soon after it has found `wanted` of them, and returns where to resume.
 //
-// A block whose candidates all have one parent is held to that parent's floor too, if it has one.
+// The first and last parents of each block are held to their own floors too, if there are any. That
+// covers the whole block when parents come in long runs, with no lookup for each candidate.
 //
 // An invalid candidate always passes, so checking those that pass is as good as checking them all.
 pub simd fn sift(
@@ -31,8 +32,8 @@ pub simd fn sift(
   passed.clear()
   var at = from
   while at + block_size <= scores.size {
-    bar = block_floor(parents[at..at + block_size], floor, parent_floors)
-    var mask = masks.bitmask_x64(k => passes(scores[at + k], parents[at + k], bar, parent_count))
+    (block_scores, block_parents) = (scores[at..at + block_size], parents[at..at + block_size])
+    var mask = sift_block(block_scores, block_parents, parent_count, floor, parent_floors)
     while mask != 0 {
       passed.push(u32(at + masks.first_set_bit(mask)))
       mask = masks.clear_first_set_bit(mask)
@@ -49,13 +50,28 @@ pub simd fn sift(
   scores.size
 }
 
-inline fn block_floor(parents: [u32], floor: F32, parent_floors: [F32]) -> F32 {
-  require parents.size == block_size
+// Returns a bit for each candidate of a block that passes.
+inline fn sift_block(
+  scores: [F32],
+  parents: [u32],
+  parent_count: u32,
+  floor: F32,
+  parent_floors: [F32],
+) -> u64 {
+  require scores.size == block_size, parents.size == block_size
 
-  first = parents[0]
-  parent_floor = parent_floors.get(first) else return floor
-  is_higher = parent_floor > floor and masks.bitmask_x64(k => parents[k] != first) == 0
-  if is_higher { parent_floor } else { floor }
+  if parent_floors.is_empty() {
+    return masks.bitmask_x64(k => passes(scores[k], parents[k], floor, parent_count))
+  }
+
+  (first, last) = (parents[0], parents[block_size - 1])
+  first_floor = max(floor, parent_floors.get(first) else floor)
+  last_floor = max(floor, parent_floors.get(last) else floor)
+  masks.bitmask_x64(k => {
+    parent = parents[k]
+    other_floor = if parent == last { last_floor } else { floor }
+    passes(scores[k], parent, if parent == first { first_floor } else { other_floor }, parent_count)
+  })
 }
 
 // `score >= floor` would discard a NaN.

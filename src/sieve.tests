@@ -29,11 +29,13 @@ test "an invalid candidate passes any floor, wherever it is" {
   expect sift_all(scores, parents, F32.infinity(), 1) == [u32(at)]
 }
 
-test "a parent's floor applies to a block that's all its own, and never to another's candidate" {
+test "a parent's floor applies to its own candidates, and never to another's" {
   parents = List.filled_by(192, i => u32(if i < 100 { 0 } else { 1 }))
   (scores, states) = (List.filled(192, F32(1)), List.filled(192, u64(0)))
   candidates = Candidates { scores, states, parents, parent_count: 2 }
   var passed = List<u32>()
   expect sift(candidates, 0, 0.0, [2.0, 1.0], 999, edit passed) == 192
-  expect passed == List.filled_by(128, i => u32(64 + i))
+  expect passed == List.filled_by(92, i => u32(100 + i))
+  expect sift(candidates, 0, 0.0, [1.0, 2.0], 999, edit passed) == 192
+  expect passed == List.filled_by(100, i => u32(i))
 }
