@@ -6,7 +6,8 @@
 // AVX2 has neither for 64-bit integers. Each such pattern is a normal, positive float, and those
 // are in the same order as their bits.
 
-pub const max_candidates = 1 << 31
+// This leaves one arrival unused, which is the one that `no_key` has.
+pub const max_candidates = (1 << 31) - 1
 
 // A candidate's position among those of its step.
 pub type Arrival = Int where 0 <= it < max_candidates
@@ -27,9 +28,7 @@ pub inline fn key_of(score: F32, arrival: Arrival) -> SortKey {
   F64.from_bits((rank << arrival_bits) | (arrival_mask - u64(arrival)))
 }
 
-pub inline fn arrival_of(key: SortKey) -> Arrival {
-  Int(arrival_mask - (key.bits() & arrival_mask))
-}
+pub inline fn arrival_of(key: SortKey) -> Size { Int(arrival_mask - (key.bits() & arrival_mask)) }
 
 pub inline fn score_of(key: SortKey) -> F32 {
   F32.from_ordered_bits(u32(key.bits() >> arrival_bits))

@@ -35,5 +35,6 @@ test "keys are in order at the ends of both ranges" {
   }
 }
 
+expect arrival_of(no_key) == max_candidates
 expect score_to_beat(no_key) == -F32.infinity()
 expect score_to_beat(key_of(1.0, 0)) == 1.0 + F32.epsilon()
