@@ -66,6 +66,22 @@ pub fn Beam.new(width: Limit, start: u64 = 0, cap: Limit? = none) -> Beam {
 //
 // A step that's refused changes nothing.
 pub fn Beam.advance(edit self, scores: [F32], states: [u64], parents: [u32]) fails Refusal {
+  // What was settled stays settled, and a refusal leaves every path as it was.
+  claim begins_with(@settled(), (old self).settled())
+  claim if fails { identical(@trail, old @trail) }
+  claim @width == old @width and @cap == old @cap
+
+  claim if succeeds { @survivors().size <= @width }
+
+  tested claim succeeds == is_valid_step(scores, states, parents, (old self).survivors().size)
+  tested claim if succeeds {
+    every survivor in @survivors() {
+      is_best_for_state(survivor, scores, states)
+        and @survivors().count(other => other.state == survivor.state) == 1
+        and @survivors().count(other => other.parent == survivor.parent) <= (@cap else @width)
+    }
+  }
+
   if states.size != scores.size or parents.size != scores.size { fail :sizes_differ }
   if scores.is_empty() { fail :no_candidates }
   if scores.size > max_candidates { fail :too_many_candidates }
@@ -107,12 +123,45 @@ pub fn Beam.unsettled(self, rank: Int) -> List<Survivor>? {
 
 // Returns the whole path of the survivor with this rank, from the first step to the survivor
 // itself, or none if there's no such survivor.
-pub fn Beam.path(self, rank: Int) -> List<Survivor>? { @trail.settled + try @unsettled(rank) }
+pub fn Beam.path(self, rank: Int) -> List<Survivor>? {
+  claim (result is not none) == (0 <= rank < @survivors().size)
+  claim if result is some(steps) { begins_with(steps, @settled()) }
+
+  @trail.settled + try @unsettled(rank)
+}
 
 // Returns the whole path of the best survivor.
-pub fn Beam.best_path(self) -> List<Survivor> { @trail.settled + @trail.unsettled(0) }
+pub fn Beam.best_path(self) -> List<Survivor> {
+  claim begins_with(result, @settled())
+
+  @trail.settled + @trail.unsettled(0)
+}
 
 // Returns the whole paths of the best `count` survivors, or of all of them if there are fewer.
 pub fn Beam.best_paths(self, count: Size) -> List<List<Survivor>> {
+  claim every steps in result { begins_with(steps, @settled()) }
+
   List.filled_by(min(count, @trail.survivors.size), rank => @trail.settled + @trail.unsettled(rank))
+}
+
+// The claims above are written in these terms.
+
+spec fn begins_with(steps: [Survivor], opening: [Survivor]) -> Bool {
+  opening.size <= steps.size and identical(steps[..opening.size], opening)
+}
+
+spec fn is_valid_step(scores: [F32], states: [u64], parents: [u32], beam_size: Int) -> Bool {
+  1 <= scores.size < 1 << 31
+    and states.size == scores.size
+    and parents.size == scores.size
+    and scores.all(score => not score.is_nan())
+    and parents.all(parent => parent < beam_size)
+}
+
+spec fn is_best_for_state(survivor: Survivor, scores: [F32], states: [u64]) -> Bool {
+  every at, score in scores {
+    if states[at] == survivor.state {
+      score < survivor.score or (score == survivor.score and at >= survivor.arrival)
+    }
+  }
 }

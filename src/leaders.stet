@@ -65,6 +65,7 @@ pub inline fn Leaders.mark_beaten(edit self, key: SortKey) {
 // Sorts the newcomers in among the leaders, keeps the best `width`, and raises the cutoff.
 pub fn Leaders.rank(edit self, width: Size) {
   require width > 0
+  claim @ranked.size <= width
 
   @merge_waiting()
   var kept: Size = 0
@@ -84,12 +85,18 @@ pub fn Leaders.rank(edit self, width: Size) {
 // Does what `rank` does, within a quota, and raises the parents' cutoffs too.
 pub fn Leaders.rank_capped(edit self, quota: Quota, parents: [u32]) {
   require quota.width > 0, quota.cap > 0
+  claim if quota.spares == 0 { @ranked.size <= quota.width }
 
   @merge_waiting()
   @child_counts.fill(0)
   room = quota.cap + quota.spares
   var kept: Size = 0, counted: Size = 0
   for at in 0..@ranked.size {
+    invariant counted < quota.width
+    invariant if quota.spares == 0 {
+      kept == counted and every count in @child_counts { count <= room }
+    }
+
     key = @ranked[at]
     arrival = arrival_of(key)
     parent = parents[arrival]

@@ -39,6 +39,7 @@ pub fn Pruner.new() -> Pruner { Pruner {} }
 // Chooses the survivors, or fails on the first candidate that's invalid.
 pub fn Pruner.select(edit self, candidates: Candidates, width: Int, cap: Int) fails Invalid {
   require width > 0, cap > 0, candidates.scores.size > 0
+  claim if succeeds { @chosen().size <= width }
 
   count = candidates.scores.size
   most = min(width, count)
@@ -55,6 +56,8 @@ pub fn Pruner.chosen(self) -> [SortKey] { @leaders.ranked }
 // The table of states is kept from one scan to the next, so each begins knowing more of the losers.
 // With as many spares as candidates there are no cutoffs, so the loop ends by then.
 fn Pruner.select_capped(edit self, candidates: Candidates, width: Size, cap: Size) fails Invalid {
+  claim if succeeds { @chosen().size <= width }
+
   var spares = first_spares
   loop {
     quota = Quota { width: width + spares * (1 + width / 16), cap, spares: spares * (1 + cap / 16) }

@@ -48,6 +48,8 @@ pub fn Trail.new(start: Survivor) -> Trail {
 // Moves on to the next beam. Each of its parents has to be a rank in the current one.
 pub fn Trail.extend(edit self, next: [Survivor]) {
   require not next.is_empty()
+  claim @settled.size >= old @settled.size
+    and identical(@settled[..old @settled.size], old @settled[..])
 
   swap(edit @leaves, edit @former_leaves)
   @leaves.clear()
