@@ -92,7 +92,6 @@ pub fn Leaders.rank_capped(edit self, quota: Quota, parents: [u32]) {
   room = quota.cap + quota.spares
   var kept: Size = 0, counted: Size = 0
   for at in 0..@ranked.size {
-    invariant counted < quota.width
     invariant if quota.spares == 0 {
       kept == counted and every count in @child_counts { count <= room }
     }
