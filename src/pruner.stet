@@ -20,8 +20,9 @@ import ./states { BestByState }
 // With fewer newcomers than this, ranking them costs more than the higher cutoff saves.
 const min_batch = 32
 
-const first_spares = 3
-const spares_growth = 4
+// How many spares a capped scan keeps for each 16 places, in the beam and under a parent's cap. The
+// first is nearly always enough, unless many parents compete for the same states.
+const spares_to_try = [3, 12, 400]
 
 // A candidate that can't be ranked, by its position.
 pub type Invalid = score_is_nan(Int) | unknown_parent(Int)
@@ -53,27 +54,35 @@ pub fn Pruner.select(edit self, candidates: Candidates, width: Int, cap: Int) fa
 // Returns the keys that the last `select` chose, best first.
 pub fn Pruner.chosen(self) -> [SortKey] { @leaders.ranked }
 
-// The table of states is kept from one scan to the next, so each begins knowing more of the losers.
-// With as many spares as candidates there are no cutoffs, so the loop ends by then.
+// The table of states is kept from one attempt to the next, so each begins knowing more of the
+// losers.
 fn Pruner.select_capped(edit self, candidates: Candidates, width: Size, cap: Size) fails Invalid {
   claim if succeeds { @chosen().size <= width }
 
-  var spares = first_spares
-  loop {
+  for spares in spares_to_try {
     quota = Quota { width: width + spares * (1 + width / 16), cap, spares: spares * (1 + cap / 16) }
-    @leaders.reset(candidates.scores.size, candidates.parent_count)
-    floors.find_floors(candidates, cap + quota.spares, (parent, floor) => {
-      // The scan reports a parent that isn't in the beam.
-      if parent < candidates.parent_count { @leaders.raise_parent_floor(parent, floor) }
-    })
-
-    @scan(candidates, width, (edit leaders) => leaders.rank_capped(quota, candidates.parents))
-    if @leaders.parent_cutoffs.any(cutoff => cutoff > @leaders.cutoff) { @find_rivals(candidates) }
-
-    @leaders.rank_capped(Quota { width, cap, spares: 0 }, candidates.parents)
+    @attempt(candidates, quota, width)
     if @leaders.is_final(width, cap) { return }
-    spares *= spares_growth
   }
+
+  // This quota can't be filled, so no cutoff discards anything.
+  count = candidates.scores.size
+  @attempt(candidates, Quota { width: count + 1, cap, spares: count }, width)
+}
+
+// Gathers leaders within a generous quota, and then cuts them down to the real limits.
+fn Pruner.attempt(edit self, candidates: Candidates, quota: Quota, width: Size) fails Invalid {
+  claim if succeeds { @chosen().size <= width }
+
+  @leaders.reset(candidates.scores.size, candidates.parent_count)
+  floors.find_floors(candidates, quota.cap + quota.spares, (parent, floor) => {
+    // The scan reports a parent that isn't in the beam.
+    if parent < candidates.parent_count { @leaders.raise_parent_floor(parent, floor) }
+  })
+
+  @scan(candidates, width, (edit leaders) => leaders.rank_capped(quota, candidates.parents))
+  if @leaders.parent_cutoffs.any(cutoff => cutoff > @leaders.cutoff) { @find_rivals(candidates) }
+  @leaders.rank_capped(Quota { width, cap: quota.cap, spares: 0 }, candidates.parents)
 }
 
 fn Pruner.scan(edit self, candidates: Candidates, width: Size, rank: fn(edit Leaders))
