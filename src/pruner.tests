@@ -50,11 +50,11 @@ test "one pruner agrees with the plain version on steps of each shape and of cha
 // Parent 0 comes last, and takes the states of all but the two worst candidates. It can keep only
 // one. The larger sizes use up more spares, and the last uses up all of them.
 test "candidates below the cutoff come back when a full parent takes the leaders' states" {
-  size = each(5, 12, 200, 500, 30_000)
+  (size, parent_count) = (each(5, 12, 200, 500, 30_000), each(5, 50))
   var step = Sample { scores: [], states: [], parents: [] }, pruner = Pruner.new()
-  for state in 0..size { step.add(-state, state, 1 + state % 50) }
+  for state in 0..size { step.add(-state, state, 1 + state % parent_count) }
   for state in 0..size - 2 { step.add(9999 - state, state, 0) }
-  expect pruner.arrivals(step, 51, 4, 1) == [size, size - 2, size - 1]
+  expect pruner.arrivals(step, 1 + parent_count, 4, 1) == [size, size - 2, size - 1]
 }
 
 test "a candidate that the sieve discards for its parent still takes its state from a leader" {
