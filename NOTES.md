@@ -4,6 +4,8 @@
 - **Which way is better?** The spec's cutoff rises, so a higher score is better. A route finder passes its costs negated.
 - **Does a state get a second chance?** "Only the best candidate for each state is considered" is taken at its word: if the cap turns away a state's best candidate, the state is out, even though a worse one came from a parent with room.
 - **What is a "complete" path?** It's taken to be a survivor's whole trail, from the first step to the latest. The package has no idea of a goal or an end token. A caller that has one reads the path when a survivor reaches it.
+- **Does the cap apply to the first step?** It does, since the spec makes no exception. So a cap of 1 is a greedy search.
+- **What if a step has no candidates?** It's refused, and the beam is kept, so that the caller can still read the paths that reached the dead end.
 
 ## Rules that must always hold
 1. The survivors are the ones that I'd get by sorting every candidate and applying the same limits, in the same order. Of two equal scores, the one that I passed first wins.
@@ -15,4 +17,6 @@
 
 ## Other rules
 - 0.0 and -0.0 are a tie. A survivor keeps the score that it was given.
+- An infinite score is ranked like any other, so a candidate at minus infinity survives if there's room.
+- If several candidates are invalid, the refusal names the first.
 - States are merged within a step only. A state may come back in a later step.

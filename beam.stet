@@ -52,6 +52,8 @@ pub type Beam {
 // With a `cap`, at most that many of each step's survivors have the same parent. That holds for the
 // first step too, where there's only one parent.
 pub fn Beam.new(width: Limit, start: u64 = 0, cap: Limit? = none) -> Beam {
+  claim result.width == width and result.cap == cap
+
   Beam {
     width,
     cap,
