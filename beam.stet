@@ -36,14 +36,7 @@ Refusal is Shown {
 }
 
 // A search in progress.
-pub type Beam {
-  width: Limit,
-  cap: Limit?,
-  trail: Trail,
-  pruner: Pruner = Pruner.new(),
-  // The next beam, while it's being built. It's a field so that its memory is reused.
-  next: List<Survivor> = [],
-}
+pub type Beam { width: Limit, cap: Limit?, trail: Trail, pruner: Pruner = Pruner.new() }
 
 // Begins a search that keeps at most `width` survivors. Until the first step there's one, whose
 // state is `start` and whose score is 0. It's the first step's parent 0, and isn't part of any
@@ -69,11 +62,11 @@ pub fn Beam.new(width: Limit, start: u64 = 0, cap: Limit? = none) -> Beam {
 // A step that's refused changes nothing.
 pub fn Beam.advance(edit self, scores: [F32], states: [u64], parents: [u32]) fails Refusal {
   // What was settled stays settled, and a refusal leaves every path as it was.
-  claim begins_with(@settled(), (old self).settled())
-  claim if fails { identical(@trail, old @trail) }
+  tested claim begins_with(@settled(), (old self).settled())
+  tested claim if fails { identical(@trail, old @trail) }
   claim @width == old @width and @cap == old @cap
 
-  claim if succeeds { @survivors().size <= @width }
+  tested claim if succeeds { @survivors().size <= @width }
 
   tested claim succeeds == is_valid_step(scores, states, parents, (old self).survivors().size)
   tested claim if succeeds {
@@ -88,7 +81,7 @@ pub fn Beam.advance(edit self, scores: [F32], states: [u64], parents: [u32]) fai
   if scores.is_empty() { fail :no_candidates }
   if scores.size > max_candidates { fail :too_many_candidates }
 
-  candidates = Candidates { scores, states, parents, parent_count: u32(@trail.survivors.size) }
+  candidates = Candidates { scores, states, parents, parent_count: u32(@survivors().size) }
   @pruner.select(candidates, @width, @cap else @width) catch invalid {
     match invalid {
       :score_is_nan(at) => fail :score_is_nan(at)
@@ -96,54 +89,47 @@ pub fn Beam.advance(edit self, scores: [F32], states: [u64], parents: [u32]) fai
     }
   }
 
-  @next.clear()
-  for key in @pruner.chosen() {
-    at = arrival_of(key)
-    @next.push(Survivor {
-      score: scores[at],
-      state: states[at],
-      parent: parents[at],
-      arrival: u32(at),
-    })
-  }
-
-  @trail.extend(@next)
+  chosen = @pruner.chosen()
+  @trail.extend(chosen.size, rank => {
+    at = arrival_of(chosen[rank])
+    Survivor { score: scores[at], state: states[at], parent: parents[at], arrival: u32(at) }
+  })
 }
 
 // Returns the current beam, best first. It's never empty.
-pub fn Beam.survivors(self) -> [Survivor] { @trail.survivors }
+pub fn Beam.survivors(self) -> [Survivor] { @trail.survivors() }
 
 // Returns the opening steps on which all the survivors agree. A later call returns the same steps,
 // and perhaps more after them, so they're safe to show or act on.
-pub fn Beam.settled(self) -> [Survivor] { @trail.settled }
+pub fn Beam.settled(self) -> [Survivor] { @trail.settled() }
 
 // Returns the rest of the path of the survivor with this rank, after the settled steps, or none if
 // there's no such survivor. Unlike `path`, it takes no longer as the settled steps pile up.
 pub fn Beam.unsettled(self, rank: Int) -> List<Survivor>? {
-  if 0 <= rank < @trail.survivors.size { @trail.unsettled(rank) } else { none }
+  if 0 <= rank < @survivors().size { @trail.unsettled(rank) } else { none }
 }
 
 // Returns the whole path of the survivor with this rank, from the first step to the survivor
 // itself, or none if there's no such survivor.
 pub fn Beam.path(self, rank: Int) -> List<Survivor>? {
-  claim (result is not none) == (0 <= rank < @survivors().size)
-  claim if result is some(steps) { begins_with(steps, @settled()) }
+  tested claim (result is not none) == (0 <= rank < @survivors().size)
+  tested claim if result is some(steps) { begins_with(steps, @settled()) }
 
-  @trail.settled + try @unsettled(rank)
+  if 0 <= rank < @survivors().size { @trail.path(rank) } else { none }
 }
 
 // Returns the whole path of the best survivor.
 pub fn Beam.best_path(self) -> List<Survivor> {
-  claim begins_with(result, @settled())
+  tested claim begins_with(result, @settled())
 
-  @trail.settled + @trail.unsettled(0)
+  @trail.path(0)
 }
 
 // Returns the whole paths of the best `count` survivors, or of all of them if there are fewer.
 pub fn Beam.best_paths(self, count: Size) -> List<List<Survivor>> {
-  claim every steps in result { begins_with(steps, @settled()) }
+  tested claim every steps in result { begins_with(steps, @settled()) }
 
-  List.filled_by(min(count, @trail.survivors.size), rank => @trail.settled + @trail.unsettled(rank))
+  List.filled_by(min(count, @survivors().size), rank => @trail.path(rank))
 }
 
 // The claims above are written in these terms.
