@@ -36,7 +36,7 @@ Refusal is Shown {
 }
 
 // A search in progress.
-pub type Beam { width: Limit, cap: Limit?, trail: Trail, pruner: Pruner = Pruner.new() }
+pub type Beam { width: Limit, cap: Limit?, trail: Trail, pruner: Pruner }
 
 // Begins a search that keeps at most `width` survivors. Until the first step there's one, whose
 // state is `start` and whose score is 0. It's the first step's parent 0, and isn't part of any
@@ -51,6 +51,7 @@ pub fn Beam.new(width: Limit, start: u64 = 0, cap: Limit? = none) -> Beam {
     width,
     cap,
     trail: Trail.new(Survivor { score: 0.0, state: start, parent: 0, arrival: 0 }),
+    pruner: Pruner.new(width),
   }
 }
 
@@ -89,7 +90,7 @@ pub fn Beam.advance(edit self, scores: [F32], states: [u64], parents: [u32]) fai
     }
   }
 
-  chosen = @pruner.chosen()
+  chosen = @pruner.leaders[..]
   @trail.extend(chosen.size, rank => {
     at = arrival_of(chosen[rank])
     Survivor { score: scores[at], state: states[at], parent: parents[at], arrival: u32(at) }

@@ -1,6 +1,7 @@
 import random
 import ./tests/plain
 import ./tests/samples { Shape, sample }
+import ./tests/searches { Reader, Route, Step }
 
 fn states_of(steps: [Survivor]) -> List<u64> { steps.map(step => step.state) }
 
@@ -108,4 +109,28 @@ test "a whole search agrees with the plain version" (
 
     expect search.settled() == agreed and search.settled().starts_with(announced)
   }
+}
+
+fn check_search(take search: Beam, steps: Int, extend: fn([Survivor], edit Step)) {
+  var step = Step {}
+  for _ in 0..steps {
+    extend(search.survivors(), edit step)
+    search.advance(step.scores, step.states, step.parents)
+    expected = plain.survivors(step.scores, step.states, step.parents, search.width, search.cap)
+    expect arrivals_of(search.survivors()) == expected.map(at => u32(at))
+  }
+}
+
+test "a handwriting reader agrees with the plain version" {
+  var reader = Reader.new(2)
+  check_search(Beam.new(24, cap: each(none, 4)), 10, (survivors, edit step) => {
+    reader.extend(survivors, edit step)
+  })
+}
+
+test "a route finder agrees with the plain version" {
+  route = Route { terrain: 7, row: 250, column: 250, goal_row: 900, goal_column: 100 }
+  check_search(Beam.new(150, route.start(), each(none, 3)), 20, (survivors, edit step) => {
+    route.extend(survivors, edit step)
+  })
 }

@@ -13,9 +13,9 @@ const odd_scores: List<F32> = [
 ]
 
 fn check_pair(a: F32, a_arrival: Arrival, b: F32, b_arrival: Arrival) {
-  (a_key, b_key) = (key_of(a, a_arrival), key_of(b, b_arrival))
+  (a_key, b_key) = (key_of(a, u32(a_arrival)), key_of(b, u32(b_arrival)))
   expect (a_key > b_key) == (a > b or (a == b and a_arrival < b_arrival))
-  expect a_key > no_key and a_key.is_finite()
+  expect a_key > no_key
   expect arrival_of(a_key) == a_arrival and score_of(a_key) == a
   if a_key > b_key and a_arrival > b_arrival { expect a >= score_to_beat(b_key) }
 }
@@ -36,5 +36,4 @@ test "keys are in order at the ends of both ranges" {
 }
 
 expect arrival_of(no_key) == max_candidates
-expect score_to_beat(no_key) == -F32.infinity()
 expect score_to_beat(key_of(1.0, 0)) == 1.0 + F32.epsilon()

@@ -1,17 +1,19 @@
-// Bitonic sorting networks, which put keys in descending order without branching on them.
+// Sorting networks, which put keys in descending order without branching on them.
 //
-// A row of 8 keys is one vector or two, and a block of 4 rows is sorted in registers. Every
-// comparison moves the greater key toward the front, so a network for a power of two also serves a
-// shorter list, by leaving out the comparisons that reach past its end.
+// A block of 16 rows is sorted in registers, and the blocks are then joined by bitonic merges.
+// Every comparison moves the greater key toward the front, so a network for a power of two also
+// serves a shorter list, by leaving out the comparisons that reach past its end.
 
 import ./keys { SortKey, no_key }
 
 const row_size = 8
-const block_size = 32
+const block_rows = 16
+const block_size = row_size * block_rows
 
 type Row = [SortKey; row_size]
+type Block = [Row; block_rows]
 
-// Sorts the keys, greatest first. None of them may be NaN or less than `no_key`.
+// Sorts the keys, greatest first. None of them may be less than `no_key`.
 pub fn sort(edit keys: List<SortKey>) {
   count = keys.size
   keys.grow_to(count.round_up(block_size), no_key)
@@ -29,31 +31,27 @@ pub fn sort(edit keys: List<SortKey>) {
   keys.truncate(count)
 }
 
-// Adds `more` to `keys`. Both have to be sorted, and the result is too.
-pub fn merge_into(edit keys: List<SortKey>, more: [SortKey]) {
-  count = keys.size + more.size
-  if keys.is_empty() or more.is_empty() {
-    keys.extend(more)
-    return
-  }
-
-  var run = block_size
-  while run < max(keys.size, more.size) { run *= 2 }
-
-  keys.grow_to(run, no_key)
-  keys.extend(more)
-  keys.grow_to(keys.size.round_up(block_size), no_key)
-  merge_runs(edit keys, run)
-  keys.truncate(count)
-}
-
-// Sorts each block by itself.
+// Sorts each block by itself. Comparing two rows takes no shuffle, so it sorts down the columns,
+// which needs the fewest comparisons within a row, and transposes the result.
 simd fn sort_blocks(edit keys: [SortKey]) {
   var at: Size = 0
   while at + block_size <= keys.size {
-    (a, b) = finish_pair(sort_row(load(keys, at)), reversed(sort_row(load(keys, at + 8))))
-    (c, d) = finish_pair(sort_row(load(keys, at + 16)), reversed(sort_row(load(keys, at + 24))))
-    finish_block(edit keys, at, a, b, reversed(d), reversed(c))
+    edit these = keys[at..at + block_size]
+    var block = load_block(these)
+    sort_columns(edit block)
+
+    mirror_columns<1>(edit block)
+    finish_columns(edit block)
+
+    mirror_columns<3>(edit block)
+    for r in 0..block_rows { block[r] = exchange<1>(block[r]) }
+    finish_columns(edit block)
+
+    mirror_columns<7>(edit block)
+    for r in 0..block_rows { block[r] = exchange<1>(exchange<2>(block[r])) }
+    finish_columns(edit block)
+
+    store_block(edit these, interleave(interleave(interleave(interleave(block)))))
     at += block_size
   }
 }
@@ -67,9 +65,9 @@ simd fn merge_runs(edit keys: [SortKey], run: Size) {
   // bitonic: it only changes direction once.
   for offset in 0..keys.size - run by row_size {
     (front, back) = (run - row_size - offset, run + offset)
-    (a, b) = (load(keys, front), reversed(load(keys, back)))
+    (a, b) = (load(keys, front), flipped<7>(load(keys, back)))
     store(edit keys, front, greater(a, b))
-    store(edit keys, back, reversed(lesser(a, b)))
+    store(edit keys, back, flipped<7>(lesser(a, b)))
   }
 
   // Each of these passes splits the bitonic parts into bitonic halves, the greater keys first.
@@ -87,41 +85,77 @@ simd fn merge_runs(edit keys: [SortKey], run: Size) {
   }
 
   for at in 0..keys.size by block_size {
-    (a, b) = (load(keys, at), load(keys, at + 8))
-    (c, d) = (load(keys, at + 16), load(keys, at + 24))
-    finish_block(edit keys, at, a, b, c, d)
+    edit these = keys[at..at + block_size]
+    var block = load_block(these)
+    finish_columns(edit block)
+    for r in 0..block_rows { block[r] = exchange<1>(exchange<2>(exchange<4>(block[r]))) }
+    store_block(edit these, block)
   }
 }
 
-// Sorts four rows that make one bitonic sequence, and stores them.
-inline fn finish_block(edit keys: [SortKey], at: Size, a: Row, b: Row, c: Row, d: Row) {
-  require at + block_size <= keys.size
+// The pairs of rows that Batcher's odd-even merge sort compares.
+const column_network: [(Int, Int); 63] = list_column_network()
 
-  (first, second) = finish_pair(greater(a, c), greater(b, d))
-  (third, fourth) = finish_pair(lesser(a, c), lesser(b, d))
-  store(edit keys, at, first)
-  store(edit keys, at + 8, second)
-  store(edit keys, at + 16, third)
-  store(edit keys, at + 24, fourth)
+fn list_column_network() -> [(Int, Int); 63] {
+  var pairs = [(0, 0); 63], count = 0
+  for run in [1, 2, 4, 8] {
+    var gap = run
+    while gap > 0 {
+      for start in gap % run..block_rows - gap by 2 * gap {
+        for r in start..min(start + gap, block_rows - gap) {
+          if r / (2 * run) == (r + gap) / (2 * run) {
+            pairs[count] = (r, r + gap)
+            count += 1
+          }
+        }
+      }
+
+      gap /= 2
+    }
+  }
+
+  pairs
 }
 
-// Sorts two rows that make one bitonic sequence.
-inline fn finish_pair(a: Row, b: Row) -> (Row, Row) {
-  (finish_row(greater(a, b)), finish_row(lesser(a, b)))
+inline fn sort_columns(edit block: Block) {
+  for n in 0..63 {
+    order_rows(edit block, column_network[n].0, column_network[n].1)
+  }
 }
 
-// Sorts a row that's bitonic.
-inline fn finish_row(row: Row) -> Row { exchange<1>(exchange<2>(exchange<4>(row))) }
+// Sorts columns that are bitonic.
+inline fn finish_columns(edit block: Block) {
+  split_columns<8>(edit block)
+  split_columns<4>(edit block)
+  split_columns<2>(edit block)
+  split_columns<1>(edit block)
+}
 
-inline fn sort_row(row: Row) -> Row {
-  pairs = exchange<1>(row)
-  fours = exchange<1>(exchange<3>(pairs))
-  exchange<1>(exchange<2>(exchange<7>(fours)))
+inline fn split_columns<gap>(edit block: Block) {
+  for r in 0..block_rows {
+    if r & gap == 0 { order_rows(edit block, r, r ^ gap) }
+  }
+}
+
+inline fn order_rows(edit block: Block, first: Int, second: Int) {
+  (a, b) = (block[first], block[second])
+  block[first] = greater(a, b)
+  block[second] = lesser(a, b)
+}
+
+// Compares each column k with column k ^ flip upside down, and gives the first the greater keys.
+inline fn mirror_columns<flip>(edit block: Block) {
+  for r in 0..block_rows / 2 {
+    (a, b) = (block[r], block[block_rows - 1 - r])
+    block[r] = compare<flip>(a, flipped<flip>(b))
+    block[block_rows - 1 - r] = compare<flip>(b, flipped<flip>(a))
+  }
 }
 
 // One layer of a network. It compares each lane k with lane k ^ flip.
-inline fn exchange<flip>(row: Row) -> Row {
-  partners = flipped<flip>(row)
+inline fn exchange<flip>(row: Row) -> Row { compare<flip>(row, flipped<flip>(row)) }
+
+inline fn compare<flip>(row: Row, partners: Row) -> Row {
   (high, low) = (greater(row, partners), lesser(row, partners))
   var out = [no_key; row_size]
   for k in 0..row_size {
@@ -131,7 +165,18 @@ inline fn exchange<flip>(row: Row) -> Row {
   out
 }
 
-inline fn reversed(row: Row) -> Row { flipped<7>(row) }
+// A perfect shuffle of the block's keys. Four of them turn its columns into runs.
+inline fn interleave(block: Block) -> Block {
+  var out = [[no_key; row_size]; block_rows]
+  for r in 0..block_rows {
+    (a, b) = (block[r / 2], block[r / 2 + block_rows / 2])
+    for k in 0..row_size {
+      out[r][k] = if k % 2 == 0 { a[r % 2 * 4 + k / 2] } else { b[r % 2 * 4 + k / 2] }
+    }
+  }
+
+  out
+}
 
 inline fn flipped<flip>(row: Row) -> Row {
   var out = [no_key; row_size]
@@ -141,20 +186,28 @@ inline fn flipped<flip>(row: Row) -> Row {
 
 inline fn greater(a: Row, b: Row) -> Row {
   var out = [no_key; row_size]
-  for k in 0..row_size {
-    out[k] = if a[k] > b[k] { a[k] } else { b[k] }
-  }
-
+  for k in 0..row_size { out[k] = max(a[k], b[k]) }
   out
 }
 
 inline fn lesser(a: Row, b: Row) -> Row {
   var out = [no_key; row_size]
-  for k in 0..row_size {
-    out[k] = if a[k] < b[k] { a[k] } else { b[k] }
-  }
-
+  for k in 0..row_size { out[k] = min(a[k], b[k]) }
   out
+}
+
+inline fn load_block(keys: [SortKey]) -> Block {
+  require keys.size == block_size
+
+  var block = [[no_key; row_size]; block_rows]
+  for r in 0..block_rows { block[r] = load(keys, r * row_size) }
+  block
+}
+
+inline fn store_block(edit keys: [SortKey], block: Block) {
+  require keys.size == block_size
+
+  for r in 0..block_rows { store(edit keys, r * row_size, block[r]) }
 }
 
 inline fn load(keys: [SortKey], at: Size) -> Row {

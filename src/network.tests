@@ -3,16 +3,16 @@ import random
 fn plainly_sorted(keys: [SortKey]) -> List<SortKey> { keys.sorted_by(key => -key) }
 
 fn random_keys(edit rng: random.Rng, count: Int) -> List<SortKey> {
-  List.filled_by(count, _ => F64(1 + rng.below(100_000)))
+  List.filled_by(count, _ => 1 + rng.below(100_000))
 }
 
 // `size` keys in descending order, of which `highs` have one value and the rest another.
 fn two_valued(highs: Int, size: Int) -> List<SortKey> {
-  List.filled_by(size, i => if i < highs { 2.0 } else { 1.0 })
+  List.filled_by(size, i => if i < highs { 2 } else { 1 })
 }
 
 test "sort agrees with the standard sort" (numbers: List<u8>) {
-  var keys = numbers.map(n => F64(n) + 1.0)
+  var keys = numbers.map(n => Int(n) + 1)
   expected = plainly_sorted(keys)
   sort(edit keys)
   expect keys == expected
@@ -28,31 +28,43 @@ test "sort works at every size up to 300, and around larger powers of two" {
   }
 }
 
-test "merge_into works for runs of unequal sizes" {
-  sizes = [0, 1, 31, 32, 33, 64, 100, 129, 700]
+fn merged(first: [SortKey], second: [SortKey]) -> List<SortKey> {
+  var keys = copy first
+  keys.extend(second)
+  merge_runs(edit keys, first.size)
+  keys
+}
+
+test "runs of unequal sizes are merged" {
+  (first_blocks, second_blocks) = each((1, 1), (2, 1), (4, 1), (4, 3), (8, 5), (8, 8))
   var rng = random.new(2)
-  var keys = plainly_sorted(random_keys(edit rng, each(sizes)))
-  more = plainly_sorted(random_keys(edit rng, each(sizes)))
-  expected = plainly_sorted(keys + more)
-  merge_into(edit keys, more)
+  first = plainly_sorted(random_keys(edit rng, first_blocks * block_size))
+  second = plainly_sorted(random_keys(edit rng, second_blocks * block_size))
+  expect merged(first, second) == plainly_sorted(first + second)
+}
+
+// A network that's right for all inputs of two values is right for all inputs of that size. Each
+// bit of a number is a row here, and the high ones should end up lowest.
+test "a column is sorted, whichever of its rows are high" {
+  for highs in 0..1 << block_rows {
+    var column = highs
+    for (first, second) in column_network {
+      if (column >> first) & 1 < (column >> second) & 1 { column ^= (1 << first) | (1 << second) }
+    }
+
+    expect column == (1 << highs.count_ones()) - 1
+  }
+}
+
+test "a block is sorted, however many of each column are high" (highs: [u8; row_size]) {
+  var keys = List.filled_by(block_size, at => 1 + Int(at / row_size < highs[at % row_size] % 17))
+  expected = plainly_sorted(keys)
+  sort_blocks(edit keys)
   expect keys == expected
 }
 
-// A network that's right for all inputs of two values is right for all inputs of that size.
-test "a row is sorted, whichever of its lanes are high" {
-  for highs in 0..256 {
-    var row = [1.0; row_size]
-    for k in 0..row_size { row[k] += F64((highs >> k) & 1) }
-    expect sort_row(row)[..] == two_valued(highs.count_ones(), row_size)[..]
-  }
-}
-
-test "runs of 64 and 32 are merged, however many of each are high" {
-  for first in 0..=64 {
-    for second in 0..=32 {
-      var keys = two_valued(first, 64)
-      merge_into(edit keys, two_valued(second, 32))
-      expect keys == two_valued(first + second, 96)
-    }
-  }
+test "runs of two blocks and one are merged, however many of each are high" (a: u8, b: u8) {
+  (first, second) = (Int(a), Int(b) % (block_size + 1))
+  keys = merged(two_valued(first, 2 * block_size), two_valued(second, block_size))
+  expect keys == two_valued(first + second, 3 * block_size)
 }

@@ -7,7 +7,7 @@ fn Pruner.arrivals(edit self, step: Sample, parent_count: Int, width: Int, cap: 
   Sample { scores, states, parents } = step
   candidates = Candidates { scores, states, parents, parent_count: u32(parent_count) }
   @select(candidates, width, cap else width)
-  @chosen().map(key => Int(arrival_of(key)))
+  @leaders.map(key => Int(arrival_of(key)))
 }
 
 fn Pruner.check(edit self, step: Sample, parent_count: Int, width: Int, cap: Int?) {
@@ -25,12 +25,12 @@ type Count = Int where 1 <= it <= 1500
 type Limit = Int where 1 <= it <= 200
 
 test "it agrees with the plain version" (seed: u32, shape: Shape, count: Count, width: Limit) {
-  var rng = random.new(seed), pruner = Pruner.new()
+  var rng = random.new(seed), pruner = Pruner.new(4)
   pruner.check(sample(edit rng, shape, count, 7), 7, width, none)
 }
 
 test "it agrees with the plain version under a cap" (seed: u32, shape: Shape) {
-  var rng = random.new(seed), pruner = Pruner.new()
+  var rng = random.new(seed), pruner = Pruner.new(4)
   (parent_count, width) = (rng.between(1, 30), rng.between(2, 60))
   step = sample(edit rng, shape, rng.between(1, 1500), parent_count)
   for cap in [1, 2, rng.between(1, width)] { pruner.check(step, parent_count, width, cap) }
@@ -39,7 +39,7 @@ test "it agrees with the plain version under a cap" (seed: u32, shape: Shape) {
 test "one pruner agrees with the plain version on steps of each shape and of changing sizes" {
   shape = Shape { scores: each(Scores.all), states: each(States.all), parents: each(Parents.all) }
   limits = [(1000, 1), (1, 5), (2000, 100), (65, 64), (700, 9), (300, Int.max_value())]
-  var rng = random.new(4), pruner = Pruner.new()
+  var rng = random.new(4), pruner = Pruner.new(4)
   for (count, width) in limits {
     step = sample(edit rng, shape, count, 7)
     pruner.check(step, 7, width, none)
@@ -48,17 +48,17 @@ test "one pruner agrees with the plain version on steps of each shape and of cha
 }
 
 // Parent 0 comes last, and takes the states of all but the two worst candidates. It can keep only
-// one. The larger sizes use up more spares, and the last uses up all of them.
+// one. The larger sizes take more scans, and the last makes the cutoff rise in each.
 test "candidates below the cutoff come back when a full parent takes the leaders' states" {
   (size, parent_count) = (each(5, 12, 200, 500, 30_000), each(5, 50))
-  var step = Sample { scores: [], states: [], parents: [] }, pruner = Pruner.new()
+  var step = Sample { scores: [], states: [], parents: [] }, pruner = Pruner.new(4)
   for state in 0..size { step.add(-state, state, 1 + state % parent_count) }
   for state in 0..size - 2 { step.add(9999 - state, state, 0) }
   expect pruner.arrivals(step, 1 + parent_count, 4, 1) == [size, size - 2, size - 1]
 }
 
-test "a candidate that the sieve discards for its parent still takes its state from a leader" {
-  var step = Sample { scores: [], states: [], parents: [] }, pruner = Pruner.new()
+test "a candidate that's far over its parent's cap still takes its state from a leader" {
+  var step = Sample { scores: [], states: [], parents: [] }, pruner = Pruner.new(4)
   for state in 0..640 { step.add(1000 - state, state, 0) }
   step.add(1000 - 600, 600, 1)  // This ties with the other candidate for its state, but is later.
   step.add(1, 9999, 1)
@@ -71,7 +71,7 @@ test "a candidate that the sieve discards for its parent still takes its state f
 test "the first invalid candidate is reported, even among those far below the cutoff" {
   cap: Int? = each(none, 1)
   shape = Shape { scores: :falling, states: :distinct, parents: :grouped }
-  var rng = random.new(5), pruner = Pruner.new(), step = sample(edit rng, shape, 1000, 7)
+  var rng = random.new(5), pruner = Pruner.new(4), step = sample(edit rng, shape, 1000, 7)
   step.scores[999] = F32.nan()
   expect pruner.arrivals(step, 7, 3, cap) fails :score_is_nan(999)
   step.parents[700] = 7

@@ -1,85 +1,175 @@
-// A hash table of the best key that has been seen for each state, with linear probing.
+// Finds the best candidate for each state.
+//
+// Each candidate writes its place in the slot that its state hashes to, and the last to do so owns
+// the slot. Each then hands its key to that owner, which keeps the greatest. The few whose owner
+// has another state go through a further round, with a new hash. So there's no probing, the table
+// is never cleared, and nothing branches on whether a state is new.
 
-import ./keys { SortKey, no_key }
+import hint
+import masks
+import ./compaction
+import ./keys { SortKey, key_of, no_key }
+import ./sieve { Candidates, Invalid }
 
-type Entry { state: u64 = 0, key: SortKey = no_key }
-
-// A probe that has to try a second slot is usually a mispredicted branch, so the slots are small
-// and there are many of them.
+// At least this many. Each candidate that's left for another round costs a mispredicted branch.
 const slots_per_state = 8
 
-pub type BestByState {
-  // Each is a position in `entries`, or 0 if it's empty.
-  slots: List<u32> = [0],
-  // Those in use are 1..=count. The first stays blank, so that an empty slot can be read like any
-  // other, without a branch.
-  entries: List<Entry> = [Entry {}],
-  count: Size = 0,
+// This is 2^64 over the golden ratio, which spreads states that count up most evenly.
+const first_multiplier: u64 = 0x9e37_79b9_7f4a_7c15
+
+pub type Merger {
+  // How many states the last call found, by which the next one sizes its table.
+  state_count: Size,
+  owners: List<u32> = [],
+  // The candidates' states and scores, by their places in the list of positions.
+  states: List<u64> = [],
+  scores: List<F32> = [],
 }
 
-pub fn BestByState.new() -> BestByState { BestByState {} }
+pub fn Merger.new() -> Merger { Merger { state_count: 1024 } }
 
-// Empties the table, and gives it room for `capacity` states.
-pub fn BestByState.reset(edit self, capacity: Size) {
-  var size = 1
-  while size < capacity * slots_per_state { size *= 2 }
+// Replaces `best` with the key of each state's best among the candidates at these positions, in no
+// particular order, or fails if one of their scores is NaN. It writes over the positions.
+pub fn Merger.merge(
+  edit self,
+  candidates: Candidates,
+  edit positions: [u32],
+  edit best: List<SortKey>,
+) fails Invalid {
+  count = positions.size
+  @states.grow_to(count, 0)
+  @scores.grow_to(count, 0.0)
+  best.grow_to(count.round_up(16), no_key)
+  best.truncate(count.round_up(16))
+  best[count..].fill(no_key)
+  edit states = @states[..count]
+  edit keys = best[..count]
 
-  @slots.clear()
-  @slots.grow_to(size, 0)
-  @entries.grow_to(1 + size / slots_per_state, Entry {})
-  @count = 0
-}
+  var hash = Hash.new(min(2 * @state_count, count), first_multiplier)
+  @owners.grow_to(hash.slot_count(), 0)
+  gather(candidates, positions, hash, edit @owners, edit @scores[..count], edit states)
+  if not make_keys(positions, @scores[..count], edit keys) { candidates.check() }
 
-// Makes room for `more` states. To do so it may forget those whose best key is below `cutoff`.
-pub fn BestByState.make_room(edit self, more: Size, cutoff: SortKey) {
-  if (@count + more) * slots_per_state <= @slots.size { return }
-
-  var kept: Size = 0
-  for at in 1..=@count {
-    entry = @entries[at]
-    @entries[kept + 1] = entry
-    kept += Int(entry.key >= cutoff)
+  edit places = positions
+  var left = hand_over_all(states, hash, @owners, edit keys, edit places)
+  while left > 0 {
+    hash = Hash.new(left, hash.multiplier *% 0xd134_2543_de82_ef95)
+    @owners.grow_to(hash.slot_count(), 0)
+    left = run_round(states, hash, edit @owners, edit keys, edit places[..left])
   }
 
-  // The margin keeps a table that's nearly full from being rebuilt at every call.
-  @reset(2 * (kept + more))
-  for at in 1..=kept { @slots[@slot_of(@entries[at].state)] = u32(at) }
-  @count = kept
+  best.truncate(compaction.drop_zeros(edit best))
+  @state_count = best.size
 }
 
-// Records the key if it's the state's best so far. Returns the best before this call, or `no_key`
-// if the state is new. There has to be room for it.
-pub inline fn BestByState.offer(edit self, state: u64, key: SortKey) -> SortKey {
-  slot = @slot_of(state)
-  found = @slots[slot]
-  previous = @entries[found].key
+type Hash { multiplier: u64, shift: Int } where 32 <= shift <= 63
 
-  // Whether a state is new is hard to predict, so this is arithmetic and not an `if`.
-  is_new = Int(found == 0)
-  @count += is_new
-  at = found + is_new * @count
-  @slots[slot] = u32(at)
-  @entries[at] = Entry { state, key: if key > previous { key } else { previous } }
-  previous
+fn Hash.new(state_count: Size, multiplier: u64) -> Hash {
+  Hash { multiplier, shift: 64 - (slots_per_state * state_count).bit_width().clamp(1, 32) }
 }
 
-// Records the key only if the state is already there with a worse one, and returns that one.
-pub inline fn BestByState.improve(edit self, state: u64, key: SortKey) -> SortKey? {
-  edit entry = @entries[@slots[@slot_of(state)]]
-  if (no_key < entry.key) & (entry.key < key) { replace(edit entry.key, key) } else { none }
+fn Hash.slot_count(self) -> Size { 1 << (64 - @shift) }
+
+inline fn Hash.slot_of(self, state: u64) -> Size { Int((state *% @multiplier) >> @shift) }
+
+// Copies out the candidates at these positions, and gives each slot of theirs an owner.
+simd fn gather(
+  candidates: Candidates,
+  positions: [u32],
+  hash: Hash,
+  edit owners: [u32],
+  edit scores: [F32],
+  edit states: [u64],
+) {
+  require scores.size == positions.size, states.size == positions.size, positions.size < 1 << 32
+
+  for place, position in positions {
+    state = candidates.states[position]
+    scores[place] = candidates.scores[position]
+    states[place] = state
+    owners[hash.slot_of(state)] = u32(place)
+  }
 }
 
-// Returns the position of the state's slot, or else of the empty one where it would go.
-inline fn BestByState.slot_of(self, state: u64) -> Int {
-  last = @slots.size - 1
-  var at = Int(hash(state) & u64(last))
-  while (@slots[at] != 0) & (@entries[@slots[at]].state != state) { at = (at + 1) & last }
-  at
+// Returns false if a score is NaN.
+simd fn make_keys(positions: [u32], scores: [F32], edit keys: [SortKey]) -> Bool {
+  require scores.size == positions.size, keys.size == positions.size
+
+  var at: Size = 0, nans: u16 = 0
+  while at + 16 <= positions.size {
+    var row = [no_key; 16]
+    for k in 0..16 { row[k] = key_of(scores[at + k], positions[at + k]) }
+    for k in 0..16 { keys[at + k] = row[k] }
+    nans |= masks.bitmask_x16(k => scores[at + k].is_nan())
+    at += 16
+  }
+
+  for rest in at..positions.size {
+    keys[rest] = key_of(scores[rest], positions[rest])
+    nans |= if scores[rest].is_nan() { 1 } else { 0 }
+  }
+
+  nans == 0
 }
 
-// Both halves of the product are used, so that states which differ only in their high bits, such as
-// packed coordinates, are spread as well as those which count up.
-inline fn hash(state: u64) -> u64 {
-  multiplier: u64 = 0x9e37_79b9_7f4a_7c15
-  (state *% multiplier) ^ state.mul_high(multiplier)
+// Lists the places of those that couldn't be handed over, and returns how many there are.
+simd fn hand_over_all(
+  states: [u64],
+  hash: Hash,
+  owners: [u32],
+  edit keys: [SortKey],
+  edit places: [u32],
+) -> Size {
+  require keys.size == states.size, places.size == states.size, states.size < 1 << 32
+
+  var left: Size = 0
+  for place in 0..states.size {
+    if not hand_over(states, hash, owners, edit keys, place) {
+      hint.cold_path()
+      places[left] = u32(place)
+      left += 1
+    }
+  }
+
+  left
+}
+
+// Moves to the front the places that are left for yet another round, and returns their number.
+// Every owner is finished with, so that's always fewer.
+fn run_round(
+  states: [u64],
+  hash: Hash,
+  edit owners: [u32],
+  edit keys: [SortKey],
+  edit places: [u32],
+) -> Size {
+  require keys.size == states.size
+
+  for place in places { owners[hash.slot_of(states[place])] = place }
+
+  var left: Size = 0
+  for at in 0..places.size {
+    if not hand_over(states, hash, owners, edit keys, places[at]) {
+      places[left] = places[at]
+      left += 1
+    }
+  }
+
+  left
+}
+
+// Returns false if the owner has another state. A candidate may be its own owner.
+inline fn hand_over(
+  states: [u64],
+  hash: Hash,
+  owners: [u32],
+  edit keys: [SortKey],
+  place: Int,
+) -> Bool {
+  owner = owners[hash.slot_of(states[place])]
+  if states[owner] != states[place] { return false }
+
+  key = replace(edit keys[place], no_key)
+  keys[owner] = max(keys[owner], key)
+  true
 }
