@@ -5,6 +5,7 @@
 // survivor's score as did in recent steps.
 
 import ./keys { level_of }
+import ./rows { resize }
 
 const row_size = 16
 const max_rows = 64
@@ -34,8 +35,7 @@ pub simd fn Forecast.take_sample(edit self, scores: [F32]) {
     4 * (scores.size / 1024).clamp(1, max_rows / 4)
   }
 
-  @sample.grow_to(rows * row_size, 0)
-  @sample.truncate(rows * row_size)
+  resize(edit @sample, rows * row_size, 0)
   if rows == 0 { return }
 
   @weight = F64(scores.size) / F64(@sample.size)

@@ -4,6 +4,9 @@
 // From the top, a key's bits are a zero, 32 for the score, and 31 for the arrival, inverted. The
 // zero is there because AVX2 can only compare 64-bit integers as signed.
 
+import masks
+import ./rows { load, store }
+
 // This leaves one arrival unused, which is the one that `no_key` has.
 pub const max_candidates = (1 << 31) - 1
 
@@ -26,6 +29,34 @@ pub inline fn level_of(score: F32) -> u32 { (score + 0.0).ordered_bits() }
 // The score must not be NaN.
 pub inline fn key_of(score: F32, arrival: u32) -> SortKey {
   (Int(level_of(score)) << arrival_bits) | (~Int(arrival) & arrival_mask)
+}
+
+// Makes the keys of the candidates at these positions. Returns false if one's score is NaN.
+pub simd fn make_keys(scores: [F32], positions: [u32], edit keys: [SortKey]) -> Bool {
+  require keys.size == positions.size
+
+  // Scores are copied out a batch at a time, since filling a vector lane by lane is slower.
+  var batch = [F32(0); 256], nans: u16 = 0
+  whole = positions.size - positions.size % 16
+  for start in 0..whole by 256 {
+    these = positions[start..min(start + 256, whole)]
+    for at, position in these { batch[at] = scores[position] }
+    for at in 0..these.size by 16 {
+      (row, arrivals) = (load<F32, 16>(batch, at), load<u32, 16>(these, at))
+      var made = [no_key; 16]
+      for k in 0..16 { made[k] = key_of(row[k], arrivals[k]) }
+      store(edit keys, start + at, made)
+      nans |= masks.bitmask_x16(k => row[k].is_nan())
+    }
+  }
+
+  for rest in whole..positions.size {
+    score = scores[positions[rest]]
+    keys[rest] = key_of(score, positions[rest])
+    nans |= if score.is_nan() { 1 } else { 0 }
+  }
+
+  nans == 0
 }
 
 pub inline fn arrival_of(key: SortKey) -> Size { ~key & arrival_mask }

@@ -5,6 +5,7 @@
 // serves a shorter list, by leaving out the comparisons that reach past its end.
 
 import ./keys { SortKey, no_key }
+import ./rows { load, store }
 
 const row_size = 8
 const block_rows = 16
@@ -29,6 +30,31 @@ pub fn sort(edit keys: List<SortKey>) {
   }
 
   keys.truncate(count)
+}
+
+// Sorts a row of scores, greatest first. None of them may be NaN.
+pub inline fn sorted_scores(row: [F32; 16]) -> [F32; 16] {
+  fours = exchange_scores<1>(exchange_scores<3>(exchange_scores<1>(row)))
+  eights = exchange_scores<1>(exchange_scores<2>(exchange_scores<7>(fours)))
+  exchange_scores<1>(exchange_scores<2>(exchange_scores<4>(exchange_scores<15>(eights))))
+}
+
+inline fn exchange_scores<flip>(row: [F32; 16]) -> [F32; 16] {
+  var partners = row, high = row, low = row, out = row
+  for k in 0..16 { partners[k] = row[k ^ flip] }
+  for k in 0..16 {
+    high[k] = if row[k] > partners[k] { row[k] } else { partners[k] }
+  }
+
+  for k in 0..16 {
+    low[k] = if row[k] < partners[k] { row[k] } else { partners[k] }
+  }
+
+  for k in 0..16 {
+    out[k] = if k < (k ^ flip) { high[k] } else { low[k] }
+  }
+
+  out
 }
 
 // Sorts each block by itself. Comparing two rows takes no shuffle, so it sorts down the columns,
@@ -65,7 +91,7 @@ simd fn merge_runs(edit keys: [SortKey], run: Size) {
   // bitonic: it only changes direction once.
   for offset in 0..keys.size - run by row_size {
     (front, back) = (run - row_size - offset, run + offset)
-    (a, b) = (load(keys, front), flipped<7>(load(keys, back)))
+    (a, b) = (load<SortKey, row_size>(keys, front), flipped<7>(load<SortKey, row_size>(keys, back)))
     store(edit keys, front, greater(a, b))
     store(edit keys, back, flipped<7>(lesser(a, b)))
   }
@@ -75,7 +101,7 @@ simd fn merge_runs(edit keys: [SortKey], run: Size) {
   while gap >= block_size {
     for start in 0..keys.size - gap by 2 * gap {
       for at in start..min(start + gap, keys.size - gap) by row_size {
-        (a, b) = (load(keys, at), load(keys, at + gap))
+        (a, b) = (load<SortKey, row_size>(keys, at), load<SortKey, row_size>(keys, at + gap))
         store(edit keys, at, greater(a, b))
         store(edit keys, at + gap, lesser(a, b))
       }
@@ -200,7 +226,7 @@ inline fn load_block(keys: [SortKey]) -> Block {
   require keys.size == block_size
 
   var block = [[no_key; row_size]; block_rows]
-  for r in 0..block_rows { block[r] = load(keys, r * row_size) }
+  for r in 0..block_rows { block[r] = load<SortKey, row_size>(keys, r * row_size) }
   block
 }
 
@@ -208,18 +234,4 @@ inline fn store_block(edit keys: [SortKey], block: Block) {
   require keys.size == block_size
 
   for r in 0..block_rows { store(edit keys, r * row_size, block[r]) }
-}
-
-inline fn load(keys: [SortKey], at: Size) -> Row {
-  require at + row_size <= keys.size
-
-  var row = [no_key; row_size]
-  for k in 0..row_size { row[k] = keys[at + k] }
-  row
-}
-
-inline fn store(edit keys: [SortKey], at: Size, row: Row) {
-  require at + row_size <= keys.size
-
-  for k in 0..row_size { keys[at + k] = row[k] }
 }

@@ -1,3 +1,4 @@
+import arrays
 import random
 
 fn plainly_sorted(keys: [SortKey]) -> List<SortKey> { keys.sorted_by(key => -key) }
@@ -67,4 +68,9 @@ test "runs of two blocks and one are merged, however many of each are high" (a: 
   (first, second) = (Int(a), Int(b) % (block_size + 1))
   keys = merged(two_valued(first, 2 * block_size), two_valued(second, block_size))
   expect keys == two_valued(first + second, 3 * block_size)
+}
+
+test "a row of scores is sorted" (numbers: [i8; 16]) {
+  row = arrays.map(numbers, n => F32(n))
+  expect sorted_scores(row)[..] == row.sorted_by(score => -score)[..]
 }

@@ -9,11 +9,15 @@
 // else. Once sorted, those are an opening part of the plain ranking, and the cap is applied to them
 // only then. If they don't fill the beam, the scan is repeated from a lower floor.
 
+import ./families { Families }
 import ./forecast { Forecast }
 import ./keys { SortKey, arrival_of, no_key, score_of, score_to_beat }
 import ./network
 import ./sieve { Candidates, Invalid }
 import ./states { Merger }
+
+// A shortcut that didn't fit a step isn't tried for this many more.
+const steps_of_rest = 15
 
 // What carries over from one step to the next only affects the speed.
 pub type Pruner {
@@ -22,7 +26,9 @@ pub type Pruner {
   forecast: Forecast,
   // How many leaders the cap turned away in the last step.
   turned_away: Size = 0,
+  rest_left: Size = 0,
   merger: Merger = Merger.new(),
+  families: Families = Families.new(),
   pool: List<u32> = [],
   child_counts: List<u32> = [],
 }
@@ -35,6 +41,34 @@ pub fn Pruner.select(edit self, candidates: Candidates, width: Int, cap: Int) fa
   tested claim if succeeds { @leaders.size <= width }
 
   most = min(width, candidates.scores.size)
+  if not @try_families(candidates, most, cap) { @search(candidates, most, cap) }
+}
+
+fn Pruner.try_families(edit self, candidates: Candidates, width: Size, cap: Int) -> Bool {
+  tested claim if result { @leaders.size <= width }
+
+  if cap >= width or not families.may_fit(candidates, cap) or @is_resting() { return false }
+  if not @families.find_best(candidates, cap, edit @pool, edit @leaders) {
+    @rest_left = steps_of_rest
+    return false
+  }
+
+  network.sort(edit @leaders)
+  @apply_limits(candidates, width, cap)
+  true
+}
+
+fn Pruner.is_resting(edit self) -> Bool {
+  if @rest_left == 0 { return false }
+  @rest_left -= 1
+  true
+}
+
+// Scans until the beam is full, or there are no more states.
+fn Pruner.search(edit self, candidates: Candidates, most: Size, cap: Int) fails Invalid {
+  require most > 0
+  tested claim if succeeds { @leaders.size <= most }
+
   @forecast.take_sample(candidates.scores)
   var wanted = max(@forecast.enough(), F64(most)), growth = 1.5
   var quota = if cap < most { 2 * (most + @turned_away) } else { most }

@@ -3,6 +3,7 @@
 
 import ./compaction
 import ./keys { max_candidates }
+import ./rows { load }
 
 pub const block_size = 64
 
@@ -36,8 +37,7 @@ pub simd fn sift(candidates: Candidates, from: Size, floor: F32, edit passed: [u
   while at + block_size <= scores.size and count + block_size <= passed.size {
     (block_scores, block_parents) = (scores[at..at + block_size], parents[at..at + block_size])
     for row in 0..4 {
-      var these = [u32(0); 16]
-      for k in 0..16 { these[k] = block_parents[16 * row + k] }
+      these = load<u32, 16>(block_parents, 16 * row)
       for k in 0..16 { highest[k] = max(highest[k], these[k]) }
     }
 

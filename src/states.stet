@@ -6,9 +6,9 @@
 // is never cleared, and nothing branches on whether a state is new.
 
 import hint
-import masks
 import ./compaction
-import ./keys { SortKey, key_of, no_key }
+import ./keys { SortKey, make_keys, no_key }
+import ./rows { resize }
 import ./sieve { Candidates, Invalid }
 
 // At least this many. Each candidate that's left for another round costs a mispredicted branch.
@@ -21,9 +21,8 @@ pub type Merger {
   // How many states the last call found, by which the next one sizes its table.
   state_count: Size,
   owners: List<u32> = [],
-  // The candidates' states and scores, by their places in the list of positions.
+  // The candidates' states, by their places in the list of positions.
   states: List<u64> = [],
-  scores: List<F32> = [],
 }
 
 pub fn Merger.new() -> Merger { Merger { state_count: 1024 } }
@@ -38,17 +37,15 @@ pub fn Merger.merge(
 ) fails Invalid {
   count = positions.size
   @states.grow_to(count, 0)
-  @scores.grow_to(count, 0.0)
-  best.grow_to(count.round_up(16), no_key)
-  best.truncate(count.round_up(16))
+  resize(edit best, count.round_up(16), no_key)
   best[count..].fill(no_key)
   edit states = @states[..count]
   edit keys = best[..count]
 
   var hash = Hash.new(min(2 * @state_count, count), first_multiplier)
   @owners.grow_to(hash.slot_count(), 0)
-  gather(candidates, positions, hash, edit @owners, edit @scores[..count], edit states)
-  if not make_keys(positions, @scores[..count], edit keys) { candidates.check() }
+  gather(candidates.states, positions, hash, edit @owners, edit states)
+  if not make_keys(candidates.scores, positions, edit keys) { candidates.check() }
 
   edit places = positions
   var left = hand_over_all(states, hash, @owners, edit keys, edit places)
@@ -72,44 +69,15 @@ fn Hash.slot_count(self) -> Size { 1 << (64 - @shift) }
 
 inline fn Hash.slot_of(self, state: u64) -> Size { Int((state *% @multiplier) >> @shift) }
 
-// Copies out the candidates at these positions, and gives each slot of theirs an owner.
-simd fn gather(
-  candidates: Candidates,
-  positions: [u32],
-  hash: Hash,
-  edit owners: [u32],
-  edit scores: [F32],
-  edit states: [u64],
-) {
-  require scores.size == positions.size, states.size == positions.size, positions.size < 1 << 32
+// Copies out the states at these positions, and gives each slot of theirs an owner.
+simd fn gather(all: [u64], positions: [u32], hash: Hash, edit owners: [u32], edit states: [u64]) {
+  require states.size == positions.size, positions.size < 1 << 32
 
   for place, position in positions {
-    state = candidates.states[position]
-    scores[place] = candidates.scores[position]
+    state = all[position]
     states[place] = state
     owners[hash.slot_of(state)] = u32(place)
   }
-}
-
-// Returns false if a score is NaN.
-simd fn make_keys(positions: [u32], scores: [F32], edit keys: [SortKey]) -> Bool {
-  require scores.size == positions.size, keys.size == positions.size
-
-  var at: Size = 0, nans: u16 = 0
-  while at + 16 <= positions.size {
-    var row = [no_key; 16]
-    for k in 0..16 { row[k] = key_of(scores[at + k], positions[at + k]) }
-    for k in 0..16 { keys[at + k] = row[k] }
-    nans |= masks.bitmask_x16(k => scores[at + k].is_nan())
-    at += 16
-  }
-
-  for rest in at..positions.size {
-    keys[rest] = key_of(scores[rest], positions[rest])
-    nans |= if scores[rest].is_nan() { 1 } else { 0 }
-  }
-
-  nans == 0
 }
 
 // Lists the places of those that couldn't be handed over, and returns how many there are.

@@ -1,3 +1,5 @@
+import ./keys { key_of }
+
 fn Merger.check(edit self, scores: [F32], states: [u64]) {
   var model = Map<u64, SortKey>()
   for at, state in states {

@@ -10,6 +10,7 @@
 
 import masks
 import ./compaction
+import ./rows { resize }
 
 // A candidate that survived its step.
 pub data Survivor {
@@ -66,7 +67,7 @@ pub inline fn Trail.extend(edit self, count: Size, survivor_at: fn(Int) -> Survi
   @nodes.grow_to(start + count, blank)
   @links.grow_to(start + count, 0)
   swap(edit @shared, edit @former_shared)
-  resize(edit @shared, count)
+  resize(edit @shared, count, 0)
   edit nodes = @nodes[start..start + count]
   edit links = @links[start..start + count]
   edit shared = @shared[..count]
@@ -140,7 +141,7 @@ fn Trail.choose_guide(edit self) {
   for depth in @settled_count + 1..=@depth {
     links = @links[@start_of(depth)..@start_of(depth + 1)]
     swap(edit @shared, edit @former_shared)
-    resize(edit @shared, links.size)
+    resize(edit @shared, links.size, 0)
     if depth == @settled_count + 1 {
       @shared.fill(@settled_count)
     } else {
@@ -241,9 +242,4 @@ simd fn Trail.find_live(edit self, oldest: Size) {
 
 inline fn mark_parents(children: [u32], links: [u32], edit marks: [u8]) {
   for child in children { marks[links[child]] = 1 }
-}
-
-inline fn resize(edit numbers: List<Int>, size: Size) {
-  numbers.grow_to(size, 0)
-  numbers.truncate(size)
 }

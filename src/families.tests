@@ -1,0 +1,97 @@
+import random
+import ./keys { arrival_of }
+import ../tests/plain
+import ../tests/samples { Sample }
+
+const family_count = 6
+
+// Each family's states begin at one of three numbers, and it's no better than the one before.
+fn fitting_step(edit rng: random.Rng, size: Int, lowest: u64) -> Sample {
+  var step = Sample { scores: [], states: [], parents: [] }
+  fits = List.filled_by(3 * size, _ => F32(rng.below(40)))
+  for family in 0..family_count {
+    first = rng.below(3) * size
+    for child in 0..size {
+      step.scores.push(fits[first + child] - F32(family / 2))
+      step.states.push(lowest +% u64(first + child))
+      step.parents.push(u32(family))
+    }
+  }
+
+  step
+}
+
+// Returns whether the step fit. If so, the keys that were found have to give the plain survivors.
+fn fits(step: Sample, cap: Int) -> Bool {
+  Sample { scores, states, parents } = step
+  candidates = Candidates { scores, states, parents, parent_count: family_count }
+  var families = Families.new(), pool = List<u32>(), best = List<SortKey>()
+  if not families.find_best(candidates, cap, edit pool, edit best) { return false }
+
+  var kept = List<Int>()
+  for key in best.sorted_by(key => -key) {
+    at = arrival_of(key)
+    if kept.count(other => parents[other] == parents[at]) < cap { kept.push(at) }
+  }
+
+  expect kept == plain.survivors(scores, states, parents, scores.size, cap)
+  true
+}
+
+test "a step that fits gives the plain version's survivors" (seed: u32) {
+  var rng = random.new(seed)
+  step = fitting_step(edit rng, rng.between(min_family_size, 140), u64(rng.below(2)) << 63)
+  expect fits(step, rng.between(1, max_cap))
+}
+
+test "a step with one thing changed gives the plain survivors, or doesn't fit" (seed: u32) {
+  var rng = random.new(seed)
+  size = rng.between(min_family_size, 70)
+  var step = fitting_step(edit rng, size, 0)
+  at = rng.below(step.scores.size)
+  match rng.below(4) {
+    0 => step.scores[at] = 99.0
+    1 => step.states[at] = u64(rng.below(3 * size))
+    2 => step.parents[at] = u32(rng.below(family_count))
+    else => {
+      shift = u64(rng.below(2 * size))
+      for edit state in step.states.chunk(at / size, size) { state += shift }
+    }
+  }
+
+  _ = fits(step, rng.between(1, max_cap))
+}
+
+test "a step doesn't fit if any one state or parent is out of place, or any score is NaN" {
+  var rng = random.new(10), step = fitting_step(edit rng, 35, 0)
+  at = each(0..step.scores.size)
+  match each(0..3) {
+    0 => step.scores[at] = F32.nan()
+    1 => step.states[at] ^= 1 << 63
+    else => step.parents[at] ^= 1
+  }
+
+  expect not fits(step, 2)
+}
+
+test "families that share one state don't fit, even by wrapping around" {
+  var rng = random.new(11), step = fitting_step(edit rng, 32, 0)
+  for at, edit state in step.states { state = u64(at) }
+  expect fits(step, 2)
+
+  first: u64 = each(159, u64.max_value() - 30, u64.max_value())
+  for at, edit state in step.states[160..] { state = first +% u64(at) }
+  expect not fits(step, 2)
+}
+
+test "a parent that isn't in the beam doesn't fit" {
+  var rng = random.new(12), step = fitting_step(edit rng, 32, 0)
+  step.parents[32..64].fill(family_count)
+  expect not fits(step, 2)
+}
+
+test "a step doesn't fit if too many tie" {
+  var rng = random.new(13), step = fitting_step(edit rng, 200, 0)
+  step.scores.fill(1.0)
+  expect not fits(step, 2)
+}
