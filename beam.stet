@@ -6,7 +6,7 @@
 
 pub module
 
-import ./src/keys { arrival_of, max_candidates }
+import ./src/keys { max_candidates }
 import ./src/pruner { Pruner }
 import ./src/sieve { Candidates }
 import ./src/trail { Trail }
@@ -90,10 +90,10 @@ pub fn Beam.advance(edit self, scores: [F32], states: [u64], parents: [u32]) fai
     }
   }
 
-  chosen = @pruner.leaders[..]
+  chosen = @pruner.ranked[..]
   @trail.extend(chosen.size, rank => {
-    at = arrival_of(chosen[rank])
-    Survivor { score: scores[at], state: states[at], parent: parents[at], arrival: u32(at) }
+    at = chosen[rank]
+    Survivor { score: scores[at], state: states[at], parent: parents[at], arrival: at }
   })
 }
 

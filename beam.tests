@@ -130,7 +130,7 @@ test "a handwriting reader agrees with the plain version" {
 
 test "a route finder agrees with the plain version" {
   route = Route { terrain: 7, row: 250, column: 250, goal_row: 900, goal_column: 100 }
-  check_search(Beam.new(150, route.start(), each(none, 3)), 20, (survivors, edit step) => {
+  check_search(Beam.new(200, route.start(), each(none, 3)), 20, (survivors, edit step) => {
     route.extend(survivors, edit step)
   })
 }

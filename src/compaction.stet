@@ -2,11 +2,13 @@
 
 import masks
 
-// For each mask of 8 bits, the positions of those that are set, and then zeros.
-const set_bits: [[u8; 8]; 256] = list_set_bits()
+type Lane = u8 where it < 8
 
-fn list_set_bits() -> [[u8; 8]; 256] {
-  var lists = [[u8(0); 8]; 256]
+// For each mask of 8 bits, the positions of those that are set, and then zeros.
+const set_bits: [[Lane; 8]; 256] = list_set_bits()
+
+fn list_set_bits() -> [[Lane; 8]; 256] {
+  var lists: [[Lane; 8]; 256] = [[0; 8]; 256]
   for mask in 0..256 {
     var count = 0
     for bit in 0..8 {
@@ -59,13 +61,23 @@ pub inline fn store_positions(edit out: [u32], first: u32, mask: u64) -> Size {
 
 // Stores the lanes of the row whose bits are set in the mask, in order, and returns how many there
 // are. It writes over the rest of `out`.
-pub inline fn store_lanes(edit out: [Int], row: [Int; 8], mask: u8) -> Size {
+pub inline fn store_lanes<T: Plain + Copy>(edit out: [T], row: [T; 8], mask: u8) -> Size {
   require out.size == 8
 
-  var packed = [0; 8]
-  for k in 0..8 { packed[k] = row[Int(set_bits[mask][k] & 7)] }
+  var packed = row
+  for k in 0..8 { packed[k] = row[set_bits[mask][k]] }
   for k in 0..8 { out[k] = packed[k] }
   mask.count_ones()
+}
+
+// Returns a bit for each lane that isn't zero.
+pub inline fn nonzero_lanes(row: [u64; 8]) -> u8 {
+  var mask: u64 = 0
+  for k in 0..8 {
+    mask |= if row[k] != 0 { u64(1) << k } else { 0 }
+  }
+
+  u8.wrap(mask)
 }
 
 // Moves the numbers that aren't zero to the front, in order, and returns how many there are.

@@ -12,7 +12,7 @@
 
 import masks
 import ./compaction
-import ./keys { SortKey, no_key }
+import ./keys { SortKey, level_of, no_key }
 import ./network
 import ./rows { each_row, load, resize, store }
 import ./sieve { Candidates, block_size }
@@ -23,7 +23,7 @@ const lanes = 16
 const min_family_size = 32
 const max_cap = 8
 
-type Row = [F32; lanes]
+type Levels = [u32; lanes]
 
 // Nothing in it carries over from one step to the next, apart from its memory.
 pub type Families {
@@ -32,7 +32,7 @@ pub type Families {
   order: List<SortKey> = [],
   // Where each family begins that's the earliest with its states, and its best score in each lane.
   leading: List<u32> = [],
-  peaks: List<Row> = [],
+  peaks: List<Levels> = [],
   // Where each of the others begins, and the last before it with the same states.
   repeats: List<(u32, u32)> = [],
 }
@@ -63,7 +63,7 @@ pub fn Families.find_best(
   if not has_families(candidates, size, edit @firsts) { return false }
   if not @match_families(size) or not are_beaten(candidates.scores, @repeats, size) { return false }
 
-  @peaks.grow_to(@leading.size, [0.0; lanes])
+  @peaks.grow_to(@leading.size, [0; lanes])
   pool.grow_to(min_family_size * @leading.size + block_size, 0)
   count = sift(candidates.scores, @leading, size, cap, edit @peaks[..@leading.size], edit pool)
     else return false
@@ -193,17 +193,17 @@ simd fn sift(
   starts: [u32],
   size: Size,
   cap: Int,
-  edit peaks: [Row],
+  edit peaks: [Levels],
   edit passed: [u32],
 ) -> Size? {
   require 1 <= cap <= max_cap, block_size <= scores.size < 1 << 31, peaks.size == starts.size
 
   for n, start in starts { peaks[n] = peaks_of(scores[start..start + size]) }
-  for edit row in peaks { row = network.sorted_scores(row) }
+  for edit row in peaks { row = network.sorted_row(row) }
 
   var count: Size = 0
   for n, start in starts {
-    (floor, end) = (peaks[n][cap - 1], start + size)
+    (floor, end) = (F32.from_ordered_bits(peaks[n][cap - 1]), start + size)
     var at = Int(start)
     while at < end {
       if count + block_size > passed.size { return none }
@@ -223,7 +223,7 @@ simd fn sift(
 }
 
 // It leaves out a last row that isn't whole, and any NaN.
-inline fn peaks_of(scores: [F32]) -> Row {
+inline fn peaks_of(scores: [F32]) -> Levels {
   var peaks = [-F32.infinity(); lanes], at: Size = 0
   while at + lanes <= scores.size {
     row = load<F32, lanes>(scores, at)
@@ -234,5 +234,7 @@ inline fn peaks_of(scores: [F32]) -> Row {
     at += lanes
   }
 
-  peaks
+  var levels = [u32(0); lanes]
+  for k in 0..lanes { levels[k] = level_of(peaks[k]) }
+  levels
 }

@@ -1,29 +1,38 @@
 // Sorting networks, which put keys in descending order without branching on them.
 //
-// A block of 16 rows is sorted in registers, and the blocks are then joined by bitonic merges.
-// Every comparison moves the greater key toward the front, so a network for a power of two also
-// serves a shorter list, by leaving out the comparisons that reach past its end.
+// A row is 64 bytes of keys. A block of 16 rows is sorted in registers, and the blocks are then
+// joined by bitonic merges. Every comparison moves the greater key toward the front, so a network
+// for a power of two also serves a shorter list, by leaving out the comparisons that reach past its
+// end.
 
 import ./keys { SortKey, no_key }
 import ./rows { load, store }
 
-const row_size = 8
 const block_rows = 16
-const block_size = row_size * block_rows
-
-type Row = [SortKey; row_size]
-type Block = [Row; block_rows]
 
 // Sorts the keys, greatest first. None of them may be less than `no_key`.
-pub fn sort(edit keys: List<SortKey>) {
-  count = keys.size
-  keys.grow_to(count.round_up(block_size), no_key)
-  sort_blocks(edit keys)
+pub fn sort(edit keys: List<SortKey>) { sort_padded<SortKey, 8>(edit keys, no_key) }
 
-  var run = block_size
+// Does the same for 32-bit keys, in about half the time.
+pub fn sort_short(edit keys: List<u32>) { sort_padded<u32, 16>(edit keys, 0) }
+
+// Sorts one row, greatest first.
+pub inline fn sorted_row(row: [u32; 16]) -> [u32; 16] {
+  pairs = exchange(row, 1)
+  fours = finish_row(exchange(pairs, 3), 1)
+  eights = finish_row(exchange(fours, 7), 2)
+  finish_row(exchange(eights, 15), 4)
+}
+
+fn sort_padded<T: Number + Plain + Ordered, lanes>(edit keys: List<T>, least: T) {
+  count = keys.size
+  keys.grow_to(count.round_up(lanes * block_rows), least)
+  sort_blocks<T, lanes>(edit keys)
+
+  var run = lanes * block_rows
   while run < keys.size {
     for start in 0..keys.size - run by 2 * run {
-      merge_runs(edit keys[start..min(start + 2 * run, keys.size)], run)
+      merge_runs<T, lanes>(edit keys[start..min(start + 2 * run, keys.size)], run)
     }
 
     run *= 2
@@ -32,76 +41,47 @@ pub fn sort(edit keys: List<SortKey>) {
   keys.truncate(count)
 }
 
-// Sorts a row of scores, greatest first. None of them may be NaN.
-pub inline fn sorted_scores(row: [F32; 16]) -> [F32; 16] {
-  fours = exchange_scores<1>(exchange_scores<3>(exchange_scores<1>(row)))
-  eights = exchange_scores<1>(exchange_scores<2>(exchange_scores<7>(fours)))
-  exchange_scores<1>(exchange_scores<2>(exchange_scores<4>(exchange_scores<15>(eights))))
-}
-
-inline fn exchange_scores<flip>(row: [F32; 16]) -> [F32; 16] {
-  var partners = row, high = row, low = row, out = row
-  for k in 0..16 { partners[k] = row[k ^ flip] }
-  for k in 0..16 {
-    high[k] = if row[k] > partners[k] { row[k] } else { partners[k] }
-  }
-
-  for k in 0..16 {
-    low[k] = if row[k] < partners[k] { row[k] } else { partners[k] }
-  }
-
-  for k in 0..16 {
-    out[k] = if k < (k ^ flip) { high[k] } else { low[k] }
-  }
-
-  out
-}
-
 // Sorts each block by itself. Comparing two rows takes no shuffle, so it sorts down the columns,
 // which needs the fewest comparisons within a row, and transposes the result.
-simd fn sort_blocks(edit keys: [SortKey]) {
+simd fn sort_blocks<T: Number + Plain + Ordered, lanes>(edit keys: [T]) {
   var at: Size = 0
-  while at + block_size <= keys.size {
-    edit these = keys[at..at + block_size]
-    var block = load_block(these)
-    sort_columns(edit block)
+  while at + lanes * block_rows <= keys.size {
+    edit these = keys[at..at + lanes * block_rows]
+    var block = load_block<T, lanes>(these)
+    for n in 0..63 {
+      order_rows(edit block, column_network[n].0, column_network[n].1)
+    }
 
-    mirror_columns<1>(edit block)
-    finish_columns(edit block)
-
-    mirror_columns<3>(edit block)
-    for r in 0..block_rows { block[r] = exchange<1>(block[r]) }
-    finish_columns(edit block)
-
-    mirror_columns<7>(edit block)
-    for r in 0..block_rows { block[r] = exchange<1>(exchange<2>(block[r])) }
-    finish_columns(edit block)
+    merge_columns(edit block, 1)
+    merge_columns(edit block, 2)
+    merge_columns(edit block, 4)
+    if lanes == 16 { merge_columns(edit block, 8) }
 
     store_block(edit these, interleave(interleave(interleave(interleave(block)))))
-    at += block_size
+    at += lanes * block_rows
   }
 }
 
 // Merges the sorted runs keys[..run] and keys[run..].
-simd fn merge_runs(edit keys: [SortKey], run: Size) {
-  require run.is_power_of_two(), block_size <= run < keys.size <= 2 * run
-  require keys.size % block_size == 0
+simd fn merge_runs<T: Number + Plain + Ordered, lanes>(edit keys: [T], run: Size) {
+  require run.is_power_of_two(), lanes * block_rows <= run < keys.size <= 2 * run
+  require keys.size % (lanes * block_rows) == 0
 
   // Comparing each key with its mirror image leaves the greater keys in the first run, and each run
   // bitonic: it only changes direction once.
-  for offset in 0..keys.size - run by row_size {
-    (front, back) = (run - row_size - offset, run + offset)
-    (a, b) = (load<SortKey, row_size>(keys, front), flipped<7>(load<SortKey, row_size>(keys, back)))
+  for offset in 0..keys.size - run by lanes {
+    (front, back) = (run - lanes - offset, run + offset)
+    (a, b) = (load<T, lanes>(keys, front), flipped(load<T, lanes>(keys, back), lanes - 1))
     store(edit keys, front, greater(a, b))
-    store(edit keys, back, flipped<7>(lesser(a, b)))
+    store(edit keys, back, flipped(lesser(a, b), lanes - 1))
   }
 
   // Each of these passes splits the bitonic parts into bitonic halves, the greater keys first.
   var gap = run / 2
-  while gap >= block_size {
+  while gap >= lanes * block_rows {
     for start in 0..keys.size - gap by 2 * gap {
-      for at in start..min(start + gap, keys.size - gap) by row_size {
-        (a, b) = (load<SortKey, row_size>(keys, at), load<SortKey, row_size>(keys, at + gap))
+      for at in start..min(start + gap, keys.size - gap) by lanes {
+        (a, b) = (load<T, lanes>(keys, at), load<T, lanes>(keys, at + gap))
         store(edit keys, at, greater(a, b))
         store(edit keys, at + gap, lesser(a, b))
       }
@@ -110,11 +90,11 @@ simd fn merge_runs(edit keys: [SortKey], run: Size) {
     gap /= 2
   }
 
-  for at in 0..keys.size by block_size {
-    edit these = keys[at..at + block_size]
-    var block = load_block(these)
+  for at in 0..keys.size by lanes * block_rows {
+    edit these = keys[at..at + lanes * block_rows]
+    var block = load_block<T, lanes>(these)
     finish_columns(edit block)
-    for r in 0..block_rows { block[r] = exchange<1>(exchange<2>(exchange<4>(block[r]))) }
+    for r in 0..block_rows { block[r] = finish_row(block[r], lanes / 2) }
     store_block(edit these, block)
   }
 }
@@ -143,48 +123,71 @@ fn list_column_network() -> [(Int, Int); 63] {
   pairs
 }
 
-inline fn sort_columns(edit block: Block) {
-  for n in 0..63 {
-    order_rows(edit block, column_network[n].0, column_network[n].1)
+// Merges the sorted runs of a block in pairs, where a run goes down `width` columns in turn.
+inline fn merge_columns<T: Number + Plain + Ordered, lanes>(
+  edit block: [[T; lanes]; block_rows],
+  width: Int,
+) {
+  flip = 2 * width - 1
+  for r in 0..block_rows / 2 {
+    (a, b) = (block[r], block[block_rows - 1 - r])
+    block[r] = finish_row(compare(a, flipped(b, flip), flip), width / 2)
+    block[block_rows - 1 - r] = finish_row(compare(b, flipped(a, flip), flip), width / 2)
   }
+
+  finish_columns(edit block)
 }
 
 // Sorts columns that are bitonic.
-inline fn finish_columns(edit block: Block) {
-  split_columns<8>(edit block)
-  split_columns<4>(edit block)
-  split_columns<2>(edit block)
-  split_columns<1>(edit block)
+inline fn finish_columns<T: Number + Plain + Ordered, lanes>(edit block: [[T; lanes]; block_rows]) {
+  split_columns(edit block, 8)
+  split_columns(edit block, 4)
+  split_columns(edit block, 2)
+  split_columns(edit block, 1)
 }
 
-inline fn split_columns<gap>(edit block: Block) {
+inline fn split_columns<T: Number + Plain + Ordered, lanes>(
+  edit block: [[T; lanes]; block_rows],
+  gap: Int,
+) {
   for r in 0..block_rows {
     if r & gap == 0 { order_rows(edit block, r, r ^ gap) }
   }
 }
 
-inline fn order_rows(edit block: Block, first: Int, second: Int) {
+inline fn order_rows<T: Number + Plain + Ordered, lanes>(
+  edit block: [[T; lanes]; block_rows],
+  first: Int,
+  second: Int,
+) {
   (a, b) = (block[first], block[second])
   block[first] = greater(a, b)
   block[second] = lesser(a, b)
 }
 
-// Compares each column k with column k ^ flip upside down, and gives the first the greater keys.
-inline fn mirror_columns<flip>(edit block: Block) {
-  for r in 0..block_rows / 2 {
-    (a, b) = (block[r], block[block_rows - 1 - r])
-    block[r] = compare<flip>(a, flipped<flip>(b))
-    block[block_rows - 1 - r] = compare<flip>(b, flipped<flip>(a))
-  }
+// Sorts each bitonic group of `2 * gap` lanes.
+inline fn finish_row<T: Number + Plain + Ordered, lanes>(row: [T; lanes], gap: Int) -> [T; lanes] {
+  var out = row
+  if gap >= 8 { out = exchange(out, 8) }
+  if gap >= 4 { out = exchange(out, 4) }
+  if gap >= 2 { out = exchange(out, 2) }
+  if gap >= 1 { out = exchange(out, 1) }
+  out
 }
 
 // One layer of a network. It compares each lane k with lane k ^ flip.
-inline fn exchange<flip>(row: Row) -> Row { compare<flip>(row, flipped<flip>(row)) }
+inline fn exchange<T: Number + Plain + Ordered, lanes>(row: [T; lanes], flip: Int) -> [T; lanes] {
+  compare(row, flipped(row, flip), flip)
+}
 
-inline fn compare<flip>(row: Row, partners: Row) -> Row {
+inline fn compare<T: Number + Plain + Ordered, lanes>(
+  row: [T; lanes],
+  partners: [T; lanes],
+  flip: Int,
+) -> [T; lanes] {
   (high, low) = (greater(row, partners), lesser(row, partners))
-  var out = [no_key; row_size]
-  for k in 0..row_size {
+  var out = row
+  for k in 0..lanes {
     out[k] = if k < (k ^ flip) { high[k] } else { low[k] }
   }
 
@@ -192,46 +195,51 @@ inline fn compare<flip>(row: Row, partners: Row) -> Row {
 }
 
 // A perfect shuffle of the block's keys. Four of them turn its columns into runs.
-inline fn interleave(block: Block) -> Block {
-  var out = [[no_key; row_size]; block_rows]
+inline fn interleave<T: Number + Plain + Ordered, lanes>(
+  block: [[T; lanes]; block_rows],
+) -> [[T; lanes]; block_rows] {
+  var out = block
   for r in 0..block_rows {
     (a, b) = (block[r / 2], block[r / 2 + block_rows / 2])
-    for k in 0..row_size {
-      out[r][k] = if k % 2 == 0 { a[r % 2 * 4 + k / 2] } else { b[r % 2 * 4 + k / 2] }
+    for k in 0..lanes {
+      out[r][k] = if k % 2 == 0 { a[(r % 2 * lanes + k) / 2] } else { b[(r % 2 * lanes + k) / 2] }
     }
   }
 
   out
 }
 
-inline fn flipped<flip>(row: Row) -> Row {
-  var out = [no_key; row_size]
-  for k in 0..row_size { out[k] = row[k ^ flip] }
+inline fn flipped<T: Number + Plain + Ordered, lanes>(row: [T; lanes], flip: Int) -> [T; lanes] {
+  var out = row
+  for k in 0..lanes { out[k] = row[k ^ flip] }
   out
 }
 
-inline fn greater(a: Row, b: Row) -> Row {
-  var out = [no_key; row_size]
-  for k in 0..row_size { out[k] = max(a[k], b[k]) }
+inline fn greater<T: Number + Plain + Ordered, lanes>(a: [T; lanes], b: [T; lanes]) -> [T; lanes] {
+  var out = a
+  for k in 0..lanes { out[k] = max(a[k], b[k]) }
   out
 }
 
-inline fn lesser(a: Row, b: Row) -> Row {
-  var out = [no_key; row_size]
-  for k in 0..row_size { out[k] = min(a[k], b[k]) }
+inline fn lesser<T: Number + Plain + Ordered, lanes>(a: [T; lanes], b: [T; lanes]) -> [T; lanes] {
+  var out = a
+  for k in 0..lanes { out[k] = min(a[k], b[k]) }
   out
 }
 
-inline fn load_block(keys: [SortKey]) -> Block {
-  require keys.size == block_size
+inline fn load_block<T: Number + Plain + Ordered, lanes>(keys: [T]) -> [[T; lanes]; block_rows] {
+  require keys.size == lanes * block_rows
 
-  var block = [[no_key; row_size]; block_rows]
-  for r in 0..block_rows { block[r] = load<SortKey, row_size>(keys, r * row_size) }
+  var block = [load<T, lanes>(keys, 0); block_rows]
+  for r in 0..block_rows { block[r] = load<T, lanes>(keys, r * lanes) }
   block
 }
 
-inline fn store_block(edit keys: [SortKey], block: Block) {
-  require keys.size == block_size
+inline fn store_block<T: Number + Plain + Ordered, lanes>(
+  edit keys: [T],
+  block: [[T; lanes]; block_rows],
+) {
+  require keys.size == lanes * block_rows
 
-  for r in 0..block_rows { store(edit keys, r * row_size, block[r]) }
+  for r in 0..block_rows { store(edit keys, r * lanes, block[r]) }
 }

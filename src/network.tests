@@ -1,5 +1,7 @@
-import arrays
 import random
+
+const row_size = 8
+const block_size = row_size * block_rows
 
 fn plainly_sorted(keys: [SortKey]) -> List<SortKey> { keys.sorted_by(key => -key) }
 
@@ -32,7 +34,7 @@ test "sort works at every size up to 300, and around larger powers of two" {
 fn merged(first: [SortKey], second: [SortKey]) -> List<SortKey> {
   var keys = copy first
   keys.extend(second)
-  merge_runs(edit keys, first.size)
+  merge_runs<SortKey, row_size>(edit keys, first.size)
   keys
 }
 
@@ -60,7 +62,7 @@ test "a column is sorted, whichever of its rows are high" {
 test "a block is sorted, however many of each column are high" (highs: [u8; row_size]) {
   var keys = List.filled_by(block_size, at => 1 + Int(at / row_size < highs[at % row_size] % 17))
   expected = plainly_sorted(keys)
-  sort_blocks(edit keys)
+  sort_blocks<SortKey, row_size>(edit keys)
   expect keys == expected
 }
 
@@ -70,7 +72,15 @@ test "runs of two blocks and one are merged, however many of each are high" (a: 
   expect keys == two_valued(first + second, 3 * block_size)
 }
 
-test "a row of scores is sorted" (numbers: [i8; 16]) {
-  row = arrays.map(numbers, n => F32(n))
-  expect sorted_scores(row)[..] == row.sorted_by(score => -score)[..]
+test "a row is sorted" (row: [u32; 16]) {
+  expect sorted_row(row)[..] == row.sorted().reversed()[..]
+}
+
+test "short keys are sorted at sizes around each number of blocks" {
+  var rng = random.new(3)
+  size = each(0, 1, 17, 255, 256, 257, 512, 700, 1024, 1025, 2300)
+  var keys = List.filled_by(size, _ => u32(rng.below(1 << 32)))
+  expected = keys.sorted().reversed()
+  sort_short(edit keys)
+  expect keys == expected
 }

@@ -8,28 +8,41 @@
 // So a scan finds the best candidate of every state whose best reaches the last cutoff, and nothing
 // else. Once sorted, those are an opening part of the plain ranking, and the cap is applied to them
 // only then. If they don't fill the beam, the scan is repeated from a lower floor.
+//
+// Two shapes of step have shortcuts, in families.stet and packed.stet. Each checks that the step
+// has its shape, and otherwise leaves it to the scan, which also reports any invalid candidate.
 
+import hint
 import ./families { Families }
 import ./forecast { Forecast }
-import ./keys { SortKey, arrival_of, no_key, score_of, score_to_beat }
+import ./keys { SortKey, arrival_of, score_to_beat }
 import ./network
+import ./packed { Packer }
+import ./rows { resize }
 import ./sieve { Candidates, Invalid }
 import ./states { Merger }
 
-// A shortcut that didn't fit a step isn't tried for this many more.
-const steps_of_rest = 15
+// Packing pays if a step has this many candidates, and this share of them reach the floor.
+const min_count_to_pack = 1024
+const min_share_to_pack = 0.2
+
+// After a shortcut doesn't fit, it's passed over this many times.
+const rest_after_misfit = 15
 
 // What carries over from one step to the next only affects the speed.
 pub type Pruner {
-  // The keys that the last `select` chose, best first.
-  pub readonly leaders: List<SortKey> = [],
+  // The arrivals that the last `select` chose, best first.
+  pub readonly ranked: List<u32> = [],
   forecast: Forecast,
   // How many leaders the cap turned away in the last step.
   turned_away: Size = 0,
-  rest_left: Size = 0,
-  merger: Merger = Merger.new(),
   families: Families = Families.new(),
+  families_rest: Size = 0,
+  packer: Packer = Packer.new(),
+  packer_rest: Size = 0,
+  merger: Merger = Merger.new(),
   pool: List<u32> = [],
+  leaders: List<SortKey> = [],
   child_counts: List<u32> = [],
 }
 
@@ -38,49 +51,19 @@ pub fn Pruner.new(width: Int) -> Pruner { Pruner { forecast: Forecast.new(width)
 // Chooses the survivors, or fails on the first candidate that's invalid.
 pub fn Pruner.select(edit self, candidates: Candidates, width: Int, cap: Int) fails Invalid {
   require width > 0, cap > 0, candidates.scores.size > 0
-  tested claim if succeeds { @leaders.size <= width }
+  tested claim if succeeds { @ranked.size <= width }
 
   most = min(width, candidates.scores.size)
-  if not @try_families(candidates, most, cap) { @search(candidates, most, cap) }
-}
-
-fn Pruner.try_families(edit self, candidates: Candidates, width: Size, cap: Int) -> Bool {
-  tested claim if result { @leaders.size <= width }
-
-  if cap >= width or not families.may_fit(candidates, cap) or @is_resting() { return false }
-  if not @families.find_best(candidates, cap, edit @pool, edit @leaders) {
-    @rest_left = steps_of_rest
-    return false
-  }
-
-  network.sort(edit @leaders)
-  @apply_limits(candidates, width, cap)
-  true
-}
-
-fn Pruner.is_resting(edit self) -> Bool {
-  if @rest_left == 0 { return false }
-  @rest_left -= 1
-  true
-}
-
-// Scans until the beam is full, or there are no more states.
-fn Pruner.search(edit self, candidates: Candidates, most: Size, cap: Int) fails Invalid {
-  require most > 0
-  tested claim if succeeds { @leaders.size <= most }
+  if cap < most and @try_families(candidates, cap) { return @apply_limits(candidates, most, cap) }
 
   @forecast.take_sample(candidates.scores)
   var wanted = max(@forecast.enough(), F64(most)), growth = 1.5
   var quota = if cap < most { 2 * (most + @turned_away) } else { most }
   loop {
     floor = @forecast.floor_for(wanted)
-    has_risen = @scan(candidates, floor, quota)
-    has_every_state = floor == -F32.infinity() and not has_risen
-    if @leaders.size >= most or has_every_state {
-      if not has_risen { network.sort(edit @leaders) }
-      @apply_limits(candidates, most, cap)
-      if @leaders.size == most or has_every_state { break }
-    }
+    has_risen = not @try_packing(candidates, floor, wanted) and @scan(candidates, floor, quota)
+    @apply_limits(candidates, most, cap)
+    if @ranked.size == most or (floor == -F32.infinity() and not has_risen) { break }
 
     if has_risen {
       quota *= 4
@@ -90,10 +73,11 @@ fn Pruner.search(edit self, candidates: Candidates, most: Size, cap: Int) fails 
     }
   }
 
-  @forecast.learn(if @leaders.size < most { -F32.infinity() } else { score_of(@leaders[most - 1]) })
+  is_full = @ranked.size == most
+  @forecast.learn(if is_full { candidates.scores[@ranked[most - 1]] } else { -F32.infinity() })
 }
 
-// Finds the leaders, and returns whether the cutoff rose above the floor. If so, they're sorted.
+// Ranks the leaders, and returns whether the cutoff rose above the floor.
 fn Pruner.scan(edit self, candidates: Candidates, floor: F32, quota: Size) -> Bool fails Invalid {
   count = candidates.scores.size
   room = min(8 * quota + 1024, count) + sieve.block_size
@@ -102,7 +86,7 @@ fn Pruner.scan(edit self, candidates: Candidates, floor: F32, quota: Size) -> Bo
   var at: Size = 0, cutoff = floor, has_risen = false
   while at < count {
     held = @leaders.size
-    for place, key in @leaders { @pool[place] = u32(arrival_of(key)) }
+    store_arrivals(@leaders, edit @pool[..held])
     (next, passed) = sieve.sift(candidates, at, cutoff, edit @pool[held..room])
     at = next
     @merger.merge(candidates, edit @pool[..held + passed], edit @leaders)
@@ -114,42 +98,86 @@ fn Pruner.scan(edit self, candidates: Candidates, floor: F32, quota: Size) -> Bo
     }
   }
 
+  if not has_risen { network.sort(edit @leaders) }
+  @rank_leaders()
   has_risen
 }
 
-// Cuts the sorted leaders down to the survivors.
+fn Pruner.try_families(edit self, candidates: Candidates, cap: Int) -> Bool {
+  if not families.may_fit(candidates, cap) or is_resting(edit @families_rest) { return false }
+  if not @families.find_best(candidates, cap, edit @pool, edit @leaders) {
+    @families_rest = rest_after_misfit
+    return false
+  }
+
+  network.sort(edit @leaders)
+  @rank_leaders()
+  true
+}
+
+fn Pruner.try_packing(edit self, candidates: Candidates, floor: F32, wanted: F64) -> Bool {
+  count = candidates.scores.size
+  if count < min_count_to_pack or wanted < min_share_to_pack * F64(count) { return false }
+  if is_resting(edit @packer_rest) { return false }
+  if @packer.rank(candidates, floor, edit @ranked) { return true }
+
+  @packer_rest = rest_after_misfit
+  false
+}
+
+fn is_resting(edit rest: Size) -> Bool {
+  if rest == 0 { return false }
+  rest -= 1
+  true
+}
+
+// The leaders have to be sorted.
+fn Pruner.rank_leaders(edit self) {
+  resize(edit @ranked, @leaders.size, 0)
+  store_arrivals(@leaders, edit @ranked)
+}
+
+simd fn store_arrivals(keys: [SortKey], edit arrivals: [u32]) {
+  require arrivals.size == keys.size
+
+  for at, key in keys { arrivals[at] = u32(arrival_of(key)) }
+}
+
+// Cuts the ranking down to the survivors.
 fn Pruner.apply_limits(edit self, candidates: Candidates, width: Size, cap: Int) {
-  tested claim @leaders.size <= width
+  tested claim @ranked.size <= width
 
   if cap < width {
     @child_counts.clear()
     @child_counts.grow_to(candidates.parent_count, 0)
-    (kept, seen) = apply_cap(edit @leaders, candidates.parents, width, u32(cap), edit @child_counts)
-    @leaders.truncate(kept)
+    (kept, seen) = apply_cap(edit @ranked, candidates.parents, width, u32(cap), edit @child_counts)
+    @ranked.truncate(kept)
     @turned_away = seen - kept
   }
 
-  @leaders.truncate(width)
+  @ranked.truncate(width)
 }
 
-// Moves to the front the first `width` keys that are within their parents' caps. Returns how many
-// there are, and how many it looked at.
+// Moves to the front the first `width` that are within their parents' caps. Returns how many there
+// are, and how many it looked at.
 fn apply_cap(
-  edit keys: [SortKey],
+  edit ranked: [u32],
   parents: [u32],
   width: Size,
   cap: u32,
   edit child_counts: [u32],
 ) -> (Size, Size) {
-  var kept: Size = 0, seen: Size = 0
-  while seen < keys.size and kept < width {
-    key = keys[seen]
-    edit siblings = child_counts[parents[arrival_of(key)]]
-    keys[kept] = key
+  hint.no_inline()
+  var kept: Size = 0
+  for seen in 0..ranked.size {
+    if kept == width { return (kept, seen) }
+
+    arrival = ranked[seen]
+    edit siblings = child_counts[parents[arrival]]
+    ranked[kept] = arrival
     kept += Int(siblings < cap)
     siblings += 1
-    seen += 1
   }
 
-  (kept, seen)
+  (kept, ranked.size)
 }

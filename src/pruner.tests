@@ -1,5 +1,4 @@
 import random
-import ./keys { arrival_of }
 import ../tests/plain
 import ../tests/samples { Parents, Sample, Scores, Shape, States, sample }
 
@@ -7,7 +6,7 @@ fn Pruner.arrivals(edit self, step: Sample, parent_count: Int, width: Int, cap: 
   Sample { scores, states, parents } = step
   candidates = Candidates { scores, states, parents, parent_count: u32(parent_count) }
   @select(candidates, width, cap else width)
-  @leaders.map(key => Int(arrival_of(key)))
+  @ranked.map(arrival => Int(arrival))
 }
 
 fn Pruner.check(edit self, step: Sample, parent_count: Int, width: Int, cap: Int?) {
