@@ -182,13 +182,15 @@ simd fn pack(
   Candidates { scores, states, .. } = candidates
   (end, factor) = (min(start + batch_size, scores.size), multiplier <<% layout.key_bits)
   var count: Size = 0, lows = [u64.max_value(); 8], highs = [u64(0); 8]
-  for next in start..end by 16 {
-    // The last row may begin early, and then leaves out the lanes that were in the one before.
-    at = min(next, end - 16)
-    row = load<F32, 16>(scores, at)
-    mask = masks.bitmask_x16(k => row[k] >= floor) & (u16.max_value() <<% (next - at))
 
-    // The lanes that are left out may wrap.
+  // A candidate that's in two rows only gives its slot the same word again.
+  first = min(start, end - 16)
+  each_row<16>(end - first, offset => {
+    at = first + offset
+    row = load<F32, 16>(scores, at)
+    mask = masks.bitmask_x16(k => row[k] >= floor)
+
+    // The lanes below the floor may wrap.
     first_arrival = layout.last_arrival() -% u32(at)
     var short_keys = [u32(0); 16]
     for k in 0..16 {
@@ -210,7 +212,7 @@ simd fn pack(
         u8.wrap(mask >> (8 * half)),
       )
     }
-  }
+  })
 
   var low = u64.max_value(), high: u64 = 0
   for k in 0..8 {

@@ -8,6 +8,7 @@
 // differ, the least of them is how many steps all the survivors share. Once they're all the same, a
 // new guide is chosen.
 
+import hint
 import masks
 import ./compaction
 import ./rows { resize }
@@ -24,8 +25,9 @@ pub data Survivor {
 
 const blank = Survivor { score: 0.0, state: 0, parent: 0, arrival: 0 }
 
-// Sweeping less often takes less time, but more memory.
-const steps_per_sweep = 8
+// Sweeping less often takes less time, but more memory. So a beam is swept every 16 steps, unless
+// that would let more than this many nodes pile up.
+const nodes_per_sweep = 1 << 15
 
 pub type Trail {
   // How many steps have been taken.
@@ -47,6 +49,7 @@ pub type Trail {
   live_bounds: List<Size> = [],
   marks: List<u8> = [],
   moved_to: List<u32> = [],
+  former_moved_to: List<u32> = [],
 } where settled_count <= guide.size
 
 // Begins with one survivor, which isn't a step of any path.
@@ -70,19 +73,20 @@ pub inline fn Trail.extend(edit self, count: Size, survivor_at: fn(Int) -> Survi
   resize(edit @shared, count, 0)
   edit nodes = @nodes[start..start + count]
   edit links = @links[start..start + count]
-  edit shared = @shared[..count]
-  former_shared = @former_shared[..]
   for rank in 0..count {
     survivor = survivor_at(rank)
     nodes[rank] = survivor
     links[rank] = survivor.parent
-    shared[rank] = former_shared[survivor.parent]
   }
 
+  inherit(links, @former_shared, edit @shared)
   @bounds.push(start + count)
   @depth += 1
   @settle()
-  if @depth % steps_per_sweep == 0 { @sweep(reach_at(@depth)) }
+
+  // Old rows change slowly, so only every second sweep goes twice as far back, every fourth four
+  // times as far, and so on.
+  if @depth % steps_per_sweep(count) == 0 { @sweep(2 << @depth.trailing_zeros()) }
 }
 
 // Returns the whole path of the survivor with this rank.
@@ -155,6 +159,7 @@ fn Trail.choose_guide(edit self) {
 fn inherit(links: [u32], former: [Int], edit shared: [Int]) {
   require shared.size == links.size
 
+  hint.no_inline()
   for at, link in links { shared[at] = former[link] }
 }
 
@@ -168,10 +173,9 @@ simd fn extremes(numbers: [Int]) -> (Int, Int) {
   (least, most)
 }
 
-// Old rows change slowly, so a sweep goes back only as far as the one before it, every fourth goes
-// four times as far, and so on.
-fn reach_at(depth: Size) -> Size {
-  steps_per_sweep << ((depth / steps_per_sweep).trailing_zeros() / 2 * 2)
+// It's a power of two.
+fn steps_per_sweep(width: Size) -> Size {
+  1 << ((nodes_per_sweep / width).clamp(2, 16).bit_width() - 1)
 }
 
 // Removes from the last `reach` rows the nodes that are on no survivor's path.
@@ -187,9 +191,16 @@ fn Trail.sweep(edit self, reach: Size) {
     back = @bounds.size - 2 - row
     live = @live[@live_bounds[back]..@live_bounds[back + 1]]
     from = @bounds[row]
-    move_row(edit @nodes[to..], edit @links[to..], from - to, live)
-    if row > first_row { relink(edit @links[to..to + live.size], @moved_to) }
-    for position, former in live { @moved_to[former] = u32(position) }
+    swap(edit @moved_to, edit @former_moved_to)
+    edit nodes = @nodes[to..@bounds[row + 1]]
+    edit links = @links[to..@bounds[row + 1]]
+    if row == first_row {
+      move_row(edit nodes, edit links, from - to, live, edit @moved_to, link => link)
+    } else {
+      former = @former_moved_to[..]
+      move_row(edit nodes, edit links, from - to, live, edit @moved_to, link => former[link])
+    }
+
     @bounds[row] = to
     to += live.size
   }
@@ -198,17 +209,26 @@ fn Trail.sweep(edit self, reach: Size) {
   @bounds.remove_range(first_kept, first_row)
 }
 
-fn move_row(edit nodes: [Survivor], edit links: [u32], from: Size, live: [u32]) {
-  require links.size == nodes.size, live.size <= nodes.size
+fn move_row(
+  edit nodes: [Survivor],
+  edit links: [u32],
+  from: Size,
+  live: [u32],
+  edit moved_to: [u32],
+  relink: fn(u32) -> u32,
+) {
+  require links.size == nodes.size,
+    live.size <= nodes.size,
+    from <= nodes.size,
+    moved_to.size >= nodes.size - from,
+    live.size < 1 << 32
 
+  hint.no_inline()
   for to, position in live {
     nodes[to] = nodes[from + position]
-    links[to] = links[from + position]
+    links[to] = relink(links[from + position])
+    moved_to[position] = u32(to)
   }
-}
-
-fn relink(edit links: [u32], moved_to: [u32]) {
-  for edit link in links { link = moved_to[link] }
 }
 
 // Lists the positions of the nodes that are on some survivor's path, a row at a time, from the beam
@@ -221,6 +241,7 @@ simd fn Trail.find_live(edit self, oldest: Size) {
     size = @start_of(depth + 1) - @start_of(depth)
     @marks.grow_to(size.round_up(64), 0)
     @moved_to.grow_to(size, 0)
+    @former_moved_to.grow_to(size, 0)
     if depth == @depth {
       @marks[..size].fill(1)
     } else {

@@ -76,7 +76,7 @@ test "it agrees with a whole copy of each path in long disputes" {
 test "a long search reuses its nodes" {
   var trail = Trail.new(step(0, 0))
   for _ in 0..10_000 { trail.add([step(0, 1), step(0, 2), step(0, 3)]) }
-  expect trail.settled().size == 9_999 and trail.nodes.size <= 3 * (steps_per_sweep + 1)
+  expect trail.settled().size == 9_999 and trail.nodes.size <= 3 * (steps_per_sweep(3) + 1)
 }
 
 test "a dispute of 100,000 steps is settled by one" {
@@ -88,3 +88,15 @@ test "a dispute of 100,000 steps is settled by one" {
   trail.add([step(1, 2)])
   expect states_of(trail.settled()) == List.filled(100_001, u64(2))
 }
+
+test "a long dispute keeps few more nodes than are on its paths" {
+  var trail = Trail.new(step(0, 0))
+  trail.add([step(0, 0), step(0, 1)])
+  for _ in 0..3000 {
+    trail.add([step(0, 0), step(1, 1), step(0, 2), step(1, 3), step(0, 4)])
+  }
+
+  expect trail.settled().is_empty() and trail.nodes.size <= 2 * 3000 + 100
+}
+
+expect [1, 2048, 2049, 8192, 1 << 30].map(width => steps_per_sweep(width)) == [16, 16, 8, 4, 2]
