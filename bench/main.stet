@@ -20,6 +20,14 @@ type Kind =
   | rising
   // Each parent's candidates all beat those of the next parent.
   | tiered
+  // The same as `grid`, with costs that are whole numbers.
+  | whole_grid
+  // A state is the last two letters, and a parent's lead is the same for all of them.
+  | pairs
+  // Every score is the same.
+  | level
+  // The same as `tiered`, with states that don't count up, so that no shortcut fits.
+  | scrambled
 
 data Search { name: Text, kind: Kind, width: Int, children: Int, steps: Int, cap: Int? = none }
 
@@ -36,6 +44,20 @@ const searches: List<Search> = [
   Search { name: "wide", kind: :text, width: 100_000, children: 20, steps: 7 },
   Search { name: "rising", kind: :rising, width: 100, children: 1000, steps: 30 },
   Search { name: "tiered, cap 2", kind: :tiered, width: 100, children: 1000, steps: 30, cap: 2 },
+  Search { name: "whole costs", kind: :whole_grid, width: 1000, children: 9, steps: 300 },
+  Search { name: "whole, cap 2", kind: :whole_grid, width: 1000, children: 9, steps: 300, cap: 2 },
+  Search { name: "pairs, cap 3", kind: :pairs, width: 100, children: 50, steps: 300, cap: 3 },
+  Search { name: "tiny", kind: :text, width: 2, children: 2, steps: 50_000 },
+  Search { name: "ties", kind: :level, width: 100, children: 1000, steps: 30 },
+  Search { name: "ties, cap 2", kind: :level, width: 100, children: 1000, steps: 30, cap: 2 },
+  Search {
+    name: "scrambled, cap 2",
+    kind: :scrambled,
+    width: 100,
+    children: 1000,
+    steps: 30,
+    cap: 2,
+  },
 ]
 
 data Step { scores: List<F32> = [], states: List<u64> = [], parents: List<u32> = [] }
@@ -44,6 +66,10 @@ fn Step.fill(edit self, search: Search, survivors: [Survivor], edit rng: random.
   @scores.clear()
   @states.clear()
   @parents.clear()
+  fits = List.filled_by(
+    if search.kind is :pairs { search.children } else { 0 },
+    _ => F32(-9.0 * rng.float()),
+  )
   for rank, parent in survivors {
     for child in 0..search.children {
       own_state = parent.state *% 1_000_003 +% u64(child)
@@ -53,6 +79,10 @@ fn Step.fill(edit self, search: Search, survivors: [Survivor], edit rng: random.
         :dense => (parent.score - F32(10.0 * rng.float()), u64(child))
         :rising => (F32(@scores.size), own_state)
         :tiered => (F32(rng.float() - F64(rank)), own_state)
+        :whole_grid => (parent.score - F32(1 + rng.below(9)), neighbor(parent.state, child))
+        :pairs => (parent.score + fits[child], parent.state % 50 * 50 + u64(child))
+        :level => (F32(0), own_state)
+        :scrambled => (F32(rng.float() - F64(rank)), own_state.rotate_left(40))
       }
 
       @scores.push(score)
@@ -97,7 +127,7 @@ fn run(search: Search) -> Bool {
 }
 
 fn print_row(name: Str, cells: [Text]) {
-  Console.print(name.pad_end(16) + cells.map(cell => cell.pad_start(12)).join(""))
+  Console.print(name.pad_end(18) + cells.map(cell => cell.pad_start(12)).join(""))
 }
 
 fn main() -> u8 {

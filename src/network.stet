@@ -17,15 +17,25 @@ pub fn sort(edit keys: List<SortKey>) { sort_padded<SortKey, 8>(edit keys, no_ke
 pub fn sort_short(edit keys: List<u32>) { sort_padded<u32, 16>(edit keys, 0) }
 
 // Sorts one row, greatest first.
-pub inline fn sorted_row(row: [u32; 16]) -> [u32; 16] {
+pub inline fn sorted_row<T: Number + Plain + Ordered, lanes>(row: [T; lanes]) -> [T; lanes] {
   pairs = exchange(row, 1)
   fours = finish_row(exchange(pairs, 3), 1)
   eights = finish_row(exchange(fours, 7), 2)
-  finish_row(exchange(eights, 15), 4)
+  if lanes == 8 { eights } else { finish_row(exchange(eights, lanes - 1), 4) }
+}
+
+simd fn sort_one_row<T: Number + Plain + Ordered, lanes>(edit keys: [T]) {
+  store(edit keys, 0, sorted_row(load<T, lanes>(keys, 0)))
 }
 
 fn sort_padded<T: Number + Plain + Ordered, lanes>(edit keys: List<T>, least: T) {
   count = keys.size
+  if count <= lanes {
+    keys.grow_to(lanes, least)
+    sort_one_row<T, lanes>(edit keys)
+    return keys.truncate(count)
+  }
+
   keys.grow_to(count.round_up(lanes * block_rows), least)
   sort_blocks<T, lanes>(edit keys)
 

@@ -26,6 +26,9 @@ import ./states { Merger }
 const min_count_to_pack = 1024
 const min_share_to_pack = 0.2
 
+// Its cutoff never rises, so it's not for a step with more candidates than this for each survivor.
+const max_ratio_to_pack = 32
+
 // After a shortcut doesn't fit, it's passed over this many times.
 const rest_after_misfit = 15
 
@@ -61,7 +64,8 @@ pub fn Pruner.select(edit self, candidates: Candidates, width: Int, cap: Int) fa
   var quota = if cap < most { 2 * (most + @turned_away) } else { most }
   loop {
     floor = @forecast.floor_for(wanted)
-    has_risen = not @try_packing(candidates, floor, wanted) and @scan(candidates, floor, quota)
+    is_packed = is_worth_packing(candidates.scores.size, wanted, most) and @try_packing(candidates, floor)
+    has_risen = not is_packed and @scan(candidates, floor, quota)
     @apply_limits(candidates, most, cap)
     if @ranked.size == most or (floor == -F32.infinity() and not has_risen) { break }
 
@@ -115,9 +119,11 @@ fn Pruner.try_families(edit self, candidates: Candidates, cap: Int) -> Bool {
   true
 }
 
-fn Pruner.try_packing(edit self, candidates: Candidates, floor: F32, wanted: F64) -> Bool {
-  count = candidates.scores.size
-  if count < min_count_to_pack or wanted < min_share_to_pack * F64(count) { return false }
+fn is_worth_packing(count: Size, wanted: F64, width: Size) -> Bool {
+  min_count_to_pack <= count <= max_ratio_to_pack * width and wanted >= min_share_to_pack * F64(count)
+}
+
+fn Pruner.try_packing(edit self, candidates: Candidates, floor: F32) -> Bool {
   if is_resting(edit @packer_rest) { return false }
   if @packer.rank(candidates, floor, edit @ranked) { return true }
 
