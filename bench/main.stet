@@ -26,8 +26,10 @@ type Kind =
   | pairs
   // Every score is the same.
   | level
-  // The same as `tiered`, with states that don't count up, so that no shortcut fits.
-  | scrambled
+  // The same as `text`, with states that are hashes.
+  | hashed
+  // The same as `tiered`, with the parents' candidates interleaved, so that no shortcut fits.
+  | interleaved
 
 data Search { name: Text, kind: Kind, width: Int, children: Int, steps: Int, cap: Int? = none }
 
@@ -47,12 +49,13 @@ const searches: List<Search> = [
   Search { name: "whole costs", kind: :whole_grid, width: 1000, children: 9, steps: 300 },
   Search { name: "whole, cap 2", kind: :whole_grid, width: 1000, children: 9, steps: 300, cap: 2 },
   Search { name: "pairs, cap 3", kind: :pairs, width: 100, children: 50, steps: 300, cap: 3 },
+  Search { name: "hashed, cap 2", kind: :hashed, width: 16, children: 32_000, steps: 10, cap: 2 },
   Search { name: "tiny", kind: :text, width: 2, children: 2, steps: 50_000 },
   Search { name: "ties", kind: :level, width: 100, children: 1000, steps: 30 },
   Search { name: "ties, cap 2", kind: :level, width: 100, children: 1000, steps: 30, cap: 2 },
   Search {
-    name: "scrambled, cap 2",
-    kind: :scrambled,
+    name: "mixed, cap 2",
+    kind: :interleaved,
     width: 100,
     children: 1000,
     steps: 30,
@@ -70,25 +73,33 @@ fn Step.fill(edit self, search: Search, survivors: [Survivor], edit rng: random.
     if search.kind is :pairs { search.children } else { 0 },
     _ => F32(-9.0 * rng.float()),
   )
-  for rank, parent in survivors {
-    for child in 0..search.children {
-      own_state = parent.state *% 1_000_003 +% u64(child)
-      (score, state) = match search.kind {
-        :text => (parent.score + F32(3.0 * rng.normal()), own_state)
-        :grid => (parent.score - F32(rng.float()), neighbor(parent.state, child))
-        :dense => (parent.score - F32(10.0 * rng.float()), u64(child))
-        :rising => (F32(@scores.size), own_state)
-        :tiered => (F32(rng.float() - F64(rank)), own_state)
-        :whole_grid => (parent.score - F32(1 + rng.below(9)), neighbor(parent.state, child))
-        :pairs => (parent.score + fits[child], parent.state % 50 * 50 + u64(child))
-        :level => (F32(0), own_state)
-        :scrambled => (F32(rng.float() - F64(rank)), own_state.rotate_left(40))
-      }
-
-      @scores.push(score)
-      @states.push(state)
-      @parents.push(u32(rank))
+  for at in 0..survivors.size * search.children {
+    (rank, child) = if search.kind is :interleaved {
+      (at % survivors.size, at / survivors.size)
+    } else {
+      (at / search.children, at % search.children)
     }
+
+    parent = survivors[rank]
+    own_state = parent.state *% 1_000_003 +% u64(child)
+    (score, state) = match search.kind {
+      :text => (parent.score + F32(3.0 * rng.normal()), own_state)
+      :grid => (parent.score - F32(rng.float()), neighbor(parent.state, child))
+      :dense => (parent.score - F32(10.0 * rng.float()), u64(child))
+      :rising => (F32(at), own_state)
+      :tiered | :interleaved => (F32(rng.float() - F64(rank)), own_state)
+      :whole_grid => (parent.score - F32(1 + rng.below(9)), neighbor(parent.state, child))
+      :pairs => {
+        pair = parent.state % 50 * 50 + u64(child)
+        (parent.score + fits[child] - F32(pair * pair % 101) / 16.0, pair)
+      }
+      :level => (F32(0), own_state)
+      :hashed => (parent.score + F32(3.0 * rng.normal()), own_state *% 0x9e37_79b9_7f4a_7c15)
+    }
+
+    @scores.push(score)
+    @states.push(state)
+    @parents.push(u32(rank))
   }
 }
 

@@ -1,14 +1,14 @@
 // A shortcut for a capped step in which each parent has a long run of children, or family.
 //
 // A cap can leave the beam's cutoff very low, or leave the beam short, and then a scan has to merge
-// most of the step. But only a few of each family can survive, and those are easy to find if it's
-// known which children are the best for their states. That's so if the families have one size, the
-// states in each count up, and any two families have either:
+// most of the step. But only a few of each family can survive, and if the families have one size,
+// those are easy to find. That leaves the question of whether they're the best for their states.
+// They are if the states in each family count up, and any two families have either:
 // - no state in common, or
-// - the same states, with the earlier family at least as good for every one.
+// - the same states, with the earlier family at least as good for every one, so that the later one
+//   can be left out.
 //
-// That's what comes of a state that's the last few symbols read. All of it is checked, and a step
-// that doesn't fit is left to the scan.
+// That's what comes of a state that's the last few symbols read, and it's quick to check.
 
 import masks
 import ./compaction
@@ -47,36 +47,50 @@ pub fn may_fit(candidates: Candidates, cap: Int) -> Bool {
     and count % parent_count == 0
 }
 
-// Replaces `best` with keys that are each the best for their state, and include each parent's best
-// `cap` of those. Returns false if the step doesn't fit, or has an invalid candidate.
+// What `find_best` left in its list.
+pub type Found =
+  // Keys that are each the best for their state, and include each parent's best `cap` of those.
+  | merged
+  // Keys that include each parent's best `cap`, whatever their states.
+  | unmerged
+  // Nothing of use, because the step doesn't fit or has an invalid candidate.
+  | nothing
+
 pub fn Families.find_best(
   edit self,
   candidates: Candidates,
   cap: Int,
   edit pool: List<u32>,
   edit best: List<SortKey>,
-) -> Bool {
+) -> Found {
   require may_fit(candidates, cap)
 
   size = candidates.scores.size / candidates.parent_count
   resize(edit @firsts, candidates.parent_count, 0)
-  if not has_families(candidates, size, edit @firsts) { return false }
-  if not @match_families(size) or not are_beaten(candidates.scores, @repeats, size) { return false }
+  counts_up = check_runs(candidates, size, edit @firsts) else return :nothing
+  is_merged = counts_up and @match_families(size) and are_beaten(candidates.scores, @repeats, size)
+  if not is_merged {
+    resize(edit @leading, candidates.parent_count, 0)
+    for family, edit start in @leading { start = u32(family * size) }
+  }
 
   @peaks.grow_to(@leading.size, [0; lanes])
   pool.grow_to(min_family_size * @leading.size + block_size, 0)
   count = sift(candidates.scores, @leading, size, cap, edit @peaks[..@leading.size], edit pool)
-    else return false
+    else return :nothing
 
   resize(edit best, count, no_key)
-  keys.make_keys(candidates.scores, pool[..count], edit best)
+  if not keys.make_keys(candidates.scores, pool[..count], edit best) { return :nothing }
+  if is_merged { :merged } else { :unmerged }
 }
 
-// Says whether each run of `size` candidates has one parent, which is in the beam, and states that
-// count up, perhaps past the greatest and around to 0. It stores each run's first state.
-simd fn has_families(candidates: Candidates, size: Size, edit firsts: [u64]) -> Bool {
+// Returns none unless each run of `size` candidates has one parent, which is in the beam. Otherwise
+// says whether the states in each count up, perhaps past the greatest and around to 0. It stores
+// each run's first state.
+simd fn check_runs(candidates: Candidates, size: Size, edit firsts: [u64]) -> Bool? {
   require size >= lanes
 
+  may_count_up = candidates.states[1] == candidates.states[0] +% 1
   var parent_faults = [u32(0); lanes], state_faults = [u64(0); 8], highest: u32 = 0, start: Size = 0
   for edit first in firsts {
     parents = candidates.parents[start..start + size]
@@ -85,6 +99,7 @@ simd fn has_families(candidates: Candidates, size: Size, edit firsts: [u64]) -> 
     each_row<lanes>(size, at => {
       row = load<u32, lanes>(parents, at)
       for k in 0..lanes { parent_faults[k] |= row[k] ^ parent }
+      if not may_count_up { return }
 
       (low, high) = (load<u64, 8>(states, at), load<u64, 8>(states, at + 8))
       base = first_state +% u64(at)
@@ -98,9 +113,10 @@ simd fn has_families(candidates: Candidates, size: Size, edit firsts: [u64]) -> 
     start += size
   }
 
-  masks.bitmask_x16(k => parent_faults[k] != 0) == 0
-    and state_faults.all(fault => fault == 0)
-    and highest < candidates.parent_count
+  if masks.bitmask_x16(k => parent_faults[k] != 0) != 0 { return none }
+  if highest >= candidates.parent_count { return none }
+
+  may_count_up and compaction.nonzero_lanes(state_faults) == 0
 }
 
 // Divides the families into `leading` and `repeats`. Returns false if two overlap in part, or if

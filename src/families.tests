@@ -21,12 +21,14 @@ fn fitting_step(edit rng: random.Rng, size: Int, lowest: u64) -> Sample {
   step
 }
 
-// Returns whether the step fit. If so, the keys that were found have to give the plain survivors.
-fn fits(step: Sample, cap: Int) -> Bool {
+// Returns what was found, which has to give the plain survivors. If it wasn't merged, those are the
+// ones that there'd be if every state were different.
+fn find(step: Sample, cap: Int) -> Found {
   Sample { scores, states, parents } = step
   candidates = Candidates { scores, states, parents, parent_count: family_count }
   var families = Families.new(), pool = List<u32>(), best = List<SortKey>()
-  if not families.find_best(candidates, cap, edit pool, edit best) { return false }
+  found = families.find_best(candidates, cap, edit pool, edit best)
+  if found is :nothing { return found }
 
   var kept = List<Int>()
   for key in best.sorted_by(key => -key) {
@@ -34,17 +36,18 @@ fn fits(step: Sample, cap: Int) -> Bool {
     if kept.count(other => parents[other] == parents[at]) < cap { kept.push(at) }
   }
 
-  expect kept == plain.survivors(scores, states, parents, scores.size, cap)
-  true
+  as_seen = if found is :merged { states } else { List.filled_by(states.size, at => u64(at)) }
+  expect kept == plain.survivors(scores, as_seen, parents, scores.size, cap)
+  found
 }
 
 test "a step that fits gives the plain version's survivors" (seed: u32) {
   var rng = random.new(seed)
   step = fitting_step(edit rng, rng.between(min_family_size, 140), u64(rng.below(2)) << 63)
-  expect fits(step, rng.between(1, max_cap))
+  expect find(step, rng.between(1, max_cap)) == :merged
 }
 
-test "a step with one thing changed gives the plain survivors, or doesn't fit" (seed: u32) {
+test "a step with one thing changed gives the right keys, or none" (seed: u32) {
   var rng = random.new(seed)
   size = rng.between(min_family_size, 70)
   var step = fitting_step(edit rng, size, 0)
@@ -59,39 +62,40 @@ test "a step with one thing changed gives the plain survivors, or doesn't fit" (
     }
   }
 
-  _ = fits(step, rng.between(1, max_cap))
+  _ = find(step, rng.between(1, max_cap))
 }
 
-test "a step doesn't fit if any one state or parent is out of place, or any score is NaN" {
+test "any one state or parent that's out of place is noticed, and so is any NaN" {
   var rng = random.new(10), step = fitting_step(edit rng, 35, 0)
   at = each(0..step.scores.size)
-  match each(0..3) {
+  fault = each(0..3)
+  match fault {
     0 => step.scores[at] = F32.nan()
     1 => step.states[at] ^= 1 << 63
     else => step.parents[at] ^= 1
   }
 
-  expect not fits(step, 2)
+  expect find(step, 2) == if fault == 1 { Found.unmerged } else { Found.nothing }
 }
 
-test "families that share one state don't fit, even by wrapping around" {
+test "families that share one state aren't taken as merged, even by wrapping around" {
   var rng = random.new(11), step = fitting_step(edit rng, 32, 0)
   for at, edit state in step.states { state = u64(at) }
-  expect fits(step, 2)
+  expect find(step, 2) == :merged
 
   first: u64 = each(159, u64.max_value() - 30, u64.max_value())
   for at, edit state in step.states[160..] { state = first +% u64(at) }
-  expect not fits(step, 2)
+  expect find(step, 2) == :unmerged
 }
 
 test "a parent that isn't in the beam doesn't fit" {
   var rng = random.new(12), step = fitting_step(edit rng, 32, 0)
   step.parents[32..64].fill(family_count)
-  expect not fits(step, 2)
+  expect find(step, 2) == :nothing
 }
 
 test "a step doesn't fit if too many tie" {
   var rng = random.new(13), step = fitting_step(edit rng, 200, 0)
   step.scores.fill(1.0)
-  expect not fits(step, 2)
+  expect find(step, 2) == :nothing
 }

@@ -79,7 +79,8 @@ pub simd fn Packer.rank(
   while spilled > 0 {
     slot_bits = @make_room(spilled)
     total = spilled.round_up(8)
-    @spills[spilled..total].fill(empty)
+    @spills.truncate(spilled)
+    @spills.grow_to(total, empty)
     spilled = 0
     for start in 0..total by batch_size {
       size = min(batch_size, total - start)

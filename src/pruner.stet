@@ -57,14 +57,15 @@ pub fn Pruner.select(edit self, candidates: Candidates, width: Int, cap: Int) fa
   tested claim if succeeds { @ranked.size <= width }
 
   most = min(width, candidates.scores.size)
-  if cap < most and @try_families(candidates, cap) { return @apply_limits(candidates, most, cap) }
+  if cap < most and @try_families(candidates, most, cap) { return }
 
   @forecast.take_sample(candidates.scores)
   var wanted = max(@forecast.enough(), F64(most)), growth = 1.5
   var quota = if cap < most { 2 * (most + @turned_away) } else { most }
   loop {
     floor = @forecast.floor_for(wanted)
-    is_packed = is_worth_packing(candidates.scores.size, wanted, most) and @try_packing(candidates, floor)
+    is_packed =
+      is_worth_packing(candidates.scores.size, wanted, most) and @try_packing(candidates, floor)
     has_risen = not is_packed and @scan(candidates, floor, quota)
     @apply_limits(candidates, most, cap)
     if @ranked.size == most or (floor == -F32.infinity() and not has_risen) { break }
@@ -107,20 +108,30 @@ fn Pruner.scan(edit self, candidates: Candidates, floor: F32, quota: Size) -> Bo
   has_risen
 }
 
-fn Pruner.try_families(edit self, candidates: Candidates, cap: Int) -> Bool {
+// Returns whether it chose the survivors.
+fn Pruner.try_families(edit self, candidates: Candidates, width: Size, cap: Int) -> Bool
+    fails Invalid {
+  tested claim if succeeds and result { @ranked.size <= width }
+
   if not families.may_fit(candidates, cap) or is_resting(edit @families_rest) { return false }
-  if not @families.find_best(candidates, cap, edit @pool, edit @leaders) {
-    @families_rest = rest_after_misfit
-    return false
+
+  found = @families.find_best(candidates, cap, edit @pool, edit @leaders)
+  if found is not :nothing {
+    network.sort(edit @leaders)
+    @rank_leaders()
+    @apply_limits(candidates, width, cap)
+
+    // Merging only removes candidates, so it changes nothing unless it removes one of these.
+    if found is :merged or states.are_all_best(candidates, @ranked, edit @pool) { return true }
   }
 
-  network.sort(edit @leaders)
-  @rank_leaders()
-  true
+  @families_rest = rest_after_misfit
+  false
 }
 
 fn is_worth_packing(count: Size, wanted: F64, width: Size) -> Bool {
-  min_count_to_pack <= count <= max_ratio_to_pack * width and wanted >= min_share_to_pack * F64(count)
+  min_count_to_pack <= count <= max_ratio_to_pack * width
+    and wanted >= min_share_to_pack * F64(count)
 }
 
 fn Pruner.try_packing(edit self, candidates: Candidates, floor: F32) -> Bool {

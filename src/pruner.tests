@@ -78,3 +78,39 @@ test "the first invalid candidate is reported, even among those far below the cu
   step.scores[500] = F32.nan()
   expect pruner.arrivals(step, 7, 3, cap) fails :score_is_nan(500)
 }
+
+// The families' states count up from few or many places, or are scrambled, so that each outcome of
+// that shortcut comes up.
+test "it agrees with the plain version on long families under a cap" (seed: u32, scores: Scores) {
+  var rng = random.new(seed), pruner = Pruner.new(4)
+  (parent_count, size, places) = (rng.between(1, 9), rng.between(32, 80), 1 << rng.below(14))
+  shape = Shape { scores, states: :same_for_each_parent, parents: :grouped }
+  var step = sample(edit rng, shape, parent_count * size, parent_count)
+  turn = 40 * rng.below(2)
+  for family in 0..parent_count {
+    first = u64(rng.below(places))
+    for edit state in step.states.chunk(family, size) { state = (state + first).rotate_left(turn) }
+  }
+
+  pruner.check(step, parent_count, rng.between(2, 30), rng.between(1, 8))
+}
+
+fn check_wide_beams(seed: u32) {
+  var rng = random.new(seed), pruner = Pruner.new(300)
+  for _ in 0..3 {
+    shape = Shape {
+      scores: Scores.all[rng.below(Scores.all.size)],
+      states: States.all[rng.below(States.all.size)],
+      parents: Parents.all[rng.below(Parents.all.size)],
+    }
+
+    step = sample(edit rng, shape, rng.between(1024, 1400), 150)
+    pruner.check(step, 150, rng.between(50, 400), if rng.below(2) == 0 { none } else { 2 })
+  }
+}
+
+test "one pruner agrees with the plain version on wide beams, which may be packed" (seed: u32) {
+  check_wide_beams(seed)
+}
+
+test "a packed step's spills may fill their list" { check_wide_beams(3_953_287_910) }

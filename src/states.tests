@@ -1,5 +1,3 @@
-import ./keys { key_of }
-
 fn Merger.check(edit self, scores: [F32], states: [u64]) {
   var model = Map<u64, SortKey>()
   for at, state in states {
@@ -36,4 +34,13 @@ test "a NaN is reported, wherever it is" {
   var scores = List.filled(40, F32(0)), merger = Merger.new()
   scores[at] = F32.nan()
   expect merger.check(scores, List.filled(40, u64(0))) fails Invalid.score_is_nan(at)
+}
+
+test "a few are all the best for their states unless any one candidate beats one" {
+  var states = List.filled_by(2500, at => u64(at) << 40), pool = List<u32>()
+  (scores, parents) = (List.filled_by(2500, at => F32(-(at / 2))), List.filled(2500, u32(0)))
+  rival = each(0, 3, 1500, 2000, 2001, 2002, 2499)
+  states[rival] = states[2001]
+  candidates = Candidates { scores, states, parents, parent_count: 1 }
+  expect are_all_best(candidates, [3, 700, 2001], edit pool) == (rival >= 2001)
 }
