@@ -63,11 +63,11 @@ pub fn Beam.new(width: Limit, start: u64 = 0, cap: Limit? = none) -> Beam {
 // A step that's refused changes nothing.
 pub fn Beam.advance(edit self, scores: [F32], states: [u64], parents: [u32]) fails Refusal {
   // What was settled stays settled, and a refusal leaves every path as it was.
-  tested claim begins_with(@settled(), (old self).settled())
-  tested claim if fails { identical(@trail, old @trail) }
+  claim begins_with(@settled(), (old self).settled())
+  claim if fails { identical(@trail, old @trail) }
   claim @width == old @width and @cap == old @cap
 
-  tested claim if succeeds { @survivors().size <= @width }
+  claim if succeeds { @survivors().size <= @width }
 
   tested claim succeeds == is_valid_step(scores, states, parents, (old self).survivors().size)
   tested claim if succeeds {
@@ -113,22 +113,22 @@ pub fn Beam.unsettled(self, rank: Int) -> List<Survivor>? {
 // Returns the whole path of the survivor with this rank, from the first step to the survivor
 // itself, or none if there's no such survivor.
 pub fn Beam.path(self, rank: Int) -> List<Survivor>? {
-  tested claim (result is not none) == (0 <= rank < @survivors().size)
-  tested claim if result is some(steps) { begins_with(steps, @settled()) }
+  claim (result is not none) == (0 <= rank < @survivors().size)
+  claim if result is some(steps) { begins_with(steps, @settled()) }
 
   if 0 <= rank < @survivors().size { @trail.path(rank) } else { none }
 }
 
 // Returns the whole path of the best survivor.
 pub fn Beam.best_path(self) -> List<Survivor> {
-  tested claim begins_with(result, @settled())
+  claim begins_with(result, @settled())
 
   @trail.path(0)
 }
 
 // Returns the whole paths of the best `count` survivors, or of all of them if there are fewer.
 pub fn Beam.best_paths(self, count: Size) -> List<List<Survivor>> {
-  tested claim every steps in result { begins_with(steps, @settled()) }
+  claim every steps in result { begins_with(steps, @settled()) }
 
   List.filled_by(min(count, @survivors().size), rank => @trail.path(rank))
 }

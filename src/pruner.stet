@@ -54,7 +54,7 @@ pub fn Pruner.new(width: Int) -> Pruner { Pruner { forecast: Forecast.new(width)
 // Chooses the survivors, or fails on the first candidate that's invalid.
 pub fn Pruner.select(edit self, candidates: Candidates, width: Int, cap: Int) fails Invalid {
   require width > 0, cap > 0, candidates.scores.size > 0
-  tested claim if succeeds { @ranked.size <= width }
+  claim if succeeds { @ranked.size <= width }
 
   most = min(width, candidates.scores.size)
   if cap < most and @try_families(candidates, most, cap) { return }
@@ -111,7 +111,7 @@ fn Pruner.scan(edit self, candidates: Candidates, floor: F32, quota: Size) -> Bo
 // Returns whether it chose the survivors.
 fn Pruner.try_families(edit self, candidates: Candidates, width: Size, cap: Int) -> Bool
     fails Invalid {
-  tested claim if succeeds and result { @ranked.size <= width }
+  claim if succeeds and result { @ranked.size <= width }
 
   if not families.may_fit(candidates, cap) or is_resting(edit @families_rest) { return false }
 
@@ -162,7 +162,7 @@ simd fn store_arrivals(keys: [SortKey], edit arrivals: [u32]) {
 
 // Cuts the ranking down to the survivors.
 fn Pruner.apply_limits(edit self, candidates: Candidates, width: Size, cap: Int) {
-  tested claim @ranked.size <= width
+  claim @ranked.size <= width
 
   if cap < width {
     @child_counts.clear()

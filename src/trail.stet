@@ -32,6 +32,7 @@ const nodes_per_sweep = 1 << 15
 pub type Trail {
   // How many steps have been taken.
   depth: Size = 0,
+  survivor_count: Size = 1,
   // The rows, oldest first. What's after the last of them is unused.
   nodes: List<Survivor>,
   // The position of each node's parent within the row before.
@@ -56,7 +57,7 @@ pub type Trail {
 pub fn Trail.new(start: Survivor) -> Trail { Trail { nodes: [start] } }
 
 // Returns the beam, best first.
-pub fn Trail.survivors(self) -> [Survivor] { @nodes[@start_of(@depth)..@start_of(@depth + 1)] }
+pub fn Trail.survivors(self) -> [Survivor] { @nodes[@start_of(@depth)..][..@survivor_count] }
 
 // Returns the opening steps that every survivor's path has.
 pub fn Trail.settled(self) -> [Survivor] { @guide[..@settled_count] }
@@ -82,6 +83,7 @@ pub inline fn Trail.extend(edit self, count: Size, survivor_at: fn(Int) -> Survi
   inherit(links, @former_shared, edit @shared)
   @bounds.push(start + count)
   @depth += 1
+  @survivor_count = count
   @settle()
 
   // Old rows change slowly, so only every second sweep goes twice as far back, every fourth four
@@ -120,22 +122,30 @@ inline fn Trail.start_of(self, depth: Int) -> Size { @bounds[@row_of(depth)] }
 inline fn Trail.row_of(self, depth: Int) -> Int { @bounds.size - 2 - (@depth - depth) }
 
 fn Trail.settle(edit self) {
+  claim @settled_count >= old @settled_count
+    and identical(@guide[..old @settled_count], (old self).settled())
+
   var (least, most) = extremes(@shared)
   if least == most {
     @choose_guide()
     (least, most) = extremes(@shared)
   }
 
+  if least < @settled_count { panic("a survivor's path leaves the settled steps") }
   @settled_count = least
 }
 
 // This visits every unsettled node, so a guide should last. The best survivor may always be the
 // next to drop out, as where hypotheses expire with age, but one that's picked at random isn't.
 fn Trail.choose_guide(edit self) {
+  claim identical(@settled(), (old self).settled())
+
   var position = Int((u64(@depth) *% 0x9e37_79b9_7f4a_7c15).mul_high(u64(@shared.size)))
   @guide.grow_to(@depth, blank)
   @live.clear()
   for depth in reverse @settled_count + 1..=@depth {
+    invariant identical(@settled(), (old self).settled())
+
     at = @start_of(depth) + position
     @guide[depth - 1] = @nodes[at]
     @live.push(u32(position))
