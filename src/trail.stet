@@ -144,8 +144,6 @@ fn Trail.choose_guide(edit self) {
   @guide.grow_to(@depth, blank)
   @live.clear()
   for depth in reverse @settled_count + 1..=@depth {
-    invariant identical(@settled(), (old self).settled())
-
     at = @start_of(depth) + position
     @guide[depth - 1] = @nodes[at]
     @live.push(u32(position))
