@@ -1,4 +1,4 @@
-// Packs the lanes that a mask selects at the front of a row, without branching on the mask.
+// Packs the lanes that a mask selects at the front of a row, without a branch for each lane.
 
 import masks
 
@@ -34,7 +34,7 @@ pub inline fn mask_of(is_set: fn(masks.Lane64) -> Bool) -> u64 {
 }
 
 // Stores `first + k` for each bit k that's set in the mask, in order, and returns how many there
-// are. It may write over the rest of `out`.
+// are. It may write over the rest of `out`. A few bits are quicker to take one at a time.
 pub inline fn store_positions(edit out: [u32], first: u32, mask: u64) -> Size {
   require out.size == 64, first <= 1 << 31
 

@@ -14,7 +14,7 @@ import masks
 import ./compaction
 import ./keys { SortKey, level_of, no_key }
 import ./network
-import ./rows { each_row, load, resize, store }
+import ./rows { each_row, load, resize }
 import ./sieve { Candidates, block_size }
 
 const lanes = 16
@@ -56,6 +56,7 @@ pub type Found =
   // Nothing of use, because the step doesn't fit or has an invalid candidate.
   | nothing
 
+// Replaces `best` with the keys of a few of each family, in no particular order.
 pub fn Families.find_best(
   edit self,
   candidates: Candidates,

@@ -9,7 +9,6 @@
 // merges two candidates with the same state. Of two with different states, the lesser is spilled,
 // as the rest of its state's will be, and the spills go through a further round with a new hash.
 
-import hint
 import masks
 import ./compaction
 import ./keys { level_of }
@@ -229,7 +228,6 @@ simd fn pack(
 simd fn offer(words: [u64], shift: Int, edit table: [u64], edit rivals: [u64]) {
   require rivals.size == words.size, 0 <= shift < 64, u64.max_value() >> shift < table.size
 
-  hint.no_inline()
   for at in 0..words.size - 7 by 8 {
     for k in 0..8 {
       word = words[at + k]

@@ -12,7 +12,6 @@
 // Two shapes of step have shortcuts, in families.stet and packed.stet. Each checks that the step
 // has its shape, and otherwise leaves it to the scan, which also reports any invalid candidate.
 
-import hint
 import ./families { Families }
 import ./forecast { Forecast }
 import ./keys { SortKey, arrival_of, score_to_beat }
@@ -177,14 +176,13 @@ fn Pruner.apply_limits(edit self, candidates: Candidates, width: Size, cap: Int)
 
 // Moves to the front the first `width` that are within their parents' caps. Returns how many there
 // are, and how many it looked at.
-fn apply_cap(
+simd fn apply_cap(
   edit ranked: [u32],
   parents: [u32],
   width: Size,
   cap: u32,
   edit child_counts: [u32],
 ) -> (Size, Size) {
-  hint.no_inline()
   var kept: Size = 0
   for seen in 0..ranked.size {
     if kept == width { return (kept, seen) }

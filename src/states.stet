@@ -5,7 +5,6 @@
 // has another state go through a further round, with a new hash. So there's no probing, the table
 // is never cleared, and nothing branches on whether a state is new.
 
-import hint
 import ./compaction
 import ./keys { SortKey, key_of, make_keys, no_key }
 import ./rows { resize }
@@ -129,7 +128,6 @@ simd fn hand_over_all(
   var left: Size = 0
   for place in 0..states.size {
     if not hand_over(states, hash, owners, edit keys, place) {
-      hint.cold_path()
       places[left] = u32(place)
       left += 1
     }

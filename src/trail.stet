@@ -8,7 +8,6 @@
 // differ, the least of them is how many steps all the survivors share. Once they're all the same, a
 // new guide is chosen.
 
-import hint
 import masks
 import ./compaction
 import ./rows { resize }
@@ -164,10 +163,9 @@ fn Trail.choose_guide(edit self) {
   }
 }
 
-fn inherit(links: [u32], former: [Int], edit shared: [Int]) {
+simd fn inherit(links: [u32], former: [Int], edit shared: [Int]) {
   require shared.size == links.size
 
-  hint.no_inline()
   for at, link in links { shared[at] = former[link] }
 }
 
@@ -217,7 +215,7 @@ fn Trail.sweep(edit self, reach: Size) {
   @bounds.remove_range(first_kept, first_row)
 }
 
-fn move_row(
+simd fn move_row(
   edit nodes: [Survivor],
   edit links: [u32],
   from: Size,
@@ -231,7 +229,6 @@ fn move_row(
     moved_to.size >= nodes.size - from,
     live.size < 1 << 32
 
-  hint.no_inline()
   for to, position in live {
     nodes[to] = nodes[from + position]
     links[to] = relink(links[from + position])
