@@ -37,31 +37,46 @@ The survivors are what you'd get by sorting the candidates by score, with ties g
 - **Higher is better,** so negate costs. A score is that of the whole path, and the package adds nothing to it. An F32 holds about seven digits, so in a long search, subtract the best survivor's score as you go.
 - **The cap applies to the first step too,** which has one parent. A beam grows by at most that factor at each step, so a cap of 1 keeps it one wide.
 - **A step is refused** if it has no candidates, 2^31 or more, lists of different sizes, a NaN score or a parent that isn't in the beam. The search can go on afterward.
-- **Memory** is about a byte for each candidate of the largest step, a few hundred bytes for each place in the beam, and the steps that some survivor's path still has. A capped step can take over 100 bytes for each distinct state, if many parents compete for the same ones.
+- **Memory** is up to about a kilobyte for each place in the beam, and 28 bytes for each unsettled step on some survivor's path. Steps that drop out are freed in batches, so two or three times that many may be held. A capped step can also take about 100 bytes a candidate, if the cap turns away nearly all of the best.
 
 ## Speed
-Vector masks discard the candidates below a rising cutoff, 64 at a time, and bitonic sorting networks rank the rest. The top of src/pruner.stet explains the design. These are nanoseconds for each candidate, from the best of three runs of bench/main.stet on one core of a shared Xeon with AVX-512, where times vary by up to 2x. "Plain" is the sort in tests/plain.stet, which keeps no paths.
+Vector masks discard the candidates below a rising cutoff, 64 at a time, and sorting networks rank the rest. The cutoff starts from a guess, which a sample of the scores provides. The top of src/pruner.stet explains the design.
+
+These times are the best of three runs on one core of a shared EPYC with AVX-512, where times vary by up to 2x. Without AVX-512 the first four take up to 1.6 times as long. They're from bench/load.stet, and count only the time in the package.
+
+| Search | Width | Candidates in a step | Microseconds a step | With a cap |
+|-|-:|-:|-:|-:|
+| A handwriting reader | 256 | 25,600 | 8.8 | 11 |
+| A route finder | 2,000 | 16,000 | 29 | 31 |
+
+The next are nanoseconds for each candidate, from bench/main.stet. "Plain" is the sort in tests/plain.stet, which keeps no paths.
 
 | Search | Width | Candidates in a step | Package | Plain | With a cap |
 |-|-:|-:|-:|-:|-:|
-| Words of a large vocabulary | 16 | 512,000 | 0.8 | 91 | 1.4 |
-| Letters | 100 | 8,000 | 1.5 | 33 | 3.3 |
-| A hidden Markov model | 200 | 51,200 | 1.2 | 41 | 1.7 |
-| A narrow beam | 8 | 240 | 5.4 | 21 | |
-| Routes on a grid | 1,000 | 9,000 | 11 | 35 | 26 |
-| A very wide beam | 100,000 | 2,000,000 | 20 | 122 | |
-| Scores that only rise | 100 | 100,000 | 15 | 1.3 | |
+| Words of a large vocabulary | 16 | 512,000 | 0.2 | 92 | 0.6 |
+| Letters | 100 | 8,000 | 0.4 | 37 | 0.7 |
+| A hidden Markov model | 200 | 51,200 | 0.3 | 51 | 0.4 |
+| A narrow beam | 8 | 240 | 2.6 | 25 | |
+| A tiny step | 2 | 4 | 46 | 25 | |
+| Routes on a grid, with fractional costs | 1,000 | 9,000 | 2.5 | 47 | 2.8 |
+| A very wide beam | 100,000 | 2,000,000 | 11 | 152 | |
+| Scores that only rise | 100 | 100,000 | 0.2 | 1.0 | |
+| Scores that all tie | 100 | 100,000 | 0.3 | 1.3 | 13 |
 
-It's fastest if each parent's candidates come together, and the best parents first. A capped step in which one parent takes nearly every state is scanned up to four times, and takes about as long as sorting shuffled candidates. States are hashed without a secret, so someone who chooses them can slow a step down, but can't change its result.
+Two shapes of step have shortcuts, which give the same survivors:
+- Under a cap of at most 8, each parent has the same number of candidates, at least 32, and they come together. It helps most if their states count up.
+- Many candidates are near the top, and both the states and the scores are in a narrow range, as on a grid with whole-number costs.
+
+Without the first, a step in which the cap turns away nearly all of the best takes about 13 ns a candidate. States are hashed without a secret, so someone who chooses them can slow a step down, but can't change its result.
 
 ## What's proved
 For every call that returns:
-- A step never changes or removes what was settled before it, and every whole path begins with the settled steps.
+- A step never changes what was settled before it, and every whole path begins with the settled steps. That a step never takes a settled one back is checked on every call, which would panic if it did.
 - A step that's refused leaves the survivors and their paths as they were.
 - A step never leaves more survivors than the width.
 
 ## What's only tested
-- That the survivors are the plain sort's, in its order, with no state twice and no parent over its cap. They're compared on generated steps, and in test/real_size.sh with the real vector instructions, on up to two million candidates.
+- That the survivors are the plain sort's, in its order, with no state twice and no parent over its cap. They're compared on generated steps, and in test/real_size.sh with the real vector instructions, on up to two million candidates. That script also checks long searches against the answers of the package's first version.
 - That each path is the chain of candidates that led to its survivor, and that the settled steps are exactly those that all the paths share.
 - Which steps are refused. The limit of 2^31 candidates is too large for any test to reach.
 - That no call panics or loops forever. Indexes and sums that aren't proved are checked at run time.
