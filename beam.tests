@@ -134,3 +134,16 @@ test "a route finder agrees with the plain version" {
     route.extend(survivors, edit step)
   })
 }
+
+// Two parents have 32 children each, and the best child of both has the same state. The first
+// parent takes all of the second one's states but the last.
+test "a state survives once when two long families overlap at states near 2^63" {
+  var search = Beam.new(4, cap: 2)
+  search.advance([1.0, 0.0], [1, 2], [0, 0])
+
+  var scores = List.filled_by(64, at => F32(-at))
+  (scores[1], scores[32]) = (9.0, 8.0)
+  states = List.filled_by(64, at => (u64(1) << 63) + u64(at / 32 + at % 32))
+  search.advance(scores, states, List.filled_by(64, at => u32(at / 32)))
+  expect arrivals_of(search.survivors()) == [1, 0, 63]
+}

@@ -99,3 +99,30 @@ test "a step doesn't fit if too many tie" {
   step.scores.fill(1.0)
   expect find(step, 2) == :nothing
 }
+
+// The sort of the families can't tell very wide states apart by their last bits, so it may leave
+// two in either order. The last two here share from one state to all of them, or just miss.
+test "two families are taken as merged only if they share no state, or all of them" {
+  first: u64 = each(1000, 1 << 59, 1 << 63, (1 << 63) + 15, u64.max_value() - 65)
+  offset = each(-33..=33)
+  var rng = random.new(17), step = fitting_step(edit rng, 32, 0)
+  for at, edit state in step.states { state = u64(at) }
+  for child in 0..32 {
+    step.states[128 + child] = first + u64(child)
+    step.states[160 + child] = first +% u64.wrap(offset + child)
+    step.scores[160 + child] = step.scores[128 + child] - 1.0
+  }
+
+  expect find(step, 2) == if 0 < offset.abs() < 32 { Found.unmerged } else { Found.merged }
+}
+
+test "a family that repeats another's states is left out only if it's nowhere better" {
+  size = each(32, 35)
+  var rng = random.new(18), step = fitting_step(edit rng, size, 0)
+  for at, edit state in step.states { state = u64(at % size) }
+  for at, edit score in step.scores { score = F32(at % size) }
+  expect find(step, 2) == :merged
+
+  step.scores[each(1, family_count - 1) * size + each(0..size)] += 0.5
+  expect find(step, 2) == :unmerged
+}
