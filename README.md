@@ -37,7 +37,7 @@ The survivors are what you'd get by sorting the candidates by score, with ties g
 - **Higher is better,** so negate costs. A score is that of the whole path, and the package adds nothing to it. An F32 holds about seven digits, so in a long search, subtract the best survivor's score as you go.
 - **The cap applies to the first step too,** which has one parent. A beam grows by at most that factor at each step, so a cap of 1 keeps it one wide.
 - **A step is refused** if it has no candidates, 2^31 or more, lists of different sizes, a NaN score or a parent that isn't in the beam. The search can go on afterward.
-- **Memory** is up to about a kilobyte for each place in the beam, and 28 bytes for each unsettled step on some survivor's path. Steps that drop out are freed in batches, so two or three times that many may be held. A capped step can also take about 100 bytes a candidate, if the cap turns away nearly all of the best.
+- **Memory** is up to about a kilobyte for each place in the beam, and 28 bytes for each unsettled step on some survivor's path. Steps that drop out are freed in batches, so two or three times that many may be held. A capped step can also take about 100 bytes a candidate, if the cap turns away nearly all of the best, and those take the states of the other parents' best.
 
 ## Speed
 Vector masks discard the candidates below a rising cutoff, 64 at a time, and sorting networks rank the rest. The cutoff starts from a guess, which a sample of the scores provides. The top of src/pruner.stet explains the design.
@@ -61,13 +61,27 @@ The next are nanoseconds for each candidate, from bench/main.stet. "Plain" is th
 | Routes on a grid, with fractional costs | 1,000 | 9,000 | 2.5 | 47 | 2.8 |
 | A very wide beam | 100,000 | 2,000,000 | 11 | 152 | |
 | Scores that only rise | 100 | 100,000 | 0.2 | 1.0 | |
-| Scores that all tie | 100 | 100,000 | 0.3 | 1.3 | 13 |
+| Scores that all tie | 100 | 100,000 | 0.3 | 1.3 | 7 |
 
 Two shapes of step have shortcuts, which give the same survivors:
 - Under a cap of at most 8, each parent has the same number of candidates, at least 32, and they come together. It helps most if their states count up.
 - Many candidates are near the top, and both the states and the scores are in a narrow range, as on a grid with whole-number costs.
 
-Without the first, a step in which the cap turns away nearly all of the best takes about 13 ns a candidate. States are hashed without a secret, so someone who chooses them can slow a step down, but can't change its result.
+A cap that turns away nearly all of the best makes a step slower. These are from bench/caps.stet, in nanoseconds a candidate. test/cap_speed.sh fails if one takes more than its limit, which is a share of the plain sort's time.
+
+| Step | Width | Cap | Candidates | Package | Plain | Limit |
+|-|-:|-:|-:|-:|-:|-:|
+| A first step | 64 | 16 | 50,000 | 0.2 | 85 | 10% |
+| A first step | 64 | 16 | 1,000,000 | 0.3 | 200 | 3% |
+| A first step, with 1,000 different scores | 1,000 | 3 | 10,000,000 | 1.3 | 460 | 3% |
+| Three parents | 1,000 | 3 | 1,000,000 | 0.4 | 200 | 3% |
+| Three parents, of which one has no children | 64 | 16 | 1,000,000 | 3.5 | 200 | 10% |
+| Each of 1,000 parents far ahead of the next | 1,000 | 3 | 1,000,000 | 13 | 75 | 50% |
+| One parent takes all the states of the other | 64 | 16 | 1,000,000 | 45 | 160 | 100% |
+
+The last is the worst kind, since every candidate has to be merged and ranked. Its time for each candidate grows with the step, as a sort's does.
+
+States are hashed without a secret, so someone who chooses them can slow a step down, but can't change its result.
 
 ## What's proved
 For every call that returns:

@@ -9,15 +9,20 @@
 // else. Once sorted, those are an opening part of the plain ranking, and the cap is applied to them
 // only then. If they don't fill the beam, the scan is repeated from a lower floor.
 //
+// That would take in most of the step if the cap turns away nearly all of the best. So such a step
+// goes to shortlist.stet, which has a floor for each parent. If that doesn't settle it either,
+// because other parents took the states, every candidate is merged and ranked.
+//
 // Two shapes of step have shortcuts, in families.stet and packed.stet. Each checks that the step
 // has its shape, and otherwise leaves it to the scan, which also reports any invalid candidate.
 
 import ./families { Families }
 import ./forecast { Forecast }
-import ./keys { SortKey, arrival_of, score_to_beat }
+import ./keys { SortKey, arrival_of, key_of, no_key, score_to_beat }
 import ./network
 import ./packed { Packer }
 import ./rows { resize }
+import ./shortlist
 import ./sieve { Candidates, Invalid }
 import ./states { Merger }
 
@@ -30,6 +35,9 @@ const max_ratio_to_pack = 32
 
 // After a shortcut doesn't fit, it's passed over this many times.
 const rest_after_misfit = 15
+
+// The floor drops faster each time, so this is more than a step should need.
+const max_scans = 12
 
 // What carries over from one step to the next only affects the speed.
 pub type Pruner {
@@ -58,16 +66,39 @@ pub fn Pruner.select(edit self, candidates: Candidates, width: Int, cap: Int) fa
   most = min(width, candidates.scores.size)
   if cap < most and @try_families(candidates, most, cap) { return }
 
+  if @try_scans(candidates, most, cap) { return }
+  if cap < most and @try_shortlist(candidates, most, cap) { return }
+
+  _ = @scan(candidates, -F32.infinity(), candidates.scores.size + 1)
+  @apply_limits(candidates, most, cap)
+}
+
+// Returns whether it chose the survivors.
+fn Pruner.try_scans(edit self, candidates: Candidates, width: Size, cap: Int) -> Bool
+    fails Invalid {
+  claim if succeeds and result { @ranked.size <= width }
+
+  count = candidates.scores.size
+  max_turned_away = 4 * width + count / 1024
   @forecast.take_sample(candidates.scores)
-  var wanted = max(@forecast.enough(), F64(most)), growth = 1.5
-  var quota = if cap < most { 2 * (most + @turned_away) } else { most }
-  loop {
+  var wanted = max(@forecast.enough(), F64(width)), growth = 1.5
+  var quota = if cap < width { 2 * (width + min(@turned_away, max_turned_away)) } else { width }
+  for _ in 0..max_scans {
     floor = @forecast.floor_for(wanted)
-    is_packed =
-      is_worth_packing(candidates.scores.size, wanted, most) and @try_packing(candidates, floor)
+    is_packed = is_worth_packing(count, wanted, width) and @try_packing(candidates, floor)
     has_risen = not is_packed and @scan(candidates, floor, quota)
-    @apply_limits(candidates, most, cap)
-    if @ranked.size == most or (floor == -F32.infinity() and not has_risen) { break }
+    @apply_limits(candidates, width, cap)
+    if @ranked.size == width or (cap < width and @child_counts.all(children => children >= cap)) {
+      @forecast.learn(candidates.scores[@ranked[@ranked.size - 1]])
+      return true
+    }
+
+    if floor == -F32.infinity() and not has_risen {
+      @forecast.learn(floor)
+      return true
+    }
+
+    if cap < width and @turned_away > max_turned_away { return false }
 
     if has_risen {
       quota *= 4
@@ -77,8 +108,24 @@ pub fn Pruner.select(edit self, candidates: Candidates, width: Int, cap: Int) fa
     }
   }
 
-  is_full = @ranked.size == most
-  @forecast.learn(if is_full { candidates.scores[@ranked[most - 1]] } else { -F32.infinity() })
+  false
+}
+
+// Returns whether it chose the survivors. Each parent has spares, in case its best lose their
+// states.
+fn Pruner.try_shortlist(edit self, candidates: Candidates, width: Size, cap: Int) -> Bool
+    fails Invalid {
+  claim if succeeds and result { @ranked.size <= width }
+
+  floors = shortlist.gather(candidates, 2 * cap + 12, edit @leaders)
+  @rank_leaders()
+  states.drop_beaten(candidates, edit @ranked, edit @pool)
+  @apply_limits(candidates, width, cap)
+
+  // A candidate that isn't on the list could only survive if it beat this, and its parent had room.
+  last = @ranked.get(width - 1)
+  cutoff = if last is some(at) { key_of(candidates.scores[at], at) } else { no_key }
+  every parent, floor in floors { floor <= cutoff or @child_counts[parent] >= cap }
 }
 
 // Ranks the leaders, and returns whether the cutoff rose above the floor.
@@ -121,7 +168,9 @@ fn Pruner.try_families(edit self, candidates: Candidates, width: Size, cap: Int)
     @apply_limits(candidates, width, cap)
 
     // Merging only removes candidates, so it changes nothing unless it removes one of these.
-    if found is :merged or states.are_all_best(candidates, @ranked, edit @pool) { return true }
+    count = @ranked.size
+    if found is :unmerged { states.drop_beaten(candidates, edit @ranked, edit @pool) }
+    if @ranked.size == count { return true }
   }
 
   @families_rest = rest_after_misfit

@@ -114,3 +114,26 @@ test "one pruner agrees with the plain version on wide beams, which may be packe
 }
 
 test "a packed step's spills may fill their list" { check_wide_beams(3_953_287_910) }
+
+// The second parent's children are all worse than the first's. In the last case there's a third
+// parent with none, which never reaches its cap.
+test "a step that can't fill the beam merges few of its candidates" {
+  (parent_count, with_children) = each((1, 1), (2, 2), (3, 2))
+  shape = Shape { scores: :by_parent, states: :distinct, parents: each(Parents.all) }
+  var rng = random.new(19), pruner = Pruner.new(64)
+  pruner.check(sample(edit rng, shape, 20_000, with_children), parent_count, 64, 16)
+  expect pruner.pool.size < 8000
+}
+
+// Parent 0 is far ahead, and takes the states of the first few of parent 1's children.
+test "a parent's spares stand in for children that lose their states, until they run out" {
+  (stolen, width) = (each(0..20), each(3, 4, 5))
+  var step = Sample { scores: [], states: [], parents: [] }, pruner = Pruner.new(width)
+  for child in 0..300 { step.add(9999 - child, child, 0) }
+  for child in 0..100 {
+    step.add(-child, if child < stolen { child } else { 1000 + child }, 1)
+  }
+
+  step.add(each(-17, -999), 5000, 2)
+  pruner.check(step, 3, width, 2)
+}

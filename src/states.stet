@@ -58,22 +58,20 @@ pub fn Merger.merge(
   @state_count = best.size
 }
 
-// Says whether each of these candidates, which are in order, is the best for its state. That's
+// Removes from these candidates, which are in order, any that isn't the best for its state. That's
 // quicker than merging if they're far fewer than the candidates that are as good as the last.
-pub fn are_all_best(candidates: Candidates, ranked: [u32], edit pool: List<u32>) -> Bool
+pub fn drop_beaten(candidates: Candidates, edit ranked: List<u32>, edit pool: List<u32>)
     fails Invalid {
   Candidates { scores, states, .. } = candidates
-  last = ranked.last() else return true
+  last = ranked.last() else return
 
   // The flags spare most candidates a lookup in the map.
   hash = Hash.new(4 * ranked.size, first_multiplier)
-  var flags = List.filled(hash.slot_count(), false), key_by_state = Map<u64, SortKey>()
+  var flags = List.filled(hash.slot_count(), false), best_by_state = Map<u64, SortKey>()
   for arrival in ranked {
     flags[hash.slot_of(states[arrival])] = true
-    _ = key_by_state.get_or_insert(states[arrival], key_of(scores[arrival], arrival))
+    best_by_state[states[arrival]] = no_key
   }
-
-  if key_by_state.size < ranked.size { return false }
 
   pool.grow_to(1024, 0)
   var at: Size = 0
@@ -81,17 +79,15 @@ pub fn are_all_best(candidates: Candidates, ranked: [u32], edit pool: List<u32>)
     (next, passed) = sieve.sift(candidates, at, scores[last], edit pool[..1024])
     for arrival in pool[..passed] {
       state = states[arrival]
-      if flags[hash.slot_of(state)]
-          and key_by_state.get(state) is some(key)
-          and key_of(scores[arrival], arrival) > key {
-        return false
+      if flags[hash.slot_of(state)] and edit best_by_state.get(state) is some(best) {
+        best = max(best, key_of(scores[arrival], arrival))
       }
     }
 
     at = next
   }
 
-  true
+  ranked.retain(arrival => best_by_state[states[arrival]] == key_of(scores[arrival], arrival))
 }
 
 type Hash { multiplier: u64, shift: Int } where 32 <= shift <= 63

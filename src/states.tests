@@ -36,11 +36,13 @@ test "a NaN is reported, wherever it is" {
   expect merger.check(scores, List.filled(40, u64(0))) fails Invalid.score_is_nan(at)
 }
 
-test "a few are all the best for their states unless any one candidate beats one" {
+test "one of a few is dropped if any one candidate beats it for its state" {
   var states = List.filled_by(2500, at => u64(at) << 40), pool = List<u32>()
   (scores, parents) = (List.filled_by(2500, at => F32(-(at / 2))), List.filled(2500, u32(0)))
   rival = each(0, 3, 1500, 2000, 2001, 2002, 2499)
   states[rival] = states[2001]
   candidates = Candidates { scores, states, parents, parent_count: 1 }
-  expect are_all_best(candidates, [3, 700, 2001], edit pool) == (rival >= 2001)
+  var ranked: List<u32> = [3, 700, 2001]
+  drop_beaten(candidates, edit ranked, edit pool)
+  expect ranked == if rival >= 2001 { [3, 700, 2001] } else { [3, 700] }
 }

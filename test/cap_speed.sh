@@ -1,0 +1,10 @@
+#!/bin/sh
+# This fails if a step in which the cap turns away nearly all of the best takes longer than the
+# README says, measured against plainly sorting the same step.
+set -e
+
+folder=$(mktemp -d)
+trap 'rm -rf "$folder"' EXIT
+
+stet build bench/caps.stet -o "$folder/caps"
+"$folder/caps"
