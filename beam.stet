@@ -9,7 +9,7 @@ pub module
 import ./src/keys { max_candidates }
 import ./src/pruner { Pruner }
 import ./src/sieve { Candidates }
-import ./src/trail { Trail }
+import ./src/trail { Trail, begins_with, is_shared_opening }
 
 pub type Survivor = trail.Survivor
 
@@ -37,6 +37,7 @@ Refusal is Shown {
 
 // A search in progress.
 pub type Beam { width: Limit, cap: Limit?, trail: Trail, pruner: Pruner }
+  claim @trail.is_valid()
 
 // Begins a search that keeps at most `width` survivors. Until the first step there's one, whose
 // state is `start` and whose score is 0. It's the first step's parent 0, and isn't part of any
@@ -46,6 +47,7 @@ pub type Beam { width: Limit, cap: Limit?, trail: Trail, pruner: Pruner }
 // first step too, where there's only one parent.
 pub fn Beam.new(width: Limit, start: u64 = 0, cap: Limit? = none) -> Beam {
   claim result.width == width and result.cap == cap
+  claim result.chains().size == 1 and result.chains()[0].size == 0
 
   Beam {
     width,
@@ -66,6 +68,14 @@ pub fn Beam.advance(edit self, scores: [F32], states: [u64], parents: [u32]) fai
   claim begins_with(@settled(), (old self).settled())
   claim if fails { identical(@trail, old @trail) }
   claim @width == old @width and @cap == old @cap
+
+  // Each survivor's chain is its parent's, and then itself.
+  claim if succeeds {
+    every rank, survivor in @survivors() {
+      survivor.parent < (old self).chains().size
+        and identical(@chains()[rank], (old self).chains()[survivor.parent] + [survivor])
+    }
+  }
 
   claim if succeeds { @survivors().size <= @width }
 
@@ -98,15 +108,26 @@ pub fn Beam.advance(edit self, scores: [F32], states: [u64], parents: [u32]) fai
 }
 
 // Returns the current beam, best first. It's never empty.
-pub fn Beam.survivors(self) -> [Survivor] { @trail.survivors() }
+pub fn Beam.survivors(self) -> [Survivor] {
+  claim result.size == @chains().size > 0
+
+  @trail.survivors()
+}
 
 // Returns the opening steps on which all the survivors agree. A later call returns the same steps,
 // and perhaps more after them, so they're safe to show or act on.
-pub fn Beam.settled(self) -> [Survivor] { @trail.settled() }
+pub fn Beam.settled(self) -> [Survivor] {
+  claim is_shared_opening(@chains(), result)
+
+  @trail.settled()
+}
 
 // Returns the rest of the path of the survivor with this rank, after the settled steps, or none if
 // there's no such survivor. Unlike `path`, it takes no longer as the settled steps pile up.
 pub fn Beam.unsettled(self, rank: Int) -> List<Survivor>? {
+  claim (result is not none) == (0 <= rank < @survivors().size)
+  claim if result is some(steps) { identical(@settled() + steps, @chains()[rank]) }
+
   if 0 <= rank < @survivors().size { @trail.unsettled(rank) } else { none }
 }
 
@@ -114,20 +135,23 @@ pub fn Beam.unsettled(self, rank: Int) -> List<Survivor>? {
 // itself, or none if there's no such survivor.
 pub fn Beam.path(self, rank: Int) -> List<Survivor>? {
   claim (result is not none) == (0 <= rank < @survivors().size)
-  claim if result is some(steps) { begins_with(steps, @settled()) }
+  claim if result is some(steps) {
+    identical(steps, @chains()[rank]) and begins_with(steps, @settled())
+  }
 
   if 0 <= rank < @survivors().size { @trail.path(rank) } else { none }
 }
 
 // Returns the whole path of the best survivor.
 pub fn Beam.best_path(self) -> List<Survivor> {
-  claim begins_with(result, @settled())
+  claim identical(result, @chains()[0]) and begins_with(result, @settled())
 
   @trail.path(0)
 }
 
 // Returns the whole paths of the best `count` survivors, or of all of them if there are fewer.
 pub fn Beam.best_paths(self, count: Size) -> List<List<Survivor>> {
+  claim identical(result, @chains()[..min(count, @chains().size)])
   claim every steps in result { begins_with(steps, @settled()) }
 
   List.filled_by(min(count, @survivors().size), rank => @trail.path(rank))
@@ -135,9 +159,9 @@ pub fn Beam.best_paths(self, count: Size) -> List<List<Survivor>> {
 
 // The claims above are written in these terms.
 
-spec fn begins_with(steps: [Survivor], opening: [Survivor]) -> Bool {
-  opening.size <= steps.size and identical(steps[..opening.size], opening)
-}
+// The chain of candidates that led to each survivor. The claims of `new` and `advance` say what
+// these are, and those of the other calls say that they return them.
+pub spec fn Beam.chains(self) -> [List<Survivor>] { @trail.paths }
 
 spec fn is_valid_step(scores: [F32], states: [u64], parents: [u32], beam_size: Int) -> Bool {
   1 <= scores.size < 1 << 31

@@ -7,6 +7,11 @@
 // inherits from its parent the number of steps that it shares with the guide. While those numbers
 // differ, the least of them is how many steps all the survivors share. Once they're all the same, a
 // new guide is chosen.
+//
+// The proofs keep a whole copy of each survivor's path, which the built code doesn't have, and show
+// that the rows and the guide always agree with those.
+
+part proofs/trail
 
 import masks
 import ./compaction
@@ -43,6 +48,10 @@ pub type Trail {
   settled_count: Size = 0,
   // How many steps each survivor shares with the guide.
   shared: List<Int> = [0],
+  // Each survivor's whole path.
+  pub readonly paths: ProofOnly<List<List<Survivor>>> = proof_only([[]]),
+  // For each row, where in it each survivor's path goes.
+  places: ProofOnly<List<List<u32>>> = proof_only([[0]]),
   // The rest are fields only so that their memory is reused.
   former_shared: List<Int> = [],
   live: List<u32> = [],
@@ -53,7 +62,12 @@ pub type Trail {
 } where settled_count <= guide.size
 
 // Begins with one survivor, which isn't a step of any path.
-pub fn Trail.new(start: Survivor) -> Trail { Trail { nodes: [start] } }
+pub fn Trail.new(start: Survivor) -> Trail {
+  claim result.is_valid() and identical(result.survivors(), [start])
+  claim result.paths.size == 1 and result.paths[0].size == 0
+
+  Trail { nodes: [start] }
+}
 
 // Returns the beam, best first.
 pub fn Trail.survivors(self) -> [Survivor] { @nodes[@start_of(@depth)..][..@survivor_count] }
@@ -61,28 +75,44 @@ pub fn Trail.survivors(self) -> [Survivor] { @nodes[@start_of(@depth)..][..@surv
 // Returns the opening steps that every survivor's path has.
 pub fn Trail.settled(self) -> [Survivor] { @guide[..@settled_count] }
 
-// Moves on to the next beam, which has `count` survivors. Each of their parents has to be a rank in
-// the current one.
+// Moves on to the next beam, which has `count` survivors.
 pub inline fn Trail.extend(edit self, count: Size, survivor_at: fn(Int) -> Survivor) {
   require count > 0
+  proved require @is_valid() and count < 1 << 31
+  proved require every rank in 0..count { survivor_at(rank).parent < @paths.size }
+  proved require every j in 0..count {
+    every i in 0..j { survivor_at(i).state != survivor_at(j).state }
+  }
+
+  claim @is_valid() and @paths.size == count
+  claim every rank in 0..count { identical(@survivors()[rank], survivor_at(rank)) }
+  claim every rank in 0..count {
+    identical(@paths[rank], (old @paths)[survivor_at(rank).parent] + [survivor_at(rank)])
+  }
+
+  claim begins_with(@settled(), (old self).settled())
 
   start = @start_of(@depth + 1)
   @nodes.grow_to(start + count, blank)
   @links.grow_to(start + count, 0)
-  swap(edit @shared, edit @former_shared)
-  resize(edit @shared, count, 0)
   edit nodes = @nodes[start..start + count]
   edit links = @links[start..start + count]
   for rank in 0..count {
+    invariant every k in 0..rank {
+      identical(nodes[k], survivor_at(k)) and links[k] == nodes[k].parent
+    }
+
     survivor = survivor_at(rank)
     nodes[rank] = survivor
     links[rank] = survivor.parent
   }
 
-  inherit(links, @former_shared, edit @shared)
-  @bounds.push(start + count)
-  @depth += 1
-  @survivor_count = count
+  prove every at in 0..start {
+    identical(@nodes[at], (old @nodes)[at]) and @links[at] == (old @links)[at]
+  }
+
+  prove @has_rows()
+  @add_row(count)
   @settle()
 
   // Old rows change slowly, so only every second sweep goes twice as far back, every fourth four
@@ -90,8 +120,45 @@ pub inline fn Trail.extend(edit self, count: Size, survivor_at: fn(Int) -> Survi
   if @depth % steps_per_sweep(count) == 0 { @sweep(2 << @depth.trailing_zeros()) }
 }
 
+// Makes a row of the `count` nodes that come after the last one.
+inline fn Trail.add_row(edit self, count: Size) {
+  spec start = (old @bounds)[old @bounds.size - 1]
+
+  proved require @has_rows() and @follows_guide() and 0 < count < 1 << 31
+  proved require start + count <= @nodes.size and has_no_state_twice(@nodes, start, start + count)
+  proved require every at in start..start + count {
+    @links[at] == @nodes[at].parent and @links[at] < @paths.size
+  }
+
+  claim @has_rows() and @follows_guide() and @paths.size == count
+  claim @bounds[@bounds.size - 2] == start
+  claim every rank in 0..count {
+    identical(@paths[rank], (old @paths)[@links[start + rank]] + [@nodes[start + rank]])
+  }
+
+  end = @start_of(@depth + 1) + count
+  swap(edit @shared, edit @former_shared)
+  resize(edit @shared, count, 0)
+  links = @links[end - count..end]
+  inherit(links, @former_shared, edit @shared)
+  @paths =
+    proof_only(range_list(0, count).map(rank => @paths[links[rank]] + [@nodes[start + rank]]))
+  @places = proof_only(
+    @places.map(row => links.map(link => row[link])) + [range_list(0, count).map(rank => u32(rank))]
+  )
+  @bounds.push(end)
+  @depth += 1
+  @survivor_count = count
+  prove @has_shape()
+  prove every row in 0..@bounds.size - 2 { @is_row(row) } by { prove (old self).is_row(row) }
+  prove @is_row(@bounds.size - 2) by { prove (old self).is_row(@bounds.size - 3) }
+}
+
 // Returns the whole path of the survivor with this rank.
 pub fn Trail.path(self, rank: Int) -> List<Survivor> {
+  proved require @is_valid() and 0 <= rank < @paths.size
+  claim identical(result, @paths[rank])
+
   var steps = List.filled(@depth, blank)
   steps[..@settled_count].copy_from(@settled())
   @trace(rank, edit steps[@settled_count..])
@@ -100,15 +167,27 @@ pub fn Trail.path(self, rank: Int) -> List<Survivor> {
 
 // Returns the steps of a survivor's path that come after the settled ones.
 pub fn Trail.unsettled(self, rank: Int) -> List<Survivor> {
+  proved require @is_valid() and 0 <= rank < @paths.size
+  claim identical(result, @paths[rank][@settled().size..])
+
   var steps = List.filled(@depth - @settled_count, blank)
   @trace(rank, edit steps)
   steps
 }
 
-// Fills `steps` with the last steps of a survivor's path.
+// Fills `steps` with the steps of a survivor's path that aren't settled.
 fn Trail.trace(self, rank: Int, edit steps: [Survivor]) {
+  proved require @has_rows() and 0 <= rank < @paths.size and steps.size == @depth - @settled_count
+  claim every i in 0..steps.size { identical(steps[i], @paths[rank][@settled_count + i]) }
+
   var position = rank
   for back in 0..steps.size {
+    invariant back == steps.size or position == @places[@row_of(@depth - back)][rank]
+    invariant every i in steps.size - back..steps.size {
+      identical(steps[i], @paths[rank][@settled_count + i])
+    }
+
+    prove @is_row(@row_of(@depth - back))
     at = @start_of(@depth - back) + position
     steps[steps.size - 1 - back] = @nodes[at]
     position = @links[at]
@@ -121,8 +200,8 @@ inline fn Trail.start_of(self, depth: Int) -> Size { @bounds[@row_of(depth)] }
 inline fn Trail.row_of(self, depth: Int) -> Int { @bounds.size - 2 - (@depth - depth) }
 
 fn Trail.settle(edit self) {
-  claim @settled_count >= old @settled_count
-    and identical(@guide[..old @settled_count], (old self).settled())
+  proved require @has_rows() and @follows_guide()
+  claim @is_valid() and begins_with(@settled(), (old self).settled())
 
   var (least, most) = extremes(@shared)
   if least == most {
@@ -130,48 +209,110 @@ fn Trail.settle(edit self) {
     (least, most) = extremes(@shared)
   }
 
-  if least < @settled_count { panic("a survivor's path leaves the settled steps") }
+  spec before = self
   @settled_count = least
+  prove every row in 0..@bounds.size - 1 { @is_row(row) } by { prove before.is_row(row) }
 }
 
 // This visits every unsettled node, so a guide should last. The best survivor may always be the
 // next to drop out, as where hypotheses expire with age, but one that's picked at random isn't.
 fn Trail.choose_guide(edit self) {
+  proved require @has_rows() and @follows_guide()
+  claim @has_rows() and @follows_guide() and @shared.has(@depth)
   claim identical(@settled(), (old self).settled())
 
-  var position = Int((u64(@depth) *% 0x9e37_79b9_7f4a_7c15).mul_high(u64(@shared.size)))
+  rank = Int((u64(@depth) *% 0x9e37_79b9_7f4a_7c15).mul_high(u64(@shared.size)))
+  @copy_guide(rank)
+  @compare_with_guide(proof_only(rank))
+  prove every row in 0..@bounds.size - 1 { @is_row(row) } by { prove (old self).is_row(row) }
+  prove @shared[rank] == @depth
+}
+
+// Makes this survivor's path the guide, and lists its positions in `live`, from the beam back.
+inline fn Trail.copy_guide(edit self, rank: Int) {
+  proved require @has_rows() and @follows_guide() and 0 <= rank < @paths.size
+  claim @has_rows() and @is_guided_by(rank) and identical(@settled(), (old self).settled())
+
+  var position = rank
   @guide.grow_to(@depth, blank)
   @live.clear()
-  for depth in reverse @settled_count + 1..=@depth {
-    at = @start_of(depth) + position
-    @guide[depth - 1] = @nodes[at]
+  for back in 0..@depth - @settled_count {
+    invariant @guide.size == @depth and @live.size == back
+    invariant back == @depth - @settled_count or position == @places[@row_of(@depth - back)][rank]
+    invariant every i in 0..@settled_count { identical(@guide[i], (old @guide)[i]) }
+    invariant every i in @depth - back..@depth { identical(@guide[i], @paths[rank][i]) }
+    invariant every k in 0..back { @live[k] == @places[@row_of(@depth - k)][rank] }
+
+    prove (old self).is_row(@row_of(@depth - back))
+    at = @start_of(@depth - back) + position
+    @guide[@depth - back - 1] = @nodes[at]
     @live.push(u32(position))
     position = @links[at]
   }
 
-  for depth in @settled_count + 1..=@depth {
+  prove every row in 0..@bounds.size - 1 { @is_row(row) } by { prove (old self).is_row(row) }
+}
+
+// Works out how many steps each node shares with the guide, a row at a time, down to the beam.
+inline fn Trail.compare_with_guide(edit self, rank: ProofOnly<Int>) {
+  proved require @has_rows() and @is_guided_by(rank)
+  proved require @settled_count < @depth or @follows_guide()
+  claim @follows_guide() and @shared[rank] == @depth
+
+  for above in @settled_count..@depth {
+    invariant above == @settled_count or @is_compared(@row_of(above), rank)
+    invariant above > @settled_count or @shared == old @shared
+
+    depth = above + 1
+    spec row = @row_of(depth)
+    spec before = self
+    prove (old self).is_row(row)
     links = @links[@start_of(depth)..@start_of(depth + 1)]
     swap(edit @shared, edit @former_shared)
     resize(edit @shared, links.size, 0)
-    if depth == @settled_count + 1 {
+    if above == @settled_count {
       @shared.fill(@settled_count)
     } else {
       inherit(links, @former_shared, edit @shared)
     }
 
+    spec inherited = @shared
+    prove every other in 0..@paths.size {
+      @shares(other, inherited[@places[row][other]], above)
+        and (@places[row][other] != @places[row][rank] or inherited[@places[row][other]] == above)
+    }
+
+    prove @live[@depth - depth] == @places[row][rank]
     @shared[@live[@depth - depth]] = depth
+    prove every other in 0..@paths.size { @shares(other, @shared[@places[row][other]], depth) } by {
+      cases @places[row][other] == @places[row][rank]
+    }
   }
 }
 
 simd fn inherit(links: [u32], former: [Int], edit shared: [Int]) {
   require shared.size == links.size
+  proved require every link in links { link < former.size }
+  claim every at, link in links { shared[at] == former[link] }
 
   for at, link in links { shared[at] = former[link] }
 }
 
 simd fn extremes(numbers: [Int]) -> (Int, Int) {
+  proved require numbers.size > 0 and numbers.all(number => number >= 0)
+  claim numbers.has(result.0) and numbers.has(result.1)
+  claim every number in numbers { result.0 <= number <= result.1 }
+
   var least = Int.max_value(), most = 0
-  for number in numbers {
+  for at, number in numbers {
+    invariant if at == 0 {
+      least == Int.max_value() and most == 0
+    } else {
+      numbers.has(least) and numbers.has(most)
+    }
+
+    invariant every k in 0..at { least <= numbers[k] <= most }
+
     least = min(least, number)
     most = max(most, number)
   }
@@ -186,33 +327,133 @@ fn steps_per_sweep(width: Size) -> Size {
 
 // Removes from the last `reach` rows the nodes that are on no survivor's path.
 fn Trail.sweep(edit self, reach: Size) {
+  proved require @is_valid()
+  claim @is_valid() and identical(@paths, old @paths)
+  claim every rank in 0..@survivor_count {
+    identical(
+      @nodes[@bounds[@bounds.size - 2] + rank],
+      (old @nodes)[(old @bounds)[old @bounds.size - 2] + rank],
+    )
+  }
+
   oldest = min(max(@depth - reach, @settled_count) + 1, @depth)
-  @find_live(oldest)
 
   // The guide has the settled steps, so their rows can go too.
-  first_row = @row_of(oldest)
-  first_kept = if oldest <= @settled_count + 1 { 0 } else { first_row }
-  var to = @bounds[first_kept]
+  if oldest <= @settled_count + 1 { @drop_rows(@row_of(oldest)) }
+
+  @find_live(@row_of(oldest))
+  @move_rows(@row_of(oldest))
+}
+
+inline fn Trail.drop_rows(edit self, count: Int) {
+  proved require @has_rows()
+    and 0 <= count < @bounds.size - 1
+    and @depth_of(count) <= @settled_count + 1
+  claim @has_rows() and @bounds == (old @bounds)[count..]
+
+  @bounds.remove_range(0, count)
+  @places = proof_only(@places[count..])
+  prove every row in 0..@bounds.size - 1 { @is_row(row) } by {
+    prove (old self).is_row(row + count)
+  }
+}
+
+// Closes up the live nodes, from this row on.
+inline fn Trail.move_rows(edit self, first_row: Int) {
+  proved require @has_rows() and 0 <= first_row < @bounds.size - 1
+  proved require @lists_live(first_row)
+  claim @has_rows()
+  claim every rank in 0..@survivor_count {
+    identical(
+      @nodes[@bounds[@bounds.size - 2] + rank],
+      (old @nodes)[(old @bounds)[old @bounds.size - 2] + rank],
+    )
+  }
+
+  spec was = old self
+  var from = @bounds[first_row]
+  if first_row == 0 { @bounds[0] = 0 }
   for row in first_row..@bounds.size - 1 {
+    invariant @bounds.size == was.bounds.size and @places.size == was.places.size
+    invariant @nodes.size == was.nodes.size and @links.size == was.links.size
+    invariant from == was.bounds[row] and @bounds[row] <= from
+    invariant every j in 0..row + 1 {
+      every i in 0..j { @bounds[i] <= @bounds[j] }
+    }
+
+    invariant every later in row + 1..@bounds.size { @bounds[later] == was.bounds[later] }
+    invariant every later in row..@places.size { @places[later] == was.places[later] }
+    invariant every at in from..@nodes.size {
+      identical(@nodes[at], was.nodes[at]) and @links[at] == was.links[at]
+    }
+
+    invariant every done in 0..row { @is_row(done) }
+    invariant row > first_row
+      or row == 0
+      or (@bounds[row] == from
+        and @bounds[row - 1] == was.bounds[row - 1]
+        and @places[row - 1] == was.places[row - 1])
+    invariant row == first_row or @has_moved(was, row - 1)
+
+    spec before = self
     back = @bounds.size - 2 - row
+    prove was.is_row(row) and was.is_live_row(back, first_row)
     live = @live[@live_bounds[back]..@live_bounds[back + 1]]
-    from = @bounds[row]
+    (to, end) = (@bounds[row], @bounds[row + 1])
+    proof increasing_positions(live, end - from)
     swap(edit @moved_to, edit @former_moved_to)
-    edit nodes = @nodes[to..@bounds[row + 1]]
-    edit links = @links[to..@bounds[row + 1]]
+    @moved_to.grow_to(end - from, 0)
+    edit nodes = @nodes[to..end]
+    edit links = @links[to..end]
     if row == first_row {
       move_row(edit nodes, edit links, from - to, live, edit @moved_to, link => link)
     } else {
       former = @former_moved_to[..]
+      prove every position in live {
+        was.links[from + position] < former.size
+          and former[was.links[from + position]] < to - @bounds[row - 1]
+      }
+
       move_row(edit nodes, edit links, from - to, live, edit @moved_to, link => former[link])
     }
 
-    @bounds[row] = to
-    to += live.size
+    prove every j in 0..live.size {
+      identical(@nodes[to + j], was.nodes[from + live[j]])
+        and @moved_to[live[j]] == j
+        and @links[to + j]
+          == if row == first_row {
+            was.links[from + live[j]]
+          } else {
+            @former_moved_to[was.links[from + live[j]]]
+          }
+    }
+
+    prove every at in 0..to {
+      identical(@nodes[at], before.nodes[at]) and @links[at] == before.links[at]
+    }
+
+    @places = proof_only(@places.with_item_at(row, was.places[row].map(place => @moved_to[place])))
+    @bounds[row + 1] = to + live.size
+    prove every done in 0..row { @is_row(done) } by { prove before.is_row(done) }
+    prove every rank in 0..@paths.size {
+      @places[row][rank] < live.size and live[@places[row][rank]] == was.places[row][rank]
+    }
+
+    prove @is_row(row)
+    prove @has_moved(was, row)
+    from = end
   }
 
-  @bounds[@bounds.size - 1] = to
-  @bounds.remove_range(first_kept, first_row)
+  // All of the beam is live, so each survivor keeps its rank.
+  spec beam = @live[@live_bounds[0]..@live_bounds[1]]
+  prove was.is_row(@bounds.size - 2) and was.is_live_row(0, first_row)
+  prove every rank in 0..@survivor_count { beam.has(was.places[@bounds.size - 2][rank]) }
+  proof all_positions(beam, @survivor_count)
+  prove every rank in 0..@survivor_count {
+    @live[@live_bounds[0] + rank] == rank and @moved_to[rank] == rank
+  } by {
+    prove beam[rank] == rank
+  }
 }
 
 simd fn move_row(
@@ -228,8 +469,27 @@ simd fn move_row(
     from <= nodes.size,
     moved_to.size >= nodes.size - from,
     live.size < 1 << 32
+  proved require every j, position in live {
+    j <= position < nodes.size - from and every i in 0..j { live[i] < position }
+  }
+
+  claim every to, position in live {
+    identical(nodes[to], (old nodes)[from + position])
+      and links[to] == relink((old links)[from + position])
+      and moved_to[position] == to
+  }
 
   for to, position in live {
+    invariant every at in to..nodes.size {
+      identical(nodes[at], (old nodes)[at]) and links[at] == (old links)[at]
+    }
+
+    invariant every j in 0..to {
+      identical(nodes[j], (old nodes)[from + live[j]])
+        and links[j] == relink((old links)[from + live[j]])
+        and moved_to[live[j]] == j
+    }
+
     nodes[to] = nodes[from + position]
     links[to] = relink(links[from + position])
     moved_to[position] = u32(to)
@@ -237,35 +497,144 @@ simd fn move_row(
 }
 
 // Lists the positions of the nodes that are on some survivor's path, a row at a time, from the beam
-// back to the step at depth `oldest`.
-simd fn Trail.find_live(edit self, oldest: Size) {
+// back to `first_row`.
+simd fn Trail.find_live(edit self, first_row: Int) {
+  proved require @has_rows() and 0 <= first_row < @bounds.size - 1
+  claim @has_rows() and @lists_live(first_row)
+
+  spec was = old self
   @live_bounds.clear()
   @live_bounds.push(0)
-  var count: Size = 0
-  for depth in reverse oldest..=@depth {
-    size = @start_of(depth + 1) - @start_of(depth)
+  for back in 0..@bounds.size - 1 - first_row {
+    invariant @live_bounds.size == back + 1 and @live_bounds[back] <= @live.size
+    invariant every j in 0..back + 1 { @live_bounds[j] <= @live_bounds[back] }
+    invariant @marks.all(mark => mark == 0)
+    invariant every done in 0..back { @is_live_row(done, @bounds.size - 1 - back) }
+
+    row = @bounds.size - 2 - back
+    spec before = self
+    prove was.is_row(row)
+    size = @bounds[row + 1] - @bounds[row]
+    count = @live_bounds[back]
     @marks.grow_to(size.round_up(64), 0)
-    @moved_to.grow_to(size, 0)
-    @former_moved_to.grow_to(size, 0)
-    if depth == @depth {
+    if back == 0 {
       @marks[..size].fill(1)
     } else {
-      children = @live[@live_bounds[@live_bounds.size - 2]..count]
-      mark_parents(children, @links[@start_of(depth + 1)..], edit @marks)
+      prove was.is_row(row + 1) and before.is_live_row(back - 1, row + 1)
+      children = @live[@live_bounds[back - 1]..count]
+      mark_parents(children, @links[@bounds[row + 1]..@bounds[row + 2]], edit @marks[..size])
     }
 
-    for at in 0..size by 64 {
-      @live.grow_to(count + 64, 0)
-      edit marks = @marks[at..at + 64]
-      mask = masks.bitmask_x64(k => marks[k] != 0)
-      for k in 0..64 { marks[k] = 0 }
-      count += compaction.store_positions(edit @live[count..count + 64], u32(at), mask)
+    spec marked = @marks
+    prove every place in @places[row] { marked[place] != 0 }
+    end = list_marks(edit @marks, size, edit @live, count)
+    @live_bounds.push(end)
+    prove if back > 0 {
+      every j in @live_bounds[back - 1]..count {
+        marked[@links[@bounds[row + 1] + @live[j]]] != 0
+          and any i in count..end { @live[i] == @links[@bounds[row + 1] + @live[j]] }
+      }
     }
 
-    @live_bounds.push(count)
+    prove @is_live_row(back, row)
+    prove every done in 0..back { @is_live_row(done, row) } by {
+      prove before.is_live_row(done, row + 1)
+      prove every j in 0..count { @live[j] == before.live[j] }
+      cases done == back - 1
+    }
   }
+
+  prove every row in 0..@bounds.size - 1 { @is_row(row) } by { prove was.is_row(row) }
 }
 
 inline fn mark_parents(children: [u32], links: [u32], edit marks: [u8]) {
-  for child in children { marks[links[child]] = 1 }
+  proved require every child in children { child < links.size and links[child] < marks.size }
+  claim every child in children { marks[links[child]] != 0 }
+
+  for at, child in children {
+    invariant every k in 0..at { marks[links[children[k]]] != 0 }
+
+    marks[links[child]] = 1
+  }
+}
+
+// Clears the marks, stores their positions in `live` from `start` on, and returns where those end.
+inline fn list_marks(edit marks: [u8], size: Size, edit live: List<u32>, start: Size) -> Size {
+  proved require size < 1 << 31 and size.round_up(64) <= marks.size and start <= live.size
+  proved require every at in size..marks.size { marks[at] == 0 }
+  claim marks.all(mark => mark == 0)
+  claim start <= result <= live.size and every j in 0..start { live[j] == (old live)[j] }
+  claim every j in start..result {
+    live[j] < size and every i in start..j { live[i] < live[j] }
+  }
+
+  claim every at in 0..size {
+    if (old marks)[at] != 0 {
+      any j in start..result { live[j] == at }
+    }
+  }
+
+  var count = start
+  for block in 0..size.ceil_div(64) {
+    invariant start <= count <= live.size and every j in 0..start { live[j] == (old live)[j] }
+    invariant every k in 0..marks.size {
+      marks[k] == if k < 64 * block { 0 } else { (old marks)[k] }
+    }
+
+    invariant every j in start..count {
+      live[j] < min(size, 64 * block) and every i in start..j { live[i] < live[j] }
+    }
+
+    invariant every k in 0..min(size, 64 * block) {
+      if (old marks)[k] != 0 {
+        any j in start..count { live[j] == k }
+      }
+    }
+
+    at = 64 * block
+    live.grow_to(count + 64, 0)
+    edit these = marks[at..at + 64]
+    mask = masks.bitmask_x64(k => these[k] != 0)
+    prove every k in 0..64 { has_bit(mask, k) == ((old marks)[at + k] != 0) }
+    for k in 0..64 { these[k] = 0 }
+    spec before = live
+    added = compaction.store_positions(edit live[count..count + 64], u32(at), mask)
+    prove every j in 0..count { live[j] == before[j] }
+    prove every k in 0..min(size, at + 64) {
+      if (old marks)[k] != 0 {
+        any j in start..count + added { live[j] == k }
+      }
+    } by {
+      if k >= at {
+        prove has_bit(mask, k - at)
+        prove any i in 0..added { live[count + i] == k }
+      }
+    }
+
+    count += added
+  }
+
+  count
+}
+
+// The claims above are written in these terms.
+
+pub spec fn begins_with(steps: [Survivor], opening: [Survivor]) -> Bool {
+  opening.size <= steps.size and every at, step in opening { identical(steps[at], step) }
+}
+
+// The paths all begin with the settled steps, and don't all go on with the same one.
+pub spec fn is_shared_opening(paths: [List<Survivor>], settled: [Survivor]) -> Bool {
+  (every path in paths { begins_with(path, settled) })
+    and ((every path in paths { path.size == settled.size }) or any a in paths {
+      any b in paths {
+        a.size > settled.size
+          and b.size > settled.size
+          and a[settled.size].state != b[settled.size].state
+      }
+    })
+}
+
+pub spec fn Trail.is_valid(self) -> Bool {
+  @has_rows() and @follows_guide() and is_shared_opening(@paths, @guide[..@settled_count])
 }
