@@ -31,6 +31,25 @@ test "sort works at every size up to 300, and around larger powers of two" {
   }
 }
 
+// `sort` would put right a network's mistake, and only be slower.
+test "the networks need no help from the standard sort" {
+  var rng = random.new(4)
+  blocks = each(0, 1, 2, 3, 4, 5, 7, 8, 9, 32, 40)
+  var keys = random_keys(edit rng, max(blocks * block_size, row_size))
+  var short_keys = List.filled_by(2 * keys.size, _ => u32(rng.below(1 << 32)))
+  run_network<SortKey, row_size>(edit keys)
+  run_network<u32, 16>(edit short_keys)
+  expect keys == plainly_sorted(keys) and short_keys == short_keys.sorted().reversed()
+}
+
+test "any one pair that's out of order is noticed" {
+  var keys = List.filled_by(40, at => 100 - at)
+  expect is_descending(keys)
+  at = each(1..40)
+  keys.swap(at - 1, at)
+  expect not is_descending(keys)
+}
+
 fn merged(first: [SortKey], second: [SortKey]) -> List<SortKey> {
   var keys = copy first
   keys.extend(second)

@@ -2,6 +2,7 @@
 
 pub inline fn load<T: Plain + Copy, width>(items: [T], at: Size) -> [T; width] {
   require width > 0, at + width <= items.size
+  claim identical(result[..], items[at..at + width])
 
   var row = [items[at]; width]
   for k in 0..width { row[k] = items[at + k] }
@@ -10,6 +11,7 @@ pub inline fn load<T: Plain + Copy, width>(items: [T], at: Size) -> [T; width] {
 
 pub inline fn store<T: Plain + Copy, width>(edit items: [T], at: Size, row: [T; width]) {
   require at + width <= items.size
+  claim identical(items, (old items)[..at] + row[..] + (old items)[at + width..])
 
   for k in 0..width { items[at + k] = row[k] }
 }

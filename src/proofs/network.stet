@@ -1,0 +1,182 @@
+// Why the networks lose no key.
+
+part of network
+
+spec fn count_in<T: Number + Plain + Ordered, lanes>(
+  block: [[T; lanes]; block_rows],
+  key: T,
+) -> Int {
+  block[..].sum(row => row[..].count_of(key))
+}
+
+spec fn has_same_keys<T: Number + Plain + Ordered, lanes>(
+  a: [[T; lanes]; block_rows],
+  b: [[T; lanes]; block_rows],
+) -> Bool {
+  every key: T { count_in(a, key) == count_in(b, key) }
+}
+
+proof fn pairs_are_kept<T: Number + Plain + Ordered>(a: [T], b: [T], c: [T], d: [T]) {
+  require b.size == a.size, c.size == a.size, d.size == a.size
+  require every k in 0..a.size {
+    (c[k] == a[k] and d[k] == b[k]) or (c[k] == b[k] and d[k] == a[k])
+  }
+
+  claim every key: T {
+    c.count_of(key) + d.count_of(key) == a.count_of(key) + b.count_of(key)
+  }
+
+  if a.size > 0 {
+    n = a.size - 1
+    pairs_are_kept(a[..n], b[..n], c[..n], d[..n])
+  }
+}
+
+proof fn part_is_replaced<T: Number + Plain + Ordered>(
+  before: [T],
+  after: [T],
+  start: Int,
+  end: Int,
+) {
+  require 0 <= start <= end <= before.size, after.size == before.size
+  require before[..start] == after[..start], before[end..] == after[end..]
+  claim every key: T {
+    after.count_of(key) - after[start..end].count_of(key)
+      == before.count_of(key) - before[start..end].count_of(key)
+  }
+
+  prove before == before[..start] + before[start..end] + before[end..]
+  prove after == before[..start] + after[start..end] + before[end..]
+}
+
+proof fn part_is_permuted<T: Number + Plain + Ordered>(
+  before: [T],
+  after: [T],
+  start: Int,
+  end: Int,
+) {
+  require 0 <= start <= end <= before.size, after.size == before.size
+  require before[..start] == after[..start], before[end..] == after[end..]
+  require is_permutation(after[start..end], before[start..end])
+  claim is_permutation(after, before)
+
+  part_is_replaced(before, after, start, end)
+}
+
+proof fn padding_comes_last<T: Number + Plain + Ordered>(
+  keys: [T],
+  padded: [T],
+  sorted: [T],
+  least: T,
+) {
+  require keys.size <= padded.size, padded[..keys.size] == keys, every key in keys { key >= least }
+  require every key in padded[keys.size..] { key == least }
+  require is_permutation(sorted, padded), descends(sorted)
+  claim sorted.size == padded.size and is_permutation(sorted[..keys.size], keys)
+
+  n = keys.size
+  permutation_size(sorted, padded)
+  permutation_all(sorted, padded, key => key >= least)
+  prove padded == keys + padded[n..]
+  prove sorted.count(key => key > least) <= n by {
+    permutation_filter(sorted, padded, key => key > least)
+    prove padded[n..].count(key => key > least) == 0
+  }
+
+  prove every j in n..sorted.size { sorted[j] == least } by {
+    prove sorted[..j + 1].count(key => key > least) == j + 1
+    prove sorted == sorted[..j + 1] + sorted[j + 1..]
+  }
+
+  prove sorted == sorted[..n] + padded[n..]
+}
+
+proof fn neighbors_descend<T: Number + Plain + Ordered>(keys: [T]) {
+  claim descends(keys) == every k in 1..keys.size { keys[k - 1] >= keys[k] }
+}
+
+proof fn whole_blocks(run: Size, block_size: Int) {
+  require run.is_power_of_two(), block_size == 128 or block_size == 256, run >= block_size
+  claim run % block_size == 0 and (run / 2).is_power_of_two()
+  claim (2 * run).is_power_of_two()
+}
+
+proof fn flips_pair_lanes(flip: Int, lanes: Int) {
+  require lanes == 8 or lanes == 16, 0 < flip < lanes
+  claim every k in 0..lanes {
+    0 <= (k ^ flip) < lanes and (k ^ flip) != k and ((k ^ flip) ^ flip) == k
+  }
+}
+
+spec fn is_zipped<T: Number + Plain + Ordered>(out: [T], a: [T], b: [T], from: Int) -> Bool {
+  out.size % 2 == 0
+    and 0 <= from
+    and from + out.size / 2 <= min(a.size, b.size)
+    and every k in 0..out.size / 2 { out[2 * k] == a[from + k] and out[2 * k + 1] == b[from + k] }
+}
+
+proof fn zip_keeps_keys<T: Number + Plain + Ordered>(out: [T], a: [T], b: [T], from: Int, key: T) {
+  require is_zipped(out, a, b, from)
+  claim out.count_of(key)
+    == a[from..from + out.size / 2].count_of(key) + b[from..from + out.size / 2].count_of(key)
+
+  if out.size > 0 {
+    zip_keeps_keys(out[..out.size - 2], a, b, from, key)
+    k = out.size / 2 - 1
+    prove out == out[..2 * k] + [a[from + k], b[from + k]]
+    prove a[from..from + k + 1] == a[from..from + k] + [a[from + k]]
+    prove b[from..from + k + 1] == b[from..from + k] + [b[from + k]]
+  }
+}
+
+proof fn sums_by_pairs(pairs: [Int], halves: [Int]) {
+  require pairs.size == 16, halves.size == 16
+  require every r in 0..8 { pairs[2 * r] + pairs[2 * r + 1] == halves[r] + halves[r + 8] }
+  claim pairs.sum() == halves.sum()
+
+  prove every n in 0..9 {
+    pairs[..2 * n].sum() == halves[..n].sum() + halves[8..8 + n].sum()
+  }
+
+  prove halves == halves[..8] + halves[8..16] and pairs == pairs[..2 * 8]
+}
+
+proof fn mirrored_rows_keep_keys<T: Number + Plain + Ordered, lanes>(
+  a: [T; lanes],
+  b: [T; lanes],
+  c: [T; lanes],
+  d: [T; lanes],
+  flip: Int,
+) {
+  require lanes == 8 or lanes == 16, 0 < flip < lanes
+  require every k in 0..lanes {
+    c[k] == if k < (k ^ flip) { max(a[k], b[k ^ flip]) } else { min(a[k], b[k ^ flip]) }
+  }
+
+  require every k in 0..lanes {
+    d[k] == if k < (k ^ flip) { max(b[k], a[k ^ flip]) } else { min(b[k], a[k ^ flip]) }
+  }
+
+  claim every key: T {
+    c[..].count_of(key) + d[..].count_of(key) == a[..].count_of(key) + b[..].count_of(key)
+  }
+
+  flips_pair_lanes(flip, lanes)
+  prove every k in 0..lanes {
+    d[k ^ flip] == if k < (k ^ flip) { min(a[k], b[k ^ flip]) } else { max(a[k], b[k ^ flip]) }
+  }
+
+  pairs_are_kept(a[..], flipped(b, flip)[..], c[..], flipped(d, flip)[..])
+}
+
+proof fn same_keys_are_permuted<T: Number + Plain + Ordered, lanes>(
+  before: [T],
+  loaded: [[T; lanes]; block_rows],
+  stored: [[T; lanes]; block_rows],
+  after: [T],
+) {
+  require every key: T { count_in(loaded, key) == before.count_of(key) }
+  require has_same_keys(stored, loaded)
+  require every key: T { after.count_of(key) == count_in(stored, key) }
+  claim is_permutation(after, before)
+}
