@@ -1,5 +1,7 @@
 // Packs the lanes that a mask selects at the front of a row, without a branch for each lane.
 
+part proofs/compaction
+
 import masks
 
 type Lane = u8 where it < 8
@@ -94,17 +96,36 @@ inline fn store_many(edit out: [u32], first: u32, mask: u64) {
 
 // Stores the lanes of the row whose bits are set in the mask, in order, and returns how many there
 // are. It writes over the rest of `out`.
-pub inline fn store_lanes<T: Plain + Copy>(edit out: [T], row: [T; 8], mask: u8) -> Size {
+inline fn store_lanes<T: Plain + Copy>(edit out: [T], row: [T; 8], mask: u8) -> Size {
   require out.size == 8
+  claim result <= 8 and identical(out[..result], picked(row[..], mask, 8))
 
   var packed = row
   for k in 0..8 { packed[k] = row[set_bits[mask][k]] }
   for k in 0..8 { out[k] = packed[k] }
+  proof table_picks_lanes(out, row[..], mask)
   mask.count_ones()
+}
+
+// Does the same after the first `count` items, and returns the new number.
+pub inline fn append_lanes<T: Plain + Copy>(
+  edit items: [T],
+  count: Size,
+  row: [T; 8],
+  mask: u8,
+) -> Size {
+  require count + 8 <= items.size
+  claim count <= result <= count + 8
+    and identical(items[..result], (old items)[..count] + picked(row[..], mask, 8))
+  claim every at in count + 8..items.size { identical(items[at], (old items)[at]) }
+
+  count + store_lanes(edit items[count..count + 8], row, mask)
 }
 
 // Returns a bit for each lane that isn't zero.
 pub inline fn nonzero_lanes(row: [u64; 8]) -> u8 {
+  claim every k in 0..8 { has_bit(result, k) == (row[k] != 0) }
+
   var mask: u64 = 0
   for k in 0..8 {
     mask |= if row[k] != 0 { u64(1) << k } else { 0 }
@@ -116,19 +137,59 @@ pub inline fn nonzero_lanes(row: [u64; 8]) -> u8 {
 // Moves the numbers that aren't zero to the front, in order, and returns how many there are.
 pub simd fn drop_zeros(edit numbers: [Int]) -> Size {
   require numbers.size % 16 == 0
+  claim result <= numbers.size and numbers[..result] == (old numbers).filter(number => number != 0)
 
   var count: Size = 0, at: Size = 0
   while at + 16 <= numbers.size {
+    invariant count <= at <= numbers.size and at % 16 == 0
+    invariant every k in at..numbers.size { numbers[k] == (old numbers)[k] }
+    invariant numbers[..count] == (old numbers)[..at].filter(number => number != 0)
+
     mask = masks.bitmask_x16(k => numbers[at + k] != 0)
     var low = [0; 8], high = [0; 8]
     for k in 0..8 { low[k] = numbers[at + k] }
     for k in 0..8 { high[k] = numbers[at + 8 + k] }
-    count += store_lanes(edit numbers[count..count + 8], low, u8.wrap(mask))
-    count += store_lanes(edit numbers[count..count + 8], high, u8(mask >> 8))
+    prove (old numbers)[..at + 16] == (old numbers)[..at] + low[..] + high[..]
+    prove every k in 0..8 {
+      has_bit(u8.wrap(mask), k) == has_bit(mask, k)
+        and has_bit(u8(mask >> 8), k) == has_bit(mask, k + 8)
+    } by bits
+
+    proof picked_is_filter(low[..], u8.wrap(mask), 8, number => number != 0)
+    proof picked_is_filter(high[..], u8(mask >> 8), 8, number => number != 0)
+    count = append_lanes(edit numbers, count, low, u8.wrap(mask))
+    count = append_lanes(edit numbers, count, high, u8(mask >> 8))
     at += 16
   }
 
   count
+}
+
+// The claims above are written in these terms.
+
+// Those of the row's first `count` lanes whose bits are set.
+pub spec fn picked<T: Exact>(row: [T], mask: u8, count: Int) -> [T] {
+  require 0 <= count <= row.size
+  claim result.size <= count
+  claim every item in result {
+    any k in 0..count { has_bit(mask, k) and identical(row[k], item) }
+  }
+
+  claim every k in 0..count {
+    if has_bit(mask, k) {
+      any item in result { identical(row[k], item) }
+    }
+  }
+
+  if count == 0 { return [] }
+  picked(row, mask, count - 1) + if has_bit(mask, count - 1) { [row[count - 1]] } else { [] }
+}
+
+pub proof fn picked_is_filter<T: Exact>(row: [T], mask: u8, count: Int, is_wanted: fn(T) -> Bool) {
+  require 0 <= count <= row.size, every k in 0..count { has_bit(mask, k) == is_wanted(row[k]) }
+  claim identical(picked(row, mask, count), row[..count].filter(is_wanted))
+
+  if count > 0 { picked_is_filter(row, mask, count - 1, is_wanted) }
 }
 
 // The first `count` items of `out` are `first + k` for each bit k below `end` that's set, in order.
@@ -145,28 +206,4 @@ pub spec fn lists_bits(out: [u32], count: Int, first: Int, mask: u64, end: Int) 
         any i in 0..count { out[i] == first + k }
       }
     }
-}
-
-spec fn ones_in_bytes(mask: u64, parts: Int) -> Int {
-  if parts <= 0 or parts > 8 { return 0 }
-  ones_in_bytes(mask, parts - 1) + u8.wrap(mask >> (8 * (parts - 1))).count_ones()
-}
-
-proof fn ones_in_all_bytes(mask: u64) {
-  claim ones_in_bytes(mask, 8) == mask.count_ones()
-
-  unfold ones_in_bytes(mask, 8) 9
-}
-
-proof fn set_bits_are_right(mask: u8) {
-  claim every j in 0..mask.count_ones() {
-    every i in 0..j { set_bits[mask][i] < set_bits[mask][j] }
-  }
-
-  claim every i in 0..mask.count_ones() { has_bit(mask, set_bits[mask][i]) }
-  claim every k in 0..8 {
-    if has_bit(mask, k) {
-      any i in 0..mask.count_ones() { set_bits[mask][i] == k }
-    }
-  }
 }

@@ -28,29 +28,48 @@ pub inline fn level_of(score: F32) -> u32 { (score + 0.0).ordered_bits() }
 
 // The score must not be NaN.
 pub inline fn key_of(score: F32, arrival: u32) -> SortKey {
+  claim if arrival < max_candidates { result == key_at(Int(level_of(score)), arrival) }
+
   (Int(level_of(score)) << arrival_bits) | (~Int(arrival) & arrival_mask)
 }
 
 // Makes the keys of the candidates at these positions. Returns false if one's score is NaN.
 pub simd fn make_keys(scores: [F32], positions: [u32], edit keys: [SortKey]) -> Bool {
   require keys.size == positions.size
+  proved require scores.size <= max_candidates and positions.all(position => position < scores.size)
+  claim every at, position in positions { keys[at] == key_at(level_of(scores[position]), position) }
+  claim result == positions.all(position => not scores[position].is_nan())
 
   // Scores are copied out a batch at a time, since filling a vector lane by lane is slower.
   var batch = [F32(0); 256], nans: u16 = 0
   whole = positions.size - positions.size % 16
   for start in 0..whole by 256 {
+    invariant are_made(scores, positions, keys, nans, min(start, whole))
+
     these = positions[start..min(start + 256, whole)]
     for at, position in these { batch[at] = scores[position] }
     for at in 0..these.size by 16 {
+      invariant are_made(scores, positions, keys, nans, start + at)
+
       (row, arrivals) = (load<F32, 16>(batch, at), load<u32, 16>(these, at))
+      prove every k in 0..16 {
+        arrivals[k] == positions[start + at + k] and identical(row[k], scores[arrivals[k]])
+      }
+
       var made = [no_key; 16]
       for k in 0..16 { made[k] = key_of(row[k], arrivals[k]) }
       store(edit keys, start + at, made)
+      prove every k in start + at..start + at + 16 {
+        keys[k] == made[k - start - at] and identical(row[k - start - at], scores[positions[k]])
+      }
+
       nans |= masks.bitmask_x16(k => row[k].is_nan())
     }
   }
 
   for rest in whole..positions.size {
+    invariant are_made(scores, positions, keys, nans, rest)
+
     score = scores[positions[rest]]
     keys[rest] = key_of(score, positions[rest])
     nans |= if score.is_nan() { 1 } else { 0 }
@@ -59,9 +78,65 @@ pub simd fn make_keys(scores: [F32], positions: [u32], edit keys: [SortKey]) -> 
   nans == 0
 }
 
-pub inline fn arrival_of(key: SortKey) -> Size { ~key & arrival_mask }
+pub inline fn arrival_of(key: SortKey) -> Size {
+  claim if key >= 0 { result == arrival_mask - key % (1 << arrival_bits) }
+
+  ~key & arrival_mask
+}
 
 pub inline fn score_of(key: SortKey) -> F32 { F32.from_ordered_bits(u32(key >> arrival_bits)) }
 
 // Returns a score below which no candidate can beat `cutoff`, if it arrives later.
-pub fn score_to_beat(cutoff: SortKey) -> F32 { score_of(cutoff).nextafter(F32.infinity()) }
+pub fn score_to_beat(cutoff: SortKey) -> F32 {
+  proved require cutoff >= 0
+
+  score_of(cutoff).nextafter(F32.infinity())
+}
+
+// The claims above are written in these terms.
+
+pub spec fn key_at(level: Int, arrival: Int) -> Int {
+  level * (1 << arrival_bits) + arrival_mask - arrival
+}
+
+spec fn are_made(scores: [F32], positions: [u32], keys: [SortKey], nans: u16, count: Int) -> Bool {
+  0 <= count <= min(positions.size, keys.size)
+    and (every at in 0..count {
+      positions[at] < scores.size
+        and keys[at] == key_at(level_of(scores[positions[at]]), positions[at])
+    })
+    and (nans == 0) == every at in 0..count { not scores[positions[at]].is_nan() }
+}
+
+pub proof fn levels_are_in_order(a: F32, b: F32) {
+  claim a.is_nan() == (level_of(a) > level_of(F32.infinity()))
+  claim if not a.is_nan() and not b.is_nan() { (a < b) == (level_of(a) < level_of(b)) }
+
+  adding_zero(a)
+  adding_zero(b)
+  bits_are_in_order(a + 0.0, b + 0.0)
+}
+
+proof fn adding_zero(a: F32) {
+  claim (a + 0.0).is_nan() == a.is_nan()
+  claim a.is_nan() or (a + 0.0 == a and (a + 0.0).bits() != 0x8000_0000)
+}
+
+proof fn bits_are_in_order(a: F32, b: F32) {
+  claim a.is_nan() == (a.ordered_bits() > F32.infinity().ordered_bits())
+  claim if a < b { a.ordered_bits() < b.ordered_bits() }
+  claim if a == b and a.bits() != 0x8000_0000 and b.bits() != 0x8000_0000 {
+    a.ordered_bits() == b.ordered_bits()
+  }
+
+  claim if b < a { b.ordered_bits() < a.ordered_bits() }
+}
+
+pub proof fn score_is_kept(score: F32, arrival: Int) {
+  require not score.is_nan(), 0 <= arrival < max_candidates
+  claim score_of(key_at(level_of(score), arrival)) == score
+
+  adding_zero(score)
+  prove key_at(level_of(score), arrival) >> arrival_bits == level_of(score)
+  prove identical(F32.from_ordered_bits((score + 0.0).ordered_bits()), score + 0.0)
+}

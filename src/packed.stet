@@ -121,11 +121,7 @@ inline fn Packer.enter(
   var count = spilled
   for at in 0..words.size - 7 by 8 {
     row = spills_of(words, rivals, at, layout)
-    count += compaction.store_lanes(
-      edit @spills[count..count + 8],
-      row,
-      compaction.nonzero_lanes(row),
-    )
+    count = compaction.append_lanes(edit @spills, count, row, compaction.nonzero_lanes(row))
   }
 
   count
@@ -206,11 +202,7 @@ simd fn pack(
         packed[k] = (packed[k] *% factor) | u64(short_keys[8 * half + k])
       }
 
-      count += compaction.store_lanes(
-        edit words[count..count + 8],
-        packed,
-        u8.wrap(mask >> (8 * half)),
-      )
+      count = compaction.append_lanes(edit words, count, packed, u8.wrap(mask >> (8 * half)))
     }
   })
 
@@ -284,11 +276,7 @@ simd fn harvest(
       store(edit slots, at, [empty; 8])
       var short = [u32(0); 8]
       for k in 0..8 { short[k] = u32.wrap(row[k] & layout.key_mask()) }
-      count += compaction.store_lanes(
-        edit out[count..count + 8],
-        short,
-        compaction.nonzero_lanes(row),
-      )
+      count = compaction.append_lanes(edit out, count, short, compaction.nonzero_lanes(row))
     }
   }
 
