@@ -8,7 +8,7 @@ pub module
 
 import ./src/keys { max_candidates }
 import ./src/pruner { Pruner }
-import ./src/sieve { Candidates }
+import ./src/rules { Candidates }
 import ./src/trail { Trail, begins_with, is_shared_opening }
 
 pub type Survivor = trail.Survivor

@@ -15,7 +15,8 @@ import ./compaction
 import ./keys { SortKey, level_of, no_key }
 import ./network
 import ./rows { each_row, load, resize }
-import ./sieve { Candidates, block_size }
+import ./rules { Candidates }
+import ./sieve { block_size }
 
 const lanes = 16
 

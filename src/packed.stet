@@ -14,7 +14,7 @@ import ./compaction
 import ./keys { level_of }
 import ./network
 import ./rows { each_row, load, store }
-import ./sieve { Candidates }
+import ./rules { Candidates }
 
 // This many words stay in the nearest cache from one loop to the next.
 const batch_size = 512

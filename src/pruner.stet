@@ -23,7 +23,8 @@ import ./network
 import ./packed { Packer }
 import ./rows { resize }
 import ./shortlist
-import ./sieve { Candidates, Invalid }
+import ./rules { Candidates, Invalid }
+import ./sieve
 import ./states { Merger }
 
 // Packing pays if a step has this many candidates, and this share of them reach the floor.

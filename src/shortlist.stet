@@ -5,7 +5,7 @@
 
 import ./keys { SortKey, arrival_of, key_of, no_key }
 import ./network
-import ./sieve { Candidates }
+import ./rules { Candidates }
 
 // At least this many of a parent's keys are added between one sort of them and the next.
 const min_batch = 32

@@ -2,26 +2,10 @@
 // step's candidates get no further than this.
 
 import ./compaction
-import ./keys { max_candidates }
 import ./rows { load }
+import ./rules { Candidates, Invalid }
 
 pub const block_size = 64
-
-// One step's candidates. Each parent should be less than `parent_count`, and no score should be
-// NaN, but neither has been checked yet.
-pub data Candidates { scores: [F32], states: [u64], parents: [u32], parent_count: u32 }
-  where states.size == scores.size and parents.size == scores.size and scores.size <= max_candidates
-
-// A candidate that can't be ranked, by its position.
-pub type Invalid = score_is_nan(Int) | unknown_parent(Int)
-
-// Fails on the first candidate that's invalid.
-pub fn Candidates.check(self) fails Invalid {
-  for at, score in @scores {
-    if score.is_nan() { fail :score_is_nan(at) }
-    if @parents[at] >= @parent_count { fail :unknown_parent(at) }
-  }
-}
 
 // Stores in `passed` the positions of the candidates from `from` on that reach the floor. It stops
 // when there's no room for another block, and returns where to resume and how many passed.
@@ -31,25 +15,64 @@ pub fn Candidates.check(self) fails Invalid {
 pub simd fn sift(candidates: Candidates, from: Size, floor: F32, edit passed: [u32]) -> (Size, Size)
     fails Invalid {
   require from <= candidates.scores.size
+  claim if fails problem { candidates.is_first_fault(problem) }
+  claim if succeeds {
+    from <= result.0 <= candidates.scores.size and result.1 <= passed.size
+  }
+
+  claim if succeeds {
+    lists_passed(candidates.scores, floor, from, result.0, passed, result.1)
+  }
+
+  claim if succeeds {
+    every at in from..result.0 { candidates.parents[at] < candidates.parent_count }
+  }
+
+  claim if succeeds and passed.size >= block_size and from < candidates.scores.size {
+    result.0 > from
+  }
 
   Candidates { scores, parents, .. } = candidates
   var at = from, count: Size = 0, highest = [u32(0); 16]
   while at + block_size <= scores.size and count + block_size <= passed.size {
-    (block_scores, block_parents) = (scores[at..at + block_size], parents[at..at + block_size])
-    for row in 0..4 {
-      these = load<u32, 16>(block_parents, 16 * row)
-      for k in 0..16 { highest[k] = max(highest[k], these[k]) }
+    invariant from <= at <= scores.size and (at > from or count == 0)
+    invariant lists_passed(scores, floor, from, at, passed, count)
+    invariant every done in from..at {
+      any k in 0..16 { parents[done] <= highest[k] }
     }
 
+    (block_scores, block_parents) = (scores[at..at + block_size], parents[at..at + block_size])
+    raise_to(edit highest, block_parents)
     mask = compaction.mask_of(k => not block_scores[k] < floor)
-    count += compaction.store_positions(edit passed[count..count + block_size], u32(at), mask)
+    spec before = passed
+    added = compaction.store_positions(edit passed[count..count + block_size], u32(at), mask)
+    prove every i in 0..count { passed[i] == before[i] }
+    prove every next in from..at + block_size {
+      scores[next] < floor or any i in 0..count + added { passed[i] == next }
+    } by {
+      if next >= at {
+        prove has_bit(mask, next - at)
+        prove any i in 0..added { passed[count + i] == next }
+      }
+    }
+
+    count += added
     at += block_size
   }
 
   var highest_parent: u32 = 0
-  for k in 0..16 { highest_parent = max(highest_parent, highest[k]) }
+  for k in 0..16 {
+    invariant every lane in 0..k { highest[lane] <= highest_parent }
+
+    highest_parent = max(highest_parent, highest[k])
+  }
+
   if count + block_size <= passed.size {
     for rest in at..scores.size {
+      invariant count + (scores.size - rest) <= passed.size
+      invariant lists_passed(scores, floor, from, rest, passed, count)
+      invariant every done in from..rest { parents[done] <= highest_parent }
+
       highest_parent = max(highest_parent, parents[rest])
       passed[count] = u32(rest)
       count += Int(not scores[rest] < floor)
@@ -60,4 +83,33 @@ pub simd fn sift(candidates: Candidates, from: Size, floor: F32, edit passed: [u
 
   if highest_parent >= candidates.parent_count { candidates.check() }
   (at, count)
+}
+
+inline fn raise_to(edit highest: [u32; 16], block: [u32]) {
+  require block.size == block_size
+  claim every k in 0..16 { highest[k] >= (old highest)[k] }
+  claim every at, number in block { number <= highest[at % 16] }
+
+  for row in 0..4 {
+    these = load<u32, 16>(block, 16 * row)
+    for k in 0..16 { highest[k] = max(highest[k], these[k]) }
+  }
+}
+
+// The first `count` of `passed` are the positions in from..to that aren't below the floor.
+pub spec fn lists_passed(
+  scores: [F32],
+  floor: F32,
+  from: Int,
+  to: Int,
+  passed: [u32],
+  count: Int,
+) -> Bool {
+  0 <= from
+    and to <= scores.size
+    and 0 <= count <= passed.size
+    and (every i in 0..count { from <= passed[i] < to and not scores[passed[i]] < floor })
+    and every at in from..to {
+      scores[at] < floor or any i in 0..count { passed[i] == at }
+    }
 }

@@ -8,7 +8,8 @@
 import ./compaction
 import ./keys { SortKey, key_of, make_keys, no_key }
 import ./rows { resize }
-import ./sieve { Candidates, Invalid }
+import ./rules { Candidates, Invalid, filter_is_distinct }
+import ./sieve
 
 // At least this many. Each candidate that's left for another round costs a mispredicted branch.
 const slots_per_state = 8
@@ -34,6 +35,21 @@ pub fn Merger.merge(
   edit positions: [u32],
   edit best: List<SortKey>,
 ) fails Invalid {
+  proved require positions.size < 1 << 32 and positions.all(at => at < candidates.scores.size)
+  claim if fails problem { candidates.is_first_fault(problem) }
+  claim if succeeds { candidates.are_merged(best) and best.size <= positions.size }
+  claim if succeeds {
+    every key in best {
+      any at in old positions { key == candidates.key(at) }
+    }
+  }
+
+  claim if succeeds {
+    every at in old positions {
+      candidates.is_covered(at, best) and not candidates.scores[at].is_nan()
+    }
+  }
+
   count = positions.size
   @states.grow_to(count, 0)
   resize(edit best, count.round_up(16), no_key)
@@ -41,21 +57,63 @@ pub fn Merger.merge(
   edit states = @states[..count]
   edit keys = best[..count]
 
-  var hash = Hash.new(min(2 * @state_count, count), first_multiplier)
+  hash = Hash.new(min(2 * @state_count, count), first_multiplier)
   @owners.grow_to(hash.slot_count(), 0)
   gather(candidates.states, positions, hash, edit @owners, edit states)
   if not make_keys(candidates.scores, positions, edit keys) { candidates.check() }
 
-  edit places = positions
-  var left = hand_over_all(states, hash, @owners, edit keys, edit places)
-  while left > 0 {
-    hash = Hash.new(left, hash.multiplier *% 0xd134_2543_de82_ef95)
-    @owners.grow_to(hash.slot_count(), 0)
-    left = run_round(states, hash, edit @owners, edit keys, edit places[..left])
+  prove every place, at in old positions { keys[place] == candidates.key(at) } by {
+    unfold candidates.key(at)
   }
 
+  spec given = keys
+  prove every place in 0..count {
+    candidates.is_key(given[place]) and candidates.state_of(given[place]) == states[place]
+  }
+
+  run_rounds(states, hash, edit @owners, edit keys, edit positions)
+
+  spec spread = best
+  prove every place in count..spread.size { spread[place] == no_key }
+  prove every place in 0..count {
+    spread[place] == no_key
+      or (candidates.is_key(spread[place]) and candidates.state_of(spread[place]) == @states[place])
+  }
+
+  proof filter_is_distinct(spread, key => key != 0, key => candidates.state_of(key))
+  proof filter_is(spread, key => key != 0)
+  prove spread == spread[..count] + spread[count..] and spread[count..].count(key => key != 0) == 0
   best.truncate(compaction.drop_zeros(edit best))
   @state_count = best.size
+}
+
+// Leaves each state's greatest key in one of its places, and `no_key` in the others. The first
+// round's owners have to be in place.
+inline fn run_rounds(
+  states: [u64],
+  first_hash: Hash,
+  edit owners: List<u32>,
+  edit keys: [SortKey],
+  edit places: [u32],
+) {
+  proved require keys.size == states.size and places.size == states.size and states.size < 1 << 32
+  proved require keys.all(key => key >= no_key)
+  proved require every place in 0..states.size { first_hash.has_owner(states, owners, place) }
+  claim keeps_best(states, old keys, keys) and are_left(states, keys, [])
+
+  var hash = first_hash, left = hand_over_all(states, hash, owners, edit keys, edit places)
+  while left > 0 {
+    invariant left <= places.size
+      and keeps_best(states, old keys, keys)
+      and are_left(states, keys, places[..left])
+    decreases left
+
+    hash = Hash.new(left, hash.multiplier *% 0xd134_2543_de82_ef95)
+    owners.grow_to(hash.slot_count(), 0)
+    spec before = keys
+    left = run_round(states, hash, edit owners, edit keys, edit places[..left])
+    proof keeping_best_is_transitive(states, old keys, before, keys)
+  }
 }
 
 // Removes from these candidates, which are in order, any that isn't the best for its state. That's
@@ -103,8 +161,16 @@ inline fn Hash.slot_of(self, state: u64) -> Size { Int((state *% @multiplier) >>
 // Copies out the states at these positions, and gives each slot of theirs an owner.
 simd fn gather(all: [u64], positions: [u32], hash: Hash, edit owners: [u32], edit states: [u64]) {
   require states.size == positions.size, positions.size < 1 << 32
+  proved require positions.all(position => position < all.size) and hash.slot_count() <= owners.size
+  claim every place, position in positions {
+    states[place] == all[position] and hash.has_owner(states, owners, place)
+  }
 
   for place, position in positions {
+    invariant every done in 0..place {
+      states[done] == all[positions[done]] and owners[hash.slot_of(states[done])] < place
+    }
+
     state = all[position]
     states[place] = state
     owners[hash.slot_of(state)] = u32(place)
@@ -120,13 +186,34 @@ simd fn hand_over_all(
   edit places: [u32],
 ) -> Size {
   require keys.size == states.size, places.size == states.size, states.size < 1 << 32
+  proved require keys.all(key => key >= no_key)
+  proved require every place in 0..states.size { hash.has_owner(states, owners, place) }
+  claim result <= places.size
+    and keeps_best(states, old keys, keys)
+    and are_left(states, keys, places[..result])
 
   var left: Size = 0
   for place in 0..states.size {
+    invariant left <= place and keeps_best(states, old keys, keys)
+    invariant every k in 0..left {
+      places[k] < place and hash.is_stranger(states, owners, places[k])
+    }
+
+    invariant every done in 0..place {
+      if hash.is_stranger(states, owners, done) {
+        any k in 0..left { places[k] == done }
+      } else {
+        hash.is_handed(states, owners, keys, done)
+      }
+    }
+
+    spec before = keys
     if not hand_over(states, hash, owners, edit keys, place) {
       places[left] = u32(place)
       left += 1
     }
+
+    proof keeping_best_is_transitive(states, old keys, before, keys)
   }
 
   left
@@ -142,15 +229,49 @@ fn run_round(
   edit places: [u32],
 ) -> Size {
   require keys.size == states.size
+  proved require places.size > 0
+    and are_left(states, keys, places)
+    and hash.slot_count() <= owners.size
+  proved require keys.all(key => key >= no_key)
+  claim result < places.size
+    and keeps_best(states, old keys, keys)
+    and are_left(states, keys, places[..result])
 
-  for place in places { owners[hash.slot_of(states[place])] = place }
+  spec given = old places
+  for at, place in places {
+    invariant every k in 0..at { given.has(owners[hash.slot_of(states[given[k]])]) }
+    invariant at == 0 or owners[hash.slot_of(states[given[at - 1]])] == given[at - 1]
+
+    owners[hash.slot_of(states[place])] = place
+  }
 
   var left: Size = 0
   for at in 0..places.size {
+    invariant left <= at and left < places.size and keeps_best(states, old keys, keys)
+    invariant every k in at..places.size { places[k] == given[k] }
+    invariant every k in 0..left {
+      given.has(places[k]) and hash.is_stranger(states, owners, places[k])
+    }
+
+    invariant every done in given[..at] {
+      if hash.is_stranger(states, owners, done) {
+        any k in 0..left { places[k] == done }
+      } else {
+        hash.is_handed(states, owners, keys, done)
+      }
+    }
+
+    invariant every other in 0..keys.size {
+      keys[other] == (old keys)[other] or any place in given { place == other }
+    }
+
+    spec before = keys
     if not hand_over(states, hash, owners, edit keys, places[at]) {
       places[left] = places[at]
       left += 1
     }
+
+    proof keeping_best_is_transitive(states, old keys, before, keys)
   }
 
   left
@@ -164,10 +285,82 @@ inline fn hand_over(
   edit keys: [SortKey],
   place: Int,
 ) -> Bool {
+  proved require keys.size == states.size
+    and hash.has_owner(states, owners, place)
+    and keys.all(key => key >= no_key)
+  claim result == not hash.is_stranger(states, owners, place)
+  claim keeps_best(states, old keys, keys)
+  claim if result { hash.is_handed(states, owners, keys, place) }
+  claim every other in 0..keys.size {
+    keys[other] == (old keys)[other]
+      or (result and (other == place or other == owners[hash.slot_of(states[place])]))
+  }
+
   owner = owners[hash.slot_of(states[place])]
   if states[owner] != states[place] { return false }
 
   key = replace(edit keys[place], no_key)
   keys[owner] = max(keys[owner], key)
+  prove keys[owner] >= (old keys)[place] and keys[owner] >= (old keys)[owner]
   true
+}
+
+// The claims above are written in these terms.
+
+spec fn Hash.has_owner(self, states: [u64], owners: [u32], place: Int) -> Bool {
+  0 <= place < states.size
+    and @slot_of(states[place]) < owners.size
+    and owners[@slot_of(states[place])] < states.size
+}
+
+// The owner of its slot has another state.
+spec fn Hash.is_stranger(self, states: [u64], owners: [u32], place: Int) -> Bool {
+  @has_owner(states, owners, place) and states[owners[@slot_of(states[place])]] != states[place]
+}
+
+spec fn Hash.is_handed(self, states: [u64], owners: [u32], keys: [SortKey], place: Int) -> Bool {
+  @has_owner(states, owners, place)
+    and place < keys.size
+    and (keys[place] == no_key or owners[@slot_of(states[place])] == place)
+}
+
+// Keys have only moved to other places of their states, or given way to greater ones there.
+spec fn keeps_best(states: [u64], before: [SortKey], after: [SortKey]) -> Bool {
+  before.size == states.size
+    and after.size == states.size
+    and (every to, key in after {
+      key >= no_key
+        and (key == no_key
+          or any from in 0..states.size { states[from] == states[to] and before[from] == key })
+    })
+    and every from, key in before {
+      any to in 0..states.size { states[to] == states[from] and after[to] >= key }
+    }
+}
+
+// A state has all of its places on the list, or else none, and a key in at most one of them.
+spec fn are_left(states: [u64], keys: [SortKey], places: [u32]) -> Bool {
+  keys.size == states.size
+    and (every place in places { place < states.size })
+    and every a in 0..states.size {
+      every b in 0..states.size {
+        if a != b and states[a] == states[b] {
+          if any place in places { place == a } {
+            any place in places { place == b }
+          } else {
+            keys[a] == no_key or keys[b] == no_key
+          }
+        }
+      }
+    }
+}
+
+proof fn keeping_best_is_transitive(
+  states: [u64],
+  first: [SortKey],
+  second: [SortKey],
+  third: [SortKey],
+) {
+  require keeps_best(states, first, second), keeps_best(states, second, third)
+  claim keeps_best(states, first, third)
 }
