@@ -66,6 +66,9 @@ pub fn Families.find_best(
   edit best: List<SortKey>,
 ) -> Found {
   require may_fit(candidates, cap)
+  claim if result is not :nothing {
+    candidates.are_valid() and candidates.is_enough(best, cap, result is :merged)
+  }
 
   size = candidates.scores.size / candidates.parent_count
   resize(edit @firsts, candidates.parent_count, 0)

@@ -79,7 +79,7 @@ pub simd fn make_keys(scores: [F32], positions: [u32], edit keys: [SortKey]) -> 
 }
 
 pub inline fn arrival_of(key: SortKey) -> Size {
-  claim if key >= 0 { result == arrival_mask - key % (1 << arrival_bits) }
+  claim result == arrival_in(key)
 
   ~key & arrival_mask
 }
@@ -97,6 +97,14 @@ pub fn score_to_beat(cutoff: SortKey) -> F32 {
 
 pub spec fn key_at(level: Int, arrival: Int) -> Int {
   level * (1 << arrival_bits) + arrival_mask - arrival
+}
+
+pub spec fn arrival_in(key: Int) -> Int {
+  opaque
+
+  claim 0 <= result <= max_candidates
+
+  arrival_mask - key.floor_mod(1 << arrival_bits)
 }
 
 spec fn are_made(scores: [F32], positions: [u32], keys: [SortKey], nans: u16, count: Int) -> Bool {

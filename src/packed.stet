@@ -58,6 +58,11 @@ pub simd fn Packer.rank(
   edit ranked: List<u32>,
 ) -> Bool {
   require candidates.scores.size >= 16
+  claim if result {
+    candidates.are_valid()
+      and candidates.is_opening(ranked)
+      and candidates.goes_down_to(ranked, floor)
+  }
 
   layout = choose_layout(candidates, floor) else return false
   count = candidates.scores.size

@@ -16,14 +16,18 @@
 // Two shapes of step have shortcuts, in families.stet and packed.stet. Each checks that the step
 // has its shape, and otherwise leaves it to the scan, which also reports any invalid candidate.
 
+part proofs/pruner
+
 import ./families { Families }
 import ./forecast { Forecast }
-import ./keys { SortKey, arrival_of, key_of, no_key, score_to_beat }
+import ./keys { SortKey, arrival_in, arrival_of, key_of, no_key, score_to_beat }
 import ./network
 import ./packed { Packer }
 import ./rows { resize }
 import ./shortlist
-import ./rules { Candidates, Invalid }
+import ./rules {
+  Candidates, Invalid, filter_is_distinct, is_listed, key_is_made, keys_follow_scores,
+}
 import ./sieve
 import ./states { Merger }
 
@@ -62,39 +66,54 @@ pub fn Pruner.new(width: Int) -> Pruner { Pruner { forecast: Forecast.new(width)
 // Chooses the survivors, or fails on the first candidate that's invalid.
 pub fn Pruner.select(edit self, candidates: Candidates, width: Int, cap: Int) fails Invalid {
   require width > 0, cap > 0, candidates.scores.size > 0
-  claim if succeeds { @ranked.size <= width }
+  claim if fails problem { candidates.is_first_fault(problem) }
+  claim if succeeds { candidates.are_survivors(@ranked, width, cap) }
 
   most = min(width, candidates.scores.size)
-  if cap < most and @try_families(candidates, most, cap) { return }
+  is_chosen = (cap < most and @try_families(candidates, most, cap))
+    or @try_scans(candidates, most, cap)
+    or (cap < most and @try_shortlist(candidates, most, cap))
 
-  if @try_scans(candidates, most, cap) { return }
-  if cap < most and @try_shortlist(candidates, most, cap) { return }
+  if not is_chosen {
+    _ = @scan(candidates, -F32.infinity(), candidates.scores.size + 1)
+    spec ranking = @ranked
+    @apply_limits(candidates, most, cap)
+    proof opening_decides(candidates, ranking, @ranked, most, cap)
+  }
 
-  _ = @scan(candidates, -F32.infinity(), candidates.scores.size + 1)
-  @apply_limits(candidates, most, cap)
+  proof spare_width_changes_nothing(candidates, @ranked, width, cap)
 }
 
-// Returns whether it chose the survivors.
+// Returns whether it chose the survivors. If it didn't, it has still checked the candidates.
 fn Pruner.try_scans(edit self, candidates: Candidates, width: Size, cap: Int) -> Bool
     fails Invalid {
-  claim if succeeds and result { @ranked.size <= width }
+  proved require 0 < width <= candidates.scores.size and cap > 0
+  claim if fails problem { candidates.is_first_fault(problem) }
+  claim if succeeds { candidates.are_valid() }
+  claim if succeeds and result { candidates.are_survivors(@ranked, width, cap) }
 
   count = candidates.scores.size
   max_turned_away = 4 * width + count / 1024
   @forecast.take_sample(candidates.scores)
   var wanted = max(@forecast.enough(), F64(width)), growth = 1.5
   var quota = if cap < width { 2 * (width + min(@turned_away, max_turned_away)) } else { width }
-  for _ in 0..max_scans {
+  for attempt in 0..max_scans {
+    invariant 0 < quota < 1 << 40 and (attempt == 0 or candidates.are_valid())
+
     floor = @forecast.floor_for(wanted)
     is_packed = is_worth_packing(count, wanted, width) and @try_packing(candidates, floor)
     has_risen = not is_packed and @scan(candidates, floor, quota)
+    spec ranking = @ranked
     @apply_limits(candidates, width, cap)
+    proof opening_decides(candidates, ranking, @ranked, width, cap)
     if @ranked.size == width or (cap < width and @child_counts.all(children => children >= cap)) {
+      prove @ranked.size == width or candidates.child_count(@ranked, candidates.parents[0]) == cap
       @forecast.learn(candidates.scores[@ranked[@ranked.size - 1]])
       return true
     }
 
     if floor == -F32.infinity() and not has_risen {
+      prove candidates.goes_down_to(ranking, -F32.infinity())
       @forecast.learn(floor)
       return true
     }
@@ -116,62 +135,164 @@ fn Pruner.try_scans(edit self, candidates: Candidates, width: Size, cap: Int) ->
 // states.
 fn Pruner.try_shortlist(edit self, candidates: Candidates, width: Size, cap: Int) -> Bool
     fails Invalid {
-  claim if succeeds and result { @ranked.size <= width }
+  proved require candidates.are_valid() and 0 < cap < width <= candidates.scores.size
+  claim if fails problem { candidates.is_first_fault(problem) }
+  claim if succeeds and result { candidates.are_survivors(@ranked, width, cap) }
 
   floors = shortlist.gather(candidates, 2 * cap + 12, edit @leaders)
-  @rank_leaders()
+  @rank_leaders(candidates)
+  spec listed = @ranked
+  prove every at in listed { candidates.key(at) >= floors[candidates.parents[at]] }
+  prove every at, parent in candidates.parents {
+    is_listed(at, listed) or candidates.key(at) < floors[parent]
+  }
+
   states.drop_beaten(candidates, edit @ranked, edit @pool)
+  spec ranking = @ranked
+  proof best_stay_in_order(candidates, listed, ranking)
   @apply_limits(candidates, width, cap)
 
   // A candidate that isn't on the list could only survive if it beat this, and its parent had room.
   last = @ranked.get(width - 1)
   cutoff = if last is some(at) { key_of(candidates.scores[at], at) } else { no_key }
+  proof if last is some(at) { key_is_made(candidates, at) }
+  prove cutoff == no_key
+    or (@ranked.size == width and every at in @ranked { candidates.key(at) >= cutoff })
   every parent, floor in floors { floor <= cutoff or @child_counts[parent] >= cap }
 }
 
 // Ranks the leaders, and returns whether the cutoff rose above the floor.
 fn Pruner.scan(edit self, candidates: Candidates, floor: F32, quota: Size) -> Bool fails Invalid {
+  proved require quota > 0
+  claim if fails problem { candidates.is_first_fault(problem) }
+  claim if succeeds { candidates.are_valid() and candidates.is_opening(@ranked) }
+  claim if succeeds {
+    if result { quota <= candidates.scores.size } else { candidates.goes_down_to(@ranked, floor) }
+  }
+
   count = candidates.scores.size
   room = min(8 * quota + 1024, count) + sieve.block_size
   @pool.grow_to(room, 0)
   @leaders.clear()
   var at: Size = 0, cutoff = floor, has_risen = false
+
+  // Every leader's key reaches this, and each candidate that does has been merged.
+  spec var bar = bar_of(floor)
+  proof bar_is_floor(candidates, floor)
   while at < count {
-    held = @leaders.size
-    store_arrivals(@leaders, edit @pool[..held])
-    (next, passed) = sieve.sift(candidates, at, cutoff, edit @pool[held..room])
-    at = next
-    @merger.merge(candidates, edit @pool[..held + passed], edit @leaders)
+    invariant @pool.size >= room
+      and @leaders.size <= at <= count
+      and (at == count or @leaders.size <= quota)
+    invariant candidates.are_valid_before(at) and are_leaders(candidates, @leaders, at, bar)
+    invariant every later in at..count {
+      candidates.key(later) < bar or not candidates.scores[later] < cutoff
+    }
+
+    invariant if has_risen {
+      @leaders.size == quota and network.descends(@leaders)
+    } else {
+      identical(cutoff, floor) and bar == bar_of(floor)
+    }
+
+    decreases count - at
+
+    spec (former, from) = (@leaders, at)
+    at = @admit(candidates, at, cutoff, room)
+    spec merged = @leaders
+    proof leaders_go_on(candidates, former, merged, from, at, bar, cutoff)
     if @leaders.size >= quota and (at < count or has_risen) {
       network.sort(edit @leaders)
+      proof sorted_leaders(candidates, merged, @leaders)
+      proof leaders_go_on(candidates, former, @leaders, from, at, bar, cutoff)
+      spec sorted = @leaders
+      prove sorted[quota - 1] >= bar
       @leaders.truncate(quota)
       cutoff = score_to_beat(@leaders[quota - 1])
+      proof cutting_leaders(candidates, sorted, at, bar, quota)
+      proof cutoff_loses_nothing(candidates, sorted[quota - 1], at)
+      spec bar = sorted[quota - 1]
       has_risen = true
     }
   }
 
+  spec found = @leaders
   if not has_risen { network.sort(edit @leaders) }
-  @rank_leaders()
+  proof sorted_leaders(candidates, found, @leaders)
+  prove are_leaders(candidates, @leaders, count, bar)
+  @rank_leaders(candidates)
+  proof leaders_are_opening(candidates, @leaders, @ranked, bar)
   has_risen
+}
+
+// Merges with the leaders as many of the next candidates that reach the cutoff as the pool has room
+// for, and returns where to resume.
+inline fn Pruner.admit(
+  edit self,
+  candidates: Candidates,
+  from: Size,
+  cutoff: F32,
+  room: Size,
+) -> Size fails Invalid {
+  proved require from < candidates.scores.size
+    and @leaders.size + sieve.block_size <= room <= @pool.size
+    and room < 1 << 32
+  proved require candidates.are_merged(@leaders) and candidates.are_valid_before(from)
+  claim if fails problem { candidates.is_first_fault(problem) }
+  claim @pool.size == old @pool.size
+  claim if succeeds {
+    from < result
+      and candidates.are_valid_before(result)
+      and @leaders.size <= old @leaders.size + result - from
+  }
+
+  claim if succeeds {
+    has_admitted(candidates, old @leaders, @leaders, from, result, cutoff)
+  }
+
+  held = @leaders.size
+  store_arrivals(@leaders, edit @pool[..held])
+  (next, passed) = sieve.sift(candidates, from, cutoff, edit @pool[held..room])
+  spec pooled = @pool[..held + passed]
+  prove every k, key in @leaders { pooled[k] == arrival_in(key) }
+  prove every k in held..pooled.size {
+    from <= pooled[k] < next and not candidates.scores[pooled[k]] < cutoff
+  } by {
+    prove pooled[k] == @pool[held..room][k - held]
+  }
+
+  prove every at in from..next { candidates.scores[at] < cutoff or is_listed(at, pooled) }
+  @merger.merge(candidates, edit @pool[..held + passed], edit @leaders)
+  next
 }
 
 // Returns whether it chose the survivors.
 fn Pruner.try_families(edit self, candidates: Candidates, width: Size, cap: Int) -> Bool
     fails Invalid {
-  claim if succeeds and result { @ranked.size <= width }
+  proved require 0 < cap < width <= candidates.scores.size
+  claim if fails problem { candidates.is_first_fault(problem) }
+  claim if succeeds and result { candidates.are_survivors(@ranked, width, cap) }
 
   if not families.may_fit(candidates, cap) or is_resting(edit @families_rest) { return false }
 
   found = @families.find_best(candidates, cap, edit @pool, edit @leaders)
   if found is not :nothing {
+    spec unsorted = @leaders
     network.sort(edit @leaders)
-    @rank_leaders()
+    proof still_enough(candidates, unsorted, @leaders, cap, found is :merged)
+    @rank_leaders(candidates)
+    spec ranking = @ranked
     @apply_limits(candidates, width, cap)
+    spec chosen = @ranked
+    proof enough_decides(candidates, @leaders, ranking, chosen, width, cap, found is :merged)
 
     // Merging only removes candidates, so it changes nothing unless it removes one of these.
     count = @ranked.size
     if found is :unmerged { states.drop_beaten(candidates, edit @ranked, edit @pool) }
-    if @ranked.size == count { return true }
+    if @ranked.size == count {
+      prove every at in chosen { candidates.is_best(at) }
+      prove @ranked == chosen
+      return true
+    }
   }
 
   @families_rest = rest_after_misfit
@@ -184,6 +305,13 @@ fn is_worth_packing(count: Size, wanted: F64, width: Size) -> Bool {
 }
 
 fn Pruner.try_packing(edit self, candidates: Candidates, floor: F32) -> Bool {
+  proved require candidates.scores.size >= min_count_to_pack
+  claim if result {
+    candidates.are_valid()
+      and candidates.is_opening(@ranked)
+      and candidates.goes_down_to(@ranked, floor)
+  }
+
   if is_resting(edit @packer_rest) { return false }
   if @packer.rank(candidates, floor, edit @ranked) { return true }
 
@@ -197,52 +325,95 @@ fn is_resting(edit rest: Size) -> Bool {
   true
 }
 
-// The leaders have to be sorted.
-fn Pruner.rank_leaders(edit self) {
+fn Pruner.rank_leaders(edit self, candidates: Candidates) {
+  proved require network.descends(@leaders) and @leaders.all_distinct(key => key)
+  proved require every key in @leaders { candidates.is_key(key) }
+  claim are_arrivals(@leaders, @ranked) and candidates.are_in_order(@ranked)
+
   resize(edit @ranked, @leaders.size, 0)
   store_arrivals(@leaders, edit @ranked)
 }
 
 simd fn store_arrivals(keys: [SortKey], edit arrivals: [u32]) {
   require arrivals.size == keys.size
+  claim are_arrivals(keys, arrivals)
 
   for at, key in keys { arrivals[at] = u32(arrival_of(key)) }
 }
 
 // Cuts the ranking down to the survivors.
 fn Pruner.apply_limits(edit self, candidates: Candidates, width: Size, cap: Int) {
-  claim @ranked.size <= width
-
-  if cap < width {
-    @child_counts.clear()
-    @child_counts.grow_to(candidates.parent_count, 0)
-    (kept, seen) = apply_cap(edit @ranked, candidates.parents, width, u32(cap), edit @child_counts)
-    @ranked.truncate(kept)
-    @turned_away = seen - kept
+  proved require candidates.are_valid()
+    and candidates.are_in_order(@ranked)
+    and 0 < width < 1 << 31
+    and cap > 0
+  claim is_limited(candidates, old @ranked, @ranked, width, cap)
+  claim if cap < width {
+    @child_counts.size == candidates.parent_count
+      and are_counted(candidates, @ranked, @child_counts, cap)
   }
 
-  @ranked.truncate(width)
+  if cap >= width {
+    @ranked.truncate(width)
+    proof first_few_are_limited(candidates, old @ranked, @ranked, width, cap)
+    return
+  }
+
+  proof each_is_listed_once(candidates, @ranked)
+  @child_counts.clear()
+  @child_counts.grow_to(candidates.parent_count, 0)
+  (kept, seen) = apply_cap(candidates, edit @ranked, width, u32(cap), edit @child_counts)
+  @ranked.truncate(kept)
+  @turned_away = seen - kept
 }
 
 // Moves to the front the first `width` that are within their parents' caps. Returns how many there
 // are, and how many it looked at.
 simd fn apply_cap(
+  candidates: Candidates,
   edit ranked: [u32],
-  parents: [u32],
   width: Size,
   cap: u32,
   edit child_counts: [u32],
 ) -> (Size, Size) {
+  proved require candidates.are_valid()
+    and candidates.are_in_order(ranked)
+    and ranked.size < 1 << 31
+    and cap > 0
+  proved require child_counts.size == candidates.parent_count
+    and child_counts.all(count => count == 0)
+  claim result.0 <= result.1 <= ranked.size
+  claim is_limited(candidates, old ranked, ranked[..result.0], width, cap)
+  claim are_counted(candidates, ranked[..result.0], child_counts, cap)
+
   var kept: Size = 0
   for seen in 0..ranked.size {
-    if kept == width { return (kept, seen) }
+    invariant kept <= min(seen, width) and child_counts.all(count => count <= seen)
+    invariant every k in seen..ranked.size { ranked[k] == (old ranked)[k] }
+    invariant is_capped(candidates, old ranked, seen, ranked[..kept], cap)
+    invariant are_counted(candidates, ranked[..kept], child_counts, cap)
 
+    if kept == width {
+      proof capped_is_limited(candidates, old ranked, seen, ranked[..kept], width, cap)
+      return (kept, seen)
+    }
+
+    spec chosen = ranked[..kept]
     arrival = ranked[seen]
-    edit siblings = child_counts[parents[arrival]]
+    edit siblings = child_counts[candidates.parents[arrival]]
     ranked[kept] = arrival
     kept += Int(siblings < cap)
     siblings += 1
+    prove ranked[..kept]
+      == if candidates.child_count(chosen, candidates.parent(arrival)) < cap {
+        chosen + [arrival]
+      } else {
+        chosen
+      }
+
+    proof capping_goes_on(candidates, old ranked, seen, chosen, ranked[..kept], cap)
   }
 
+  proof capped_is_limited(candidates, old ranked, ranked.size, ranked[..kept], width, cap)
   (kept, ranked.size)
 }

@@ -1,6 +1,6 @@
 // One step's candidates, and the terms in which the claims say what's chosen from them.
 
-import ./keys { SortKey, arrival_of, key_at, level_of, max_candidates, no_key }
+import ./keys { arrival_in, key_at, key_of, level_of, levels_are_in_order, max_candidates, no_key }
 
 // Each parent should be less than `parent_count`, and no score should be NaN, but neither has been
 // checked yet.
@@ -48,14 +48,6 @@ pub spec fn Candidates.key(self, at: Int) -> Int {
   if 0 <= at < @scores.size { key_at(level_of(@scores[at]), at) } else { no_key }
 }
 
-pub spec fn arrival_in(key: Int) -> Int {
-  opaque
-
-  claim 0 <= result <= max_candidates
-
-  max_candidates - key.floor_mod(1 << 31)
-}
-
 pub spec fn Candidates.is_key(self, key: Int) -> Bool {
   arrival_in(key) < @scores.size and @key(arrival_in(key)) == key
 }
@@ -88,13 +80,92 @@ pub spec fn Candidates.are_best(self, ranked: [u32]) -> Bool {
   @are_in_order(ranked) and every at in ranked { @is_best(at) }
 }
 
-// These are the best of each state whose best reaches the key `bar`, in order.
-pub spec fn Candidates.is_ranking(self, ranked: [u32], bar: Int) -> Bool {
-  @are_best(ranked) and (every at in ranked { @key(at) >= bar }) and every at in 0..@scores.size {
-    if @key(at) >= bar and @is_best(at) {
-      any listed in ranked { listed == at }
-    }
+pub spec fn is_listed(at: Int, ranked: [u32]) -> Bool {
+  any listed in ranked { listed == at }
+}
+
+// This is an opening part of the ranking of every state's best.
+pub spec fn Candidates.is_opening(self, ranked: [u32]) -> Bool {
+  @are_best(ranked) and every at in 0..@scores.size {
+    if @is_best(at) { is_listed(at, ranked) or @is_behind(at, ranked) }
   }
+}
+
+// The list has the best of each state, if that reaches the floor.
+pub spec fn Candidates.goes_down_to(self, ranked: [u32], floor: F32) -> Bool {
+  every at, score in @scores {
+    if score >= floor and @is_best(at) { is_listed(at, ranked) }
+  }
+}
+
+pub spec fn Candidates.is_behind(self, at: Int, ranked: [u32]) -> Bool {
+  every listed in ranked { @key(listed) > @key(at) }
+}
+
+pub spec fn Candidates.parent(self, at: Int) -> u32 { @parents.get(at) else 0 }
+
+pub spec fn Candidates.child_count(self, chosen: [u32], parent: u32) -> Int {
+  chosen.count(at => @parent(at) == parent)
+}
+
+// Better candidates have filled the beam, or its parent's share of it.
+pub spec fn Candidates.is_shut_out(self, at: Int, chosen: [u32], width: Int, cap: Int) -> Bool {
+  (chosen.size == width and @is_behind(at, chosen))
+    or (@child_count(chosen, @parent(at)) == cap
+      and every sibling in chosen { @parent(sibling) != @parent(at) or @key(sibling) > @key(at) })
+}
+
+pub spec fn Candidates.is_within(self, chosen: [u32], width: Int, cap: Int) -> Bool {
+  chosen.size <= width and every parent: u32 { @child_count(chosen, parent) <= cap }
+}
+
+// This is what each way of choosing the survivors has to show. Only one list can meet it.
+pub spec fn Candidates.are_survivors(self, chosen: [u32], width: Int, cap: Int) -> Bool {
+  @are_valid()
+    and @are_best(chosen)
+    and @is_within(chosen, width, cap)
+    and every at in 0..@scores.size {
+      if @is_best(at) {
+        is_listed(at, chosen) or @is_shut_out(at, chosen, width, cap)
+      }
+    }
+}
+
+// How many of the keys are those of better candidates with the same parent.
+pub spec fn Candidates.better_siblings(self, at: Int, keys: [Int]) -> Int {
+  keys.count(key => @parent(arrival_in(key)) == @parent(at) and key > @key(at))
+}
+
+// The keys are all different, and have each candidate's, unless `cap` of its siblings are better.
+// With `is_merged`, they only have to cover the best of each state, and have no others.
+pub spec fn Candidates.is_enough(self, keys: [Int], cap: Int, is_merged: Bool) -> Bool {
+  keys.all_distinct(key => key)
+    and (every key in keys {
+      @is_key(key) and (not is_merged or @is_best(arrival_in(key)))
+    })
+    and every at in 0..@scores.size {
+      if @is_best(at) { keys.has(@key(at)) or @better_siblings(at, keys) >= cap }
+    }
+}
+
+pub proof fn keys_follow_scores(candidates: Candidates, a: Int, b: Int) {
+  require 0 <= a < candidates.scores.size, 0 <= b < candidates.scores.size
+
+  spec (x, y) = (candidates.scores[a], candidates.scores[b])
+  claim if x < y { candidates.key(a) < candidates.key(b) }
+  claim if x == y { (candidates.key(a) > candidates.key(b)) == (a < b) }
+
+  levels_are_in_order(x, y)
+  levels_are_in_order(y, x)
+  unfold candidates.key(a)
+  unfold candidates.key(b)
+}
+
+pub proof fn key_is_made(candidates: Candidates, at: Int) {
+  require 0 <= at < candidates.scores.size
+  claim candidates.key(at) == key_of(candidates.scores[at], u32(at))
+
+  unfold candidates.key(at)
 }
 
 pub proof fn filter_is_distinct<T: Exact, K: Exact>(

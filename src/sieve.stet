@@ -17,7 +17,7 @@ pub simd fn sift(candidates: Candidates, from: Size, floor: F32, edit passed: [u
   require from <= candidates.scores.size
   claim if fails problem { candidates.is_first_fault(problem) }
   claim if succeeds {
-    from <= result.0 <= candidates.scores.size and result.1 <= passed.size
+    from <= result.0 <= candidates.scores.size and result.1 <= result.0 - from
   }
 
   claim if succeeds {
@@ -35,7 +35,7 @@ pub simd fn sift(candidates: Candidates, from: Size, floor: F32, edit passed: [u
   Candidates { scores, parents, .. } = candidates
   var at = from, count: Size = 0, highest = [u32(0); 16]
   while at + block_size <= scores.size and count + block_size <= passed.size {
-    invariant from <= at <= scores.size and (at > from or count == 0)
+    invariant from <= at <= scores.size and count <= at - from
     invariant lists_passed(scores, floor, from, at, passed, count)
     invariant every done in from..at {
       any k in 0..16 { parents[done] <= highest[k] }
@@ -69,7 +69,7 @@ pub simd fn sift(candidates: Candidates, from: Size, floor: F32, edit passed: [u
 
   if count + block_size <= passed.size {
     for rest in at..scores.size {
-      invariant count + (scores.size - rest) <= passed.size
+      invariant count + (scores.size - rest) <= passed.size and count <= rest - from
       invariant lists_passed(scores, floor, from, rest, passed, count)
       invariant every done in from..rest { parents[done] <= highest_parent }
 

@@ -5,10 +5,12 @@
 // has another state go through a further round, with a new hash. So there's no probing, the table
 // is never cleared, and nothing branches on whether a state is new.
 
+part proofs/states
+
 import ./compaction
 import ./keys { SortKey, key_of, make_keys, no_key }
 import ./rows { resize }
-import ./rules { Candidates, Invalid, filter_is_distinct }
+import ./rules { Candidates, Invalid, filter_is_distinct, key_is_made, keys_follow_scores }
 import ./sieve
 
 // At least this many. Each candidate that's left for another round costs a mispredicted branch.
@@ -120,22 +122,54 @@ inline fn run_rounds(
 // quicker than merging if they're far fewer than the candidates that are as good as the last.
 pub fn drop_beaten(candidates: Candidates, edit ranked: List<u32>, edit pool: List<u32>)
     fails Invalid {
+  proved require candidates.are_in_order(ranked) and ranked.size < 1 << 31
+  claim if fails problem { candidates.is_first_fault(problem) }
+  claim if succeeds { ranked == (old ranked).filter(at => candidates.is_best(at)) }
+
   Candidates { scores, states, .. } = candidates
   last = ranked.last() else return
 
   // The flags spare most candidates a lookup in the map.
   hash = Hash.new(4 * ranked.size, first_multiplier)
   var flags = List.filled(hash.slot_count(), false), best_by_state = Map<u64, SortKey>()
-  for arrival in ranked {
+  for rank, arrival in ranked {
+    invariant flags.size == hash.slot_count() and best_by_state.size <= rank
+    invariant every done in ranked[..rank] {
+      flags[hash.slot_of(states[done])] and best_by_state.get(states[done]) == no_key
+    }
+
     flags[hash.slot_of(states[arrival])] = true
     best_by_state[states[arrival]] = no_key
+  }
+
+  prove every at, score in scores {
+    if score < scores[last] { candidates.key(at) < candidates.key(last) }
+  } by {
+    keys_follow_scores(candidates, at, last)
   }
 
   pool.grow_to(1024, 0)
   var at: Size = 0
   while at < scores.size {
+    invariant at <= scores.size
+      and pool.size >= 1024
+      and has_rivals(candidates, ranked, best_by_state)
+    invariant every seen in 0..at {
+      scores[seen] < scores[last] or is_noted(candidates, ranked, best_by_state, seen)
+    }
+
+    decreases scores.size - at
+
     (next, passed) = sieve.sift(candidates, at, scores[last], edit pool[..1024])
-    for arrival in pool[..passed] {
+    for done, arrival in pool[..passed] {
+      invariant has_rivals(candidates, ranked, best_by_state)
+      invariant every seen in 0..at {
+        scores[seen] < scores[last] or is_noted(candidates, ranked, best_by_state, seen)
+      }
+
+      invariant every k in 0..done { is_noted(candidates, ranked, best_by_state, pool[k]) }
+
+      proof key_is_made(candidates, arrival)
       state = states[arrival]
       if flags[hash.slot_of(state)] and edit best_by_state.get(state) is some(best) {
         best = max(best, key_of(scores[arrival], arrival))
@@ -143,6 +177,15 @@ pub fn drop_beaten(candidates: Candidates, edit ranked: List<u32>, edit pool: Li
     }
 
     at = next
+  }
+
+  prove every arrival in ranked {
+    (best_by_state[states[arrival]] == key_of(scores[arrival], arrival))
+      == candidates.is_best(arrival)
+  } by {
+    key_is_made(candidates, arrival)
+    prove candidates.key(arrival) >= candidates.key(last)
+      and is_noted(candidates, ranked, best_by_state, arrival)
   }
 
   ranked.retain(arrival => best_by_state[states[arrival]] == key_of(scores[arrival], arrival))
@@ -303,64 +346,4 @@ inline fn hand_over(
   keys[owner] = max(keys[owner], key)
   prove keys[owner] >= (old keys)[place] and keys[owner] >= (old keys)[owner]
   true
-}
-
-// The claims above are written in these terms.
-
-spec fn Hash.has_owner(self, states: [u64], owners: [u32], place: Int) -> Bool {
-  0 <= place < states.size
-    and @slot_of(states[place]) < owners.size
-    and owners[@slot_of(states[place])] < states.size
-}
-
-// The owner of its slot has another state.
-spec fn Hash.is_stranger(self, states: [u64], owners: [u32], place: Int) -> Bool {
-  @has_owner(states, owners, place) and states[owners[@slot_of(states[place])]] != states[place]
-}
-
-spec fn Hash.is_handed(self, states: [u64], owners: [u32], keys: [SortKey], place: Int) -> Bool {
-  @has_owner(states, owners, place)
-    and place < keys.size
-    and (keys[place] == no_key or owners[@slot_of(states[place])] == place)
-}
-
-// Keys have only moved to other places of their states, or given way to greater ones there.
-spec fn keeps_best(states: [u64], before: [SortKey], after: [SortKey]) -> Bool {
-  before.size == states.size
-    and after.size == states.size
-    and (every to, key in after {
-      key >= no_key
-        and (key == no_key
-          or any from in 0..states.size { states[from] == states[to] and before[from] == key })
-    })
-    and every from, key in before {
-      any to in 0..states.size { states[to] == states[from] and after[to] >= key }
-    }
-}
-
-// A state has all of its places on the list, or else none, and a key in at most one of them.
-spec fn are_left(states: [u64], keys: [SortKey], places: [u32]) -> Bool {
-  keys.size == states.size
-    and (every place in places { place < states.size })
-    and every a in 0..states.size {
-      every b in 0..states.size {
-        if a != b and states[a] == states[b] {
-          if any place in places { place == a } {
-            any place in places { place == b }
-          } else {
-            keys[a] == no_key or keys[b] == no_key
-          }
-        }
-      }
-    }
-}
-
-proof fn keeping_best_is_transitive(
-  states: [u64],
-  first: [SortKey],
-  second: [SortKey],
-  third: [SortKey],
-) {
-  require keeps_best(states, first, second), keeps_best(states, second, third)
-  claim keeps_best(states, first, third)
 }
