@@ -17,7 +17,7 @@ pub inline fn store<T: Plain + Copy, width>(edit items: [T], at: Size, row: [T; 
 }
 
 // Calls `visit` with where each row of `size` items begins. The last may overlap the one before.
-pub inline fn each_row<width>(size: Size, visit: fn(Size)) {
+pub inline fn each_row<width>(size: Size, visit: fn(Int)) {
   require 0 < width <= size
 
   var at: Size = 0
