@@ -7,6 +7,8 @@
 pub module
 
 import ./src/keys { max_candidates }
+import ./src/model
+import ./src/proofs/survivors { survivors_fit_trail, survivors_meet_model }
 import ./src/pruner { Pruner }
 import ./src/rules { Candidates }
 import ./src/trail { Trail, begins_with, is_shared_opening }
@@ -46,7 +48,10 @@ pub type Beam { width: Limit, cap: Limit?, trail: Trail, pruner: Pruner }
 // With a `cap`, at most that many of each step's survivors have the same parent. That holds for the
 // first step too, where there's only one parent.
 pub fn Beam.new(width: Limit, start: u64 = 0, cap: Limit? = none) -> Beam {
-  claim result.width == width and result.cap == cap
+  claim result.has_limits(width, cap)
+  claim identical(result.survivors(), [
+    Survivor { score: 0.0, state: start, parent: 0, arrival: 0 },
+  ])
   claim result.chains().size == 1 and result.chains()[0].size == 0
 
   Beam {
@@ -77,10 +82,29 @@ pub fn Beam.advance(edit self, scores: [F32], states: [u64], parents: [u32]) fai
     }
   }
 
-  claim if succeeds { @survivors().size <= @width }
+  // Exactly the invalid steps are refused, and for a true reason.
+  claim succeeds == is_valid_step(scores, states, parents, (old self).survivors().size)
+  claim if fails refusal {
+    is_reason(refusal, scores, states, parents, (old self).survivors().size)
+  }
 
-  tested claim succeeds == is_valid_step(scores, states, parents, (old self).survivors().size)
-  tested claim if succeeds {
+  // The survivors are the plain sort's, in its order, and each is the candidate at its arrival.
+  claim if succeeds {
+    model.Step { scores, states, parents }.has_survivors(
+      arrivals(@survivors()),
+      @width,
+      @cap else @width,
+    )
+  }
+
+  claim if succeeds {
+    every survivor in @survivors() { is_candidate(survivor, scores, states, parents) }
+  }
+
+  // Whatever that rule says, no state is there twice or by a lesser candidate, and no limit is
+  // broken.
+  claim if succeeds { @survivors().size <= @width }
+  claim if succeeds {
     every survivor in @survivors() {
       is_best_for_state(survivor, scores, states)
         and @survivors().count(other => other.state == survivor.state) == 1
@@ -101,10 +125,21 @@ pub fn Beam.advance(edit self, scores: [F32], states: [u64], parents: [u32]) fai
   }
 
   chosen = @pruner.ranked[..]
+  proof survivors_fit_trail(candidates, chosen, @width, @cap else @width)
+  proof survivors_meet_model(candidates, chosen, @width, @cap else @width)
   @trail.extend(chosen.size, rank => {
     at = chosen[rank]
     Survivor { score: scores[at], state: states[at], parent: parents[at], arrival: at }
   })
+
+  prove arrivals(@survivors()) == chosen.map(at => Int(at))
+  prove every survivor in @survivors() { is_candidate(survivor, scores, states, parents) }
+  proof survivors_do_no_harm(
+    @survivors(),
+    model.Step { scores, states, parents },
+    @width,
+    @cap else @width,
+  )
 }
 
 // Returns the current beam, best first. It's never empty.
@@ -163,6 +198,22 @@ pub fn Beam.best_paths(self, count: Size) -> List<List<Survivor>> {
 // these are, and those of the other calls say that they return them.
 pub spec fn Beam.chains(self) -> [List<Survivor>] { @trail.paths }
 
+pub spec fn Beam.has_limits(self, width: Int, cap: Int?) -> Bool { @width == width and @cap == cap }
+
+spec fn arrivals(survivors: [Survivor]) -> [Int] {
+  survivors.map(survivor => Int(survivor.arrival))
+}
+
+spec fn is_candidate(survivor: Survivor, scores: [F32], states: [u64], parents: [u32]) -> Bool {
+  at = survivor.arrival
+  at < min(scores.size, min(states.size, parents.size)) and identical(survivor, Survivor {
+    score: scores[at],
+    state: states[at],
+    parent: parents[at],
+    arrival: at,
+  })
+}
+
 spec fn is_valid_step(scores: [F32], states: [u64], parents: [u32], beam_size: Int) -> Bool {
   1 <= scores.size < 1 << 31
     and states.size == scores.size
@@ -171,10 +222,57 @@ spec fn is_valid_step(scores: [F32], states: [u64], parents: [u32], beam_size: I
     and parents.all(parent => parent < beam_size)
 }
 
+spec fn is_reason(
+  refusal: Refusal,
+  scores: [F32],
+  states: [u64],
+  parents: [u32],
+  beam_size: Int,
+) -> Bool {
+  match refusal {
+    :sizes_differ => states.size != scores.size or parents.size != scores.size
+    :no_candidates => scores.size == 0
+    :too_many_candidates => scores.size >= 1 << 31
+    :score_is_nan(at) => are_valid_before(at, scores, parents, beam_size) and scores[at].is_nan()
+    :unknown_parent(at) =>
+      are_valid_before(at, scores, parents, beam_size) and parents[at] >= beam_size
+  }
+}
+
+spec fn are_valid_before(end: Int, scores: [F32], parents: [u32], beam_size: Int) -> Bool {
+  0 <= end < min(scores.size, parents.size)
+    and every at in 0..end { not scores[at].is_nan() and parents[at] < beam_size }
+}
+
 spec fn is_best_for_state(survivor: Survivor, scores: [F32], states: [u64]) -> Bool {
   every at, score in scores {
-    if states[at] == survivor.state {
+    if states.get(at) == survivor.state {
       score < survivor.score or (score == survivor.score and at >= survivor.arrival)
     }
+  }
+}
+
+proof fn survivors_do_no_harm(survivors: [Survivor], step: model.Step, width: Int, cap: Int) {
+  require step.has_survivors(arrivals(survivors), width, cap),
+    step.scores.all(score => not score.is_nan())
+  require every survivor in survivors {
+    is_candidate(survivor, step.scores, step.states, step.parents)
+  }
+
+  claim every survivor in survivors {
+    is_best_for_state(survivor, step.scores, step.states)
+      and survivors.count(other => other.state == survivor.state) == 1
+      and survivors.count(other => other.parent == survivor.parent) <= cap
+  }
+
+  chosen = arrivals(survivors)
+  prove every rank, survivor in survivors {
+    chosen[rank] == survivor.arrival and step.is_best_for_state(survivor.arrival)
+  }
+
+  prove survivors.all_distinct(survivor => survivor.state)
+  prove every survivor in survivors { survivors.count(other => other.state == survivor.state) == 1 }
+  prove every parent: u32 {
+    survivors.count(other => other.parent == parent) == step.child_count(chosen, parent)
   }
 }

@@ -359,7 +359,7 @@ fn Pruner.apply_limits(edit self, candidates: Candidates, width: Size, cap: Int)
     return
   }
 
-  proof each_is_listed_once(candidates, @ranked)
+  proof rules.each_is_listed_once(candidates, @ranked)
   @child_counts.clear()
   @child_counts.grow_to(candidates.parent_count, 0)
   (kept, seen) = apply_cap(candidates, edit @ranked, width, u32(cap), edit @child_counts)

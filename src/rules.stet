@@ -181,3 +181,30 @@ pub proof fn filter_is_distinct<T: Exact, K: Exact>(
 
   claim items.filter(is_wanted).all_distinct(key)
 }
+
+pub proof fn state_has_best(candidates: Candidates, at: Int) {
+  require 0 <= at < candidates.scores.size
+  decreases (1 << 63) - candidates.key(at)
+  claim any best in 0..candidates.scores.size {
+    candidates.is_best(best) and candidates.states[best] == candidates.states[at]
+  }
+
+  if range_list(0, candidates.scores.size).first_where(
+    other => candidates.states.get(other) == candidates.states[at]
+      and candidates.key(other) > candidates.key(at)
+  ) is some(other) {
+    state_has_best(candidates, other)
+  } else {
+    prove candidates.is_best(at)
+  }
+}
+
+pub proof fn each_is_listed_once(candidates: Candidates, ranked: [u32]) {
+  require candidates.are_in_order(ranked)
+  claim ranked.size <= candidates.scores.size
+  claim if ranked.size == candidates.scores.size {
+    every at in 0..ranked.size { is_listed(at, ranked) }
+  }
+
+  pigeonhole_in_range(ranked, at => Int(at), 0, candidates.scores.size)
+}

@@ -866,23 +866,6 @@ proof fn rehashed_are_pending(
   }
 }
 
-proof fn state_has_best(candidates: Candidates, at: Int) {
-  require 0 <= at < candidates.scores.size
-  decreases (1 << 63) - candidates.key(at)
-  claim any best in 0..candidates.scores.size {
-    candidates.is_best(best) and candidates.states[best] == candidates.states[at]
-  }
-
-  if range_list(0, candidates.scores.size).first_where(
-    other => candidates.states.get(other) == candidates.states[at]
-      and candidates.key(other) > candidates.key(at)
-  ) is some(other) {
-    state_has_best(candidates, other)
-  } else {
-    prove candidates.is_best(at)
-  }
-}
-
 // The best of a word's state is among the words, with the same hash, and no less.
 proof fn word_has_best(
   candidates: Candidates,
@@ -904,7 +887,7 @@ proof fn word_has_best(
   }
 
   at = layout.arrival(layout.short(word))
-  state_has_best(candidates, at)
+  rules.state_has_best(candidates, at)
   better_ones_reach(candidates, floor, at)
   if range_list(0, candidates.scores.size).first_where(
     other => candidates.is_best(other) and candidates.states[other] == candidates.states[at]

@@ -246,21 +246,11 @@ proof fn first_few_are_limited(
   prove every k in 0..chosen.size { chosen[k] == ranking[k] }
 }
 
-proof fn each_is_listed_once(candidates: Candidates, ranked: [u32]) {
-  require candidates.are_in_order(ranked)
-  claim ranked.size <= candidates.scores.size
-  claim if ranked.size == candidates.scores.size {
-    every at in 0..ranked.size { is_listed(at, ranked) }
-  }
-
-  pigeonhole_in_range(ranked, at => Int(at), 0, candidates.scores.size)
-}
-
 proof fn spare_width_changes_nothing(candidates: Candidates, chosen: [u32], width: Int, cap: Int) {
   require candidates.are_survivors(chosen, min(width, candidates.scores.size), cap)
   claim candidates.are_survivors(chosen, width, cap)
 
-  each_is_listed_once(candidates, chosen)
+  rules.each_is_listed_once(candidates, chosen)
 }
 
 // Why the candidates that weren't ranked don't matter.
@@ -325,7 +315,7 @@ proof fn enough_decides(
   claim if candidates.are_best(chosen) { candidates.are_survivors(chosen, width, cap) }
   claim chosen.size <= candidates.scores.size
 
-  each_is_listed_once(candidates, chosen)
+  rules.each_is_listed_once(candidates, chosen)
   prove every at in 0..candidates.scores.size {
     if candidates.better_siblings(at, keys) >= cap {
       candidates.is_shut_out(at, chosen, width, cap)

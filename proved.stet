@@ -1,0 +1,54 @@
+// The rules that are about more than one call. Each function makes the real calls, and is proved to
+// return true. Nothing runs them.
+
+import ./beam { Beam }
+import ./src/model { Step, survivors_are_unique }
+import ./tests/plain
+
+// The survivors of any step that's accepted are those of the plain sort, in its order.
+pub fn survivors_are_plain(
+  edit search: Beam,
+  width: Int,
+  cap: Int?,
+  scores: [F32],
+  states: [u64],
+  parents: [u32],
+) -> Bool {
+  proved require search.has_limits(width, cap)
+  claim if succeeds { result }
+
+  search.advance(scores, states, parents)
+  arrivals = search.survivors().map(survivor => Int(survivor.arrival))
+  expected = plain.survivors(scores, states, parents, width, cap)
+  proof survivors_are_unique(
+    Step { scores, states, parents },
+    arrivals,
+    expected,
+    width,
+    cap else width,
+  )
+  arrivals == expected
+}
+
+// After a step, a survivor's path is the one that its parent had before, and then itself.
+pub fn paths_are_real(
+  edit search: Beam,
+  rank: Int,
+  parent: Int,
+  scores: [F32],
+  states: [u64],
+  parents: [u32],
+) -> ProofOnly<Bool> {
+  claim if succeeds { result }
+
+  before = search.path(parent)
+  search.advance(scores, states, parents)
+  after = search.path(rank)
+  proof_only(
+    if search.survivors().get(rank) is some(survivor) and survivor.parent == parent {
+      before is some(opening) and after is some(steps) and identical(steps, opening + [survivor])
+    } else {
+      true
+    }
+  )
+}
