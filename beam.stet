@@ -48,6 +48,8 @@ pub type Beam { width: Limit, cap: Limit?, trail: Trail, pruner: Pruner }
 // With a `cap`, at most that many of each step's survivors have the same parent. That holds for the
 // first step too, where there's only one parent.
 pub fn Beam.new(width: Limit, start: u64 = 0, cap: Limit? = none) -> Beam {
+  claim never panics
+  claim terminates
   claim result.has_limits(width, cap)
   claim identical(result.survivors(), [
     Survivor { score: 0.0, state: start, parent: 0, arrival: 0 },
@@ -69,6 +71,9 @@ pub fn Beam.new(width: Limit, start: u64 = 0, cap: Limit? = none) -> Beam {
 //
 // A step that's refused changes nothing.
 pub fn Beam.advance(edit self, scores: [F32], states: [u64], parents: [u32]) fails Refusal {
+  claim never panics
+  claim terminates
+
   // What was settled stays settled, and a refusal leaves every path as it was.
   claim begins_with(@settled(), (old self).settled())
   claim if fails { identical(@trail, old @trail) }
@@ -127,10 +132,7 @@ pub fn Beam.advance(edit self, scores: [F32], states: [u64], parents: [u32]) fai
   chosen = @pruner.ranked[..]
   proof survivors_fit_trail(candidates, chosen, @width, @cap else @width)
   proof survivors_meet_model(candidates, chosen, @width, @cap else @width)
-  @trail.extend(chosen.size, rank => {
-    at = chosen[rank]
-    Survivor { score: scores[at], state: states[at], parent: parents[at], arrival: at }
-  })
+  @trail.extend(candidates, chosen)
 
   prove arrivals(@survivors()) == chosen.map(at => Int(at))
   prove every survivor in @survivors() { is_candidate(survivor, scores, states, parents) }
@@ -144,6 +146,8 @@ pub fn Beam.advance(edit self, scores: [F32], states: [u64], parents: [u32]) fai
 
 // Returns the current beam, best first. It's never empty.
 pub fn Beam.survivors(self) -> [Survivor] {
+  claim never panics
+  claim terminates
   claim result.size == @chains().size > 0
 
   @trail.survivors()
@@ -152,6 +156,8 @@ pub fn Beam.survivors(self) -> [Survivor] {
 // Returns the opening steps on which all the survivors agree. A later call returns the same steps,
 // and perhaps more after them, so they're safe to show or act on.
 pub fn Beam.settled(self) -> [Survivor] {
+  claim never panics
+  claim terminates
   claim is_shared_opening(@chains(), result)
 
   @trail.settled()
@@ -160,6 +166,8 @@ pub fn Beam.settled(self) -> [Survivor] {
 // Returns the rest of the path of the survivor with this rank, after the settled steps, or none if
 // there's no such survivor. Unlike `path`, it takes no longer as the settled steps pile up.
 pub fn Beam.unsettled(self, rank: Int) -> List<Survivor>? {
+  claim never panics
+  claim terminates
   claim (result is not none) == (0 <= rank < @survivors().size)
   claim if result is some(steps) { identical(@settled() + steps, @chains()[rank]) }
 
@@ -169,6 +177,8 @@ pub fn Beam.unsettled(self, rank: Int) -> List<Survivor>? {
 // Returns the whole path of the survivor with this rank, from the first step to the survivor
 // itself, or none if there's no such survivor.
 pub fn Beam.path(self, rank: Int) -> List<Survivor>? {
+  claim never panics
+  claim terminates
   claim (result is not none) == (0 <= rank < @survivors().size)
   claim if result is some(steps) {
     identical(steps, @chains()[rank]) and begins_with(steps, @settled())
@@ -179,6 +189,8 @@ pub fn Beam.path(self, rank: Int) -> List<Survivor>? {
 
 // Returns the whole path of the best survivor.
 pub fn Beam.best_path(self) -> List<Survivor> {
+  claim never panics
+  claim terminates
   claim identical(result, @chains()[0]) and begins_with(result, @settled())
 
   @trail.path(0)
@@ -186,6 +198,8 @@ pub fn Beam.best_path(self) -> List<Survivor> {
 
 // Returns the whole paths of the best `count` survivors, or of all of them if there are fewer.
 pub fn Beam.best_paths(self, count: Size) -> List<List<Survivor>> {
+  claim never panics
+  claim terminates
   claim identical(result, @chains()[..min(count, @chains().size)])
   claim every steps in result { begins_with(steps, @settled()) }
 

@@ -29,6 +29,8 @@ pub fn Forecast.new(width: Int) -> Forecast {
 
 // Samples a row from each stretch of the scores, at an irregular place, in case they have a period.
 pub simd fn Forecast.take_sample(edit self, scores: [F32]) {
+  claim never panics
+
   rows = if scores.size < min_candidates {
     0
   } else {
@@ -42,6 +44,8 @@ pub simd fn Forecast.take_sample(edit self, scores: [F32]) {
   stretch = scores.size / rows
   for row in 0..rows {
     offset = Int((u64(row) *% 0x9e37_79b9_7f4a_7c15).mul_high(u64(stretch - row_size)))
+    proof row_is_inside(scores.size, rows, row)
+    prove 0 <= offset <= stretch - row_size
     from = scores[row * stretch + offset..][..row_size]
     edit to = @sample[row * row_size..][..row_size]
     var levels = [u32(0); row_size]
@@ -115,4 +119,11 @@ simd fn count_at_least(levels: [u32], level: u32) -> Size {
   }
 
   total
+}
+
+proof fn row_is_inside(size: Int, rows: Int, row: Int) {
+  require 0 <= row < rows, size >= rows * row_size
+  claim size / rows >= row_size and 0 <= row * (size / rows) <= size - size / rows
+
+  mul_monotonic(row + 1, rows, size / rows)
 }

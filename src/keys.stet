@@ -36,6 +36,7 @@ pub inline fn key_of(score: F32, arrival: u32) -> SortKey {
 // Makes the keys of the candidates at these positions. Returns false if one's score is NaN.
 pub simd fn make_keys(scores: [F32], positions: [u32], edit keys: [SortKey]) -> Bool {
   require keys.size == positions.size
+  claim never panics
   proved require scores.size <= max_candidates and positions.all(position => position < scores.size)
   claim every at, position in positions { keys[at] == key_at(level_of(scores[position]), position) }
   claim result == positions.all(position => not scores[position].is_nan())
@@ -44,12 +45,13 @@ pub simd fn make_keys(scores: [F32], positions: [u32], edit keys: [SortKey]) -> 
   var batch = [F32(0); 256], nans: u16 = 0
   whole = positions.size - positions.size % 16
   for start in 0..whole by 256 {
-    invariant are_made(scores, positions, keys, nans, min(start, whole))
+    invariant start % 16 == 0 and are_made(scores, positions, keys, nans, min(start, whole))
 
     these = positions[start..min(start + 256, whole)]
+    prove these.size % 16 == 0
     for at, position in these { batch[at] = scores[position] }
     for at in 0..these.size by 16 {
-      invariant are_made(scores, positions, keys, nans, start + at)
+      invariant at % 16 == 0 and are_made(scores, positions, keys, nans, start + at)
 
       (row, arrivals) = (load<F32, 16>(batch, at), load<u32, 16>(these, at))
       prove every k in 0..16 {

@@ -66,6 +66,8 @@ pub fn Pruner.new(width: Int) -> Pruner { Pruner { forecast: Forecast.new(width)
 // Chooses the survivors, or fails on the first candidate that's invalid.
 pub fn Pruner.select(edit self, candidates: Candidates, width: Int, cap: Int) fails Invalid {
   require width > 0, cap > 0, candidates.scores.size > 0
+  claim never panics
+  claim terminates
   claim if fails problem { candidates.is_first_fault(problem) }
   claim if succeeds { candidates.are_survivors(@ranked, width, cap) }
 

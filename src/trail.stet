@@ -16,6 +16,7 @@ part proofs/trail
 import masks
 import ./compaction
 import ./rows { resize }
+import ./rules { Candidates }
 
 // A candidate that survived its step.
 pub data Survivor {
@@ -75,34 +76,36 @@ pub fn Trail.survivors(self) -> [Survivor] { @nodes[@start_of(@depth)..][..@surv
 // Returns the opening steps that every survivor's path has.
 pub fn Trail.settled(self) -> [Survivor] { @guide[..@settled_count] }
 
-// Moves on to the next beam, which has `count` survivors.
-pub inline fn Trail.extend(edit self, count: Size, survivor_at: fn(Int) -> Survivor) {
-  require count > 0
-  proved require @is_valid() and count < 1 << 31
-  proved require every rank in 0..count { survivor_at(rank).parent < @paths.size }
-  proved require every j in 0..count {
-    every i in 0..j { survivor_at(i).state != survivor_at(j).state }
+// Moves on to the next beam, which is the candidates at these positions.
+pub inline fn Trail.extend(edit self, candidates: Candidates, chosen: [u32]) {
+  require chosen.size > 0
+  proved require @is_valid() and chosen.size < 1 << 31
+  proved require every at in chosen {
+    at < candidates.scores.size and candidates.parents[at] < @paths.size
   }
 
-  claim @is_valid() and @paths.size == count
-  claim every rank in 0..count { identical(@survivors()[rank], survivor_at(rank)) }
-  claim every rank in 0..count {
-    identical(@paths[rank], (old @paths)[survivor_at(rank).parent] + [survivor_at(rank)])
+  proved require chosen.all_distinct(at => candidates.states[at])
+  claim never panics
+  claim @is_valid() and @paths.size == chosen.size
+  claim every rank, at in chosen { identical(@survivors()[rank], survivor_at(candidates, at)) }
+  claim every rank, at in chosen {
+    identical(@paths[rank], (old @paths)[candidates.parents[at]] + [survivor_at(candidates, at)])
   }
 
   claim begins_with(@settled(), (old self).settled())
 
+  count = chosen.size
   start = @start_of(@depth + 1)
   @nodes.grow_to(start + count, blank)
   @links.grow_to(start + count, 0)
   edit nodes = @nodes[start..start + count]
   edit links = @links[start..start + count]
-  for rank in 0..count {
+  for rank, at in chosen {
     invariant every k in 0..rank {
-      identical(nodes[k], survivor_at(k)) and links[k] == nodes[k].parent
+      identical(nodes[k], survivor_at(candidates, chosen[k])) and links[k] == nodes[k].parent
     }
 
-    survivor = survivor_at(rank)
+    survivor = survivor_at(candidates, at)
     nodes[rank] = survivor
     links[rank] = survivor.parent
   }
@@ -118,6 +121,13 @@ pub inline fn Trail.extend(edit self, count: Size, survivor_at: fn(Int) -> Survi
   // Old rows change slowly, so only every second sweep goes twice as far back, every fourth four
   // times as far, and so on.
   if @depth % steps_per_sweep(count) == 0 { @sweep(2 << @depth.trailing_zeros()) }
+}
+
+pub inline fn survivor_at(candidates: Candidates, at: u32) -> Survivor {
+  require at < candidates.scores.size
+
+  Candidates { scores, states, parents, .. } = candidates
+  Survivor { score: scores[at], state: states[at], parent: parents[at], arrival: at }
 }
 
 // Makes a row of the `count` nodes that come after the last one.
@@ -322,6 +332,9 @@ simd fn extremes(numbers: [Int]) -> (Int, Int) {
 
 // It's a power of two.
 fn steps_per_sweep(width: Size) -> Size {
+  require width > 0
+  claim result > 0
+
   1 << ((nodes_per_sweep / width).clamp(2, 16).bit_width() - 1)
 }
 

@@ -1,10 +1,15 @@
 import random
 
 fn step(parent: Int, state: Int) -> Survivor {
-  Survivor { score: 0.0, state: u64(state), parent: u32(parent), arrival: 0 }
+  Survivor { score: 0.0, state: u64(state), parent: u32(parent), arrival: u32(state) }
 }
 
-fn Trail.add(edit self, next: [Survivor]) { @extend(next.size, rank => next[rank]) }
+fn Trail.add(edit self, next: [Survivor]) {
+  (scores, states, parents) =
+    (next.map(one => one.score), states_of(next), next.map(one => one.parent))
+  candidates = Candidates { scores, states, parents, parent_count: u32(@survivor_count) }
+  @extend(candidates, List.filled_by(next.size, at => u32(at)))
+}
 
 fn Trail.node_count(self) -> Int { @start_of(@depth + 1) }
 
