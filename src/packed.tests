@@ -68,3 +68,30 @@ test "a step with an invalid candidate doesn't fit, wherever it is" {
   if each(true, false) { step.scores[at] = -F32.nan() } else { step.parents[at] = 5 }
   expect not packer.fits(step, -1010.0)
 }
+
+test "states that are too far apart don't fit, whichever batches they're in" {
+  var rng = random.new(20), packer = Packer.new(), step = grid_step(edit rng, 1100, 0)
+  step.scores.fill(-1.0)
+  step.states.fill(1 << 62)
+  step.states[each(0, 600, 1099)] = each(0, 1 << 63)
+  expect not packer.fits(step, -1.0)
+}
+
+// Its hash and its score are both 0, so only its arrival tells its word from an empty one.
+test "the last candidate isn't lost when their number is a power of two" {
+  count = each(16, 64, 1024)
+  var rng = random.new(21), packer = Packer.new(), step = grid_step(edit rng, count, 0)
+  step.scores.fill(-1.0)
+  step.states = List.filled_by(count, at => u64(count - 1 - at))
+  expect packer.fits(step, -1.0)
+}
+
+test "a NaN doesn't fit among infinities, though its level is near theirs" {
+  var rng = random.new(22), packer = Packer.new(), step = grid_step(edit rng, 40, 0)
+  step.scores.fill(F32.infinity())
+  expect packer.fits(step, F32.infinity())
+  step.scores[each(0, 39)] = F32.nan()
+  expect not packer.fits(step, F32.infinity())
+}
+
+expect remix % 2 == 1

@@ -137,3 +137,20 @@ test "a parent's spares stand in for children that lose their states, until they
   step.add(each(-17, -999), 5000, 2)
   pruner.check(step, 3, width, 2)
 }
+
+test "a candidate after the last whole family isn't missed" {
+  var step = Sample { scores: [], states: [], parents: [] }, pruner = Pruner.new(4)
+  for at in 0..64 { step.add(-at, at, at / 32) }
+  step.add(9, 64, 1)
+  expect pruner.arrivals(step, 2, 4, 2) == [64, 0, 1, 32]
+}
+
+// No floor can tell these apart, so the pool fills and the cutoff rises, as far as it can.
+test "steps whose scores are nearly all infinite agree with the plain version" {
+  (most, last) = each((-F32.infinity(), F32(0)), (F32.infinity(), F32.infinity()))
+  var step = Sample { scores: [], states: [], parents: [] }, pruner = Pruner.new(4)
+  for at in 0..3000 { step.add(0, at % 2500, at / 750) }
+  step.scores.fill(most)
+  step.scores[2999] = last
+  pruner.check(step, 4, 4, each(none, 1, 2))
+}
