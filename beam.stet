@@ -134,8 +134,6 @@ pub fn Beam.advance(edit self, scores: [F32], states: [u64], parents: [u32]) fai
   proof survivors_meet_model(candidates, chosen, @width, @cap else @width)
   @trail.extend(candidates, chosen)
 
-  prove arrivals(@survivors()) == chosen.map(at => Int(at))
-  prove every survivor in @survivors() { is_candidate(survivor, scores, states, parents) }
   proof survivors_do_no_harm(
     @survivors(),
     model.Step { scores, states, parents },
@@ -280,12 +278,7 @@ proof fn survivors_do_no_harm(survivors: [Survivor], step: model.Step, width: In
   }
 
   chosen = arrivals(survivors)
-  prove every rank, survivor in survivors {
-    chosen[rank] == survivor.arrival and step.is_best_for_state(survivor.arrival)
-  }
 
-  prove survivors.all_distinct(survivor => survivor.state)
-  prove every survivor in survivors { survivors.count(other => other.state == survivor.state) == 1 }
   prove every parent: u32 {
     survivors.count(other => other.parent == parent) == step.child_count(chosen, parent)
   }

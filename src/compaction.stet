@@ -82,7 +82,6 @@ inline fn store_many(edit out: [u32], first: u32, mask: u64) {
     invariant lists_bits(out, count, first, mask, 8 * part)
 
     byte = u8.wrap(mask >> (8 * part))
-    prove every k in 0..8 { has_bit(byte, k) == has_bit(mask, 8 * part + k) } by bits
     proof set_bits_are_right(byte)
     var row = [u32(0); 8]
     for k in 0..8 { row[k] = firsts[k] +% u32(set_bits[byte][k]) }
@@ -150,10 +149,6 @@ pub simd fn drop_zeros(edit numbers: [Int]) -> Size {
     for k in 0..8 { low[k] = numbers[at + k] }
     for k in 0..8 { high[k] = numbers[at + 8 + k] }
     prove (old numbers)[..at + 16] == (old numbers)[..at] + low[..] + high[..]
-    prove every k in 0..8 {
-      has_bit(u8.wrap(mask), k) == has_bit(mask, k)
-        and has_bit(u8(mask >> 8), k) == has_bit(mask, k + 8)
-    } by bits
 
     proof picked_is_filter(low[..], u8.wrap(mask), 8, number => number != 0)
     proof picked_is_filter(high[..], u8(mask >> 8), 8, number => number != 0)

@@ -74,10 +74,6 @@ pub fn Families.find_best(
   }
 
   size = candidates.scores.size / candidates.parent_count
-  prove size >= min_family_size
-      and start_of(candidates.parent_count, size) == candidates.scores.size by {
-    even_shares(candidates.scores.size, candidates.parent_count)
-  }
 
   resize(edit @firsts, candidates.parent_count, 0)
   counts_up = check_runs(candidates, size, edit @firsts) else return :nothing
@@ -92,10 +88,6 @@ pub fn Families.find_best(
 
   resize(edit best, count, no_key)
   if not keys.make_keys(candidates.scores, pool[..count], edit best) { return :nothing }
-
-  prove every k, key in best { key == candidates.key(pool[k]) } by {
-    unfold candidates.key(pool[k])
-  }
 
   proof sifted_is_enough(candidates, @leading, size, cap, pool[..count], best)
   proof if is_merged {
@@ -112,7 +104,6 @@ inline fn list_all(edit starts: List<u32>, count: Size, size: Size) {
   claim starts.size == count and are_starts(starts, count, size)
   claim every family, start in starts { start == start_of(family, size) }
 
-  proof starts_rise(count, size)
   resize(edit starts, count, 0)
   for family, edit start in starts { start = u32(family * size) }
 }
@@ -130,7 +121,6 @@ simd fn check_runs(candidates: Candidates, size: Size, edit firsts: [u64]) -> Bo
     }
   }
 
-  proof starts_rise(firsts.size, size)
   may_count_up = candidates.states[1] == candidates.states[0] +% 1
   var parent_faults = [u32(0); lanes], state_faults = [u64(0); 8], highest: u32 = 0, start: Size = 0
   for family in 0..firsts.size {
@@ -149,10 +139,6 @@ simd fn check_runs(candidates: Candidates, size: Size, edit firsts: [u64]) -> Bo
     parents = candidates.parents[start..start + size]
     states = candidates.states[start..start + size]
     check_run(parents, states, may_count_up, edit parent_faults, edit state_faults)
-    prove if are_clear(parent_faults[..]) { are_alike(candidates.parents, start, size) }
-    prove if may_count_up and are_clear(state_faults[..]) {
-      are_counting(candidates.states, start, size, states[0])
-    }
 
     firsts[family] = states[0]
     highest = max(highest, parents[0])
@@ -162,7 +148,6 @@ simd fn check_runs(candidates: Candidates, size: Size, edit firsts: [u64]) -> Bo
   if masks.bitmask_x16(k => parent_faults[k] != 0) != 0 { return none }
   if highest >= candidates.parent_count { return none }
 
-  prove are_clear(parent_faults[..])
   may_count_up and compaction.nonzero_lanes(state_faults) == 0
 }
 
@@ -209,11 +194,6 @@ inline fn note_others(edit faults: [u32; lanes], parents: [u32], at: Size, paren
 
   row = load<u32, lanes>(parents, at)
   for k in 0..lanes { faults[k] |= row[k] ^ parent }
-  prove every k in 0..lanes {
-    if faults[k] == 0 { (old faults)[k] == 0 and row[k] == parent }
-  }
-
-  prove every k in at..at + lanes { parents[k] == row[k - at] }
 }
 
 inline fn note_gaps(edit faults: [u64; 8], states: [u64], at: Size, first: u64) {
@@ -236,9 +216,6 @@ inline fn note_gaps(edit faults: [u64; 8], states: [u64], at: Size, first: u64) 
 
   prove if are_clear(faults[..]) {
     every k in at..at + lanes { states[k] -% u64(k - at) == base }
-  } by {
-    prove every k in at..at + 8 { states[k] == low[k - at] and faults[k - at] == 0 }
-    prove every k in at + 8..at + 16 { states[k] == high[k - at - 8] and faults[k - at - 8] == 0 }
   }
 }
 
@@ -257,12 +234,9 @@ fn Families.match_families(edit self, size: Size) -> Bool {
   }
 
   count = @firsts.size
-  proof starts_rise(count, size)
   resize(edit @order, count, no_key)
   index_mask = make_order(@firsts, edit @order)
-  spec unsorted = @order
   network.sort(edit @order)
-  proof permutation_has_same_items(@order, unsorted)
   resize(edit @leading, count, 0)
   resize(edit @repeats, count, (0, 0))
   leading_count =
@@ -270,7 +244,6 @@ fn Families.match_families(edit self, size: Size) -> Bool {
 
   @leading.truncate(leading_count)
   @repeats.truncate(count - leading_count)
-  proof leading_are_starts(@firsts, size, @leading, @repeats)
   true
 }
 
@@ -284,11 +257,7 @@ simd fn make_order(firsts: [u64], edit order: [SortKey]) -> Int {
     and every family, key in order { key >= no_key and ~key & result == family }
 
   var all: u64 = 0
-  for at, first in firsts {
-    invariant every done in 0..at { firsts[done] <= all }
-
-    all |= first
-  }
+  for first in firsts { all |= first }
 
   index_bits = firsts.size.bit_width()
   dropped = max(all.bit_width() + index_bits - 63, 0)
@@ -329,7 +298,6 @@ simd fn divide(
       and is_division(firsts, size, leading[..count], repeats[..order.size - count])
   }
 
-  proof starts_rise(firsts.size, size)
   var leading_count: Size = 0, above = u64.max_value(), previous = u32.max_value(), faults = 0
   for seen, key in order {
     invariant leading_count <= seen and 0 <= faults <= 1
@@ -356,7 +324,6 @@ simd fn divide(
       )
     }
 
-    spec (were_leading, were_repeats) = (leading[..leading_count], repeats[..seen - leading_count])
     family = ~key & index_mask
     (first, start) = (firsts[family], u32(family * size))
     proof start_has_family(family, firsts.size, size)
@@ -365,14 +332,7 @@ simd fn divide(
     leading_count += Int(first != above)
     faults |= Int(first > above) | Int((above -% first) -% 1 < u64(size) -% 1)
     faults |= Int(first == above) & Int(start <= previous)
-    prove if faults == 0 {
-      if first == above { previous < start } else { first + size <= above }
-    }
 
-    prove leading[..leading_count]
-      == if first != above { were_leading + [start] } else { were_leading }
-    prove repeats[..seen + 1 - leading_count]
-      == if first != above { were_repeats } else { were_repeats + [(start, previous)] }
     (above, previous) = (first, start)
   }
 
@@ -395,9 +355,6 @@ simd fn are_beaten(scores: [F32], pairs: [(u32, u32)], size: Size) -> Bool {
 
     (these, better) = (scores[later..later + size], scores[earlier..earlier + size])
     note_better(edit faults, these, better)
-    prove every k in 0..size {
-      identical(these[k], scores[later + k]) and identical(better[k], scores[earlier + k])
-    }
   }
 
   masks.bitmask_x16(k => faults[k] != 0) == 0
@@ -416,18 +373,9 @@ inline fn note_better(edit faults: [u32; lanes], these: [F32], better: [F32]) {
       are_clear((old faults)[..]) and every k in 0..checked { these[k] <= better[k] }
     }
 
-    spec before = faults
     (a, b) = (load<F32, lanes>(these, at), load<F32, lanes>(better, at))
     for k in 0..lanes {
       faults[k] = if a[k] <= b[k] { faults[k] } else { 1 }
-    }
-
-    prove every k in 0..lanes {
-      if faults[k] == 0 { before[k] == 0 and a[k] <= b[k] }
-    }
-
-    prove every k in at..at + lanes {
-      if faults[k - at] == 0 { these[k] <= better[k] }
     }
 
     spec checked = at + lanes
@@ -467,7 +415,6 @@ simd fn sift(
     if end - count < cap { return none }
 
     prove passed[..end] == before + passed[count..end]
-    proof sifting_goes_on(scores, starts, n, size, cap, floor, before, passed[count..end])
     count = end
   }
 
@@ -493,17 +440,11 @@ inline fn sift_family(
 
   var at = start, count = held
   while at < end {
-    invariant start <= at
-      and held <= count <= passed.size
-      and every k in 0..held { passed[k] == (old passed)[k] }
-    invariant lists_reaching(scores, floor, start, min(at, end), passed[held..count])
-
     if count + block_size > passed.size { return none }
 
     spec before = passed[held..count]
     mask = mask_reaching(scores, at, end, floor)
     added = compaction.store_positions(edit passed[count..count + block_size], u32(at), mask)
-    prove passed[held..count + added] == before + passed[count..count + block_size][..added]
     proof block_is_listed(
       scores,
       floor,
@@ -533,7 +474,6 @@ inline fn mask_reaching(scores: [F32], at: Size, end: Size, floor: F32) -> u64 {
   block = scores[from..from + block_size]
   whole = compaction.mask_of(k => not block[k] < floor)
   (early, late) = (at - from, max(at + block_size - end, 0))
-  proof trimmed_mask(whole, early, late)
   (whole >> early) & (u64.max_value() >> late)
 }
 

@@ -44,7 +44,6 @@ pub simd fn Forecast.take_sample(edit self, scores: [F32]) {
   stretch = scores.size / rows
   for row in 0..rows {
     offset = Int((u64(row) *% 0x9e37_79b9_7f4a_7c15).mul_high(u64(stretch - row_size)))
-    proof row_is_inside(scores.size, rows, row)
     prove 0 <= offset <= stretch - row_size
     from = scores[row * stretch + offset..][..row_size]
     edit to = @sample[row * row_size..][..row_size]
@@ -119,11 +118,4 @@ simd fn count_at_least(levels: [u32], level: u32) -> Size {
   }
 
   total
-}
-
-proof fn row_is_inside(size: Int, rows: Int, row: Int) {
-  require 0 <= row < rows, size >= rows * row_size
-  claim size / rows >= row_size and 0 <= row * (size / rows) <= size - size / rows
-
-  mul_monotonic(row + 1, rows, size / rows)
 }

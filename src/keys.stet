@@ -48,7 +48,6 @@ pub simd fn make_keys(scores: [F32], positions: [u32], edit keys: [SortKey]) -> 
     invariant start % 16 == 0 and are_made(scores, positions, keys, nans, min(start, whole))
 
     these = positions[start..min(start + 256, whole)]
-    prove these.size % 16 == 0
     for at, position in these { batch[at] = scores[position] }
     for at in 0..these.size by 16 {
       invariant at % 16 == 0 and are_made(scores, positions, keys, nans, start + at)
@@ -124,7 +123,6 @@ pub proof fn levels_are_in_order(a: F32, b: F32) {
 
   adding_zero(a)
   adding_zero(b)
-  bits_are_in_order(a + 0.0, b + 0.0)
 }
 
 proof fn adding_zero(a: F32) {
@@ -132,21 +130,9 @@ proof fn adding_zero(a: F32) {
   claim a.is_nan() or (a + 0.0 == a and (a + 0.0).bits() != 0x8000_0000)
 }
 
-proof fn bits_are_in_order(a: F32, b: F32) {
-  claim a.is_nan() == (a.ordered_bits() > F32.infinity().ordered_bits())
-  claim if a < b { a.ordered_bits() < b.ordered_bits() }
-  claim if a == b and a.bits() != 0x8000_0000 and b.bits() != 0x8000_0000 {
-    a.ordered_bits() == b.ordered_bits()
-  }
-
-  claim if b < a { b.ordered_bits() < a.ordered_bits() }
-}
-
 pub proof fn score_is_kept(score: F32, arrival: Int) {
   require not score.is_nan(), 0 <= arrival < max_candidates
   claim score_of(key_at(level_of(score), arrival)) == score
 
   adding_zero(score)
-  prove key_at(level_of(score), arrival) >> arrival_bits == level_of(score)
-  prove identical(F32.from_ordered_bits((score + 0.0).ordered_bits()), score + 0.0)
 }

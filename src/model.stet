@@ -63,10 +63,7 @@ proof fn agree_from(step: Step, a: [Int], b: [Int], width: Int, cap: Int, rank: 
 
   if rank < a.size { next_is_no_worse(step, a, b, width, cap, rank) }
   if rank < b.size { next_is_no_worse(step, b, a, width, cap, rank) }
-  if rank < a.size {
-    prove a[rank] == b[rank]
-    agree_from(step, a, b, width, cap, rank + 1)
-  }
+  if rank < a.size { agree_from(step, a, b, width, cap, rank + 1) }
 }
 
 // If one list had room for its next survivor, so did the other.
@@ -78,11 +75,7 @@ proof fn next_is_no_worse(step: Step, a: [Int], b: [Int], width: Int, cap: Int, 
 
   (next, parent) = (a[rank], step.parent(a[rank]))
   if rank == b.size or step.beats(next, b[rank]) {
-    prove every k in rank..b.size { step.beats(next, b[k]) }
-    prove every k in 0..rank { step.beats(b[k], next) } by { prove b[k] == a[k] }
-    prove step.has_no_room(next, b, width, cap)
     prove step.child_count(b, parent) == cap and step.child_count(b[rank..], parent) == 0
-    prove b == a[..rank] + b[rank..] and a == a[..rank] + [next] + a[rank + 1..]
     prove step.child_count(a, parent) > cap
   }
 }

@@ -57,7 +57,6 @@ fn sort_padded<T: Number + Plain + Ordered, lanes>(edit keys: List<T>, least: T)
   run_network<T, lanes>(edit keys)
   if not is_descending(keys) { keys.sort_with((a, b) => a > b) }
 
-  prove is_permutation(keys, padded) and descends(keys)
   proof padding_comes_last(old keys, padded, keys, least)
   keys.truncate(count)
 }
@@ -78,10 +77,8 @@ fn run_network<T: Number + Plain + Ordered, lanes>(edit keys: [T]) {
     for start in 0..keys.size - run by 2 * run {
       invariant is_permutation(keys, old keys) and start % (lanes * block_rows) == 0
 
-      spec before = keys
       end = min(start + 2 * run, keys.size)
       merge_runs<T, lanes>(edit keys[start..end], run)
-      proof part_is_permuted(before, keys, start, end)
     }
 
     run *= 2
@@ -92,13 +89,8 @@ simd fn is_descending<T: Number + Plain + Ordered>(keys: [T]) -> Bool {
   claim result == descends(keys)
 
   var faults = 0
-  for at in 1..keys.size {
-    invariant (faults == 0) == every k in 1..min(at, keys.size) { keys[k - 1] >= keys[k] }
+  for at in 1..keys.size { faults |= Int(keys[at - 1] < keys[at]) }
 
-    faults |= Int(keys[at - 1] < keys[at])
-  }
-
-  proof neighbors_descend(keys)
   faults == 0
 }
 
@@ -109,9 +101,6 @@ simd fn sort_blocks<T: Number + Plain + Ordered, lanes>(edit keys: [T]) {
 
   var at: Size = 0
   while at + lanes * block_rows <= keys.size {
-    invariant is_permutation(keys, old keys)
-
-    spec before = keys
     edit these = keys[at..at + lanes * block_rows]
     var block = load_block<T, lanes>(these)
     spec loaded = block
@@ -126,17 +115,9 @@ simd fn sort_blocks<T: Number + Plain + Ordered, lanes>(edit keys: [T]) {
     merge_columns(edit block, 4)
     if lanes == 16 { merge_columns(edit block, 8) }
 
-    prove has_same_keys(block, loaded)
     block = interleave(interleave(interleave(interleave(block))))
     prove has_same_keys(block, loaded)
     store_block(edit these, block)
-    proof same_keys_are_permuted(
-      before[at..at + lanes * block_rows],
-      loaded,
-      block,
-      keys[at..at + lanes * block_rows],
-    )
-    proof part_is_permuted(before, keys, at, at + lanes * block_rows)
     at += lanes * block_rows
   }
 }
@@ -215,11 +196,7 @@ inline fn order_apart<T: Number + Plain + Ordered, lanes>(
 inline fn finish_rows<T: Number + Plain + Ordered, lanes>(edit block: [[T; lanes]; block_rows]) {
   claim has_same_keys(block, old block)
 
-  for r in 0..block_rows {
-    invariant has_same_keys(block, old block)
-
-    block[r] = finish_row(block[r], lanes / 2)
-  }
+  for r in 0..block_rows { block[r] = finish_row(block[r], lanes / 2) }
 }
 
 // The pairs of rows that Batcher's odd-even merge sort compares.
@@ -286,8 +263,6 @@ inline fn split_columns<T: Number + Plain + Ordered, lanes>(
   claim has_same_keys(block, old block)
 
   for r in 0..block_rows {
-    invariant has_same_keys(block, old block)
-
     if r & gap == 0 { order_rows(edit block, r, r ^ gap) }
   }
 }
@@ -440,9 +415,7 @@ inline fn store_block<T: Number + Plain + Ordered, lanes>(
       keys[..r * lanes].count_of(key) == block[..r].sum(row => row[..].count_of(key))
     }
 
-    spec before = keys
     store(edit keys, r * lanes, block[r])
-    prove keys[..(r + 1) * lanes] == before[..r * lanes] + block[r][..]
   }
 }
 

@@ -75,8 +75,6 @@ pub simd fn Packer.rank(
   spec var seen: [u64] = []
   for start in 0..count by batch_size {
     invariant spilled <= min(@spills.size, start) and @table.size >= 1 << slot_bits
-    invariant is_round(seen, @table, @spills[..spilled], layout, slot_bits)
-    invariant are_packed(candidates, floor, layout, @multiplier, 0, min(start, count), seen)
     invariant every at in 0..min(start, count) { lowest <= candidates.states[at] <= highest }
 
     (size, low, high) = pack(candidates, start, floor, layout, @multiplier, edit words)
@@ -90,18 +88,6 @@ pub simd fn Packer.rank(
       edit @spills,
       spilled,
       proof_only(seen),
-    )
-    proof packing_goes_on(
-      candidates,
-      floor,
-      layout,
-      @multiplier,
-      0,
-      start,
-      start,
-      min(start + batch_size, count),
-      seen,
-      words[..size],
     )
     spec seen = seen + words[..size]
   }
@@ -180,24 +166,17 @@ inline fn run_rounds(
 
   var spilled = first_spilled, found = first_found
   while spilled > 0 {
-    invariant is_clear(table)
-      and spilled <= spills.size
-      and spilled <= 1 << 32
-      and found <= short_keys.size
-    invariant are_pending(candidates, floor, layout, short_keys[..found], spills[..spilled])
     invariant every spill in spills[..spilled] { spill != empty }
     decreases candidates.scores.size - found
 
     spec known = short_keys[..found]
     spec left = spills[..spilled]
-    proof found_are_few(candidates, floor, layout, known)
     slot_bits = make_room(edit table, spilled)
     total = spilled.round_up(8)
     spills.truncate(spilled)
     spills.grow_to(total, empty)
     spec seen = spills.map(spill => rehashed(spill, layout))
     proof rehashed_are_pending(candidates, floor, layout, known, left, spills, seen)
-    prove seen[0] != empty and are_words(candidates, floor, layout, seen)
     spilled = run_round(layout, slot_bits, edit table, edit spills, edit words, edit rivals)
     spec filled = table
     found = harvest(edit table, slot_bits, layout, edit short_keys, found)
@@ -242,11 +221,9 @@ inline fn run_round(
   for start in 0..total by batch_size {
     invariant spills.size == total and spilled <= min(start, total) and start % 8 == 0
     invariant every at in start..total { spills[at] == (old spills)[at] }
-    invariant is_round(seen[..min(start, total)], table, spills[..spilled], layout, slot_bits)
 
     size = min(batch_size, total - start)
     rehash(spills[start..start + size], layout, edit words[..size])
-    prove seen[..start] + words[..size] == seen[..start + size]
     spilled = enter(
       words[..size],
       layout,
@@ -259,7 +236,6 @@ inline fn run_round(
     )
   }
 
-  prove seen[..total] == seen
   spilled
 }
 
@@ -304,7 +280,6 @@ inline fn enter(
   )
   if not has_spill(words, rivals, layout) {
     proof none_are_lost(words, rivals, layout, words.size)
-    prove earlier + lost(words, rivals, layout, words.size) == earlier
     return spilled
   }
 
@@ -403,7 +378,6 @@ simd fn choose_layout(candidates: Candidates, floor: F32) -> Layout? {
         and different.trailing_zeros() <= differences[lane].trailing_zeros()
     }
 
-    proof zeros_of_both(different, differences[k])
     low = min(low, lows[k])
     high = max(high, highs[k])
     different |= differences[k]
@@ -419,7 +393,6 @@ simd fn choose_layout(candidates: Candidates, floor: F32) -> Layout? {
 
   shift = min(different.trailing_zeros(), 31)
   base = level_of(floor).clamp(low, high) >> shift
-  proof shifts_keep_order(level_of(floor).clamp(low, high), high, shift)
   arrival_bits = scores.size.bit_width()
   key_bits = arrival_bits + ((high >> shift) - base).bit_width()
   if key_bits > 32 { return none }
@@ -462,8 +435,6 @@ simd fn pack(
   spec var done = 0
   each_row<16>(end - first, offset => {
     invariant done - 16 < offset <= done and done % 16 == 0 and count <= done < end - first
-    invariant are_packed(candidates, floor, layout, multiplier, first, first + done, words[..count])
-    invariant are_spanned(states, first, first + done, lows, highs)
 
     at = first + offset
     row = load<F32, 16>(scores, at)
@@ -491,14 +462,12 @@ simd fn pack(
       spec (from, before) = (at + 8 * half, words[..count])
       these = load<u64, 8>(states, at + 8 * half)
       widen(edit lows, edit highs, these)
-      prove every k in from..from + 8 { lows[k - from] <= states[k] <= highs[k - from] }
       var packed = [empty; 8]
       for k in 0..8 {
         packed[k] = (these[k] *% factor) | u64(short_keys[8 * half + k])
       }
 
       wanted = u8.wrap(mask >> (8 * half))
-      prove every k in 0..8 { has_bit(wanted, k) == has_bit(mask, 8 * half + k) } by bits
       proof row_is_packed(candidates, floor, layout, multiplier, from, packed[..], wanted)
       proof packing_goes_on(
         candidates,
@@ -550,7 +519,6 @@ inline fn short_keys_of(row: [F32; 16], at: Size, layout: Layout) -> [u32; 16] {
   first_arrival = layout.last_arrival() -% u32(at)
   var short_keys = [u32(0); 16]
   for k in 0..16 {
-    prove first_arrival -% u32(k) == layout.last_arrival() -% u32(at + k)
     score = (level_of(row[k]) >> layout.shift) -% layout.base
     short_keys[k] = (score <<% layout.arrival_bits) | (first_arrival -% u32(k))
   }
@@ -591,23 +559,8 @@ simd fn offer(
 
   for at in 0..words.size - 7 by 8 {
     invariant at % 8 == 0 and at <= words.size
-    invariant is_round(
-      seen + words[..at],
-      table,
-      spills + lost(words, rivals, layout, at),
-      layout,
-      64 - shift,
-    )
 
     for k in 0..8 {
-      invariant is_round(
-        seen + words[..at + k],
-        table,
-        spills + lost(words, rivals, layout, at + k),
-        layout,
-        64 - shift,
-      )
-
       spec (was, were_rivals) = (table, rivals)
       word = words[at + k]
       edit slot = table[word >> shift]
@@ -628,8 +581,6 @@ simd fn offer(
       )
     }
   }
-
-  prove words[..words.size] == words
 }
 
 inline fn has_spill(words: [u64], rivals: [u64], layout: Layout) -> Bool {
@@ -643,16 +594,8 @@ inline fn has_spill(words: [u64], rivals: [u64], layout: Layout) -> Bool {
       every done in 0..at { spill_of(words[done], rivals[done], layout) == empty }
     }
 
-    spec before = all
     row = spills_of(words, rivals, at, layout)
     for k in 0..8 { all[k] |= row[k] }
-    prove every k in 0..8 {
-      if all[k] == empty { before[k] == empty and row[k] == empty }
-    }
-
-    prove every done in at..at + 8 {
-      spill_of(words[done], rivals[done], layout) == row[done - at]
-    }
   }
 
   compaction.nonzero_lanes(all) != 0

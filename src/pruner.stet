@@ -78,9 +78,7 @@ pub fn Pruner.select(edit self, candidates: Candidates, width: Int, cap: Int) fa
 
   if not is_chosen {
     _ = @scan(candidates, -F32.infinity(), candidates.scores.size + 1)
-    spec ranking = @ranked
     @apply_limits(candidates, most, cap)
-    proof opening_decides(candidates, ranking, @ranked, most, cap)
   }
 
   proof spare_width_changes_nothing(candidates, @ranked, width, cap)
@@ -107,15 +105,15 @@ fn Pruner.try_scans(edit self, candidates: Candidates, width: Size, cap: Int) ->
     has_risen = not is_packed and @scan(candidates, floor, quota)
     spec ranking = @ranked
     @apply_limits(candidates, width, cap)
+
+    // What wasn't ranked is behind all that was, so it only matters if there's still room.
     proof opening_decides(candidates, ranking, @ranked, width, cap)
     if @ranked.size == width or (cap < width and @child_counts.all(children => children >= cap)) {
-      prove @ranked.size == width or candidates.child_count(@ranked, candidates.parents[0]) == cap
       @forecast.learn(candidates.scores[@ranked[@ranked.size - 1]])
       return true
     }
 
     if floor == -F32.infinity() and not has_risen {
-      prove candidates.goes_down_to(ranking, -F32.infinity())
       @forecast.learn(floor)
       return true
     }
@@ -207,20 +205,15 @@ fn Pruner.scan(edit self, candidates: Candidates, floor: F32, quota: Size) -> Bo
       proof sorted_leaders(candidates, merged, @leaders)
       proof leaders_go_on(candidates, former, @leaders, from, at, bar, cutoff)
       spec sorted = @leaders
-      prove sorted[quota - 1] >= bar
       @leaders.truncate(quota)
       cutoff = score_to_beat(@leaders[quota - 1])
-      proof cutting_leaders(candidates, sorted, at, bar, quota)
       proof cutoff_loses_nothing(candidates, sorted[quota - 1], at)
       spec bar = sorted[quota - 1]
       has_risen = true
     }
   }
 
-  spec found = @leaders
   if not has_risen { network.sort(edit @leaders) }
-  proof sorted_leaders(candidates, found, @leaders)
-  prove are_leaders(candidates, @leaders, count, bar)
   @rank_leaders(candidates)
   proof leaders_are_opening(candidates, @leaders, @ranked, bar)
   has_risen
@@ -255,12 +248,6 @@ inline fn Pruner.admit(
   store_arrivals(@leaders, edit @pool[..held])
   (next, passed) = sieve.sift(candidates, from, cutoff, edit @pool[held..room])
   spec pooled = @pool[..held + passed]
-  prove every k, key in @leaders { pooled[k] == arrival_in(key) }
-  prove every k in held..pooled.size {
-    from <= pooled[k] < next and not candidates.scores[pooled[k]] < cutoff
-  } by {
-    prove pooled[k] == @pool[held..room][k - held]
-  }
 
   prove every at in from..next { candidates.scores[at] < cutoff or is_listed(at, pooled) }
   @merger.merge(candidates, edit @pool[..held + passed], edit @leaders)
@@ -278,9 +265,7 @@ fn Pruner.try_families(edit self, candidates: Candidates, width: Size, cap: Int)
 
   found = @families.find_best(candidates, cap, edit @pool, edit @leaders)
   if found is not :nothing {
-    spec unsorted = @leaders
     network.sort(edit @leaders)
-    proof still_enough(candidates, unsorted, @leaders, cap, found is :merged)
     @rank_leaders(candidates)
     spec ranking = @ranked
     @apply_limits(candidates, width, cap)
@@ -290,11 +275,7 @@ fn Pruner.try_families(edit self, candidates: Candidates, width: Size, cap: Int)
     // Merging only removes candidates, so it changes nothing unless it removes one of these.
     count = @ranked.size
     if found is :unmerged { states.drop_beaten(candidates, edit @ranked, edit @pool) }
-    if @ranked.size == count {
-      prove every at in chosen { candidates.is_best(at) }
-      prove @ranked == chosen
-      return true
-    }
+    if @ranked.size == count { return true }
   }
 
   @families_rest = rest_after_misfit
@@ -357,7 +338,6 @@ fn Pruner.apply_limits(edit self, candidates: Candidates, width: Size, cap: Int)
 
   if cap >= width {
     @ranked.truncate(width)
-    proof first_few_are_limited(candidates, old @ranked, @ranked, width, cap)
     return
   }
 
@@ -395,10 +375,7 @@ simd fn apply_cap(
     invariant is_capped(candidates, old ranked, seen, ranked[..kept], cap)
     invariant are_counted(candidates, ranked[..kept], child_counts, cap)
 
-    if kept == width {
-      proof capped_is_limited(candidates, old ranked, seen, ranked[..kept], width, cap)
-      return (kept, seen)
-    }
+    if kept == width { return (kept, seen) }
 
     spec chosen = ranked[..kept]
     arrival = ranked[seen]
@@ -412,10 +389,7 @@ simd fn apply_cap(
       } else {
         chosen
       }
-
-    proof capping_goes_on(candidates, old ranked, seen, chosen, ranked[..kept], cap)
   }
 
-  proof capped_is_limited(candidates, old ranked, ranked.size, ranked[..kept], width, cap)
   (kept, ranked.size)
 }

@@ -16,8 +16,6 @@ pub fn Candidates.check(self) fails Invalid {
   claim if fails problem { @is_first_fault(problem) }
 
   for at, score in @scores {
-    invariant @are_valid_before(at)
-
     if score.is_nan() { fail :score_is_nan(at) }
     if @parents[at] >= @parent_count { fail :unknown_parent(at) }
   }
@@ -157,15 +155,11 @@ pub proof fn keys_follow_scores(candidates: Candidates, a: Int, b: Int) {
 
   levels_are_in_order(x, y)
   levels_are_in_order(y, x)
-  unfold candidates.key(a)
-  unfold candidates.key(b)
 }
 
 pub proof fn key_is_made(candidates: Candidates, at: Int) {
   require 0 <= at < candidates.scores.size
   claim candidates.key(at) == key_of(candidates.scores[at], u32(at))
-
-  unfold candidates.key(at)
 }
 
 pub proof fn filter_is_distinct<T: Exact, K: Exact>(
@@ -194,8 +188,6 @@ pub proof fn state_has_best(candidates: Candidates, at: Int) {
       and candidates.key(other) > candidates.key(at)
   ) is some(other) {
     state_has_best(candidates, other)
-  } else {
-    prove candidates.is_best(at)
   }
 }
 

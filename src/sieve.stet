@@ -35,8 +35,6 @@ pub simd fn sift(candidates: Candidates, from: Size, floor: F32, edit passed: [u
   Candidates { scores, parents, .. } = candidates
   var at = from, count: Size = 0, highest = [u32(0); 16]
   while at + block_size <= scores.size and count + block_size <= passed.size {
-    invariant from <= at <= scores.size and count <= at - from
-    invariant lists_passed(scores, floor, from, at, passed, count)
     invariant every done in from..at {
       any k in 0..16 { parents[done] <= highest[k] }
     }
@@ -44,9 +42,7 @@ pub simd fn sift(candidates: Candidates, from: Size, floor: F32, edit passed: [u
     (block_scores, block_parents) = (scores[at..at + block_size], parents[at..at + block_size])
     raise_to(edit highest, block_parents)
     mask = compaction.mask_of(k => not block_scores[k] < floor)
-    spec before = passed
     added = compaction.store_positions(edit passed[count..count + block_size], u32(at), mask)
-    prove every i in 0..count { passed[i] == before[i] }
     prove every next in from..at + block_size {
       scores[next] < floor or any i in 0..count + added { passed[i] == next }
     } by {
@@ -69,10 +65,6 @@ pub simd fn sift(candidates: Candidates, from: Size, floor: F32, edit passed: [u
 
   if count + block_size <= passed.size {
     for rest in at..scores.size {
-      invariant count + (scores.size - rest) <= passed.size and count <= rest - from
-      invariant lists_passed(scores, floor, from, rest, passed, count)
-      invariant every done in from..rest { parents[done] <= highest_parent }
-
       highest_parent = max(highest_parent, parents[rest])
       passed[count] = u32(rest)
       count += Int(not scores[rest] < floor)

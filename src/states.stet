@@ -64,9 +64,7 @@ pub fn Merger.merge(
   gather(candidates.states, positions, hash, edit @owners, edit states)
   if not make_keys(candidates.scores, positions, edit keys) { candidates.check() }
 
-  prove every place, at in old positions { keys[place] == candidates.key(at) } by {
-    unfold candidates.key(at)
-  }
+  prove every place, at in old positions { keys[place] == candidates.key(at) }
 
   spec given = keys
   prove every place in 0..count {
@@ -76,7 +74,6 @@ pub fn Merger.merge(
   run_rounds(states, hash, edit @owners, edit keys, edit positions)
 
   spec spread = best
-  prove every place in count..spread.size { spread[place] == no_key }
   prove every place in 0..count {
     spread[place] == no_key
       or (candidates.is_key(spread[place]) and candidates.state_of(spread[place]) == @states[place])
@@ -112,9 +109,7 @@ inline fn run_rounds(
 
     hash = Hash.new(left, hash.multiplier *% 0xd134_2543_de82_ef95)
     owners.grow_to(hash.slot_count(), 0)
-    spec before = keys
     left = run_round(states, hash, edit owners, edit keys, edit places[..left])
-    proof keeping_best_is_transitive(states, old keys, before, keys)
   }
 }
 
@@ -210,10 +205,6 @@ simd fn gather(all: [u64], positions: [u32], hash: Hash, edit owners: [u32], edi
   }
 
   for place, position in positions {
-    invariant every done in 0..place {
-      states[done] == all[positions[done]] and owners[hash.slot_of(states[done])] < place
-    }
-
     state = all[position]
     states[place] = state
     owners[hash.slot_of(state)] = u32(place)
@@ -237,7 +228,6 @@ simd fn hand_over_all(
 
   var left: Size = 0
   for place in 0..states.size {
-    invariant left <= place and keeps_best(states, old keys, keys)
     invariant every k in 0..left {
       places[k] < place and hash.is_stranger(states, owners, places[k])
     }
@@ -250,13 +240,10 @@ simd fn hand_over_all(
       }
     }
 
-    spec before = keys
     if not hand_over(states, hash, owners, edit keys, place) {
       places[left] = u32(place)
       left += 1
     }
-
-    proof keeping_best_is_transitive(states, old keys, before, keys)
   }
 
   left
@@ -308,13 +295,10 @@ fn run_round(
       keys[other] == (old keys)[other] or any place in given { place == other }
     }
 
-    spec before = keys
     if not hand_over(states, hash, owners, edit keys, places[at]) {
       places[left] = places[at]
       left += 1
     }
-
-    proof keeping_best_is_transitive(states, old keys, before, keys)
   }
 
   left
@@ -344,6 +328,5 @@ inline fn hand_over(
 
   key = replace(edit keys[place], no_key)
   keys[owner] = max(keys[owner], key)
-  prove keys[owner] >= (old keys)[place] and keys[owner] >= (old keys)[owner]
   true
 }

@@ -101,20 +101,11 @@ pub inline fn Trail.extend(edit self, candidates: Candidates, chosen: [u32]) {
   edit nodes = @nodes[start..start + count]
   edit links = @links[start..start + count]
   for rank, at in chosen {
-    invariant every k in 0..rank {
-      identical(nodes[k], survivor_at(candidates, chosen[k])) and links[k] == nodes[k].parent
-    }
-
     survivor = survivor_at(candidates, at)
     nodes[rank] = survivor
     links[rank] = survivor.parent
   }
 
-  prove every at in 0..start {
-    identical(@nodes[at], (old @nodes)[at]) and @links[at] == (old @links)[at]
-  }
-
-  prove @has_rows()
   @add_row(count)
   @settle()
 
@@ -159,9 +150,7 @@ inline fn Trail.add_row(edit self, count: Size) {
   @bounds.push(end)
   @depth += 1
   @survivor_count = count
-  prove @has_shape()
   prove every row in 0..@bounds.size - 2 { @is_row(row) } by { prove (old self).is_row(row) }
-  prove @is_row(@bounds.size - 2) by { prove (old self).is_row(@bounds.size - 3) }
 }
 
 // Returns the whole path of the survivor with this rank.
@@ -193,11 +182,7 @@ fn Trail.trace(self, rank: Int, edit steps: [Survivor]) {
   var position = rank
   for back in 0..steps.size {
     invariant back == steps.size or position == @places[@row_of(@depth - back)][rank]
-    invariant every i in steps.size - back..steps.size {
-      identical(steps[i], @paths[rank][@settled_count + i])
-    }
 
-    prove @is_row(@row_of(@depth - back))
     at = @start_of(@depth - back) + position
     steps[steps.size - 1 - back] = @nodes[at]
     position = @links[at]
@@ -219,9 +204,7 @@ fn Trail.settle(edit self) {
     (least, most) = extremes(@shared)
   }
 
-  spec before = self
   @settled_count = least
-  prove every row in 0..@bounds.size - 1 { @is_row(row) } by { prove before.is_row(row) }
 }
 
 // This visits every unsettled node, so a guide should last. The best survivor may always be the
@@ -234,8 +217,6 @@ fn Trail.choose_guide(edit self) {
   rank = Int((u64(@depth) *% 0x9e37_79b9_7f4a_7c15).mul_high(u64(@shared.size)))
   @copy_guide(rank)
   @compare_with_guide(proof_only(rank))
-  prove every row in 0..@bounds.size - 1 { @is_row(row) } by { prove (old self).is_row(row) }
-  prove @shared[rank] == @depth
 }
 
 // Makes this survivor's path the guide, and lists its positions in `live`, from the beam back.
@@ -251,16 +232,12 @@ inline fn Trail.copy_guide(edit self, rank: Int) {
     invariant back == @depth - @settled_count or position == @places[@row_of(@depth - back)][rank]
     invariant every i in 0..@settled_count { identical(@guide[i], (old @guide)[i]) }
     invariant every i in @depth - back..@depth { identical(@guide[i], @paths[rank][i]) }
-    invariant every k in 0..back { @live[k] == @places[@row_of(@depth - k)][rank] }
 
-    prove (old self).is_row(@row_of(@depth - back))
     at = @start_of(@depth - back) + position
     @guide[@depth - back - 1] = @nodes[at]
     @live.push(u32(position))
     position = @links[at]
   }
-
-  prove every row in 0..@bounds.size - 1 { @is_row(row) } by { prove (old self).is_row(row) }
 }
 
 // Works out how many steps each node shares with the guide, a row at a time, down to the beam.
@@ -274,9 +251,7 @@ inline fn Trail.compare_with_guide(edit self, rank: ProofOnly<Int>) {
     invariant above > @settled_count or @shared == old @shared
 
     depth = above + 1
-    spec row = @row_of(depth)
     spec before = self
-    prove (old self).is_row(row)
     links = @links[@start_of(depth)..@start_of(depth + 1)]
     swap(edit @shared, edit @former_shared)
     resize(edit @shared, links.size, 0)
@@ -286,17 +261,7 @@ inline fn Trail.compare_with_guide(edit self, rank: ProofOnly<Int>) {
       inherit(links, @former_shared, edit @shared)
     }
 
-    spec inherited = @shared
-    prove every other in 0..@paths.size {
-      @shares(other, inherited[@places[row][other]], above)
-        and (@places[row][other] != @places[row][rank] or inherited[@places[row][other]] == above)
-    }
-
-    prove @live[@depth - depth] == @places[row][rank]
     @shared[@live[@depth - depth]] = depth
-    prove every other in 0..@paths.size { @shares(other, @shared[@places[row][other]], depth) } by {
-      cases @places[row][other] == @places[row][rank]
-    }
   }
 }
 
@@ -320,8 +285,6 @@ simd fn extremes(numbers: [Int]) -> (Int, Int) {
     } else {
       numbers.has(least) and numbers.has(most)
     }
-
-    invariant every k in 0..at { least <= numbers[k] <= most }
 
     least = min(least, number)
     most = max(most, number)
@@ -366,9 +329,6 @@ inline fn Trail.drop_rows(edit self, count: Int) {
 
   @bounds.remove_range(0, count)
   @places = proof_only(@places[count..])
-  prove every row in 0..@bounds.size - 1 { @is_row(row) } by {
-    prove (old self).is_row(row + count)
-  }
 }
 
 // Closes up the live nodes, from this row on.
@@ -388,14 +348,12 @@ inline fn Trail.move_rows(edit self, first_row: Int) {
   if first_row == 0 { @bounds[0] = 0 }
   for row in first_row..@bounds.size - 1 {
     invariant @bounds.size == was.bounds.size and @places.size == was.places.size
-    invariant @nodes.size == was.nodes.size and @links.size == was.links.size
     invariant from == was.bounds[row] and @bounds[row] <= from
     invariant every j in 0..row + 1 {
       every i in 0..j { @bounds[i] <= @bounds[j] }
     }
 
     invariant every later in row + 1..@bounds.size { @bounds[later] == was.bounds[later] }
-    invariant every later in row..@places.size { @places[later] == was.places[later] }
     invariant every at in from..@nodes.size {
       identical(@nodes[at], was.nodes[at]) and @links[at] == was.links[at]
     }
@@ -408,7 +366,6 @@ inline fn Trail.move_rows(edit self, first_row: Int) {
         and @places[row - 1] == was.places[row - 1])
     invariant row == first_row or @has_moved(was, row - 1)
 
-    spec before = self
     back = @bounds.size - 2 - row
     prove was.is_row(row) and was.is_live_row(back, first_row)
     live = @live[@live_bounds[back]..@live_bounds[back + 1]]
@@ -422,6 +379,8 @@ inline fn Trail.move_rows(edit self, first_row: Int) {
       move_row(edit nodes, edit links, from - to, live, edit @moved_to, link => link)
     } else {
       former = @former_moved_to[..]
+
+      // A live node's parent is live too, so it has a new position in the row before.
       prove every position in live {
         was.links[from + position] < former.size
           and former[was.links[from + position]] < to - @bounds[row - 1]
@@ -441,32 +400,15 @@ inline fn Trail.move_rows(edit self, first_row: Int) {
           }
     }
 
-    prove every at in 0..to {
-      identical(@nodes[at], before.nodes[at]) and @links[at] == before.links[at]
-    }
-
     @places = proof_only(@places.with_item_at(row, was.places[row].map(place => @moved_to[place])))
     @bounds[row + 1] = to + live.size
-    prove every done in 0..row { @is_row(done) } by { prove before.is_row(done) }
-    prove every rank in 0..@paths.size {
-      @places[row][rank] < live.size and live[@places[row][rank]] == was.places[row][rank]
-    }
 
-    prove @is_row(row)
-    prove @has_moved(was, row)
     from = end
   }
 
   // All of the beam is live, so each survivor keeps its rank.
   spec beam = @live[@live_bounds[0]..@live_bounds[1]]
-  prove was.is_row(@bounds.size - 2) and was.is_live_row(0, first_row)
-  prove every rank in 0..@survivor_count { beam.has(was.places[@bounds.size - 2][rank]) }
   proof all_positions(beam, @survivor_count)
-  prove every rank in 0..@survivor_count {
-    @live[@live_bounds[0] + rank] == rank and @moved_to[rank] == rank
-  } by {
-    prove beam[rank] == rank
-  }
 }
 
 simd fn move_row(
@@ -493,16 +435,6 @@ simd fn move_row(
   }
 
   for to, position in live {
-    invariant every at in to..nodes.size {
-      identical(nodes[at], (old nodes)[at]) and links[at] == (old links)[at]
-    }
-
-    invariant every j in 0..to {
-      identical(nodes[j], (old nodes)[from + live[j]])
-        and links[j] == relink((old links)[from + live[j]])
-        and moved_to[live[j]] == j
-    }
-
     nodes[to] = nodes[from + position]
     links[to] = relink(links[from + position])
     moved_to[position] = u32(to)
@@ -526,7 +458,6 @@ simd fn Trail.find_live(edit self, first_row: Int) {
 
     row = @bounds.size - 2 - back
     spec before = self
-    prove was.is_row(row)
     size = @bounds[row + 1] - @bounds[row]
     count = @live_bounds[back]
     @marks.grow_to(size.round_up(64), 0)
@@ -552,23 +483,15 @@ simd fn Trail.find_live(edit self, first_row: Int) {
     prove @is_live_row(back, row)
     prove every done in 0..back { @is_live_row(done, row) } by {
       prove before.is_live_row(done, row + 1)
-      prove every j in 0..count { @live[j] == before.live[j] }
-      cases done == back - 1
     }
   }
-
-  prove every row in 0..@bounds.size - 1 { @is_row(row) } by { prove was.is_row(row) }
 }
 
 inline fn mark_parents(children: [u32], links: [u32], edit marks: [u8]) {
   proved require every child in children { child < links.size and links[child] < marks.size }
   claim every child in children { marks[links[child]] != 0 }
 
-  for at, child in children {
-    invariant every k in 0..at { marks[links[children[k]]] != 0 }
-
-    marks[links[child]] = 1
-  }
+  for child in children { marks[links[child]] = 1 }
 }
 
 // Clears the marks, stores their positions in `live` from `start` on, and returns where those end.
@@ -594,10 +517,6 @@ inline fn list_marks(edit marks: [u8], size: Size, edit live: List<u32>, start: 
       marks[k] == if k < 64 * block { 0 } else { (old marks)[k] }
     }
 
-    invariant every j in start..count {
-      live[j] < min(size, 64 * block) and every i in start..j { live[i] < live[j] }
-    }
-
     invariant every k in 0..min(size, 64 * block) {
       if (old marks)[k] != 0 {
         any j in start..count { live[j] == k }
@@ -610,9 +529,7 @@ inline fn list_marks(edit marks: [u8], size: Size, edit live: List<u32>, start: 
     mask = masks.bitmask_x64(k => these[k] != 0)
     prove every k in 0..64 { has_bit(mask, k) == ((old marks)[at + k] != 0) }
     for k in 0..64 { these[k] = 0 }
-    spec before = live
     added = compaction.store_positions(edit live[count..count + 64], u32(at), mask)
-    prove every j in 0..count { live[j] == before[j] }
     prove every k in 0..min(size, at + 64) {
       if (old marks)[k] != 0 {
         any j in start..count + added { live[j] == k }

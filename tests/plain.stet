@@ -102,14 +102,4 @@ proof fn going_down(step: Step, order: [Int], done: Int, kept: [Int], width: Int
       cap,
     )
   }
-
-  prove step.is_best_for_state(next) == is_new
-  prove every k in done..order.size {
-    every at in kept { step.beats(at, order[k]) }
-  }
-
-  prove every parent: u32 {
-    step.child_count(kept + [next], parent)
-      == step.child_count(kept, parent) + Int(parent == step.parent(next))
-  }
 }

@@ -7,11 +7,7 @@ spec fn ones_in_bytes(mask: u64, parts: Int) -> Int {
   ones_in_bytes(mask, parts - 1) + u8.wrap(mask >> (8 * (parts - 1))).count_ones()
 }
 
-proof fn ones_in_all_bytes(mask: u64) {
-  claim ones_in_bytes(mask, 8) == mask.count_ones()
-
-  unfold ones_in_bytes(mask, 8) 9
-}
+proof fn ones_in_all_bytes(mask: u64) { claim ones_in_bytes(mask, 8) == mask.count_ones() }
 
 proof fn set_bits_are_right(mask: u8) {
   claim every j in 0..mask.count_ones() {
@@ -48,6 +44,4 @@ proof fn table_picks_lanes<T: Exact>(out: [T], row: [T], mask: u8) {
   } by {
     table_has_each_bit(mask, max(k - 1, 0))
   }
-
-  prove ones_below(mask, 8) == mask.count_ones()
 }

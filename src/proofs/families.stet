@@ -27,29 +27,6 @@ spec fn is_inside(at: Int, starts: [u32], size: Int) -> Bool {
   any start in starts { start <= at < start + size }
 }
 
-proof fn even_shares(total: Int, count: Int) {
-  require count > 0, total >= count * min_family_size, total % count == 0
-  claim total / count >= min_family_size and start_of(count, total / count) == total
-}
-
-proof fn starts_rise(count: Int, size: Int) {
-  require count >= 0, size > 0
-  claim count <= start_of(count, size) and (count == 0 or size <= start_of(count, size))
-  claim every family in 0..count {
-    0 <= start_of(family, size) and start_of(family, size) + size <= start_of(count, size)
-  } by {
-    mul_monotonic(family + 1, count, size)
-  }
-
-  claim every family in 0..count { is_start(start_of(family, size), count, size) } by {
-    start_has_family(family, count, size)
-  }
-
-  claim every b in 0..count {
-    every a in 0..b { start_of(a, size) + size <= start_of(b, size) }
-  }
-}
-
 proof fn start_has_family(family: Int, count: Int, size: Int) {
   require 0 <= family < count, size > 0
   claim start_of(family, size) / size == family and is_start(start_of(family, size), count, size)
@@ -99,12 +76,6 @@ proof fn starts_are_families(candidates: Candidates, size: Int, firsts: [u64], s
   require every family in 0..firsts.size { is_family(candidates, start_of(family, size), size) }
   claim are_apart(starts, size, candidates.scores.size)
     and every start in starts { is_family(candidates, start, size) }
-
-  starts_rise(firsts.size, size)
-  prove every start in starts { is_family(candidates, start_of(start / size, size), size) }
-  prove every j, start in starts {
-    every i in 0..j { starts[i] / size != start / size }
-  }
 }
 
 // How they're divided.
@@ -152,16 +123,6 @@ proof fn order_has_family(first: u64, all: u64, family: Int, index_bits: Int, dr
   claim key >= 0 and ~key & ((1 << index_bits) - 1) == family by bits
 }
 
-proof fn leading_are_starts(firsts: [u64], size: Int, leading: [u32], repeats: [(u32, u32)]) {
-  require size > 0, is_division(firsts, size, leading, repeats)
-  claim are_starts(leading, firsts.size, size)
-  claim every (later, earlier) in repeats {
-    earlier < later and later + size <= start_of(firsts.size, size)
-  }
-
-  starts_rise(firsts.size, size)
-}
-
 spec fn is_matched(
   candidates: Candidates,
   size: Int,
@@ -198,28 +159,12 @@ proof fn is_leading_or_beaten(
       and candidates.key(best) >= candidates.key(at)
   }
 
-  candidate_has_family(at, firsts.size, size)
   start = start_of(at / size, size)
-  start_has_family(at / size, firsts.size, size)
-  prove is_placed(start, leading, repeats)
-    and is_family(candidates, start, size)
-    and are_counting(candidates.states, start, size, firsts[at / size])
   if repeats.first_where(pair => pair.0 == start) is some(pair) {
     rival = pair.1 + (at - start)
     prove is_beaten(candidates.scores, start, pair.1, size) and is_start(pair.1, firsts.size, size)
-    prove are_counting(
-      candidates.states,
-      start_of(pair.1 / size, size),
-      size,
-      firsts[pair.1 / size],
-    )
-    prove candidates.scores[start + (at - start)] <= candidates.scores[rival]
-      and candidates.states[rival] == candidates.states[at]
     keys_follow_scores(candidates, at, rival)
-    keys_follow_scores(candidates, rival, at)
     is_leading_or_beaten(candidates, size, firsts, leading, repeats, rival)
-  } else {
-    prove is_inside(at, leading, size)
   }
 }
 
@@ -254,24 +199,8 @@ proof fn leading_are_best(
   }
 
   prove every start in leading {
-    are_counting(candidates.states, start, size, first_at(firsts, size, start))
-  } by {
-    prove is_start(start, firsts.size, size)
-  }
-
-  prove every start in leading {
     every at in start..start + size {
       at < count and candidates.states[at] == first_at(firsts, size, start) + at - start
-    }
-  }
-
-  prove every a in 0..count {
-    every b in 0..count {
-      if is_inside(a, leading, size)
-          and is_inside(b, leading, size)
-          and candidates.states[a] == candidates.states[b] {
-        a == b
-      }
     }
   }
 }
@@ -288,7 +217,6 @@ proof fn all_are_leading(candidates: Candidates, size: Int, firsts: [u64], leadi
     parent < candidates.parent_count and is_inside(at, leading, size)
   } by {
     candidate_has_family(at, firsts.size, size)
-    prove leading[at / size] <= at < leading[at / size] + size
   }
 }
 
@@ -322,14 +250,6 @@ spec fn is_sifted(scores: [F32], starts: [u32], size: Int, cap: Int, passed: [u3
     }
 }
 
-proof fn trimmed_mask(whole: u64, early: Int, late: Int) {
-  require 0 <= early <= late < 64
-  claim every k in 0..64 {
-    has_bit((whole >> early) & (u64.max_value() >> late), k)
-      == (k < 64 - late and has_bit(whole, k + early))
-  } by bits
-}
-
 proof fn block_is_listed(
   scores: [F32],
   floor: F32,
@@ -349,45 +269,6 @@ proof fn block_is_listed(
   }
 
   claim lists_reaching(scores, floor, start, min(at + 64, end), before + out[..added])
-
-  prove every next in at..min(at + 64, end) {
-    scores[next] < floor or is_listed(next, out[..added])
-  } by {
-    prove has_bit(mask, next - at)
-  }
-}
-
-proof fn sifting_goes_on(
-  scores: [F32],
-  starts: [u32],
-  n: Int,
-  size: Int,
-  cap: Int,
-  floor: F32,
-  before: [u32],
-  added: [u32],
-) {
-  require 0 <= n < starts.size, are_apart(starts, size, scores.size), 0 < cap <= added.size
-  require is_sifted(scores, starts[..n], size, cap, before),
-    lists_reaching(scores, floor, starts[n], starts[n] + size, added)
-  claim is_sifted(scores, starts[..n + 1], size, cap, before + added)
-
-  (start, passed) = (starts[n], before + added)
-  prove every at in before { at < start or at >= start + size }
-  prove passed.all_distinct(at => at)
-  prove every at in start..start + size {
-    is_listed(at, added) or is_outdone(scores, at, start, size, cap, passed)
-  } by {
-    prove every k in before.size..before.size + cap {
-      start <= passed[k] < min(start + size, scores.size) and not scores[passed[k]] <= scores[at]
-    }
-  }
-
-  prove every earlier in starts[..n] {
-    every at in earlier..earlier + size {
-      is_listed(at, before) or is_outdone(scores, at, earlier, size, cap, passed)
-    }
-  }
 }
 
 proof fn sifted_is_enough(
@@ -417,7 +298,6 @@ proof fn sifted_is_enough(
     }
   }
 
-  prove every k, key in best { arrival_in(key) == passed[k] }
   prove every at in 0..candidates.scores.size {
     if is_inside(at, starts, size) {
       is_listed(at, passed)
@@ -467,6 +347,5 @@ proof fn outdone_has_better_siblings(
     }
 
     prove candidates.better_siblings(at, best[from..from + cap]) == cap
-    prove best == best[..from] + best[from..from + cap] + best[from + cap..]
   }
 }

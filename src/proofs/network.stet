@@ -44,9 +44,6 @@ proof fn part_is_replaced<T: Number + Plain + Ordered>(
     after.count_of(key) - after[start..end].count_of(key)
       == before.count_of(key) - before[start..end].count_of(key)
   }
-
-  prove before == before[..start] + before[start..end] + before[end..]
-  prove after == before[..start] + after[start..end] + before[end..]
 }
 
 proof fn part_is_permuted<T: Number + Plain + Ordered>(
@@ -59,8 +56,6 @@ proof fn part_is_permuted<T: Number + Plain + Ordered>(
   require before[..start] == after[..start], before[end..] == after[end..]
   require is_permutation(after[start..end], before[start..end])
   claim is_permutation(after, before)
-
-  part_is_replaced(before, after, start, end)
 }
 
 proof fn padding_comes_last<T: Number + Plain + Ordered>(
@@ -77,7 +72,6 @@ proof fn padding_comes_last<T: Number + Plain + Ordered>(
   n = keys.size
   permutation_size(sorted, padded)
   permutation_all(sorted, padded, key => key >= least)
-  prove padded == keys + padded[n..]
   prove sorted.count(key => key > least) <= n by {
     permutation_filter(sorted, padded, key => key > least)
     prove padded[n..].count(key => key > least) == 0
@@ -85,14 +79,9 @@ proof fn padding_comes_last<T: Number + Plain + Ordered>(
 
   prove every j in n..sorted.size { sorted[j] == least } by {
     prove sorted[..j + 1].count(key => key > least) == j + 1
-    prove sorted == sorted[..j + 1] + sorted[j + 1..]
   }
 
   prove sorted == sorted[..n] + padded[n..]
-}
-
-proof fn neighbors_descend<T: Number + Plain + Ordered>(keys: [T]) {
-  claim descends(keys) == every k in 1..keys.size { keys[k - 1] >= keys[k] }
 }
 
 proof fn whole_blocks(run: Size, block_size: Int) {
@@ -120,13 +109,7 @@ proof fn zip_keeps_keys<T: Number + Plain + Ordered>(out: [T], a: [T], b: [T], f
   claim out.count_of(key)
     == a[from..from + out.size / 2].count_of(key) + b[from..from + out.size / 2].count_of(key)
 
-  if out.size > 0 {
-    zip_keeps_keys(out[..out.size - 2], a, b, from, key)
-    k = out.size / 2 - 1
-    prove out == out[..2 * k] + [a[from + k], b[from + k]]
-    prove a[from..from + k + 1] == a[from..from + k] + [a[from + k]]
-    prove b[from..from + k + 1] == b[from..from + k] + [b[from + k]]
-  }
+  if out.size > 0 { zip_keeps_keys(out[..out.size - 2], a, b, from, key) }
 }
 
 proof fn sums_by_pairs(pairs: [Int], halves: [Int]) {
@@ -137,8 +120,6 @@ proof fn sums_by_pairs(pairs: [Int], halves: [Int]) {
   prove every n in 0..9 {
     pairs[..2 * n].sum() == halves[..n].sum() + halves[8..8 + n].sum()
   }
-
-  prove halves == halves[..8] + halves[8..16] and pairs == pairs[..2 * 8]
 }
 
 proof fn mirrored_rows_keep_keys<T: Number + Plain + Ordered, lanes>(
@@ -162,21 +143,6 @@ proof fn mirrored_rows_keep_keys<T: Number + Plain + Ordered, lanes>(
   }
 
   flips_pair_lanes(flip, lanes)
-  prove every k in 0..lanes {
-    d[k ^ flip] == if k < (k ^ flip) { min(a[k], b[k ^ flip]) } else { max(a[k], b[k ^ flip]) }
-  }
 
   pairs_are_kept(a[..], flipped(b, flip)[..], c[..], flipped(d, flip)[..])
-}
-
-proof fn same_keys_are_permuted<T: Number + Plain + Ordered, lanes>(
-  before: [T],
-  loaded: [[T; lanes]; block_rows],
-  stored: [[T; lanes]; block_rows],
-  after: [T],
-) {
-  require every key: T { count_in(loaded, key) == before.count_of(key) }
-  require has_same_keys(stored, loaded)
-  require every key: T { after.count_of(key) == count_in(stored, key) }
-  claim is_permutation(after, before)
 }

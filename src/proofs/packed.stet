@@ -103,12 +103,6 @@ proof fn short_keys_compare(candidates: Candidates, floor: F32, layout: Layout, 
 
   (x, y, first) =
     (level_of(candidates.scores[a]), level_of(candidates.scores[b]), level_of(candidates.scores[0]))
-  prove layout.holds(x, first, true) and layout.holds(y, first, true)
-  unfold short_key(candidates, layout, a)
-  unfold short_key(candidates, layout, b)
-  unfold layout.arrival(short_key(candidates, layout, a))
-  unfold candidates.key(a)
-  unfold candidates.key(b)
   fields_read_back((x >> layout.shift) -% layout.base, u32(a), layout.arrival_bits, layout.key_bits)
   fields_read_back((y >> layout.shift) -% layout.base, u32(b), layout.arrival_bits, layout.key_bits)
   fields_compare(
@@ -210,12 +204,6 @@ proof fn words_compare(a: u64, b: u64, layout: Layout, slot_bits: Int) {
   claim slot_of(a, slot_bits) < 1 << slot_bits and layout.short(empty) == 0
 
   bits_compare(a, b, layout.key_bits, slot_bits)
-  unfold layout.hash(a)
-  unfold layout.hash(b)
-  unfold layout.short(a)
-  unfold layout.short(b)
-  unfold slot_of(a, slot_bits)
-  unfold slot_of(b, slot_bits)
 }
 
 spec fn compare_by_fields(a: u64, b: u64, layout: Layout, slot_bits: Int) -> Bool {
@@ -242,14 +230,8 @@ proof fn odd_factor_cancels(n: Int, odd: Int, bits: Int) {
   claim n % (1 << bits) == 0
 
   if bits > 0 {
-    half = 1 << (bits - 1)
-    quotient = (n * odd) / (1 << bits)
-    prove n * odd == 2 * (half * quotient)
-    prove n * odd == 2 * (n * (odd / 2)) + n
     prove n % 2 == 0
-    prove (n / 2) * odd == half * quotient
     odd_factor_cancels(n / 2, odd, bits - 1)
-    prove n == (1 << bits) * ((n / 2) / half)
   }
 }
 
@@ -259,15 +241,14 @@ proof fn odd_products_differ(a: u64, b: u64, odd: u64) {
 
   if a *% odd == b *% odd {
     gap = Int(max(a, b)) - Int(min(a, b))
-    prove (gap * odd) % (1 << 64) == 0 by { cases a < b }
     odd_factor_cancels(gap, odd, 64)
   }
 }
 
 proof fn shift_moves_over(state: u64, multiplier: u64, bits: Int) {
   require 1 <= bits <= 32
-  claim state *% (multiplier <<% bits) == (state <<% bits) *% multiplier by { cases bits }
-  claim state *% (multiplier <<% bits) == (state *% multiplier) <<% bits by { cases bits }
+  claim state *% (multiplier <<% bits) == (state <<% bits) *% multiplier
+  claim state *% (multiplier <<% bits) == (state *% multiplier) <<% bits
 }
 
 proof fn fields_of_word(high: u64, short: u32, bits: Int) {
@@ -284,7 +265,7 @@ proof fn near_states_differ(a: u64, b: u64, lowest: u64, highest: u64, bits: Int
     lowest <= a <= highest,
     lowest <= b <= highest,
     (highest -% lowest) >> (64 - bits) == 0
-  claim if a <<% bits == b <<% bits { a == b } by { cases bits }
+  claim if a <<% bits == b <<% bits { a == b }
 }
 
 proof fn word_reads_back(
@@ -312,8 +293,6 @@ proof fn word_reads_back(
     layout.key_bits,
   )
   unfold word_of(candidates, layout, multiplier, at)
-  unfold layout.short(word)
-  unfold layout.hash(word)
 }
 
 proof fn fields_of_spill(word: u64, bits: Int) {
@@ -334,11 +313,6 @@ proof fn rehash_reads_back(word: u64, layout: Layout) {
   claim (layout.hash(word) <<% layout.key_bits) >> layout.key_bits == layout.hash(word)
 
   fields_of_spill(word, layout.key_bits)
-  unfold layout.hash(word)
-  unfold layout.short(word)
-  unfold rehashed(word, layout)
-  unfold layout.hash(rehashed(word, layout))
-  unfold layout.short(rehashed(word, layout))
   shift_moves_over(layout.hash(word), remix, layout.key_bits)
   fields_of_word(layout.hash(word) *% remix, layout.short(word), layout.key_bits)
 }
@@ -404,11 +378,6 @@ proof fn row_is_packed(
     from + 8,
     compaction.picked(row, mask, 8),
   )
-
-  prove every at in from..from + 8 {
-    row[at - from] == word_of(candidates, layout, multiplier, at)
-      and has_bit(mask, at - from) == reaches(candidates, floor, at)
-  }
 }
 
 proof fn packing_goes_on(
@@ -448,8 +417,6 @@ proof fn padding_changes_nothing(
   }
 
   claim are_packed(candidates, floor, layout, multiplier, start, end, padded)
-
-  prove every k, word in words { padded[k] == word }
 }
 
 // One round, in terms of its words alone.
@@ -570,7 +537,6 @@ proof fn offering_goes_on(
     table,
     spills + lost(words, rivals, layout, at + 1),
   )
-  prove seen + words[..at + 1] == seen + words[..at] + [words[at]]
 }
 
 proof fn one_word_is_offered(
@@ -593,27 +559,6 @@ proof fn one_word_is_offered(
   claim is_round(seen + [word], table, spills, layout, slot_bits)
 
   words_compare(word, rival, layout, slot_bits)
-  words_compare(rival, word, layout, slot_bits)
-  prove rival == empty
-    or (slot_of(rival, slot_bits) == slot_of(word, slot_bits) and seen.has(rival))
-  prove every other: u64 {
-    holder(table, other, slot_bits)
-      == if slot_of(other, slot_bits) == slot_of(word, slot_bits) {
-        max(rival, word)
-      } else {
-        holder(was, other, slot_bits)
-      }
-  }
-
-  prove spill == empty or spills.has(spill)
-  prove every other in seen {
-    other == empty
-      or (other <= holder(table, other, slot_bits)
-        and (layout.hash(other) == layout.hash(holder(table, other, slot_bits))
-          or any lesser in spills {
-            layout.hash(lesser) == layout.hash(other) and lesser >= other
-          }))
-  }
 }
 
 spec fn harvested(table: [u64], layout: Layout) -> [u32] {
@@ -647,19 +592,12 @@ proof fn row_is_harvested(table: [u64], layout: Layout, at: Int, row: [u32], mas
   claim harvested(table[..at + count], layout)
     == harvested(table[..at], layout) + compaction.picked(row, mask, count)
 
-  if count > 0 {
-    row_is_harvested(table, layout, at, row, mask, count - 1)
-    prove table[..at + count] == table[..at + count - 1] + [table[at + count - 1]]
-  }
+  if count > 0 { row_is_harvested(table, layout, at, row, mask, count - 1) }
 }
 
 proof fn empty_slots_add_nothing(table: [u64], layout: Layout, size: Int) {
   require 0 <= size <= table.size, every slot in size..table.size { table[slot] == empty }
   claim harvested(table[..size], layout) == harvested(table, layout)
-
-  prove table == table[..size] + table[size..]
-
-  filter_none(table[size..], word => word != empty)
 }
 
 // What's been found between rounds, and what's still to be.
@@ -845,7 +783,6 @@ proof fn rehashed_are_pending(
   claim every k, spill in spills { spill == empty or words[k] != empty }
 
   short_keys_stand_in(candidates, floor, layout)
-  words_compare(0, 0, layout, 4)
   prove every k, word in words {
     layout.short(word) == layout.short(padded[k]) and (word == empty) == (padded[k] == empty)
   } by {
@@ -892,7 +829,6 @@ proof fn word_has_best(
   if range_list(0, candidates.scores.size).first_where(
     other => candidates.is_best(other) and candidates.states[other] == candidates.states[at]
   ) is some(best) {
-    prove reaches(candidates, floor, best)
     short_keys_compare(candidates, floor, layout, best, at)
     prove not found.has(short_key(candidates, layout, best))
     if words.first_where(
@@ -960,8 +896,6 @@ proof fn round_finds_best(
     word_has_best(candidates, floor, layout, known, seen, word)
   }
 
-  filter_is_distinct(table, word => word != empty, word => layout.hash(word))
-  prove are_found(candidates, floor, layout, found)
   prove every spill in spills {
     every word in kept { layout.hash(spill) != layout.hash(word) }
   }

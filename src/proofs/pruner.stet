@@ -52,8 +52,6 @@ proof fn bar_is_floor(candidates: Candidates, floor: F32) {
     (candidates.key(at) < bar_of(floor)) == (score < floor)
   } by {
     keys.levels_are_in_order(score, floor)
-    keys.levels_are_in_order(floor, score)
-    unfold candidates.key(at)
   }
 }
 
@@ -80,9 +78,6 @@ proof fn leaders_go_on(
   pigeonhole(former, key => candidates.state_of(key), next.map(key => candidates.state_of(key)))
   if network.descends(next) and former.size > 0 and next[former.size - 1] < bar {
     states = next[..former.size - 1].map(key => candidates.state_of(key))
-    prove every key in former {
-      any k in 0..former.size - 1 { candidates.state_of(next[k]) == candidates.state_of(key) }
-    }
 
     pigeonhole(former, key => candidates.state_of(key), states)
   }
@@ -95,17 +90,6 @@ proof fn sorted_leaders(candidates: Candidates, leaders: [Int], sorted: [Int]) {
   claim every at in 0..candidates.scores.size {
     if candidates.is_covered(at, leaders) { candidates.is_covered(at, sorted) }
   }
-
-  permutation_has_same_items(sorted, leaders)
-  permutation_distinct(sorted, leaders, key => candidates.state_of(key))
-}
-
-proof fn cutting_leaders(candidates: Candidates, sorted: [Int], end: Int, bar: Int, quota: Int) {
-  require 0 < quota <= sorted.size, network.descends(sorted), sorted[quota - 1] >= bar
-  require candidates.are_merged(sorted),
-    covers(candidates, sorted, end, bar),
-    every key in sorted { arrival_in(key) < end }
-  claim are_leaders(candidates, sorted[..quota], end, sorted[quota - 1])
 }
 
 proof fn cutoff_loses_nothing(candidates: Candidates, last: SortKey, from: Int) {
@@ -117,7 +101,6 @@ proof fn cutoff_loses_nothing(candidates: Candidates, last: SortKey, from: Int) 
     candidates.key(at) < last or not candidates.scores[at] < score_to_beat(last)
   } by {
     score = candidates.scores[arrival_in(last)]
-    unfold candidates.key(arrival_in(last))
     keys.score_is_kept(score, arrival_in(last))
     keys_follow_scores(candidates, at, arrival_in(last))
   }
@@ -129,11 +112,6 @@ proof fn leaders_are_opening(candidates: Candidates, leaders: [Int], ranked: [u3
   claim candidates.is_opening(ranked)
   claim every at in 0..candidates.scores.size {
     if candidates.key(at) >= bar and candidates.is_best(at) { is_listed(at, ranked) }
-  }
-
-  prove every k in 0..leaders.size { candidates.is_best(ranked[k]) }
-  prove every at in 0..candidates.scores.size {
-    if candidates.key(at) >= bar and candidates.is_best(at) { leaders.has(candidates.key(at)) }
   }
 }
 
@@ -180,72 +158,6 @@ spec fn are_counted(candidates: Candidates, chosen: [u32], child_counts: [u32], 
   }
 }
 
-proof fn capping_goes_on(
-  candidates: Candidates,
-  ranking: [u32],
-  seen: Int,
-  chosen: [u32],
-  next: [u32],
-  cap: Int,
-) {
-  require 0 <= seen < ranking.size,
-    candidates.are_in_order(ranking),
-    is_capped(candidates, ranking, seen, chosen, cap)
-  require next
-    == if candidates.child_count(chosen, candidates.parent(ranking[seen])) < cap {
-      chosen + [ranking[seen]]
-    } else {
-      chosen
-    }
-
-  claim is_capped(candidates, ranking, seen + 1, next, cap)
-  claim every parent: u32 {
-    candidates.child_count(next, parent) == min(
-      candidates.child_count(chosen, parent) + Int(parent == candidates.parent(ranking[seen])),
-      cap,
-    )
-  }
-
-  prove candidates.is_behind(ranking[seen], chosen)
-  prove every parent: u32 {
-    candidates.child_count(next, parent) == min(
-      candidates.child_count(chosen, parent) + Int(parent == candidates.parent(ranking[seen])),
-      cap,
-    )
-  }
-}
-
-proof fn capped_is_limited(
-  candidates: Candidates,
-  ranking: [u32],
-  seen: Int,
-  chosen: [u32],
-  width: Int,
-  cap: Int,
-) {
-  require candidates.are_in_order(ranking), is_capped(candidates, ranking, seen, chosen, cap)
-  require chosen.size == width or (chosen.size < width and seen == ranking.size)
-  claim is_limited(candidates, ranking, chosen, width, cap)
-
-  prove every k in seen..ranking.size { candidates.is_behind(ranking[k], chosen) }
-}
-
-proof fn first_few_are_limited(
-  candidates: Candidates,
-  ranking: [u32],
-  chosen: [u32],
-  width: Int,
-  cap: Int,
-) {
-  require candidates.are_in_order(ranking),
-    0 < width <= cap,
-    chosen == ranking[..min(width, ranking.size)]
-  claim is_limited(candidates, ranking, chosen, width, cap)
-
-  prove every k in chosen.size..ranking.size { candidates.is_behind(ranking[k], chosen) }
-  prove every k in 0..chosen.size { chosen[k] == ranking[k] }
-}
-
 proof fn spare_width_changes_nothing(candidates: Candidates, chosen: [u32], width: Int, cap: Int) {
   require candidates.are_survivors(chosen, min(width, candidates.scores.size), cap)
   claim candidates.are_survivors(chosen, width, cap)
@@ -281,23 +193,6 @@ proof fn best_stay_in_order(candidates: Candidates, listed: [u32], ranking: [u32
   }
 }
 
-proof fn still_enough(
-  candidates: Candidates,
-  keys: [Int],
-  sorted: [Int],
-  cap: Int,
-  is_merged: Bool,
-) {
-  require candidates.is_enough(keys, cap, is_merged), is_permutation(sorted, keys)
-  claim candidates.is_enough(sorted, cap, is_merged)
-
-  permutation_has_same_items(sorted, keys)
-  permutation_distinct(sorted, keys, key => key)
-  prove every at in 0..candidates.scores.size {
-    candidates.better_siblings(at, sorted) == candidates.better_siblings(at, keys)
-  }
-}
-
 proof fn enough_decides(
   candidates: Candidates,
   keys: [Int],
@@ -323,10 +218,6 @@ proof fn enough_decides(
   } by {
     siblings_shut_out(candidates, keys, ranking, chosen, width, cap, at)
   }
-
-  prove every at in 0..candidates.scores.size {
-    if keys.has(candidates.key(at)) { is_listed(at, ranking) }
-  }
 }
 
 // Either all of its better siblings were chosen, or one was shut out, and so is it.
@@ -350,15 +241,6 @@ proof fn siblings_shut_out(
     key => candidates.parent(arrival_in(key)) == candidates.parent(at) and key > candidates.key(at)
   )
   siblings = chosen.filter(other => candidates.parent(other) == candidates.parent(at))
-  filter_is(
-    keys,
-    key => candidates.parent(arrival_in(key)) == candidates.parent(at) and key > candidates.key(at),
-  )
-  filter_is(chosen, other => candidates.parent(other) == candidates.parent(at))
-  prove every key in better {
-    is_listed(arrival_in(key), chosen)
-      or candidates.is_shut_out(arrival_in(key), chosen, width, cap)
-  }
 
   if every key in better { is_listed(arrival_in(key), chosen) } {
     sibling_keys = siblings.map(other => candidates.key(other))

@@ -77,13 +77,3 @@ spec fn are_left(states: [u64], keys: [SortKey], places: [u32]) -> Bool {
       }
     }
 }
-
-proof fn keeping_best_is_transitive(
-  states: [u64],
-  first: [SortKey],
-  second: [SortKey],
-  third: [SortKey],
-) {
-  require keeps_best(states, first, second), keeps_best(states, second, third)
-  claim keeps_best(states, first, third)
-}

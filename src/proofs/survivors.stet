@@ -24,15 +24,6 @@ pub proof fn survivors_meet_model(candidates: Candidates, chosen: [u32], width: 
     keys_follow_scores(candidates, b, a)
   }
 
-  prove every at in 0..count { step.is_best_for_state(at) == candidates.is_best(at) }
-  prove every parent: u32 {
-    step.child_count(arrivals, parent) == candidates.child_count(chosen, parent)
-  }
-
-  prove every at in 0..count {
-    if is_listed(at, chosen) { arrivals.has(at) }
-  }
-
   prove every at in 0..count {
     if candidates.is_shut_out(at, chosen, width, cap) { step.has_no_room(at, arrivals, width, cap) }
   }
