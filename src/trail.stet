@@ -375,19 +375,18 @@ inline fn Trail.move_rows(edit self, first_row: Int) {
     @moved_to.grow_to(end - from, 0)
     edit nodes = @nodes[to..end]
     edit links = @links[to..end]
-    if row == first_row {
-      move_row(edit nodes, edit links, from - to, live, edit @moved_to, link => link)
-    } else {
-      former = @former_moved_to[..]
+    former = @former_moved_to[..]
+    is_relinked = row != first_row
 
-      // A live node's parent is live too, so it has a new position in the row before.
-      prove every position in live {
+    // A live node's parent is live too, so it has a new position in the row before.
+    prove if is_relinked {
+      every position in live {
         was.links[from + position] < former.size
           and former[was.links[from + position]] < to - @bounds[row - 1]
       }
-
-      move_row(edit nodes, edit links, from - to, live, edit @moved_to, link => former[link])
     }
+
+    move_row(edit nodes, edit links, from - to, live, edit @moved_to, former, is_relinked)
 
     prove every j in 0..live.size {
       identical(@nodes[to + j], was.nodes[from + live[j]])
@@ -411,13 +410,15 @@ inline fn Trail.move_rows(edit self, first_row: Int) {
   proof all_positions(beam, @survivor_count)
 }
 
+// Moves a row's live nodes to the front. If the row before has moved, their links have to follow.
 simd fn move_row(
   edit nodes: [Survivor],
   edit links: [u32],
   from: Size,
   live: [u32],
   edit moved_to: [u32],
-  relink: fn(u32) -> u32,
+  former_moved_to: [u32],
+  is_relinked: Bool,
 ) {
   require links.size == nodes.size,
     live.size <= nodes.size,
@@ -428,15 +429,19 @@ simd fn move_row(
     j <= position < nodes.size - from and every i in 0..j { live[i] < position }
   }
 
+  proved require not is_relinked
+    or every position in live { links[from + position] < former_moved_to.size }
   claim every to, position in live {
+    link = (old links)[from + position]
     identical(nodes[to], (old nodes)[from + position])
-      and links[to] == relink((old links)[from + position])
+      and links[to] == (if is_relinked { former_moved_to[link] } else { link })
       and moved_to[position] == to
   }
 
   for to, position in live {
     nodes[to] = nodes[from + position]
-    links[to] = relink(links[from + position])
+    link = links[from + position]
+    links[to] = if is_relinked { former_moved_to[link] } else { link }
     moved_to[position] = u32(to)
   }
 }
