@@ -37,7 +37,7 @@ The survivors are what you'd get by sorting the candidates by score, with ties g
 - **Higher is better,** so negate costs. A score is that of the whole path, and the package adds nothing to it. An F32 holds about seven digits, so in a long search, subtract the best survivor's score as you go.
 - **The cap applies to the first step too,** which has one parent. A beam grows by at most that factor at each step, so a cap of 1 keeps it one wide.
 - **A step is refused** if it has no candidates, 2^31 or more, lists of different sizes, a NaN score or a parent that isn't in the beam. The search can go on afterward.
-- **Memory** is up to about a kilobyte for each place in the beam, and 28 bytes for each unsettled step on some survivor's path. Steps that drop out are freed in batches, so two or three times that many may be held. A capped step can also take about 100 bytes a candidate, if the cap turns away nearly all of the best, and those take the states of the other parents' best.
+- **Memory** is up to about a kilobyte for each place in the beam, and 28 bytes for each unsettled step on some survivor's path. Steps that drop out are freed in batches, so two or three times that many may be held. If the cap turns away nearly all of a step's best, that step can also take up to 16 bytes a candidate, or about 100 if those best have the states of the other parents' children.
 
 ## Speed
 Vector masks discard the candidates below a rising cutoff, 64 at a time, and sorting networks rank the rest. The cutoff starts from a guess, which a sample of the scores provides. The top of src/pruner.stet explains the design.
@@ -79,18 +79,26 @@ A cap that turns away nearly all of the best makes a step slower. These are from
 | Each of 1,000 parents far ahead of the next | 1,000 | 3 | 1,000,000 | 13 | 75 | 50% |
 | One parent takes all the states of the other | 64 | 16 | 1,000,000 | 45 | 160 | 100% |
 
-The last is the worst kind, since every candidate has to be merged and ranked. Its time for each candidate grows with the step, as a sort's does.
+The last is the worst kind, since every candidate has to be merged and ranked. Its time for each candidate grows with the step, as a sort's does: ten million take 170 ns each, and 720 MB.
 
 States are hashed without a secret, so someone who chooses them can slow a step down, but can't change its result.
 
 ## What's proved
-For every call that returns:
-- A step never changes what was settled before it, and every whole path begins with the settled steps. That a step never takes a settled one back is checked on every call, which would panic if it did.
-- A step that's refused leaves the survivors and their paths as they were.
-- A step never leaves more survivors than the width.
+These hold for every input, whichever way the package chooses the survivors. The claims are in beam.stet and proved.stet, and src/model.stet says what a survivor is.
+- **The survivors are the plain sort's,** in its order. The plain sort is tests/plain.stet. Each survivor is the candidate at its `arrival`, and no state's best is left out unless better ones have filled the beam or its parent's cap.
+- No state is in the beam twice, or by way of any but its best candidate. The beam is never empty or wider than the width, and no parent is over its cap.
+- **A survivor's path is its parent's path and then itself,** however the trail has been swept. `path`, `best_path` and `best_paths` return just those, and `unsettled` returns the part after the settled steps.
+- **A settled step never changes.** Every path begins with the settled steps, and the paths don't all go on with the same step, so a step is announced as soon as they agree on it.
+- Exactly the invalid steps are refused, and for a true reason, which names the first candidate at fault if it names one. A refusal leaves the survivors, their paths and the settled steps as they were.
+- **No call of a Beam panics or loops forever.** A width or a cap below 1 isn't a `Limit`, so passing one is a panic in the caller.
+
+The proofs don't cover running out of memory, and they're about the source, so they trust the compiler and Stet's own library.
+
+## What's checked as it runs
+The sorting networks are proved to lose no key, but not to put the keys in order. So each sort checks the order, and would fall back on the standard sort. The shortcuts likewise check that a step fits them, and otherwise leave it to the scan. Such a check can cost time, but can't fail a call or change an answer.
 
 ## What's only tested
-- That the survivors are the plain sort's, in its order, with no state twice and no parent over its cap. They're compared on generated steps, and in test/real_size.sh with the real vector instructions, on up to two million candidates. That script also checks long searches against the answers of the package's first version.
-- That each path is the chain of candidates that led to its survivor, and that the settled steps are exactly those that all the paths share.
-- Which steps are refused. The limit of 2^31 candidates is too large for any test to reach.
-- That no call panics or loops forever. Indexes and sums that aren't proved are checked at run time.
+- That the networks do sort, and that the shortcuts accept the steps that they're meant for.
+- That a sweep frees every node that's on no path.
+- That the built vector instructions give the same answers. test/real_size.sh runs them with and without AVX-512, on up to two million candidates, and checks long searches against the answers of the package's first version.
+- The limits on time under a cap, by test/cap_speed.sh. The other times, and the memory, were measured by hand.

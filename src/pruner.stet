@@ -15,6 +15,8 @@
 //
 // Two shapes of step have shortcuts, in families.stet and packed.stet. Each checks that the step
 // has its shape, and otherwise leaves it to the scan, which also reports any invalid candidate.
+//
+// Each of these ways is proved to find `are_survivors` in rules.stet, which only one list can be.
 
 part proofs/pruner
 

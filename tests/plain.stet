@@ -1,5 +1,6 @@
 // The spec's rule, written as plainly as possible. The tests and the benchmark compare the package
-// with it, so it must not use any of the package's code.
+// with it, so it must not use any of the package's code. It's proved to meet the same model, by
+// lines that never run.
 
 import ../src/model { Step }
 
