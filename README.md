@@ -37,7 +37,7 @@ The survivors are what you'd get by sorting the candidates by score, with ties g
 - **Higher is better,** so negate costs. A score is that of the whole path, and the package adds nothing to it. An F32 holds about seven digits, so in a long search, subtract the best survivor's score as you go.
 - **The cap applies to the first step too,** which has one parent. A beam grows by at most that factor at each step, so a cap of 1 keeps it one wide.
 - **A step is refused** if it has no candidates, 2^31 or more, lists of different sizes, a NaN score or a parent that isn't in the beam. The search can go on afterward.
-- **Memory** is up to about a kilobyte for each place in the beam, and 28 bytes for each unsettled step on some survivor's path. Steps that drop out are freed in batches, so two or three times that many may be held. If the cap turns away nearly all of a step's best, that step can also take up to 16 bytes a candidate, or about 100 if those best have the states of the other parents' children.
+- **Memory** is up to about a kilobyte for each place in the beam, and 28 bytes for each unsettled step on some survivor's path. Steps that drop out are freed in batches, so two or three times that many may be held. If the cap turns away nearly all of a step's best, that step can also take about 100 bytes for each candidate that it has to rank. That's twice the cap and 12 more for each parent, and at worst all of them.
 
 ## Speed
 Vector masks discard the candidates below a rising cutoff, 64 at a time, and sorting networks rank the rest. The cutoff starts from a guess, which a sample of the scores provides. The top of src/pruner.stet explains the design.
