@@ -1,7 +1,7 @@
 # beam
 A Stet package that keeps the best few candidates at each step of a search, as a route finder or a handwriting reader does. You pass it each step's scores, states and parents. It merges duplicate states, keeps the leaders, remembers the path behind each, and tells you which opening steps they all agree on.
 
-Add it to a program with `stet add PATH/TO/THIS/FOLDER search/beam`. It uses no ports.
+Add it to a program with `stet add PATH/TO/THIS/FOLDER search/beam`. It uses no ports. Your first `stet prove` checks its proofs too, which takes about half a minute.
 
 ```stet
 import search/beam { Beam }

@@ -375,10 +375,11 @@ inline fn zip<T: Number + Plain + Ordered, lanes>(
 inline fn flipped<T: Number + Plain + Ordered, lanes>(row: [T; lanes], flip: Int) -> [T; lanes] {
   proved require 0 <= flip < lanes
   claim every k in 0..lanes { result[k] == row[k ^ flip] }
-  claim is_permutation(result[..], row[..]) by { cases flip }
+  claim is_permutation(result[..], row[..])
 
   var out = row
   for k in 0..lanes { out[k] = row[k ^ flip] }
+  proof flips_keep_keys(row[..], out[..], flip)
   out
 }
 
@@ -400,6 +401,9 @@ inline fn load_block<T: Number + Plain + Ordered, lanes>(keys: [T]) -> [[T; lane
 
   var block = [load<T, lanes>(keys, 0); block_rows]
   for r in 0..block_rows { block[r] = load<T, lanes>(keys, r * lanes) }
+
+  // Without this, the proof needs a longer search than an importer's `stet prove` makes.
+  proof rows_have_keys(keys, block, block_rows)
   block
 }
 

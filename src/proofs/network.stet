@@ -146,3 +146,50 @@ proof fn mirrored_rows_keep_keys<T: Number + Plain + Ordered, lanes>(
 
   pairs_are_kept(a[..], flipped(b, flip)[..], c[..], flipped(d, flip)[..])
 }
+
+// A flip stays within each half of a row, or else swaps the halves too.
+proof fn flips_keep_keys<T: Number + Plain + Ordered>(row: [T], out: [T], flip: Int) {
+  require row.size is 1 | 2 | 4 | 8 | 16, out.size == row.size, 0 <= flip < row.size
+  require every k in 0..row.size { row.get(k ^ flip) == out[k] }
+  decreases row.size
+  claim every key: T { out.count_of(key) == row.count_of(key) }
+
+  if row.size == 1 {
+    prove out == row
+  } else {
+    half = row.size / 2
+    (low, rest) = if flip < half { (0, flip) } else { (half, flip - half) }
+    flips_by_halves(half, flip)
+    flips_keep_keys(row[low..low + half], out[..half], rest)
+    flips_keep_keys(row[half - low..2 * half - low], out[half..], rest)
+    prove row == row[..half] + row[half..] and out == out[..half] + out[half..]
+  }
+}
+
+proof fn flips_by_halves(half: Int, flip: Int) {
+  require half is 1 | 2 | 4 | 8, 0 <= flip < 2 * half
+
+  spec low = if flip < half { 0 } else { half }
+  claim every k in 0..half {
+    0 <= (k ^ (flip - low)) < half
+      and (k ^ flip) == low + (k ^ (flip - low))
+      and ((half + k) ^ flip) == half - low + (k ^ (flip - low))
+  }
+}
+
+proof fn rows_have_keys<T: Number + Plain + Ordered, lanes>(
+  keys: [T],
+  block: [[T; lanes]; block_rows],
+  count: Int,
+) {
+  require keys.size == lanes * block_rows, 0 <= count <= block_rows
+  require every r in 0..block_rows { block[r][..] == keys[r * lanes..r * lanes + lanes] }
+  claim every key: T {
+    block[..count].sum(row => row[..].count_of(key)) == keys[..count * lanes].count_of(key)
+  }
+
+  if count > 0 {
+    rows_have_keys(keys, block, count - 1)
+    prove keys[..count * lanes] == keys[..(count - 1) * lanes] + block[count - 1][..]
+  }
+}
