@@ -263,10 +263,6 @@ simd fn make_order(firsts: [u64], edit order: [SortKey]) -> Int {
   dropped = max(all.bit_width() + index_bits - 63, 0)
   index_mask = (1 << index_bits) - 1
   for family, first in firsts {
-    invariant every done in 0..family {
-      order[done] >= no_key and ~order[done] & index_mask == done
-    }
-
     proof order_has_family(first, all, family, index_bits, dropped)
     order[family] = Int.wrap((first >> dropped) <<% index_bits) | (~family & index_mask)
   }
@@ -300,7 +296,6 @@ simd fn divide(
 
   var leading_count: Size = 0, above = u64.max_value(), previous = u32.max_value(), faults = 0
   for seen, key in order {
-    invariant leading_count <= seen and 0 <= faults <= 1
     invariant if seen == 0 {
       above == u64.max_value() and previous == u32.max_value()
     } else {

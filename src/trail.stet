@@ -150,7 +150,6 @@ inline fn Trail.add_row(edit self, count: Size) {
   @bounds.push(end)
   @depth += 1
   @survivor_count = count
-  prove every row in 0..@bounds.size - 2 { @is_row(row) } by { prove (old self).is_row(row) }
 }
 
 // Returns the whole path of the survivor with this rank.
@@ -228,7 +227,6 @@ inline fn Trail.copy_guide(edit self, rank: Int) {
   @guide.grow_to(@depth, blank)
   @live.clear()
   for back in 0..@depth - @settled_count {
-    invariant @guide.size == @depth and @live.size == back
     invariant back == @depth - @settled_count or position == @places[@row_of(@depth - back)][rank]
     invariant every i in 0..@settled_count { identical(@guide[i], (old @guide)[i]) }
     invariant every i in @depth - back..@depth { identical(@guide[i], @paths[rank][i]) }
@@ -387,17 +385,6 @@ inline fn Trail.move_rows(edit self, first_row: Int) {
     }
 
     move_row(edit nodes, edit links, from - to, live, edit @moved_to, former, is_relinked)
-
-    prove every j in 0..live.size {
-      identical(@nodes[to + j], was.nodes[from + live[j]])
-        and @moved_to[live[j]] == j
-        and @links[to + j]
-          == if row == first_row {
-            was.links[from + live[j]]
-          } else {
-            @former_moved_to[was.links[from + live[j]]]
-          }
-    }
 
     @places = proof_only(@places.with_item_at(row, was.places[row].map(place => @moved_to[place])))
     @bounds[row + 1] = to + live.size

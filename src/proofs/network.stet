@@ -71,17 +71,8 @@ proof fn padding_comes_last<T: Number + Plain + Ordered>(
 
   n = keys.size
   permutation_size(sorted, padded)
-  permutation_all(sorted, padded, key => key >= least)
-  prove sorted.count(key => key > least) <= n by {
-    permutation_filter(sorted, padded, key => key > least)
-    prove padded[n..].count(key => key > least) == 0
-  }
 
-  prove every j in n..sorted.size { sorted[j] == least } by {
-    prove sorted[..j + 1].count(key => key > least) == j + 1
-  }
-
-  prove sorted == sorted[..n] + padded[n..]
+  prove every j in n..sorted.size { sorted[j] == least }
 }
 
 proof fn whole_blocks(run: Size, block_size: Int) {
@@ -154,15 +145,12 @@ proof fn flips_keep_keys<T: Number + Plain + Ordered>(row: [T], out: [T], flip: 
   decreases row.size
   claim every key: T { out.count_of(key) == row.count_of(key) }
 
-  if row.size == 1 {
-    prove out == row
-  } else {
+  if row.size > 1 {
     half = row.size / 2
     (low, rest) = if flip < half { (0, flip) } else { (half, flip - half) }
     flips_by_halves(half, flip)
     flips_keep_keys(row[low..low + half], out[..half], rest)
     flips_keep_keys(row[half - low..2 * half - low], out[half..], rest)
-    prove row == row[..half] + row[half..] and out == out[..half] + out[half..]
   }
 }
 
@@ -188,8 +176,5 @@ proof fn rows_have_keys<T: Number + Plain + Ordered, lanes>(
     block[..count].sum(row => row[..].count_of(key)) == keys[..count * lanes].count_of(key)
   }
 
-  if count > 0 {
-    rows_have_keys(keys, block, count - 1)
-    prove keys[..count * lanes] == keys[..(count - 1) * lanes] + block[count - 1][..]
-  }
+  if count > 0 { rows_have_keys(keys, block, count - 1) }
 }

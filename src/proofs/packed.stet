@@ -229,10 +229,7 @@ proof fn odd_factor_cancels(n: Int, odd: Int, bits: Int) {
   decreases bits
   claim n % (1 << bits) == 0
 
-  if bits > 0 {
-    prove n % 2 == 0
-    odd_factor_cancels(n / 2, odd, bits - 1)
-  }
+  if bits > 0 { odd_factor_cancels(n / 2, odd, bits - 1) }
 }
 
 proof fn odd_products_differ(a: u64, b: u64, odd: u64) {

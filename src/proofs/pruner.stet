@@ -244,7 +244,6 @@ proof fn siblings_shut_out(
 
   if every key in better { is_listed(arrival_in(key), chosen) } {
     sibling_keys = siblings.map(other => candidates.key(other))
-    prove every key in better { sibling_keys.has(key) }
     pigeonhole(better, key => key, sibling_keys)
   }
 }
