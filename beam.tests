@@ -147,3 +147,10 @@ test "a state survives once when two long families overlap at states near 2^63" 
   search.advance(scores, states, List.filled_by(64, at => u32(at / 32)))
   expect arrivals_of(search.survivors()) == [1, 0, 63]
 }
+
+test "the widest beam there is can be asked for all its paths" {
+  width = Int.max_value()
+  var search = Beam.new(width)
+  search.advance([1.0, 2.0], [1, 2], [0, 0])
+  expect search.best_paths(width).map(path => states_of(path)) == [[2], [1]]
+}
