@@ -52,3 +52,15 @@ pub fn paths_are_real(
     }
   )
 }
+
+// A caller's numbers meet the types of the calls, so the checks of those don't panic either. Any
+// rank will do, as will a width or a cap from 1 up, and a count from 0 up.
+pub fn any_numbers_will_do(search: Beam, width: Int, cap: Int, rank: Int, count: Int) -> Bool {
+  proved require width >= 1 and cap >= 1 and count >= 0
+  claim never panics
+  claim result
+
+  Beam.new(width, cap: cap).survivors().size == 1
+    and (search.path(rank) is none) == (search.unsettled(rank) is none)
+    and search.best_paths(count).size == min(count, search.survivors().size)
+}
