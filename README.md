@@ -90,7 +90,7 @@ These hold for every input, whichever way the package chooses the survivors. The
 - **A survivor's path is its parent's path and then itself,** however the trail has been swept. `path`, `best_path` and `best_paths` return just those, and `unsettled` returns the part after the settled steps.
 - **A settled step never changes.** Every path begins with the settled steps, and the paths don't all go on with the same step, so a step is announced as soon as they agree on it.
 - Exactly the invalid steps are refused, and for a true reason, which names the first candidate at fault if it names one. A refusal leaves the survivors, their paths and the settled steps as they were.
-- **No call of a Beam panics or loops forever.** A width or a cap below 1 isn't a `Limit`, so passing one is a panic in the caller.
+- **No call of a Beam panics or loops forever.** Only a width or a cap below 1, or a negative count of paths, doesn't fit its type, and passing one is a panic in the caller.
 
 The proofs don't cover running out of memory, and they're about the source, so they trust the compiler and Stet's own library.
 

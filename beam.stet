@@ -16,6 +16,7 @@ import ./src/trail { Trail, begins_with, is_shared_opening }
 pub type Survivor = trail.Survivor
 
 pub type Limit = Int where it >= 1
+pub type PathCount = Int where it >= 0
 
 // Why a step was refused. A number is the position of the first candidate that's at fault.
 pub type Refusal =
@@ -195,7 +196,7 @@ pub fn Beam.best_path(self) -> List<Survivor> {
 }
 
 // Returns the whole paths of the best `count` survivors, or of all of them if there are fewer.
-pub fn Beam.best_paths(self, count: Size) -> List<List<Survivor>> {
+pub fn Beam.best_paths(self, count: PathCount) -> List<List<Survivor>> {
   claim never panics
   claim terminates
   claim identical(result, @chains()[..min(count, @chains().size)])
