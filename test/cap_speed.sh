@@ -8,3 +8,6 @@ trap 'rm -rf "$folder"' EXIT
 
 stet build bench/caps.stet -o "$folder/caps"
 "$folder/caps"
+
+stet build bench/capped_searches.stet -o "$folder/searches"
+"$folder/searches"
