@@ -10,7 +10,18 @@ import ../tests/plain
 // The best parent's children are ahead of the worst one's by `lead` times their own spread.
 data Search { width: Int, cap: Int, children: Int, lead: Int }
 
-fn searches() -> List<Search> { [Search { width: 2000, cap: 2, children: 16, lead: 2000 }] }
+fn searches() -> List<Search> {
+  var all = List<Search>()
+  for width in [200, 2000] {
+    for cap in [2, 4, 16] {
+      for children in [8, 16, 32, 64, 100] {
+        for lead in [0, 5, width] { all.push(Search { width, cap, children, lead }) }
+      }
+    }
+  }
+
+  all
+}
 
 // Prints a line of times, and returns whether the search passed.
 fn Search.run(self) -> Bool {
