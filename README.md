@@ -81,6 +81,8 @@ A cap that turns away nearly all of the best makes a step slower. These are from
 
 The last is the worst kind, since every candidate has to be merged and ranked. Its time for each candidate grows with the step, as a sort's does: ten million take 170 ns each, and 720 MB.
 
+The script also fails if the package is slower than the plain sort on any of 90 capped searches whose parents have 8 to 100 children each (bench/capped_searches.stet). They take 0.4 to 15 ns a candidate. If the scores all tie, the plain sort has nothing to do, and under a cap it can be ten times quicker than the package.
+
 States are hashed without a secret, so someone who chooses them can slow a step down, but can't change its result.
 
 ## What's proved

@@ -9,9 +9,10 @@
 // else. Once sorted, those are an opening part of the plain ranking, and the cap is applied to them
 // only then. If they don't fill the beam, the scan is repeated from a lower floor.
 //
-// That would take in most of the step if the cap turns away nearly all of the best. So such a step
-// goes to shortlist.stet, which has a floor for each parent. If that doesn't settle it either,
-// because other parents took the states, every candidate is merged and ranked.
+// That would take in most of the step if the cap turns away nearly all of the best. So if the
+// parents have many children each, such a step goes to shortlist.stet, which has a floor for each
+// parent. If that doesn't settle it either, because other parents took the states, every candidate
+// is merged and ranked.
 //
 // Two shapes of step have shortcuts, in families.stet and packed.stet. Each checks that the step
 // has its shape, and otherwise leaves it to the scan, which also reports any invalid candidate.
@@ -39,6 +40,9 @@ const min_share_to_pack = 0.2
 
 // Its cutoff never rises, so it's not for a step with more candidates than this for each survivor.
 const max_ratio_to_pack = 32
+
+// The shortlist is only for a step with more than this many candidates for each that it would hold.
+const min_ratio_to_shortlist = 8
 
 // After a shortcut doesn't fit, it's passed over this many times.
 const rest_after_misfit = 15
@@ -95,7 +99,7 @@ fn Pruner.try_scans(edit self, candidates: Candidates, width: Size, cap: Int) ->
   claim if succeeds and result { candidates.are_survivors(@ranked, width, cap) }
 
   count = candidates.scores.size
-  max_turned_away = 4 * width + count / 1024
+  max_turned_away = turned_away_limit(candidates, width, min(cap, width))
   @forecast.take_sample(candidates.scores)
   var wanted = max(@forecast.enough(), F64(width)), growth = 1.5
   var quota = if cap < width { 2 * (width + min(@turned_away, max_turned_away)) } else { width }
@@ -133,15 +137,29 @@ fn Pruner.try_scans(edit self, candidates: Candidates, width: Size, cap: Int) ->
   false
 }
 
-// Returns whether it chose the survivors. Each parent has spares, in case its best lose their
-// states.
+// Returns how many the cap may turn away before the shortlist is likely to be quicker than more
+// scans. A candidate on the shortlist takes several times as long as one that's merged, so it never
+// is if it would hold a large part of the step.
+fn turned_away_limit(candidates: Candidates, width: Size, cap: Size) -> Size {
+  proved require cap <= width <= candidates.scores.size
+  claim result < 1 << 34
+
+  count = candidates.scores.size
+  listed = candidates.parent_count * min(shortlist_quota(cap), count)
+  if listed >= count / min_ratio_to_shortlist { count } else { 4 * width + count / 1024 + listed }
+}
+
+// Each parent has spares, in case its best lose their states.
+fn shortlist_quota(cap: Size) -> Int { 2 * cap + 12 }
+
+// Returns whether it chose the survivors.
 fn Pruner.try_shortlist(edit self, candidates: Candidates, width: Size, cap: Int) -> Bool
     fails Invalid {
   proved require candidates.are_valid() and 0 < cap < width <= candidates.scores.size
   claim if fails problem { candidates.is_first_fault(problem) }
   claim if succeeds and result { candidates.are_survivors(@ranked, width, cap) }
 
-  floors = shortlist.gather(candidates, 2 * cap + 12, edit @leaders)
+  floors = shortlist.gather(candidates, shortlist_quota(cap), edit @leaders)
   @rank_leaders(candidates)
   spec listed = @ranked
   prove every at in listed { candidates.key(at) >= floors[candidates.parents[at]] }
