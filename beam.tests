@@ -1,4 +1,5 @@
 import random
+import sim
 import ./tests/plain
 import ./tests/samples { Shape, sample }
 import ./tests/searches { Reader, Route, Step }
@@ -153,4 +154,27 @@ test "the widest beam there is can be asked for all its paths" {
   var search = Beam.new(width)
   search.advance([1.0, 2.0], [1, 2], [0, 0])
   expect search.best_paths(width).map(path => states_of(path)) == [[2], [1]]
+}
+
+// A copy has each of the search's lists, though not their spare capacity.
+fn bytes_held(search: Beam) -> Int {
+  var copies = List<Beam>()
+  sim.bytes_allocated(() => copies.push(search))
+}
+
+// Gives each of these parents a child, with a state of its own.
+fn Beam.extend_each(edit self, parents: [u32]) {
+  @advance(List.filled(parents.size, F32(0)), List.filled_by(parents.size, at => u64(at)), parents)
+}
+
+// The first parent is far ahead, and has all of the second one's states.
+test "the memory of a step that ranks every candidate isn't kept for the rest of the search" {
+  var search = Beam.new(64, cap: 16)
+  search.extend_each([0, 0])
+  parents = List.filled_by(50_000, at => u32(at % 2))
+  states = List.filled_by(50_000, at => u64(at / 2))
+  search.advance(parents.map(parent => -F32(parent)), states, parents)
+
+  for _ in 0..2 { search.extend_each([0, 0]) }
+  expect bytes_held(search) < 500_000
 }
