@@ -1,7 +1,7 @@
 import random
 import sim
 import ./tests/plain
-import ./tests/samples { Shape, sample }
+import ./tests/samples { Scores, Shape, States, sample }
 import ./tests/searches { Reader, Route, Step }
 
 fn states_of(steps: [Survivor]) -> List<u64> { steps.map(step => step.state) }
@@ -177,4 +177,30 @@ test "the memory of a step that ranks every candidate isn't kept for the rest of
 
   for _ in 0..2 { search.extend_each([0, 0]) }
   expect bytes_held(search) < 500_000
+}
+
+test "a search gives back what it took for one large step, of any shape" {
+  shape = Shape { scores: each(Scores.all), states: each(States.all), parents: :interleaved }
+  var rng = random.new(6), search = Beam.new(16, cap: each(none, 4))
+  search.extend_each([0, 0, 0])
+
+  // The third parent has no children, so it never reaches its cap.
+  step = sample(edit rng, shape, 20_000, 2)
+  search.advance(step.scores, step.states, step.parents)
+
+  for _ in 0..2 { search.extend_each([0, 0]) }
+  expect bytes_held(search) < 250_000
+}
+
+test "a search gives back what it took for a long dispute, once that's settled" {
+  (width, steps) = each((2, 40_000), (300, 400), (9000, 12))
+  var search = Beam.new(width)
+  search.extend_each(List.filled(width, u32(0)))
+  each_its_own = List.filled_by(width, rank => u32(rank))
+  for _ in 0..steps { search.extend_each(each_its_own) }
+  expect search.settled().is_empty()
+
+  // The settled steps have to stay, and the next steps may be as wide as these were.
+  for _ in 0..16 { search.extend_each([0]) }
+  expect bytes_held(search) < 24 * search.settled().size + 150 * width + 100_000
 }
