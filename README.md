@@ -37,7 +37,8 @@ The survivors are what you'd get by sorting the candidates by score, with ties g
 - **Higher is better,** so negate costs. A score is that of the whole path, and the package adds nothing to it. An F32 holds about seven digits, so in a long search, subtract the best survivor's score as you go.
 - **The cap applies to the first step too,** which has one parent. A beam grows by at most that factor at each step, so a cap of 1 keeps it one wide.
 - **A step is refused** if it has no candidates, 2^31 or more, lists of different sizes, a NaN score or a parent that isn't in the beam. The search can go on afterward.
-- **Memory** is up to about a kilobyte for each place in the beam, and 28 bytes for each unsettled step on some survivor's path. Steps that drop out are freed in batches, so two or three times that many may be held. If the cap turns away nearly all of a step's best, that step can also take about 100 bytes for each candidate that it has to rank. That's twice the cap and 12 more for each parent, and at worst all of them.
+- **Memory** is up to about 1.5 kB for each place in the beam, and 24 bytes for each settled step, since those are all kept. Each unsettled step on some survivor's path takes 28 bytes. Steps that drop out are freed in batches, the oldest last, so two or three times that many are usually held. If the cap turns away many of a step's best, that step can also take up to 100 bytes for each of its candidates.
+- **A peak isn't kept.** What a large step took is given back within two steps that need far less, and what a long dispute took within 16 steps of its being settled. A few megabytes, or a few kilobytes for each place in the beam, may be kept for reuse.
 
 ## Speed
 Vector masks discard the candidates below a rising cutoff, 64 at a time, and sorting networks rank the rest. The cutoff starts from a guess, which a sample of the scores provides. The top of src/pruner.stet explains the design.
@@ -101,6 +102,6 @@ The sorting networks are proved to lose no key, but not to put the keys in order
 
 ## What's only tested
 - That the networks do sort, and that the shortcuts accept the steps that they're meant for.
-- That a sweep frees every node that's on no path.
+- That a sweep frees every node that's on no path, and that a peak's memory is given back.
 - That the built vector instructions give the same answers. test/real_size.sh runs them with and without AVX-512, on up to two million candidates, and checks long searches against the answers of the package's first version.
 - The limits on time under a cap, by test/cap_speed.sh. The other times, and the memory, were measured by hand.

@@ -23,7 +23,7 @@ part proofs/pruner
 
 import ./families { Families }
 import ./forecast { Forecast }
-import ./keys { SortKey, arrival_in, arrival_of, key_of, no_key, score_to_beat }
+import ./keys { SortKey, arrival_in, arrival_of, key_of, max_candidates, no_key, score_to_beat }
 import ./network
 import ./packed { Packer }
 import ./rows { resize }
@@ -63,6 +63,8 @@ pub type Pruner {
   packer_rest: Size = 0,
   merger: Merger = Merger.new(),
   pool: List<u32> = [],
+  // The most of the pool that this step's scans have asked for.
+  room_used: Size = 0,
   leaders: List<SortKey> = [],
   child_counts: List<u32> = [],
 }
@@ -77,6 +79,7 @@ pub fn Pruner.select(edit self, candidates: Candidates, width: Int, cap: Int) fa
   claim if fails problem { candidates.is_first_fault(problem) }
   claim if succeeds { candidates.are_survivors(@ranked, width, cap) }
 
+  @room_used = 0
   most = min(width, candidates.scores.size)
   is_chosen = (cap < most and @try_families(candidates, most, cap))
     or @try_scans(candidates, most, cap)
@@ -88,7 +91,25 @@ pub fn Pruner.select(edit self, candidates: Candidates, width: Int, cap: Int) fa
   }
 
   proof spare_width_changes_nothing(candidates, @ranked, width, cap)
+  @free_spare_room(width)
 }
+
+// The lists are kept from step to step, unless an earlier step left them far larger than this one
+// or a usual one needs. They all grow with the pool.
+fn Pruner.free_spare_room(edit self, width: Int) {
+  proved require width > 0
+  claim @ranked == old @ranked
+
+  if @pool.size / 4 <= max(@room_used, room_for(min(width, max_candidates))) { return }
+
+  @pool = []
+  @leaders = []
+  @merger = Merger.new()
+  @ranked.shrink_to_fit()
+}
+
+// Returns how many candidates a scan collects before it merges them.
+fn room_for(quota: Size) -> Int { 8 * quota + 1024 }
 
 // Returns whether it chose the survivors. If it didn't, it has still checked the candidates.
 fn Pruner.try_scans(edit self, candidates: Candidates, width: Size, cap: Int) -> Bool
@@ -191,7 +212,8 @@ fn Pruner.scan(edit self, candidates: Candidates, floor: F32, quota: Size) -> Bo
   }
 
   count = candidates.scores.size
-  room = min(8 * quota + 1024, count) + sieve.block_size
+  room = min(room_for(quota), count) + sieve.block_size
+  @room_used = max(@room_used, room)
   @pool.grow_to(room, 0)
   @leaders.clear()
   var at: Size = 0, cutoff = floor, has_risen = false

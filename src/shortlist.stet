@@ -62,6 +62,7 @@ pub fn gather(candidates: Candidates, quota: Size, edit best: List<SortKey>) -> 
   }
 
   best.retain(key => key >= floors[parents[arrival_of(key)]])
+  best.shrink_to_fit()  // If the scores rise, it has held them all.
   spec kept = best
   prove kept.all_distinct(key => key)
   network.sort(edit best)

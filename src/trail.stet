@@ -111,7 +111,10 @@ pub inline fn Trail.extend(edit self, candidates: Candidates, chosen: [u32]) {
 
   // Old rows change slowly, so only every second sweep goes twice as far back, every fourth four
   // times as far, and so on.
-  if @depth % steps_per_sweep(count) == 0 { @sweep(2 << @depth.trailing_zeros()) }
+  if @depth % steps_per_sweep(count) == 0 {
+    @sweep(2 << @depth.trailing_zeros())
+    @free_spare_nodes()
+  }
 }
 
 pub inline fn survivor_at(candidates: Candidates, at: u32) -> Survivor {
@@ -317,6 +320,23 @@ fn Trail.sweep(edit self, reach: Size) {
 
   @find_live(@row_of(oldest))
   @move_rows(@row_of(oldest))
+}
+
+// A long dispute leaves room for far more nodes than the steps before the next sweep will need.
+fn Trail.free_spare_nodes(edit self) {
+  proved require @is_valid()
+  claim @is_valid() and identical(@survivors(), (old self).survivors())
+
+  used = @start_of(@depth + 1)
+  if @nodes.size <= 4 * used + 2 * nodes_per_sweep { return }
+
+  @nodes.truncate(used)
+  @nodes.shrink_to_fit()
+  @links.truncate(used)
+  @links.shrink_to_fit()
+  @bounds.shrink_to_fit()
+  @live = []
+  @live_bounds = []
 }
 
 inline fn Trail.drop_rows(edit self, count: Int) {
