@@ -41,6 +41,10 @@ Refusal is Shown {
 // A search in progress.
 pub type Beam { width: Limit, cap: Limit?, trail: Trail, pruner: Pruner }
   claim @trail.is_valid()
+  // No call takes back a settled step or changes the limits, including one that's added later.
+  claim every method {
+    begins_with(@settled(), (old self).settled()) and @has_limits(old @width, old @cap)
+  }
 
 // Begins a search that keeps at most `width` survivors. Until the first step there's one, whose
 // state is `start` and whose score is 0. It's the first step's parent 0, and isn't part of any
