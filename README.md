@@ -1,7 +1,7 @@
 # beam
 A Stet package that keeps the best few candidates at each step of a search, as a route finder or a handwriting reader does. You pass it each step's scores, states and parents. It merges duplicate states, keeps the leaders, remembers the path behind each, and tells you which opening steps they all agree on.
 
-Add it to a program with `stet add PATH/TO/THIS/FOLDER search/beam`. It uses no ports. Your first `stet prove` checks its proofs too, which takes about half a minute.
+Add it to a program with `stet add PATH/TO/THIS/FOLDER search/beam`. It uses no ports. Your first `stet prove` checks the proofs that your calls rely on, and `stet prove deps` checks them all. Together they take about a minute.
 
 ```stet
 import search/beam { Beam }
@@ -104,4 +104,5 @@ The sorting networks are proved to lose no key, but not to put the keys in order
 - That the networks do sort, and that the shortcuts accept the steps that they're meant for.
 - That a sweep frees every node that's on no path, and that a peak's memory is given back.
 - That the built vector instructions give the same answers. test/real_size.sh runs them with and without AVX-512, on up to two million candidates, and checks long searches against the answers of the package's first version.
+- That a program that adds the package can prove its claims again, by slow/importer.sh. The gate doesn't run that, so run it after changing a proof.
 - The limits on time under a cap, by test/cap_speed.sh. The other times, and the memory, were measured by hand.

@@ -1,0 +1,33 @@
+#!/bin/sh
+# A program that adds the package doesn't get proofs/found/, and searches less than the gate does.
+# This fails if it can't prove the package's claims, or its own from those. Run it after changing a
+# proof. It takes about a minute.
+set -e
+
+package=$(cd "$(dirname "$0")/.." && pwd)
+folder=$(mktemp -d)
+trap 'rm -rf "$folder"' EXIT
+
+cd "$folder"
+stet new importer tool empty
+cd importer
+stet add "$package" search/beam
+
+cat > src/main.stet <<'END'
+import search/beam { Beam }
+
+fn survivor_count(scores: [F32], states: [u64], parents: [u32]) -> Int {
+  claim never panics
+  claim if succeeds { 1 <= result <= 2 }
+
+  var search = Beam.new(width: 2)
+  search.advance(scores, states, parents)
+  search.advance(scores, states, parents)
+  search.best_paths(Int.max_value()).size
+}
+
+fn main() { Console.print("{survivor_count([-1.0, -3.0, -2.0], [7, 8, 9], [0, 0, 0])}") }
+END
+
+stet prove
+stet prove deps
