@@ -168,13 +168,15 @@ fn Beam.extend_each(edit self, parents: [u32]) {
 }
 
 // The first parent is far ahead, and has all of the second one's states.
+fn Beam.take_stolen_step(edit self, count: Int) {
+  @extend_each([0, 0])
+  parents = List.filled_by(count, at => u32(at % 2))
+  @advance(parents.map(parent => -F32(parent)), List.filled_by(count, at => u64(at / 2)), parents)
+}
+
 test "the memory of a step that ranks every candidate isn't kept for the rest of the search" {
   var search = Beam.new(64, cap: 16)
-  search.extend_each([0, 0])
-  parents = List.filled_by(50_000, at => u32(at % 2))
-  states = List.filled_by(50_000, at => u64(at / 2))
-  search.advance(parents.map(parent => -F32(parent)), states, parents)
-
+  search.take_stolen_step(50_000)
   for _ in 0..2 { search.extend_each([0, 0]) }
   expect bytes_held(search) < 500_000
 }
@@ -203,4 +205,12 @@ test "a search gives back what it took for a long dispute, once that's settled" 
   // The settled steps have to stay, and the next steps may be as wide as these were.
   for _ in 0..16 { search.extend_each([0]) }
   expect bytes_held(search) < 24 * search.settled().size + 150 * width + 100_000
+}
+
+// The sizes are on each side of a power of two, where a table doubles.
+test "a huge step that ranks every candidate takes at most 40 bytes for each" {
+  count = each(520_000, 530_000)
+  var search = Beam.new(64, cap: 16)
+  search.take_stolen_step(count)
+  expect bytes_held(search) <= 40 * count
 }
