@@ -62,7 +62,7 @@ The next are nanoseconds for each candidate, from bench/main.stet. "Plain" is th
 | Routes on a grid, with fractional costs | 1,000 | 9,000 | 2.5 | 47 | 2.8 |
 | A very wide beam | 100,000 | 2,000,000 | 11 | 152 | |
 | Scores that only rise | 100 | 100,000 | 0.2 | 1.0 | |
-| Scores that all tie | 100 | 100,000 | 0.3 | 1.3 | 7 |
+| Scores that all tie | 100 | 100,000 | 0.3 | 1.3 | 10 |
 
 Two shapes of step have shortcuts, which give the same survivors:
 - Under a cap of at most 8, each parent has the same number of candidates, at least 32, and they come together. It helps most if their states count up.
@@ -78,9 +78,9 @@ A cap that turns away nearly all of the best makes a step slower. These are from
 | Three parents | 1,000 | 3 | 1,000,000 | 0.4 | 200 | 3% |
 | Three parents, of which one has no children | 64 | 16 | 1,000,000 | 3.5 | 200 | 10% |
 | Each of 1,000 parents far ahead of the next | 1,000 | 3 | 1,000,000 | 13 | 75 | 50% |
-| One parent takes all the states of the other | 64 | 16 | 1,000,000 | 45 | 160 | 100% |
+| One parent takes all the states of the other | 64 | 16 | 1,000,000 | 15 | 130 | 100% |
 
-The last is the worst kind, since every candidate has to be merged and ranked. Its time for each candidate grows with the step, as a sort's does: ten million take 170 ns each, and 720 MB.
+In the last, every candidate has to be merged and ranked. Its time for each candidate grows with the step, as a sort's does: ten million take about 40 ns each, and 350 MB.
 
 The script also fails if the package is slower than the plain sort on any of 90 capped searches whose parents have 8 to 100 children each (bench/capped_searches.stet). They take 0.4 to 15 ns a candidate. If the scores all tie, the plain sort has nothing to do, and under a cap it can be ten times quicker than the package.
 

@@ -16,6 +16,11 @@ import ./sieve
 // At least this many. Each candidate that's left for another round costs a mispredicted branch.
 const slots_per_state = 8
 
+// Past this many slots, missing the cache costs more than that, so a table has fewer for each
+// state.
+const max_sparse_slots = 1 << 19
+const dense_slots_per_state = 2
+
 // This is 2^64 over the golden ratio, which spreads states that count up most evenly.
 const first_multiplier: u64 = 0x9e37_79b9_7f4a_7c15
 
@@ -189,7 +194,9 @@ pub fn drop_beaten(candidates: Candidates, edit ranked: List<u32>, edit pool: Li
 type Hash { multiplier: u64, shift: Int } where 32 <= shift <= 63
 
 fn Hash.new(state_count: Size, multiplier: u64) -> Hash {
-  Hash { multiplier, shift: 64 - (slots_per_state * state_count).bit_width().clamp(1, 32) }
+  sparse = min(slots_per_state * state_count, max_sparse_slots)
+  slots = max(sparse, dense_slots_per_state * state_count)
+  Hash { multiplier, shift: 64 - slots.bit_width().clamp(1, 32) }
 }
 
 fn Hash.slot_count(self) -> Size { 1 << (64 - @shift) }
