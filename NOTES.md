@@ -6,6 +6,8 @@
 - **What is a "complete" path?** It's taken to be a survivor's whole trail, from the first step to the latest. The package has no idea of a goal or an end token. A caller that has one reads the path when a survivor reaches it.
 - **Does the cap apply to the first step?** It does, since the spec makes no exception. So a cap of 1 is a greedy search.
 - **What if a step has no candidates?** It's refused, and the beam is kept, so that the caller can still read the paths that reached the dead end.
+- **May the scores or states come from an attacker?** It's assumed that they don't. Chosen ones can't change an answer, but they can make a step far slower, as the README says. Ruling that out would take a secret seed from the caller, or a slower way to find the settled steps.
+- **May a search go on without end?** Every settled step is kept, since a path has to be complete, so memory grows by 24 bytes a step. An endless stream would need a call that hands over the settled steps and forgets them.
 
 ## Rules that must always hold
 1. The survivors are the ones that I'd get by sorting every candidate and applying the same limits, in the same order. Of two equal scores, the one that I passed first wins.

@@ -84,14 +84,14 @@ In the last, every candidate has to be merged and ranked. Its time for each cand
 
 The script also fails if the package is slower than the plain sort on any of 90 capped searches whose parents have 8 to 100 children each (bench/capped_searches.stet). They take 0.4 to 15 ns a candidate. If the scores all tie, the plain sort has nothing to do, and under a cap it can be ten times quicker than the package.
 
-States are hashed without a secret, so someone who chooses them can slow a step down, but can't change its result.
+States are hashed without a secret, so someone who chooses them can slow a step down, but can't change its result. Nor is there a secret in which survivor the trail follows to find the settled steps. Someone who chooses the scores can end that one's line at every step, and each of those steps then visits every unsettled node. With 2,000 separate paths of 2,000 steps, that takes 2 ms a step in place of 50 microseconds. Ending the best, the worst or a random one doesn't have that effect.
 
 ## What's proved
 These hold for every input, whichever way the package chooses the survivors. The claims are in beam.stet and proved.stet, and src/model.stet says what a survivor is.
 - **The survivors are the plain sort's,** in its order. The plain sort is tests/plain.stet. Each survivor is the candidate at its `arrival`, and no state's best is left out unless better ones have filled the beam or its parent's cap.
 - No state is in the beam twice, or by way of any but its best candidate. The beam is never empty or wider than the width, and no parent is over its cap.
 - **A survivor's path is its parent's path and then itself,** however the trail has been swept. `path`, `best_path` and `best_paths` return just those, and `unsettled` returns the part after the settled steps.
-- **A settled step never changes.** Every path begins with the settled steps, and the paths don't all go on with the same step, so a step is announced as soon as they agree on it.
+- **A settled step never changes,** whichever method is called. Every path begins with the settled steps, and the paths don't all go on with the same step, so a step is announced as soon as they agree on it.
 - Exactly the invalid steps are refused, and for a true reason, which names the first candidate at fault if it names one. A refusal leaves the survivors, their paths and the settled steps as they were.
 - **No call of a Beam panics or loops forever.** Only a width or a cap below 1, or a negative count of paths, doesn't fit its type, and passing one is a panic in the caller.
 
