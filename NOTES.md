@@ -1,24 +1,29 @@
 # Notes
 
 ## Open questions about the spec
-- **Which way is better?** The spec's cutoff rises, so a higher score is better. A route finder passes its costs negated.
-- **Does a state get a second chance?** "Only the best candidate for each state is considered" is taken at its word: if the cap turns away a state's best candidate, the state is out, even though a worse one came from a parent with room.
-- **What is a "complete" path?** It's taken to be a survivor's whole trail, from the first step to the latest. The package has no idea of a goal or an end token. A caller that has one reads the path when a survivor reaches it.
-- **Does the cap apply to the first step?** It does, since the spec makes no exception. So a cap of 1 is a greedy search.
-- **What if a step has no candidates?** It's refused, and the beam is kept, so that the caller can still read the paths that reached the dead end.
-- **May the scores or states come from an attacker?** It's assumed that they don't. Chosen ones can't change an answer, but they can make a step far slower, as the README says. Ruling that out would take a secret seed from the caller, or a slower way to find the settled steps.
-- **May a search go on without end?** Every settled step is kept, since a path has to be complete, so memory grows by 24 bytes a step. An endless stream would need a call that hands over the settled steps and forgets them.
+There are none.
 
 ## Rules that must always hold
-1. The survivors are the ones that I'd get by sorting every candidate and applying the same limits, in the same order. Of two equal scores, the one that I passed first wins.
-2. No state is in the beam twice, and none is there by way of anything but its best candidate.
+1. The survivors are the ones that I'd get by sorting every unfinished candidate and applying the same limits, in the same order. Of two equal scores, the one that I passed first wins.
+2. No state is in the beam twice, and none is there by way of anything but its best unfinished candidate. A candidate that finishes is never in the beam.
 3. The beam is never wider than I asked, and no parent has more survivors than my cap.
-4. A survivor's path is the chain of candidates that really led to it.
-5. A step that was announced as settled never changes, and every survivor's path begins with the settled steps. A step is announced as soon as all the survivors agree on it.
-6. A step that's refused leaves the search as it was.
+4. The results are the ones that I'd get by sorting every candidate that ever finished, keeping each state's best, and stopping at the number that I wanted. Ties go to the earlier step, and then to the earlier arrival.
+5. A survivor's or a result's path is the chain of candidates that really led to it.
+6. A step that was announced as settled never changes, and every survivor's path and every result's begins with the settled steps. A step is announced as soon as they all agree on it.
+7. A step that's refused leaves the search as it was, results included.
 
 ## Other rules
-- 0.0 and -0.0 are a tie. A survivor keeps the score that it was given.
-- An infinite score is ranked like any other, so a candidate at minus infinity survives if there's room.
-- If several candidates are invalid, the refusal names the first.
-- States are merged within a step only. A state may come back in a later step.
+- A higher score is better. A route finder passes its costs negated.
+- A state gets no second chance: if the cap turns away its best candidate, it's out, even though a worse one came from a parent with room.
+- A survivor's complete path is its whole trail, from the first step to the latest. The package has no idea of a goal, so the caller says which candidates finish.
+- The cap applies to the first step too, so a cap of 1 is a greedy search.
+- A step with no candidates is refused, and the beam is kept, so that the caller can still read the paths that reached the dead end.
+- Scores and states are assumed not to come from an attacker. Chosen ones can't change an answer, but they can make a step far slower.
+- Every settled step is kept, so a search can't go on without end.
+- 0.0 and -0.0 are a tie. A survivor or a result keeps the score that it was given.
+- An infinite score is ranked like any other, so a candidate at minus infinity survives, or is a result, if there's room.
+- If several candidates are invalid, the refusal names the first, whether or not it finishes.
+- Survivors' states are merged within a step only, so a state may come back in a later step. Results' states are merged across steps.
+- Paths agree on a step only if it's the same candidate. A result and a survivor that have the same state don't agree on it.
+- A step whose candidates all finish ends the search, and every later step is refused as ended.
+- Being able to stop is only advice, and a step that's taken anyway is accepted.
