@@ -57,7 +57,13 @@ pub fn survivors(scores: [F32], states: [u64], parents: [u32], width: Int, cap: 
   kept
 }
 
-// The rest is its proof.
+// Takes every candidate that ever finished, by step and then by arrival, and returns the positions
+// of the results, best first.
+pub fn results(scores: [F32], states: [u64], wanted: Int) -> List<Int> {
+  survivors(scores, states, List.filled(scores.size, u32(0)), wanted, none)
+}
+
+// The rest is the proof of `survivors`.
 
 spec fn is_sorted(step: Step, order: [Int]) -> Bool {
   (every at in 0..step.scores.size { order.has(at) }) and every rank, at in order {

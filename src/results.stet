@@ -1,0 +1,137 @@
+// The best of the candidates that have finished, with one for each state.
+//
+// One that's turned away or displaced can be forgotten, since those ahead of it only ever give way
+// to better ones. The trail keeps the paths.
+
+import ./block_list { BlockList }
+import ./finish { Finish, are_in_time_order, are_results, came_first, is_among, outranks }
+
+pub type Wanted = Int where it >= 1
+
+pub type Results {
+  pub readonly wanted: Wanted,
+  // Best first.
+  pub readonly ranked: BlockList<Finish> = BlockList.new(),
+  by_state: Map<u64, Finish> = Map(),
+  // Every candidate that has finished, earliest first.
+  pub readonly finished: ProofOnly<List<Finish>> = proof_only([]),
+}
+  claim are_results(@ranked.items, @finished, @wanted)
+  claim are_in_time_order(@finished) and every one in @finished { not one.step.score.is_nan() }
+  claim every result in @ranked.items {
+    @by_state.get(result.step.state) is some(found) and identical(found, result)
+  }
+
+  claim every state, result in @by_state {
+    result.step.state == state and is_among(result, @ranked.items)
+  }
+
+pub fn Results.new(wanted: Wanted) -> Results {
+  claim result.wanted == wanted and result.finished.size == 0 and result.ranked.items.size == 0
+
+  Results { wanted }
+}
+
+// Returns the last result if there's no room for more.
+pub fn Results.cutoff(self) -> Finish? {
+  claim (result is not none) == (@ranked.items.size == @wanted)
+  claim if result is some(last) { identical(last, @ranked.items[@wanted - 1]) }
+
+  if @ranked.size() == @wanted { @ranked.at(@wanted - 1) } else { none }
+}
+
+// Takes in one step's finishes, and leaves in the list those that became results. Returns the
+// earlier results that they displaced.
+pub fn Results.admit(edit self, edit finishes: List<Finish>) -> List<Finish> {
+  proved require are_in_time_order(finishes) and every new in finishes {
+    not new.step.score.is_nan()
+      and new.depth == finishes[0].depth
+      and every one in @finished { one.depth < new.depth }
+  }
+
+  claim @wanted == old @wanted and identical(@finished, old @finished + old finishes)
+  claim are_in_time_order(finishes)
+    and every new in finishes { is_among(new, old finishes) and is_among(new, @ranked.items) }
+
+  claim every loser in result { is_among(loser, old @ranked.items) and not @has(loser) }
+  claim every one in old @ranked.items { is_among(one, @ranked.items) or is_among(one, result) }
+  claim every one in @ranked.items { is_among(one, old @ranked.items) or is_among(one, finishes) }
+
+  var displaced = List<Finish>()
+  for done, new in finishes {
+    invariant @wanted == old @wanted and identical(@finished, old @finished + finishes[..done])
+    invariant every loser in displaced { is_among(loser, old @ranked.items) and not @has(loser) }
+    invariant every one in old @ranked.items {
+      is_among(one, @ranked.items) or is_among(one, displaced)
+    }
+
+    invariant every one in @ranked.items {
+      is_among(one, old @ranked.items) or is_among(one, finishes[..done])
+    }
+
+    if @offer(new) is some(loser) and loser.depth < new.depth { displaced.push(loser) }
+  }
+
+  finishes.retain(new => @has(new))
+  displaced
+}
+
+fn Results.has(self, finish: Finish) -> Bool {
+  @by_state.get(finish.step.state) is some(result) and result.is_same_as(finish)
+}
+
+// Returns the result that it displaced, if any.
+inline fn Results.offer(edit self, new: Finish) -> Finish? {
+  proved require not new.step.score.is_nan() and every one in @finished { came_first(one, new) }
+  claim @wanted == old @wanted and identical(@finished, old @finished + [new])
+  claim if result is some(loser) { is_among(loser, old @ranked.items) and not @has(loser) }
+  claim every one in old @ranked.items {
+    is_among(one, @ranked.items) or identical(result, some(one))
+  }
+
+  claim every one in @ranked.items { is_among(one, old @ranked.items) or identical(one, new) }
+
+  // It takes the place of its state's result, or else of the last if there's no room.
+  last = @cutoff()
+  is_too_low = last is some(one) and not is_better(new, one)
+  rival = if is_too_low { last } else { copy @by_state.get(new.step.state) else last }
+  if rival is some(one) and not is_better(new, one) {
+    @finished = proof_only(@finished + [new])
+    return none
+  }
+
+  if rival is some(loser) {
+    @ranked.remove(count_better(@ranked, loser))
+    @by_state.swap_remove(loser.step.state)
+  }
+
+  @ranked.insert(count_better(@ranked, new), new)
+  @by_state[new.step.state] = new
+  @finished = proof_only(@finished + [new])
+  rival
+}
+
+fn is_better(a: Finish, b: Finish) -> Bool {
+  a.step.score > b.step.score or (a.step.score == b.step.score and a.is_earlier_than(b))
+}
+
+fn count_better(ranked: BlockList<Finish>, finish: Finish) -> Int {
+  proved require every rank, result in ranked.items {
+    every earlier in 0..rank { outranks(ranked.items[earlier], result) }
+  }
+
+  claim 0 <= result <= ranked.items.size
+  claim every rank, one in ranked.items { outranks(one, finish) == (rank < result) }
+
+  var low = 0, high = ranked.size()
+  while low < high {
+    invariant 0 <= low <= high <= ranked.items.size
+    invariant every rank in 0..low { outranks(ranked.items[rank], finish) }
+    invariant every rank in high..ranked.items.size { not outranks(ranked.items[rank], finish) }
+
+    middle = low + (high - low) / 2
+    if is_better(ranked.at(middle), finish) { low = middle + 1 } else { high = middle }
+  }
+
+  low
+}
