@@ -100,7 +100,7 @@ pub fn Beam.advance(edit self, scores: [F32], states: [u64], parents: [u32]) fai
 
   // The survivors are the plain sort's, in its order, and each is the candidate at its arrival.
   claim if succeeds {
-    model.Step { scores, states, parents }.has_survivors(
+    model.Step { scores, states, parents, finishing: [] }.has_survivors(
       arrivals(@survivors()),
       @width,
       @cap else @width,
@@ -141,7 +141,7 @@ pub fn Beam.advance(edit self, scores: [F32], states: [u64], parents: [u32]) fai
 
   proof survivors_do_no_harm(
     @survivors(),
-    model.Step { scores, states, parents },
+    model.Step { scores, states, parents, finishing: [] },
     @width,
     @cap else @width,
   )

@@ -21,7 +21,7 @@ pub fn survivors_are_plain(
   arrivals = search.survivors().map(survivor => Int(survivor.arrival))
   expected = plain.survivors(scores, states, parents, width, cap)
   proof survivors_are_unique(
-    Step { scores, states, parents },
+    Step { scores, states, parents, finishing: [] },
     arrivals,
     expected,
     width,

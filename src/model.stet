@@ -3,7 +3,8 @@
 //
 // It has no code, and uses none.
 
-pub spec data Step { scores: [F32], states: [u64], parents: [u32] }
+// `finishing` has the positions of the candidates that finish.
+pub spec data Step { scores: [F32], states: [u64], parents: [u32], finishing: [u32] }
   where states.size == scores.size and parents.size == scores.size
 
 // `chosen` has the positions of the survivors.
@@ -27,10 +28,15 @@ pub spec fn Step.beats(self, a: Int, b: Int) -> Bool {
     and (@scores[a] > @scores[b] or (@scores[a] == @scores[b] and a < b))
 }
 
+// A candidate that finishes is no state's best, and takes no state from another.
 pub spec fn Step.is_best_for_state(self, at: Int) -> Bool {
-  0 <= at < @scores.size and every other, state in @states {
-    if other != at and state == @states[at] { @beats(at, other) }
+  0 <= at < @scores.size and not @finishes(at) and every other, state in @states {
+    if other != at and state == @states[at] and not @finishes(other) { @beats(at, other) }
   }
+}
+
+pub spec fn Step.finishes(self, at: Int) -> Bool {
+  any position in @finishing { position == at }
 }
 
 pub spec fn Step.has_no_room(self, at: Int, chosen: [Int], width: Int, cap: Int) -> Bool {

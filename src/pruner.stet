@@ -19,11 +19,12 @@
 //
 // Each of these ways is proved to find `are_survivors` in rules.stet, which only one list can be.
 
-part proofs/pruner
+part unfinished, proofs/pruner
 
 import ./families { Families }
 import ./forecast { Forecast }
 import ./keys { SortKey, arrival_in, arrival_of, key_of, max_candidates, no_key, score_to_beat }
+import ./model
 import ./network
 import ./packed { Packer }
 import ./rows { resize }
@@ -67,6 +68,7 @@ pub type Pruner {
   room_used: Size = 0,
   leaders: List<SortKey> = [],
   child_counts: List<u32> = [],
+  spare: Spare = Spare {},
 }
 
 pub fn Pruner.new(width: Int) -> Pruner { Pruner { forecast: Forecast.new(width) } }

@@ -5,7 +5,14 @@
 import ../src/model { Step }
 
 // Returns the positions of the survivors, best first.
-pub fn survivors(scores: [F32], states: [u64], parents: [u32], width: Int, cap: Int?) -> List<Int> {
+pub fn survivors(
+  scores: [F32],
+  states: [u64],
+  parents: [u32],
+  width: Int,
+  cap: Int?,
+  finishing: [u32] = [],
+) -> List<Int> {
   spec is_valid = states.size == scores.size
     and parents.size == scores.size
     and scores.all(score => not score.is_nan())
@@ -13,7 +20,7 @@ pub fn survivors(scores: [F32], states: [u64], parents: [u32], width: Int, cap: 
     and (cap else width) > 0
 
   claim if is_valid {
-    Step { scores, states, parents }.has_survivors(result, width, cap else width)
+    Step { scores, states, parents, finishing }.has_survivors(result, width, cap else width)
   }
 
   var order = List.filled_by(scores.size, i => i)
@@ -22,32 +29,52 @@ pub fn survivors(scores: [F32], states: [u64], parents: [u32], width: Int, cap: 
   proof permutation_has_same_items(order, unsorted)
   proof permutation_distinct(order, unsorted, at => at)
   prove every at in 0..scores.size { order.has(unsorted[at]) }
-  prove if is_valid { is_sorted(Step { scores, states, parents }, order) }
+  prove if is_valid {
+    is_sorted(Step { scores, states, parents, finishing }, order)
+  }
 
   var kept = List<Int>(), seen = Set<u64>(), children = Map<u32, Int>()
   for done, i in order {
     invariant if is_valid {
-      has_kept(Step { scores, states, parents }, order, done, kept, width, cap else width)
+      has_kept(
+        Step { scores, states, parents, finishing },
+        order,
+        done,
+        kept,
+        width,
+        cap else width,
+      )
     }
 
     invariant if is_valid {
       every state: u64 {
-        seen.has(state) == any k in 0..done { states[order[k]] == state }
+        seen.has(state) == any k in 0..done {
+          states[order[k]] == state
+            and not Step { scores, states, parents, finishing }.finishes(order[k])
+        }
       }
     }
 
     invariant if is_valid {
       every parent: u32 {
-        (children.get(parent) else 0) == Step { scores, states, parents }.child_count(kept, parent)
+        (children.get(parent) else 0)
+          == Step { scores, states, parents, finishing }.child_count(kept, parent)
       }
     }
 
     proof if is_valid {
-      going_down(Step { scores, states, parents }, order, done, kept, width, cap else width)
+      going_down(
+        Step { scores, states, parents, finishing },
+        order,
+        done,
+        kept,
+        width,
+        cap else width,
+      )
     }
 
     if kept.size == width { break }
-    if seen.has(states[i]) { continue }
+    if finishing.any(position => position == i) or seen.has(states[i]) { continue }
     seen.add(states[i])
     if cap is some(most) and (children.get(parents[i]) else 0) == most { continue }
     children.increment(parents[i])
@@ -96,7 +123,10 @@ proof fn going_down(step: Step, order: [Int], done: Int, kept: [Int], width: Int
     has_kept(step, order, done, kept, width, cap)
 
   spec next = order[done]
-  spec is_new = every k in 0..done { step.states[order[k]] != step.states[next] }
+  spec is_new = not step.finishes(next) and every k in 0..done {
+    step.finishes(order[k]) or step.states[order[k]] != step.states[next]
+  }
+
   spec has_room = step.child_count(kept, step.parent(next)) < cap
   claim if kept.size == width { step.has_survivors(kept, width, cap) }
   claim if kept.size < width {

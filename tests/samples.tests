@@ -53,3 +53,25 @@ pub fn sample(edit rng: random.Rng, shape: Shape, count: Int, parent_count: Int)
 
   made
 }
+
+// How many of a step's candidates finish.
+pub type Finishing = nobody | one | few | half | all_but_one
+
+// Returns their positions, in increasing order.
+pub fn Finishing.positions(self, edit rng: random.Rng, count: Int) -> List<u32> {
+  odd_one = rng.below(count)
+  var positions = List<u32>()
+  for at in 0..count {
+    finishes = match self {
+      :nobody => false
+      :one => at == odd_one
+      :few => rng.below(12) == 0
+      :half => rng.below(2) == 0
+      :all_but_one => at != odd_one
+    }
+
+    if finishes { positions.push(u32(at)) }
+  }
+
+  positions
+}

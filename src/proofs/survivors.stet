@@ -8,6 +8,7 @@ pub proof fn survivors_meet_model(candidates: Candidates, chosen: [u32], width: 
     scores: candidates.scores,
     states: candidates.states,
     parents: candidates.parents,
+    finishing: [],
   }
 
   spec arrivals = chosen.map(at => Int(at))

@@ -1,0 +1,117 @@
+// Chooses the survivors of a step in which some candidates finish, from a copy of the others.
+
+part of pruner
+
+// `finishing` has their positions, in increasing order. There are no survivors if it has them all.
+pub fn Pruner.select_unfinished(
+  edit self,
+  candidates: Candidates,
+  finishing: [u32],
+  width: Int,
+  cap: Int,
+) fails Invalid {
+  require width > 0, cap > 0, candidates.scores.size > 0
+  proved require are_positions(finishing, candidates.scores.size)
+  claim if fails problem { candidates.is_first_fault(problem) }
+  claim if succeeds {
+    candidates.are_valid() and are_chosen(candidates, finishing, @ranked, width, cap)
+  }
+
+  Candidates { scores, parents, parent_count, .. } = candidates
+  if finishing.any(at => scores[at].is_nan() or parents[at] >= parent_count) { candidates.check() }
+
+  if finishing.is_empty() {
+    @select(candidates, width, cap)
+  } else if finishing.size == scores.size {
+    @ranked.clear()
+  } else {
+    var spare = replace(edit @spare, Spare {})
+    @select_from_copy(candidates, finishing, width, cap, edit spare)
+    @spare = spare
+  }
+
+  // Its room is kept from step to step, unless that's far more than this step could have used.
+  if @spare.most / 4 > max(scores.size, min_spare_size) { @spare = Spare {} }
+}
+
+// Room for a copy of a step.
+type Spare {
+  scores: List<F32> = [],
+  states: List<u64> = [],
+  parents: List<u32> = [],
+  // The most candidates that it has held.
+  most: Size = 0,
+}
+
+const min_spare_size = 1 << 14
+
+fn Pruner.select_from_copy(
+  edit self,
+  candidates: Candidates,
+  finishing: [u32],
+  width: Int,
+  cap: Int,
+  edit spare: Spare,
+) fails Invalid {
+  spare.most = max(spare.most, candidates.scores.size)
+  copy_except(candidates.scores, finishing, edit spare.scores)
+  copy_except(candidates.states, finishing, edit spare.states)
+  copy_except(candidates.parents, finishing, edit spare.parents)
+  others = Candidates {
+    scores: spare.scores,
+    states: spare.states,
+    parents: spare.parents,
+    parent_count: candidates.parent_count,
+  }
+
+  // The refusal has to name the candidate by its place in the whole step.
+  @select(others, width, cap) catch _ { candidates.check() }
+  for edit at in @ranked { at = position_among_all(at, finishing) }
+}
+
+fn copy_except<T: Plain + Copy>(all: [T], left_out: [u32], edit rest: List<T>) {
+  rest.clear()
+  var from: Size = 0
+  for at in left_out {
+    rest.extend(all[from..at])
+    from = at + 1
+  }
+
+  rest.extend(all[from..])
+}
+
+// Turns a position among the unfinished candidates into one among them all. The nth that finishes
+// has `finishing[n] - n` unfinished ones before it.
+fn position_among_all(at: u32, finishing: [u32]) -> u32 {
+  var low: Size = 0, span = finishing.size
+  while span > 1 {
+    half = span / 2
+    low += if finishing[low + half] <= at + low + half { half } else { 0 }
+    span -= half
+  }
+
+  u32(at + low + Int(finishing[low] <= at + low))
+}
+
+// The claims above are written in these terms.
+
+pub spec fn are_positions(positions: [u32], count: Int) -> Bool {
+  every j, at in positions {
+    at < count and every i in 0..j { positions[i] < at }
+  }
+}
+
+pub spec fn are_chosen(
+  candidates: Candidates,
+  finishing: [u32],
+  chosen: [u32],
+  width: Int,
+  cap: Int,
+) -> Bool {
+  Candidates { scores, states, parents, .. } = candidates
+  model.Step { scores, states, parents, finishing }.has_survivors(
+    chosen.map(at => Int(at)),
+    width,
+    cap,
+  )
+}
