@@ -137,7 +137,7 @@ pub fn Beam.advance(edit self, scores: [F32], states: [u64], parents: [u32]) fai
   chosen = @pruner.ranked[..]
   proof survivors_fit_trail(candidates, chosen, @width, @cap else @width)
   proof survivors_meet_model(candidates, chosen, @width, @cap else @width)
-  @trail.extend(candidates, chosen)
+  @trail.extend(candidates, chosen, [], [])
 
   proof survivors_do_no_harm(
     @survivors(),

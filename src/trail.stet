@@ -1,24 +1,27 @@
-// The paths behind the survivors.
+// The paths behind the survivors and the results.
 //
-// Each step's survivors are appended as a row, with a link from each to its parent in the row
-// before. Most are soon on no survivor's path, and a sweep every few steps squeezes those out.
+// Each step's survivors are appended as a row, followed by its new results, with a link from each
+// to its parent in the row before. Most are soon on no path, and a sweep every few steps squeezes
+// those out.
 //
-// To find the settled steps, one survivor's path is copied out as the guide, and each survivor
-// inherits from its parent the number of steps that it shares with the guide. While those numbers
-// differ, the least of them is how many steps all the survivors share. Once they're all the same, a
-// new guide is chosen.
+// To find the settled steps, one survivor's path is copied out as the guide, and each node inherits
+// from its parent the number of steps that it shares with the guide. While those numbers differ,
+// the least of them is how many steps all the paths share. Once the settled steps reach every
+// survivor's number, a new guide is chosen. So none is while a result holds them back.
 //
-// The proofs keep a whole copy of each survivor's path, which the built code doesn't have, and show
+// The proofs keep a whole copy of each node's path, which the built code doesn't have, and show
 // that the rows and the guide always agree with those.
 
 part proofs/trail
 
 import masks
 import ./compaction
+import ./endings { Endings }
+import ./finish { Finish, are_in_time_order, is_among }
 import ./rows { resize }
 import ./rules { Candidates }
 
-// A candidate that survived its step.
+// A candidate that survived its step, or became a result.
 pub data Survivor {
   score: F32,
   state: u64,
@@ -36,23 +39,25 @@ const nodes_per_sweep = 1 << 15
 
 pub type Trail {
   // How many steps have been taken.
-  depth: Size = 0,
+  pub readonly depth: Size = 0,
   survivor_count: Size = 1,
   // The rows, oldest first. What's after the last of them is unused.
   nodes: List<Survivor>,
   // The position of each node's parent within the row before.
   links: List<u32> = [0],
-  // Where each row begins, and then where the last one ends. The last row is the beam.
+  // Where each row begins, and then where the last one ends. The last row begins with the beam.
   bounds: List<Size> = [0, 1],
-  // The whole path of a present or former survivor. It begins with the settled steps.
+  // The whole path of a present or former survivor, or at the end a result. It begins with the
+  // settled steps.
   guide: List<Survivor> = [],
   settled_count: Size = 0,
   // How many steps each survivor shares with the guide.
   shared: List<Int> = [0],
+  pub readonly endings: Endings = Endings.new(),
   // Each survivor's whole path.
   pub readonly paths: ProofOnly<List<List<Survivor>>> = proof_only([[]]),
-  // For each row, where in it each survivor's path goes.
-  places: ProofOnly<List<List<u32>>> = proof_only([[0]]),
+  // For each row, the whole path of each of its nodes.
+  node_paths: ProofOnly<List<List<List<Survivor>>>> = proof_only([[[]]]),
   // The rest are fields only so that their memory is reused.
   former_shared: List<Int> = [],
   live: List<u32> = [],
@@ -66,6 +71,7 @@ pub type Trail {
 pub fn Trail.new(start: Survivor) -> Trail {
   claim result.is_valid() and identical(result.survivors(), [start])
   claim result.paths.size == 1 and result.paths[0].size == 0
+  claim result.depth == 0 and result.endings.list.size == 0
 
   Trail { nodes: [start] }
 }
@@ -73,47 +79,119 @@ pub fn Trail.new(start: Survivor) -> Trail {
 // Returns the beam, best first.
 pub fn Trail.survivors(self) -> [Survivor] { @nodes[@start_of(@depth)..][..@survivor_count] }
 
-// Returns the opening steps that every survivor's path has.
+// Returns the opening steps that every survivor's and result's path has.
 pub fn Trail.settled(self) -> [Survivor] { @guide[..@settled_count] }
 
-// Moves on to the next beam, which is the candidates at these positions.
-pub inline fn Trail.extend(edit self, candidates: Candidates, chosen: [u32]) {
-  require chosen.size > 0
-  proved require @is_valid() and chosen.size < 1 << 31
-  proved require every at in chosen {
+// Describes the candidate at this position, which finishes in the next step.
+pub inline fn Trail.finish_at(self, candidates: Candidates, at: u32) -> Finish {
+  proved require @is_valid()
+    and at < candidates.scores.size
+    and candidates.parents[at] < @paths.size
+  claim identical(result.step, survivor_at(candidates, at)) and @leads_to(result)
+
+  step = survivor_at(candidates, at)
+  Finish { step, depth: @depth + 1, path: proof_only(@paths[step.parent] + [step]) }
+}
+
+// Moves on to the next beam, which is the candidates at the positions in `chosen`. It keeps the
+// paths of the new results, and lets go of those of the displaced.
+pub inline fn Trail.extend(
+  edit self,
+  candidates: Candidates,
+  chosen: [u32],
+  new_results: [Finish],
+  displaced: [Finish],
+) {
+  proved require @is_valid() and chosen.size + new_results.size < 1 << 31
+  proved require chosen.all_distinct(at => at) and every at in chosen {
     at < candidates.scores.size and candidates.parents[at] < @paths.size
   }
 
-  proved require chosen.all_distinct(at => candidates.states[at])
+  proved require are_in_time_order(new_results)
+    and every new in new_results { @leads_to(new) and not chosen.has(new.step.arrival) }
+
+  proved require @can_displace(displaced)
+  proved require chosen.size > 0
+    or new_results.size > 0
+    or any ending in @endings.list { ending.is_kept and not is_among(ending.finish, displaced) }
+
   claim never panics
-  claim @is_valid() and @paths.size == chosen.size
+  claim @is_valid() and @paths.size == chosen.size and @depth == old @depth + 1
   claim every rank, at in chosen { identical(@survivors()[rank], survivor_at(candidates, at)) }
   claim every rank, at in chosen {
     identical(@paths[rank], (old @paths)[candidates.parents[at]] + [survivor_at(candidates, at)])
   }
 
+  claim every one: Finish {
+    @endings.keeps(one)
+      == (is_among(one, new_results)
+        or ((old @endings).keeps(one) and not is_among(one, displaced)))
+  }
+
   claim begins_with(@settled(), (old self).settled())
 
+  if not displaced.is_empty() { @release(displaced) }
+
   count = chosen.size
+  size = count + new_results.size
   start = @start_of(@depth + 1)
-  @nodes.grow_to(start + count, blank)
-  @links.grow_to(start + count, 0)
-  edit nodes = @nodes[start..start + count]
-  edit links = @links[start..start + count]
+  @nodes.grow_to(start + size, blank)
+  @links.grow_to(start + size, 0)
+  edit nodes = @nodes[start..start + size]
+  edit links = @links[start..start + size]
   for rank, at in chosen {
     survivor = survivor_at(candidates, at)
     nodes[rank] = survivor
     links[rank] = survivor.parent
   }
 
-  @add_row(count)
+  for k, new in new_results {
+    nodes[count + k] = new.step
+    links[count + k] = new.step.parent
+  }
+
+  @add_row(size, count)
+  if not new_results.is_empty() { @add_endings(new_results) }
+  if count == 0 {
+    @end()
+    return
+  }
+
   @settle()
 
   // Old rows change slowly, so only every second sweep goes twice as far back, every fourth four
   // times as far, and so on.
-  if @depth % steps_per_sweep(count) == 0 {
-    @sweep(2 << @depth.trailing_zeros())
-    @free_spare_nodes()
+  if @depth % steps_per_sweep(size) == 0 { @sweep(2 << @depth.trailing_zeros()) }
+}
+
+fn Trail.release(edit self, displaced: [Finish]) {
+  proved require @has_rows() and @follows_guide() and @can_displace(displaced)
+  claim @has_rows() and @follows_guide()
+  claim every one: Finish {
+    @endings.keeps(one) == ((old @endings).keeps(one) and not is_among(one, displaced))
+  }
+
+  for loser in displaced { @endings.release(loser) }
+}
+
+// Their nodes come after the survivors in the last row.
+fn Trail.add_endings(edit self, new_results: [Finish]) {
+  proved require @has_rows() and @follows_guide() and are_in_time_order(new_results)
+  proved require every ending in @endings.list { ending.finish.depth < @depth }
+  proved require @is_compared(@bounds.size - 2) and every k, new in new_results {
+    new.depth == @depth
+      and @has_node(@depth, @survivor_count + k, new.path)
+      and @shares(new.path, @shared[@survivor_count + k])
+  }
+
+  claim @has_rows() and @follows_guide()
+  claim every one: Finish {
+    @endings.keeps(one) == ((old @endings).keeps(one) or is_among(one, new_results))
+  }
+
+  for k, new in new_results {
+    place = @survivor_count + k
+    @endings.add(new, u32(place), @shared[place])
   }
 }
 
@@ -124,32 +202,33 @@ pub inline fn survivor_at(candidates: Candidates, at: u32) -> Survivor {
   Survivor { score: scores[at], state: states[at], parent: parents[at], arrival: at }
 }
 
-// Makes a row of the `count` nodes that come after the last one.
-inline fn Trail.add_row(edit self, count: Size) {
+// Makes a row of the `size` nodes that come after the last one. The first `count` are survivors.
+inline fn Trail.add_row(edit self, size: Size, count: Size) {
   spec start = (old @bounds)[old @bounds.size - 1]
 
-  proved require @has_rows() and @follows_guide() and 0 < count < 1 << 31
-  proved require start + count <= @nodes.size and has_no_state_twice(@nodes, start, start + count)
-  proved require every at in start..start + count {
+  proved require @has_rows() and @follows_guide() and count <= size < 1 << 31
+  proved require start + size <= @nodes.size and has_no_step_twice(@nodes, start, start + size)
+  proved require every at in start..start + size {
     @links[at] == @nodes[at].parent and @links[at] < @paths.size
   }
 
-  claim @has_rows() and @follows_guide() and @paths.size == count
+  claim @has_rows() and @follows_guide() and @paths.size == count and @depth == old @depth + 1
   claim @bounds[@bounds.size - 2] == start
-  claim every rank in 0..count {
-    identical(@paths[rank], (old @paths)[@links[start + rank]] + [@nodes[start + rank]])
+    and @shared.size == size
+    and @is_compared(@bounds.size - 2)
+  claim every place in 0..size {
+    path = (old @paths)[@links[start + place]] + [@nodes[start + place]]
+    @has_node(@depth, place, path) and @shares(path, @shared[place])
   }
 
-  end = @start_of(@depth + 1) + count
+  end = @start_of(@depth + 1) + size
   swap(edit @shared, edit @former_shared)
-  resize(edit @shared, count, 0)
-  links = @links[end - count..end]
+  resize(edit @shared, size, 0)
+  links = @links[end - size..end]
   inherit(links, @former_shared, edit @shared)
-  @paths =
-    proof_only(range_list(0, count).map(rank => @paths[links[rank]] + [@nodes[start + rank]]))
-  @places = proof_only(
-    @places.map(row => links.map(link => row[link])) + [range_list(0, count).map(rank => u32(rank))]
-  )
+  spec row = range_list(0, size).map(place => @paths[links[place]] + [@nodes[start + place]])
+  @paths = proof_only(row[..count])
+  @node_paths = proof_only(@node_paths + [row])
   @bounds.push(end)
   @depth += 1
   @survivor_count = count
@@ -160,10 +239,7 @@ pub fn Trail.path(self, rank: Int) -> List<Survivor> {
   proved require @is_valid() and 0 <= rank < @paths.size
   claim identical(result, @paths[rank])
 
-  var steps = List.filled(@depth, blank)
-  steps[..@settled_count].copy_from(@settled())
-  @trace(rank, edit steps[@settled_count..])
-  steps
+  @steps_to(@depth, rank, 0, proof_only(@paths[rank]))
 }
 
 // Returns the steps of a survivor's path that come after the settled ones.
@@ -171,24 +247,51 @@ pub fn Trail.unsettled(self, rank: Int) -> List<Survivor> {
   proved require @is_valid() and 0 <= rank < @paths.size
   claim identical(result, @paths[rank][@settled().size..])
 
-  var steps = List.filled(@depth - @settled_count, blank)
-  @trace(rank, edit steps)
-  steps
+  @steps_to(@depth, rank, @settled_count, proof_only(@paths[rank]))
 }
 
-// Fills `steps` with the steps of a survivor's path that aren't settled.
-fn Trail.trace(self, rank: Int, edit steps: [Survivor]) {
-  proved require @has_rows() and 0 <= rank < @paths.size and steps.size == @depth - @settled_count
-  claim every i in 0..steps.size { identical(steps[i], @paths[rank][@settled_count + i]) }
+pub fn Trail.result_path(self, finish: Finish) -> List<Survivor> {
+  proved require @is_valid() and @endings.keeps(finish)
+  claim identical(result, finish.path)
 
-  var position = rank
-  for back in 0..steps.size {
-    invariant back == steps.size or position == @places[@row_of(@depth - back)][rank]
+  @steps_to(finish.depth, @endings.list[@endings.find(finish)].place, 0, finish.path)
+}
 
-    at = @start_of(@depth - back) + position
+pub fn Trail.result_unsettled(self, finish: Finish) -> List<Survivor> {
+  proved require @is_valid() and @endings.keeps(finish)
+  claim identical(@settled() + result, finish.path)
+
+  @steps_to(finish.depth, @endings.list[@endings.find(finish)].place, @settled_count, finish.path)
+}
+
+// Returns the path to the node at this depth and place, without its first `skipped` steps.
+fn Trail.steps_to(
+  self,
+  depth: Size,
+  place: Int,
+  skipped: Size,
+  path: ProofOnly<List<Survivor>>,
+) -> List<Survivor> {
+  proved require @has_rows() and @has_node(depth, place, path) and skipped <= @settled_count
+  proved require begins_with(path, @settled())
+  claim identical(result, path[skipped..])
+
+  var steps = List.filled(depth - skipped, blank), position = place
+  steps[..@settled_count - skipped].copy_from(@settled()[skipped..])
+  for back in 0..depth - @settled_count {
+    invariant steps.size == depth - skipped
+    invariant back == depth - @settled_count
+      or @has_node(depth - back, position, path[..depth - back])
+    invariant every i in skipped..depth {
+      @settled_count <= i < depth - back or identical(steps[i - skipped], path[i])
+    }
+
+    at = @start_of(depth - back) + position
     steps[steps.size - 1 - back] = @nodes[at]
     position = @links[at]
   }
+
+  steps
 }
 
 // Returns where the row of the step at this depth begins. The first step has depth 1.
@@ -197,62 +300,107 @@ inline fn Trail.start_of(self, depth: Int) -> Size { @bounds[@row_of(depth)] }
 inline fn Trail.row_of(self, depth: Int) -> Int { @bounds.size - 2 - (@depth - depth) }
 
 fn Trail.settle(edit self) {
-  proved require @has_rows() and @follows_guide()
+  proved require @has_rows() and @follows_guide() and @survivor_count > 0 and @guide.size < @depth
   claim @is_valid() and begins_with(@settled(), (old self).settled())
+  claim @keeps_endings_of(old self)
 
-  var (least, most) = extremes(@shared)
-  if least == most {
-    @choose_guide()
-    (least, most) = extremes(@shared)
+  (least, most) = extremes(@shared[..@survivor_count])
+  @settle_up_to(least)
+  if @settled_count < most { return }
+
+  // A new guide visits every unsettled node, so it should last. The best survivor may always be the
+  // next to drop out, as where hypotheses expire with age, but one that's picked at random isn't.
+  rank = Int((u64(@depth) *% 0x9e37_79b9_7f4a_7c15).mul_high(u64(@survivor_count)))
+  @choose_guide(@depth, rank, proof_only(@paths[rank]))
+  @settle_up_to(extremes(@shared[..@survivor_count]).0)
+}
+
+// With no survivors, the results alone decide the settled steps. No later step will sweep.
+fn Trail.end(edit self) {
+  proved require @has_rows() and @follows_guide() and @survivor_count == 0 and @guide.size < @depth
+  proved require @endings.list.any(ending => ending.is_kept)
+  claim @is_valid() and begins_with(@settled(), (old self).settled())
+  claim @keeps_endings_of(old self)
+
+  ending = copy @endings.list.first_where(one => one.is_kept) else panic("there's no result")
+  @choose_guide(ending.finish.depth, ending.place, ending.finish.path)
+  @settle_up_to(@guide.size)
+  @sweep(@depth)
+}
+
+// Settles the first `count` steps of the guide, or as many of them as every result shares.
+inline fn Trail.settle_up_to(edit self, count: Int) {
+  proved require @has_rows() and @follows_guide() and @settled_count <= count <= @guide.size
+  proved require every rank in 0..@survivor_count { @shared[rank] >= count }
+  claim @has_rows() and @follows_guide() and old @settled_count <= @settled_count <= count
+  claim @settled_count == count
+    or any ending in @endings.list { ending.is_kept and ending.shared == @settled_count }
+
+  var settled = @settled_count
+  while settled < count and not @endings.has_one_sharing(settled) {
+    invariant @settled_count <= settled <= count
+    invariant every ending in @endings.list { not ending.is_kept or ending.shared >= settled }
+
+    settled += 1
   }
 
-  @settled_count = least
+  @settled_count = settled
 }
 
-// This visits every unsettled node, so a guide should last. The best survivor may always be the
-// next to drop out, as where hypotheses expire with age, but one that's picked at random isn't.
-fn Trail.choose_guide(edit self) {
+// Makes the path to the node at this depth and place the guide.
+fn Trail.choose_guide(edit self, depth: Size, place: Int, path: ProofOnly<List<Survivor>>) {
+  proved require @has_rows() and @follows_guide() and @settled_count < @depth
+  proved require @has_node(depth, place, path) and begins_with(path, @settled())
+  claim @has_rows() and @follows_guide() and identical(@guide, path)
+  claim identical(@settled(), (old self).settled()) and @keeps_endings_of(old self)
+
+  @copy_guide(depth, place, path)
+  @compare_with_guide()
+}
+
+// It also lists the guide's positions in `live`, from its last step back.
+inline fn Trail.copy_guide(edit self, depth: Size, place: Int, path: ProofOnly<List<Survivor>>) {
   proved require @has_rows() and @follows_guide()
-  claim @has_rows() and @follows_guide() and @shared.has(@depth)
+  proved require @has_node(depth, place, path) and begins_with(path, @settled())
+  claim @has_rows() and @has_new_guide() and identical(@guide, path)
   claim identical(@settled(), (old self).settled())
 
-  rank = Int((u64(@depth) *% 0x9e37_79b9_7f4a_7c15).mul_high(u64(@shared.size)))
-  @copy_guide(rank)
-  @compare_with_guide(proof_only(rank))
-}
-
-// Makes this survivor's path the guide, and lists its positions in `live`, from the beam back.
-inline fn Trail.copy_guide(edit self, rank: Int) {
-  proved require @has_rows() and @follows_guide() and 0 <= rank < @paths.size
-  claim @has_rows() and @is_guided_by(rank) and identical(@settled(), (old self).settled())
-
-  var position = rank
-  @guide.grow_to(@depth, blank)
+  var position = place
+  resize(edit @guide, depth, blank)
   @live.clear()
-  for back in 0..@depth - @settled_count {
-    invariant back == @depth - @settled_count or position == @places[@row_of(@depth - back)][rank]
+  for back in 0..depth - @settled_count {
+    invariant back == depth - @settled_count
+      or @has_node(depth - back, position, path[..depth - back])
     invariant every i in 0..@settled_count { identical(@guide[i], (old @guide)[i]) }
-    invariant every i in @depth - back..@depth { identical(@guide[i], @paths[rank][i]) }
+    invariant every i in depth - back..depth { identical(@guide[i], path[i]) }
+    invariant @live.size == back
+      and every done, at in @live { @has_node(depth - done, at, path[..depth - done]) }
 
-    at = @start_of(@depth - back) + position
-    @guide[@depth - back - 1] = @nodes[at]
+    at = @start_of(depth - back) + position
+    @guide[depth - back - 1] = @nodes[at]
     @live.push(u32(position))
     position = @links[at]
   }
 }
 
 // Works out how many steps each node shares with the guide, a row at a time, down to the beam.
-inline fn Trail.compare_with_guide(edit self, rank: ProofOnly<Int>) {
-  proved require @has_rows() and @is_guided_by(rank)
-  proved require @settled_count < @depth or @follows_guide()
-  claim @follows_guide() and @shared[rank] == @depth
+inline fn Trail.compare_with_guide(edit self) {
+  proved require @has_rows() and @has_new_guide() and @settled_count < @depth
+  claim @has_rows() and @follows_guide() and @keeps_endings_of(old self)
 
   for above in @settled_count..@depth {
-    invariant above == @settled_count or @is_compared(@row_of(above), rank)
-    invariant above > @settled_count or @shared == old @shared
+    invariant above == @settled_count or @is_compared(@row_of(above))
+    invariant @endings.list.size == old @endings.list.size and every at, ending in @endings.list {
+      identical(ending, endings.Ending { ..(old @endings.list)[at], shared: ending.shared })
+        and (not ending.is_kept
+          or if ending.finish.depth <= above and ending.finish.depth > @settled_count {
+            @shares(ending.finish.path, ending.shared)
+          } else {
+            ending.shared == (old @endings.list)[at].shared
+          })
+    }
 
     depth = above + 1
-    spec before = self
     links = @links[@start_of(depth)..@start_of(depth + 1)]
     swap(edit @shared, edit @former_shared)
     resize(edit @shared, links.size, 0)
@@ -262,7 +410,8 @@ inline fn Trail.compare_with_guide(edit self, rank: ProofOnly<Int>) {
       inherit(links, @former_shared, edit @shared)
     }
 
-    @shared[@live[@depth - depth]] = depth
+    if depth <= @guide.size { @shared[@live[@guide.size - depth]] = depth }
+    @endings.compare(depth, @shared)
   }
 }
 
@@ -302,10 +451,10 @@ fn steps_per_sweep(width: Size) -> Size {
   1 << ((nodes_per_sweep / width).clamp(2, 16).bit_width() - 1)
 }
 
-// Removes from the last `reach` rows the nodes that are on no survivor's path.
+// Removes from the last `reach` rows the nodes that are on no survivor's or result's path.
 fn Trail.sweep(edit self, reach: Size) {
   proved require @is_valid()
-  claim @is_valid() and identical(@paths, old @paths)
+  claim @is_valid() and identical(@paths, old @paths) and @keeps_endings_of(old self)
   claim every rank in 0..@survivor_count {
     identical(
       @nodes[@bounds[@bounds.size - 2] + rank],
@@ -316,10 +465,13 @@ fn Trail.sweep(edit self, reach: Size) {
   oldest = min(max(@depth - reach, @settled_count) + 1, @depth)
 
   // The guide has the settled steps, so their rows can go too.
-  if oldest <= @settled_count + 1 { @drop_rows(@row_of(oldest)) }
+  reaches_settled = oldest <= @settled_count + 1
+  if reaches_settled { @drop_rows(@row_of(oldest)) }
 
+  @endings.forget_displaced(if reaches_settled { 0 } else { oldest })
   @find_live(@row_of(oldest))
   @move_rows(@row_of(oldest))
+  @free_spare_nodes()
 }
 
 // A long dispute leaves room for far more nodes than the steps before the next sweep will need.
@@ -346,14 +498,14 @@ inline fn Trail.drop_rows(edit self, count: Int) {
   claim @has_rows() and @bounds == (old @bounds)[count..]
 
   @bounds.remove_range(0, count)
-  @places = proof_only(@places[count..])
+  @node_paths = proof_only(@node_paths[count..])
 }
 
 // Closes up the live nodes, from this row on.
 inline fn Trail.move_rows(edit self, first_row: Int) {
   proved require @has_rows() and 0 <= first_row < @bounds.size - 1
   proved require @lists_live(first_row)
-  claim @has_rows()
+  claim @has_rows() and @has_endings_of(old self)
   claim every rank in 0..@survivor_count {
     identical(
       @nodes[@bounds[@bounds.size - 2] + rank],
@@ -365,7 +517,7 @@ inline fn Trail.move_rows(edit self, first_row: Int) {
   var from = @bounds[first_row]
   if first_row == 0 { @bounds[0] = 0 }
   for row in first_row..@bounds.size - 1 {
-    invariant @bounds.size == was.bounds.size and @places.size == was.places.size
+    invariant @bounds.size == was.bounds.size and @node_paths.size == was.node_paths.size
     invariant from == was.bounds[row] and @bounds[row] <= from
     invariant every j in 0..row + 1 {
       every i in 0..j { @bounds[i] <= @bounds[j] }
@@ -381,8 +533,20 @@ inline fn Trail.move_rows(edit self, first_row: Int) {
       or row == 0
       or (@bounds[row] == from
         and @bounds[row - 1] == was.bounds[row - 1]
-        and @places[row - 1] == was.places[row - 1])
+        and identical(@node_paths[row - 1], was.node_paths[row - 1]))
     invariant row == first_row or @has_moved(was, row - 1)
+    invariant every later in row..@node_paths.size {
+      identical(@node_paths[later], was.node_paths[later])
+    }
+
+    invariant @has_endings_of(was) and every at, ending in @endings.list {
+      not ending.is_kept
+        or if ending.finish.depth < @depth_of(row) {
+          @has_ending(ending)
+        } else {
+          ending.place == was.endings.list[at].place
+        }
+    }
 
     back = @bounds.size - 2 - row
     prove was.is_row(row) and was.is_live_row(back, first_row)
@@ -406,15 +570,17 @@ inline fn Trail.move_rows(edit self, first_row: Int) {
 
     move_row(edit nodes, edit links, from - to, live, edit @moved_to, former, is_relinked)
 
-    @places = proof_only(@places.with_item_at(row, was.places[row].map(place => @moved_to[place])))
+    @endings.follow(@depth - back, @moved_to)
+    @node_paths =
+      proof_only(@node_paths.with_item_at(row, live.map(place => was.node_paths[row][place])))
     @bounds[row + 1] = to + live.size
 
     from = end
   }
 
-  // All of the beam is live, so each survivor keeps its rank.
+  // All of the last row is live, so each survivor keeps its rank.
   spec beam = @live[@live_bounds[0]..@live_bounds[1]]
-  proof all_positions(beam, @survivor_count)
+  proof all_positions(beam, was.bounds[@bounds.size - 1] - was.bounds[@bounds.size - 2])
 }
 
 // Moves a row's live nodes to the front. If the row before has moved, their links have to follow.
@@ -453,7 +619,7 @@ simd fn move_row(
   }
 }
 
-// Lists the positions of the nodes that are on some survivor's path, a row at a time, from the beam
+// Lists the positions of the nodes that are on some path, a row at a time, from the beam
 // back to `first_row`.
 simd fn Trail.find_live(edit self, first_row: Int) {
   proved require @has_rows() and 0 <= first_row < @bounds.size - 1
@@ -479,10 +645,10 @@ simd fn Trail.find_live(edit self, first_row: Int) {
       prove was.is_row(row + 1) and before.is_live_row(back - 1, row + 1)
       children = @live[@live_bounds[back - 1]..count]
       mark_parents(children, @links[@bounds[row + 1]..@bounds[row + 2]], edit @marks[..size])
+      @endings.mark(@depth - back, edit @marks[..size])
     }
 
     spec marked = @marks
-    prove every place in @places[row] { marked[place] != 0 }
     end = list_marks(edit @marks, size, edit @live, count)
     @live_bounds.push(end)
     prove if back > 0 {
@@ -565,18 +731,29 @@ pub spec fn begins_with(steps: [Survivor], opening: [Survivor]) -> Bool {
   opening.size <= steps.size and every at, step in opening { identical(steps[at], step) }
 }
 
-// The paths all begin with the settled steps, and don't all go on with the same one.
+// The paths all begin with the settled steps, and don't all go on with the same candidate.
 pub spec fn is_shared_opening(paths: [List<Survivor>], settled: [Survivor]) -> Bool {
-  (every path in paths { begins_with(path, settled) })
-    and ((every path in paths { path.size == settled.size }) or any a in paths {
-      any b in paths {
-        a.size > settled.size
-          and b.size > settled.size
-          and a[settled.size].state != b[settled.size].state
-      }
-    })
+  (every path in paths { begins_with(path, settled) }) and any a in paths {
+    any b in paths { part_after(a, b, settled.size) }
+  }
 }
 
-pub spec fn Trail.is_valid(self) -> Bool {
-  @has_rows() and @follows_guide() and is_shared_opening(@paths, @guide[..@settled_count])
+// The first path ends after this many steps, or the two go on with different candidates.
+pub spec fn part_after(a: [Survivor], b: [Survivor], count: Int) -> Bool {
+  a.size == count or (0 <= count < min(a.size, b.size) and a[count].arrival != b[count].arrival)
 }
+
+// It's a child of a survivor.
+pub spec fn Trail.leads_to(self, finish: Finish) -> Bool {
+  finish.depth == @depth + 1
+    and finish.step.parent < @paths.size
+    and identical(finish.path, @paths[finish.step.parent] + [finish.step])
+}
+
+pub spec fn Trail.can_displace(self, results: [Finish]) -> Bool {
+  every j, one in results {
+    @endings.keeps(one) and every i in 0..j { not identical(results[i], one) }
+  }
+}
+
+pub spec fn Trail.is_valid(self) -> Bool { @has_rows() and @follows_guide() and @is_settled() }

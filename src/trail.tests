@@ -8,7 +8,7 @@ fn Trail.add(edit self, next: [Survivor]) {
   (scores, states, parents) =
     (next.map(one => one.score), states_of(next), next.map(one => one.parent))
   candidates = Candidates { scores, states, parents, parent_count: u32(@survivor_count) }
-  @extend(candidates, List.filled_by(next.size, at => u32(at)))
+  @extend(candidates, List.filled_by(next.size, at => u32(at)), [], [])
 }
 
 fn Trail.node_count(self) -> Int { @start_of(@depth + 1) }
@@ -105,3 +105,72 @@ test "a long dispute keeps few more nodes than are on its paths" {
 }
 
 expect [1, 2048, 2049, 8192, 1 << 30].map(width => steps_per_sweep(width)) == [16, 16, 8, 4, 2]
+
+// A trail beside a whole copy of each path. A node's state is its arrival.
+type Checked {
+  trail: Trail = Trail.new(step(0, 0)),
+  paths: List<List<Survivor>> = [[]],
+  results: List<(Finish, List<Survivor>)> = [],
+}
+
+// The first `count` of the children survive, and the rest become results.
+fn Checked.advance(edit self, parents: [Int], count: Int, displaced: [Finish]) {
+  next = List.filled_by(parents.size, at => step(parents[at], at))
+  (scores, states, links) =
+    (next.map(one => one.score), states_of(next), next.map(one => one.parent))
+  candidates = Candidates { scores, states, parents: links, parent_count: u32(@paths.size) }
+  positions = List.filled_by(next.size, at => u32(at))
+  finishes = positions[count..].map(at => @trail.finish_at(candidates, at))
+  @trail.extend(candidates, positions[..count], finishes, displaced)
+
+  @results.retain(((one, _)) => not displaced.any(loser => loser.is_same_as(one)))
+  for new in finishes { @results.push((new, @paths[new.step.parent] + [new.step])) }
+  @paths = next[..count].map(one => @paths[one.parent] + [one])
+}
+
+fn Checked.check(self) {
+  settled = @trail.settled()
+  for rank, path in @paths { expect @trail.path(rank) == path }
+  for (one, path) in @results {
+    expect @trail.result_path(one) == path
+      and @trail.result_unsettled(one)[..] == path[settled.size..]
+  }
+
+  all = @paths + @results.map(((_, path)) => path)
+  var agreed = all[0][..], disputed = Set<(Int, u64)>(), swept = copy @trail
+  for path in all { agreed = agreed.common_prefix(path) }
+  expect settled == agreed
+
+  // The last row stays, even if it's settled.
+  for path in all {
+    for depth in min(agreed.size, @trail.depth - 1)..path.size {
+      disputed.add((depth, path[depth].state))
+    }
+  }
+
+  swept.sweep(@trail.depth)
+  expect swept.node_count() == disputed.size and swept.endings.list.size == @results.size
+}
+
+type Few = Int where 1 <= it <= 5
+
+test "it keeps the paths of results until they're displaced, and to the end" (
+  seed: u32,
+  width: Few,
+  wanted: Few,
+  rarity: Few,
+) {
+  set_time_limit(120s)
+  var rng = random.new(seed), checked = Checked {}
+  for left in reverse 0..rng.between(1, 70) {
+    count = if left == 0 { 0 } else { rng.between(1, width) }
+    is_due = rng.below(rarity * rarity) == 0 or (left == 0 and checked.results.is_empty())
+    added = if is_due { rng.between(1, wanted) } else { 0 }
+    parents = List.filled_by(count + added, at => (at + rng.below(2)) % checked.paths.size)
+
+    var held = checked.results.map(((one, _)) => one)
+    rng.shuffle(edit held)
+    checked.advance(parents, count, held.first_items(max(held.size + added - wanted, 0)))
+    checked.check()
+  }
+}
