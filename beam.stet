@@ -1,4 +1,5 @@
-// Keeps the best few candidates at each step of a search, with the path behind each one.
+// Keeps the best few candidates at each step of a search, and the best that have finished, with the
+// path behind each one.
 //
 //     var search = Beam.new(width: 2)
 //     search.advance(scores: [-1.0, -3.0, -2.0], states: [7, 8, 9], parents: [0, 0, 0])
@@ -6,44 +7,60 @@
 
 pub module
 
+import ./src/finish { are_results }
 import ./src/keys { max_candidates }
 import ./src/model
-import ./src/proofs/survivors { survivors_fit_trail, survivors_meet_model }
 import ./src/pruner { Pruner }
-import ./src/rules { Candidates }
+import ./src/results { Results }
+import ./src/rules { Candidates, Invalid }
 import ./src/trail { Trail, begins_with, is_shared_opening }
 
 pub type Survivor = trail.Survivor
+
+// This is only for claims. No call takes or returns one.
+pub type Finish = finish.Finish
 
 pub type Limit = Int where it >= 1
 pub type PathCount = Int where it >= 0
 
 // Why a step was refused. A number is the position of the first candidate that's at fault.
 pub type Refusal =
+  | ended
   | sizes_differ
   | no_candidates
   | too_many_candidates
   | score_is_nan(Int)
   | unknown_parent(Int)
+  // This is the first of the finishing positions that isn't a candidate's.
+  | unknown_position(Int)
 
 Refusal is Shown {
   fn text(self) -> Text {
     match self {
+      :ended => "the search has ended"
       :sizes_differ => "the scores, states and parents differ in number"
       :no_candidates => "the step has no candidates"
       :too_many_candidates => "the step has more than {max_candidates} candidates"
       :score_is_nan(at) => "the score of candidate {at} is NaN"
       :unknown_parent(at) => "the parent of candidate {at} isn't in the beam"
+      :unknown_position(at) => "there's no candidate {at} to finish"
     }
   }
 }
 
 // A search in progress.
-pub type Beam { width: Limit, cap: Limit?, trail: Trail, pruner: Pruner }
+pub type Beam { width: Limit, cap: Limit?, trail: Trail, pruner: Pruner, best: Results }
   claim @trail.is_valid()
+  // The trail has the paths of just the results.
+  claim every one: Finish {
+    @trail.endings.keeps(one) == finish.is_among(one, @best.ranked.items)
+  }
+  claim every one in @best.finished { one.depth <= @trail.depth }
   // No call takes back a settled step or changes the limits, including one that's added later.
   claim every method {
-    begins_with(@settled(), (old self).settled()) and @has_limits(old @width, old @cap)
+    begins_with(@settled(), (old self).settled())
+      and @has_limits(old @width, old @cap)
+      and @wanted() == (old self).wanted()
   }
 
 // Begins a search that keeps at most `width` survivors. Until the first step there's one, whose
@@ -52,20 +69,29 @@ pub type Beam { width: Limit, cap: Limit?, trail: Trail, pruner: Pruner }
 //
 // With a `cap`, at most that many of each step's survivors have the same parent. That holds for the
 // first step too, where there's only one parent.
-pub fn Beam.new(width: Limit, start: u64 = 0, cap: Limit? = none) -> Beam {
+//
+// It keeps the best `results_wanted` of the candidates that finish.
+pub fn Beam.new(
+  width: Limit,
+  start: u64 = 0,
+  cap: Limit? = none,
+  results_wanted: Limit = 1,
+) -> Beam {
   claim never panics
   claim terminates
-  claim result.has_limits(width, cap)
+  claim result.has_limits(width, cap) and result.wanted() == results_wanted
   claim identical(result.survivors(), [
     Survivor { score: 0.0, state: start, parent: 0, arrival: 0 },
   ])
   claim result.chains().size == 1 and result.chains()[0].size == 0
+  claim result.finished().size == 0
 
   Beam {
     width,
     cap,
     trail: Trail.new(Survivor { score: 0.0, state: start, parent: 0, arrival: 0 }),
     pruner: Pruner.new(width),
+    best: Results.new(results_wanted),
   }
 }
 
@@ -74,14 +100,21 @@ pub fn Beam.new(width: Limit, start: u64 = 0, cap: Limit? = none) -> Beam {
 // - `states[i]`, any number that identifies its state. Only each state's best is considered.
 // - `parents[i]`, the position in `survivors()` of the one that it extends.
 //
+// `finishing` has the positions of the candidates that finish, in any order. Those compete for the
+// results, and not for the beam. If they all finish, the search ends.
+//
 // A step that's refused changes nothing.
-pub fn Beam.advance(edit self, scores: [F32], states: [u64], parents: [u32]) fails Refusal {
+pub fn Beam.advance(edit self, scores: [F32], states: [u64], parents: [u32], finishing: [u32] = [])
+    fails Refusal {
   claim never panics
   claim terminates
 
-  // What was settled stays settled, and a refusal leaves every path as it was.
+  // What was settled stays settled, and a refusal leaves every path and result as it was.
   claim begins_with(@settled(), (old self).settled())
-  claim if fails { identical(@trail, old @trail) }
+  claim if fails {
+    identical(@trail, old @trail) and identical(@best, old @best)
+  }
+
   claim @width == old @width and @cap == old @cap
 
   // Each survivor's chain is its parent's, and then itself.
@@ -92,15 +125,39 @@ pub fn Beam.advance(edit self, scores: [F32], states: [u64], parents: [u32]) fai
     }
   }
 
-  // Exactly the invalid steps are refused, and for a true reason.
-  claim succeeds == is_valid_step(scores, states, parents, (old self).survivors().size)
-  claim if fails refusal {
-    is_reason(refusal, scores, states, parents, (old self).survivors().size)
+  // The finishing candidates join those that have finished, each with its parent's chain and then
+  // itself.
+  claim if succeeds {
+    before = (old self).finished()
+    @finished().size >= before.size
+      and identical(@finished()[..before.size], before)
+      and are_finishes(
+        @finished()[before.size..],
+        (old self).chains(),
+        scores,
+        states,
+        parents,
+        finishing,
+      )
   }
 
-  // The survivors are the plain sort's, in its order, and each is the candidate at its arrival.
+  // The search ends just if they all finish.
   claim if succeeds {
-    model.Step { scores, states, parents, finishing: [] }.has_survivors(
+    (@survivors().size == 0) == every at in 0..scores.size {
+      model.Step { scores, states, parents, finishing }.finishes(at)
+    }
+  }
+
+  // Exactly the invalid steps are refused, and for a true reason.
+  claim succeeds == is_valid_step(scores, states, parents, finishing, (old self).survivors().size)
+  claim if fails refusal {
+    is_reason(refusal, scores, states, parents, finishing, (old self).survivors().size)
+  }
+
+  // The survivors are the plain sort's of the unfinished candidates, in its order, and each is the
+  // candidate at its arrival.
+  claim if succeeds {
+    model.Step { scores, states, parents, finishing }.has_survivors(
       arrivals(@survivors()),
       @width,
       @cap else @width,
@@ -111,57 +168,78 @@ pub fn Beam.advance(edit self, scores: [F32], states: [u64], parents: [u32]) fai
     every survivor in @survivors() { is_candidate(survivor, scores, states, parents) }
   }
 
-  // Whatever that rule says, no state is there twice or by a lesser candidate, and no limit is
-  // broken.
+  // Whatever that rule says, no state is there twice or by a lesser or finished candidate, and no
+  // limit is broken.
   claim if succeeds { @survivors().size <= @width }
   claim if succeeds {
     every survivor in @survivors() {
-      is_best_for_state(survivor, scores, states)
+      is_best_for_state(survivor, scores, states, finishing)
         and @survivors().count(other => other.state == survivor.state) == 1
         and @survivors().count(other => other.parent == survivor.parent) <= (@cap else @width)
     }
   }
 
+  if @survivors().is_empty() { fail :ended }
   if states.size != scores.size or parents.size != scores.size { fail :sizes_differ }
   if scores.is_empty() { fail :no_candidates }
   if scores.size > max_candidates { fail :too_many_candidates }
 
   candidates = Candidates { scores, states, parents, parent_count: u32(@survivors().size) }
-  @pruner.select(candidates, @width, @cap else @width) catch invalid {
-    match invalid {
-      :score_is_nan(at) => fail :score_is_nan(at)
-      :unknown_parent(at) => fail :unknown_parent(at)
-    }
+  if finishing.first_where(at => at >= scores.size) is some(at) {
+    candidates.check() catch invalid { fail refusal_for(invalid) }
+    fail :unknown_position(at)
   }
 
-  chosen = @pruner.ranked[..]
-  proof survivors_fit_trail(candidates, chosen, @width, @cap else @width)
-  proof survivors_meet_model(candidates, chosen, @width, @cap else @width)
-  @trail.extend(candidates, chosen, [], [])
+  positions = in_order(finishing)
+  @pruner.select_unfinished(candidates, positions, @width, @cap else @width) catch invalid {
+    fail refusal_for(invalid)
+  }
+
+  var new_results = positions.map(at => @trail.finish_at(candidates, at))
+  displaced = @best.admit(edit new_results)
+  @trail.extend(candidates, @pruner.ranked, new_results, displaced)
+
+  // No later step will give back the pruner's memory.
+  if @pruner.ranked.is_empty() { @pruner = Pruner.new(@width) }
 
   proof survivors_do_no_harm(
     @survivors(),
-    model.Step { scores, states, parents, finishing: [] },
+    model.Step { scores, states, parents, finishing },
     @width,
     @cap else @width,
   )
 }
 
-// Returns the current beam, best first. It's never empty.
+fn refusal_for(invalid: Invalid) -> Refusal {
+  match invalid {
+    :score_is_nan(at) => :score_is_nan(at)
+    :unknown_parent(at) => :unknown_parent(at)
+  }
+}
+
+// Returns the positions in increasing order, once each.
+fn in_order(positions: [u32]) -> List<u32> {
+  var sorted = copy positions
+  sorted.sort()
+  sorted.dedup()
+  sorted
+}
+
+// Returns the current beam, best first. It's empty once the search has ended.
 pub fn Beam.survivors(self) -> [Survivor] {
   claim never panics
   claim terminates
-  claim result.size == @chains().size > 0
+  claim result.size == @chains().size
 
   @trail.survivors()
 }
 
-// Returns the opening steps on which all the survivors agree. A later call returns the same steps,
-// and perhaps more after them, so they're safe to show or act on.
+// Returns the opening steps on which all the survivors and results agree. A later call returns the
+// same steps, and perhaps more after them, so they're safe to show or act on.
 pub fn Beam.settled(self) -> [Survivor] {
   claim never panics
   claim terminates
-  claim is_shared_opening(@chains(), result)
+  claim is_shared_opening(@chains() + @result_chains(), result)
 
   @trail.settled()
 }
@@ -190,13 +268,17 @@ pub fn Beam.path(self, rank: Int) -> List<Survivor>? {
   if 0 <= rank < @survivors().size { @trail.path(rank) } else { none }
 }
 
-// Returns the whole path of the best survivor.
+// Returns the whole path of the best survivor, which is empty once the search has ended.
 pub fn Beam.best_path(self) -> List<Survivor> {
   claim never panics
   claim terminates
-  claim identical(result, @chains()[0]) and begins_with(result, @settled())
+  claim if @chains().size == 0 {
+    result.size == 0
+  } else {
+    identical(result, @chains()[0]) and begins_with(result, @settled())
+  }
 
-  @trail.path(0)
+  @path(0) else []
 }
 
 // Returns the whole paths of the best `count` survivors, or of all of them if there are fewer.
@@ -209,11 +291,77 @@ pub fn Beam.best_paths(self, count: PathCount) -> List<List<Survivor>> {
   List.filled_by(min(count, @survivors().size), rank => @trail.path(rank))
 }
 
+// Returns the last step of each result, best first. The results are the best of all the candidates
+// that have finished, with one for each state. A tie goes to the earlier step, and then to the
+// earlier arrival.
+pub fn Beam.results(self) -> List<Survivor> {
+  claim never panics
+  claim terminates
+  claim are_results(@ranking(), @finished(), @wanted())
+  claim result.size == @ranking().size
+    and every rank, step in result { identical(step, @ranking()[rank].step) }
+
+  List.filled_by(@best.ranked.size(), rank => @best.ranked.at(rank).step)
+}
+
+// Returns the whole path of the result with this rank, or none if there's no such result.
+pub fn Beam.result_path(self, rank: Int) -> List<Survivor>? {
+  claim never panics
+  claim terminates
+  claim (result is not none) == (0 <= rank < @ranking().size)
+  claim if result is some(steps) {
+    identical(steps, @ranking()[rank].path) and begins_with(steps, @settled())
+  }
+
+  if 0 <= rank < @best.ranked.size() { @trail.result_path(@best.ranked.at(rank)) } else { none }
+}
+
+// Returns the rest of the path of the result with this rank, after the settled steps, or none if
+// there's no such result.
+pub fn Beam.result_unsettled(self, rank: Int) -> List<Survivor>? {
+  claim never panics
+  claim terminates
+  claim (result is not none) == (0 <= rank < @ranking().size)
+  claim if result is some(steps) { identical(@settled() + steps, @ranking()[rank].path) }
+
+  if 0 <= rank < @best.ranked.size() {
+    @trail.result_unsettled(@best.ranked.at(rank))
+  } else {
+    none
+  }
+}
+
+// Says whether the search has ended, or the results are full and no survivor is ahead of the last.
+// If scores never rise along a path, no further step could then change the results. This is only
+// advice, and `advance` pays it no heed.
+pub fn Beam.can_stop(self) -> Bool {
+  claim never panics
+  claim terminates
+  claim result
+    == (@survivors().size == 0
+      or (@ranking().size == @wanted()
+        and @survivors()[0].score <= @ranking()[@wanted() - 1].step.score))
+
+  leader = @survivors().first() else return true
+  @best.cutoff() is some(last) and leader.score <= last.step.score
+}
+
 // The claims above are written in these terms.
 
 // The chain of candidates that led to each survivor. The claims of `new` and `advance` say what
 // these are, and those of the other calls say that they return them.
 pub spec fn Beam.chains(self) -> [List<Survivor>] { @trail.paths }
+
+// Every candidate that has finished, with the chain that led to it. The claims of `new` and
+// `advance` say what these are.
+pub spec fn Beam.finished(self) -> [Finish] { @best.finished }
+
+// Those that are the results. The claims of `results` say which.
+pub spec fn Beam.ranking(self) -> [Finish] { @best.ranked.items }
+
+pub spec fn Beam.result_chains(self) -> [List<Survivor>] { @ranking().map(one => one.path) }
+
+pub spec fn Beam.wanted(self) -> Int { @best.wanted }
 
 pub spec fn Beam.has_limits(self, width: Int, cap: Int?) -> Bool { @width == width and @cap == cap }
 
@@ -231,12 +379,42 @@ spec fn is_candidate(survivor: Survivor, scores: [F32], states: [u64], parents: 
   })
 }
 
-spec fn is_valid_step(scores: [F32], states: [u64], parents: [u32], beam_size: Int) -> Bool {
-  1 <= scores.size < 1 << 31
+// They're the candidates at the `finishing` positions, once each.
+spec fn are_finishes(
+  finishes: [Finish],
+  chains: [List<Survivor>],
+  scores: [F32],
+  states: [u64],
+  parents: [u32],
+  finishing: [u32],
+) -> Bool {
+  finish.are_in_time_order(finishes)
+    and (every at in finishing {
+      any one in finishes { one.step.arrival == at }
+    })
+    and every one in finishes {
+      finishing.has(one.step.arrival)
+        and is_candidate(one.step, scores, states, parents)
+        and one.step.parent < chains.size
+        and identical(one.path, chains[one.step.parent] + [one.step])
+        and one.depth == one.path.size
+    }
+}
+
+spec fn is_valid_step(
+  scores: [F32],
+  states: [u64],
+  parents: [u32],
+  finishing: [u32],
+  beam_size: Int,
+) -> Bool {
+  beam_size > 0
+    and 1 <= scores.size < 1 << 31
     and states.size == scores.size
     and parents.size == scores.size
     and scores.all(score => not score.is_nan())
     and parents.all(parent => parent < beam_size)
+    and finishing.all(at => at < scores.size)
 }
 
 spec fn is_reason(
@@ -244,15 +422,22 @@ spec fn is_reason(
   scores: [F32],
   states: [u64],
   parents: [u32],
+  finishing: [u32],
   beam_size: Int,
 ) -> Bool {
+  if beam_size == 0 { return refusal is :ended }
+
   match refusal {
+    :ended => false
     :sizes_differ => states.size != scores.size or parents.size != scores.size
     :no_candidates => scores.size == 0
     :too_many_candidates => scores.size >= 1 << 31
     :score_is_nan(at) => are_valid_before(at, scores, parents, beam_size) and scores[at].is_nan()
     :unknown_parent(at) =>
       are_valid_before(at, scores, parents, beam_size) and parents[at] >= beam_size
+    :unknown_position(at) => is_valid_step(scores, states, parents, [], beam_size)
+      and finishing.first_where(listed => listed >= scores.size) is some(first)
+      and first == at
   }
 }
 
@@ -261,9 +446,14 @@ spec fn are_valid_before(end: Int, scores: [F32], parents: [u32], beam_size: Int
     and every at in 0..end { not scores[at].is_nan() and parents[at] < beam_size }
 }
 
-spec fn is_best_for_state(survivor: Survivor, scores: [F32], states: [u64]) -> Bool {
-  every at, score in scores {
-    if states.get(at) == survivor.state {
+spec fn is_best_for_state(
+  survivor: Survivor,
+  scores: [F32],
+  states: [u64],
+  finishing: [u32],
+) -> Bool {
+  not finishing.has(survivor.arrival) and every at, score in scores {
+    if states.get(at) == survivor.state and finishing.all(position => position != at) {
       score < survivor.score or (score == survivor.score and at >= survivor.arrival)
     }
   }
@@ -277,7 +467,7 @@ proof fn survivors_do_no_harm(survivors: [Survivor], step: model.Step, width: In
   }
 
   claim every survivor in survivors {
-    is_best_for_state(survivor, step.scores, step.states)
+    is_best_for_state(survivor, step.scores, step.states, step.finishing)
       and survivors.count(other => other.state == survivor.state) == 1
       and survivors.count(other => other.parent == survivor.parent) <= cap
   }
