@@ -1,7 +1,7 @@
 import random
 import sim
 import ./tests/plain
-import ./tests/samples { Scores, Shape, States, sample }
+import ./tests/samples { Finishing, Sample, Scores, Shape, States, sample }
 import ./tests/searches { Reader, Route, Step }
 
 fn states_of(steps: [Survivor]) -> List<u64> { steps.map(step => step.state) }
@@ -112,6 +112,83 @@ test "a whole search agrees with the plain version" (
   }
 }
 
+// A search that keeps a whole copy of every path that ever finished.
+type PlainSearch { paths: List<List<Survivor>> = [[]], finished: List<List<Survivor>> = [] }
+
+fn last_of(path: [Survivor]) -> Survivor { path[path.size - 1] }
+
+fn PlainSearch.advance(edit self, step: Sample, finishing: [u32], width: Int, cap: Int?) {
+  Sample { scores, states, parents } = step
+  extended = List.filled_by(scores.size, at => {
+    @paths[parents[at]]
+      + [Survivor { score: scores[at], state: states[at], parent: parents[at], arrival: u32(at) }]
+  })
+
+  @paths = plain.survivors(scores, states, parents, width, cap, finishing).map(at => extended[at])
+  for at, path in extended {
+    if finishing.has(u32(at)) { @finished.push(path) }
+  }
+}
+
+fn PlainSearch.check(self, search: Beam, wanted: Int) {
+  ends = @finished.map(path => last_of(path))
+  results =
+    plain.results(ends.map(end => end.score), states_of(ends), wanted).map(at => @finished[at])
+  expect search.best_paths(Int.max_value()) == @paths
+  expect search.results() == results.map(path => last_of(path))
+  for rank, path in results {
+    expect search.result_path(rank) == path
+    expect search.result_unsettled(rank) == copy path[search.settled().size..]
+  }
+
+  all = @paths + results
+  var agreed = all[0][..]
+  for path in all { agreed = agreed.common_prefix(path) }
+  expect search.settled() == agreed and search.result_path(results.size) is none
+  expect search.can_stop()
+    == (@paths.is_empty()
+      or (results.size == wanted
+        and last_of(@paths[0]).score <= last_of(results[wanted - 1]).score))
+}
+
+// A drift makes later steps' scores better or worse, so that results are displaced or last.
+test "a whole search in which candidates finish agrees with the plain version" (
+  seed: u32,
+  cap: Cap?,
+  shape: Shape,
+  kinds: List<Finishing>,
+) {
+  set_time_limit(120s)
+  var rng = random.new(seed), expected = PlainSearch {}
+  (width, wanted, drift) = (rng.between(1, 6), rng.between(1, 8), rng.between(-1, 2))
+  var search = Beam.new(width, cap: cap, results_wanted: wanted)
+  for done in 0..=3 * kinds.size {
+    count = rng.between(1, 16)
+    var step = sample(edit rng, shape, count, expected.paths.size)
+    for edit score in step.scores { score += F32(drift * done) / 4.0 }
+
+    var finishing = if kinds.get(done / 3) is some(kind) {
+      kind.positions(edit rng, count)
+    } else {
+      List.filled_by(count, at => u32(at))
+    }
+
+    finishing += copy finishing.first_items(rng.below(3))
+    rng.shuffle(edit finishing)
+
+    refused = finishing + [u32(count)]
+    expect search.advance(step.scores, step.states, step.parents, refused) fails :unknown_position(
+      _
+    )
+    search.advance(step.scores, step.states, step.parents, finishing)
+    expected.advance(step, finishing, width, cap)
+    expected.check(search, wanted)
+    if expected.paths.is_empty() { break }
+  }
+
+  expect search.advance([0.0], [0], [0]) fails :ended
+}
+
 fn check_search(take search: Beam, steps: Int, extend: fn([Survivor], edit Step)) {
   var step = Step {}
   for _ in 0..steps {
@@ -213,4 +290,55 @@ test "a huge step that ranks every candidate takes at most 40 bytes for each" {
   var search = Beam.new(64, cap: 16)
   search.take_stolen_step(count)
   expect bytes_held(search) <= 40 * count
+}
+
+test "wanting a huge number of results takes no memory until they come" {
+  var search = Beam.new(2, results_wanted: Int.max_value())
+  search.advance([0.0, 0.0], [1, 2], [0, 0], finishing: [1])
+  expect bytes_held(search) < 10_000 and not search.can_stop()
+}
+
+test "results that keep being displaced leave nothing behind, though an old one holds on" {
+  steps = 20_000
+  var search = Beam.new(1, results_wanted: 3)
+  search.advance([0.0, 1e9], [1, 2], [0, 0], finishing: [1])
+  for n in 0..steps {
+    search.advance([0.0, F32(n), F32(n)], [1, 3, u64(4 + n)], [0, 0, 0], finishing: [1, 2])
+  }
+
+  // Each step has one node on a path, a bound for its row, and a place in the sweep's list.
+  expect search.settled().is_empty() and bytes_held(search) < 40 * steps + 10_000
+}
+
+test "a search gives back a result's long path once it's displaced" {
+  (steps, is_at_end) = (40_000, each(false, true))
+  var search = Beam.new(2)
+  search.extend_each([0, 0])
+  for _ in 0..steps { search.extend_each([0, 1]) }
+  search.advance([0.0, 0.0], [1, 2], [0, 1], finishing: [1])
+  for _ in 0..40 { search.extend_each([0]) }
+  expect search.settled().is_empty()
+
+  if is_at_end {
+    search.advance([1.0], [2], [0], finishing: [0])
+  } else {
+    search.advance([0.0, 1.0], [1, 2], [0, 0], finishing: [1])
+    for _ in 0..16 { search.extend_each([0]) }
+  }
+
+  expect search.settled().size > steps and bytes_held(search) < 24 * steps + 100_000
+}
+
+test "a search gives back what it took for a large step in which many finished" {
+  (count, stride) = (200_000, each(1, 2, 1000))
+  var search = Beam.new(4, results_wanted: 4)
+  search.advance(
+    List.filled_by(count, at => F32(at)),
+    List.filled_by(count, at => u64(at)),
+    List.filled(count, u32(0)),
+    List.filled_by(count / stride, n => u32(n * stride)),
+  )
+
+  if stride > 1 { search.extend_each([0, 0]) }
+  expect bytes_held(search) < 100_000
 }
