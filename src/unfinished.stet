@@ -1,4 +1,8 @@
-// Chooses the survivors of a step in which some candidates finish, from a copy of the others.
+// Chooses the survivors of a step in which some candidates finish.
+//
+// The quick way is to copy just the scores, and sink those of the finishing ones to minus infinity.
+// That's right unless another at minus infinity could survive. The other way is to copy the whole
+// step without them, which takes about four times as long.
 
 part of pruner
 
@@ -26,7 +30,13 @@ pub fn Pruner.select_unfinished(
     @ranked.clear()
   } else {
     var spare = replace(edit @spare, Spare {})
-    @select_from_copy(candidates, finishing, width, cap, edit spare)
+    spare.most = max(spare.most, scores.size)
+    is_chosen = not (cap < width and are_in_the_way(candidates, finishing.size, cap))
+      and @try_sinking(candidates, finishing, width, cap, edit spare.scores)
+    if not is_chosen {
+      @select_from_copy(candidates, finishing, width, cap, edit spare)
+    }
+
     @spare = spare
   }
 
@@ -45,6 +55,49 @@ type Spare {
 
 const min_spare_size = 1 << 14
 
+// Guesses whether the shortcut in families.stet only fits the step without its finishing ones, as
+// where each parent has an extra candidate that ends a word.
+fn are_in_the_way(candidates: Candidates, finishing_count: Size, cap: Int) -> Bool {
+  Candidates { scores, states, parents, parent_count } = candidates
+  left = scores.size - finishing_count
+  if not families.may_fit(
+    Candidates {
+      scores: scores[..left],
+      states: states[..left],
+      parents: parents[..left],
+      parent_count,
+    },
+    cap,
+  ) {
+    return false
+  }
+
+  last = scores.size / parent_count - 1
+  parents[last] != parents[0] or states[last] != states[0] +% u64(last)
+}
+
+// Returns whether it chose the survivors.
+fn Pruner.try_sinking(
+  edit self,
+  candidates: Candidates,
+  finishing: [u32],
+  width: Int,
+  cap: Int,
+  edit scores: List<F32>,
+) -> Bool fails Invalid {
+  scores.clear()
+  scores.extend(candidates.scores)
+  for at in finishing { scores[at] = -F32.infinity() }
+  @select(Candidates { ..candidates, scores }, width, cap)
+
+  @ranked.truncate(@ranked.partition_point(at => scores[at] > -F32.infinity()))
+  @ranked.size == width or not has_minus_infinity(candidates.scores)
+}
+
+simd fn has_minus_infinity(scores: [F32]) -> Bool {
+  scores.count(score => score == -F32.infinity()) > 0
+}
+
 fn Pruner.select_from_copy(
   edit self,
   candidates: Candidates,
@@ -53,7 +106,6 @@ fn Pruner.select_from_copy(
   cap: Int,
   edit spare: Spare,
 ) fails Invalid {
-  spare.most = max(spare.most, candidates.scores.size)
   copy_except(candidates.scores, finishing, edit spare.scores)
   copy_except(candidates.states, finishing, edit spare.states)
   copy_except(candidates.parents, finishing, edit spare.parents)
