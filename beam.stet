@@ -10,6 +10,7 @@ pub module
 import ./src/finish { are_results }
 import ./src/keys { max_candidates }
 import ./src/model
+import ./src/network
 import ./src/pruner { Pruner }
 import ./src/results { Results }
 import ./src/rules { Candidates, Invalid }
@@ -190,13 +191,18 @@ pub fn Beam.advance(edit self, scores: [F32], states: [u64], parents: [u32], fin
     fail :unknown_position(at)
   }
 
-  positions = in_order(finishing)
+  var positions = List<u32>(), new_results = List<Finish>(), displaced = List<Finish>()
+  if not finishing.is_empty() { positions = in_order(finishing) }
+
   @pruner.select_unfinished(candidates, positions, @width, @cap else @width) catch invalid {
     fail refusal_for(invalid)
   }
 
-  var new_results = positions.map(at => @trail.finish_at(candidates, at))
-  displaced = @best.admit(edit new_results)
+  if not finishing.is_empty() {
+    new_results = positions.map(at => @trail.finish_at(candidates, at))
+    displaced = @best.admit(edit new_results)
+  }
+
   @trail.extend(candidates, @pruner.ranked, new_results, displaced)
 
   // No later step will give back the pruner's memory.
@@ -220,7 +226,8 @@ fn refusal_for(invalid: Invalid) -> Refusal {
 // Returns the positions in increasing order, once each.
 fn in_order(positions: [u32]) -> List<u32> {
   var sorted = copy positions
-  sorted.sort()
+  network.sort_short(edit sorted)
+  sorted.reverse()
   sorted.dedup()
   sorted
 }

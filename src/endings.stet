@@ -73,6 +73,8 @@ inline fn Endings.span(self, depth: Int) -> (Size, Size) {
     (ending.finish.depth == depth) == (result.0 <= at < result.1)
   }
 
+  if @list.is_empty() { return (0, 0) }
+
   (
     @list.partition_point(ending => ending.finish.depth < depth),
     @list.partition_point(ending => ending.finish.depth <= depth),

@@ -299,7 +299,7 @@ inline fn Trail.start_of(self, depth: Int) -> Size { @bounds[@row_of(depth)] }
 
 inline fn Trail.row_of(self, depth: Int) -> Int { @bounds.size - 2 - (@depth - depth) }
 
-fn Trail.settle(edit self) {
+inline fn Trail.settle(edit self) {
   proved require @has_rows() and @follows_guide() and @survivor_count > 0 and @guide.size < @depth
   claim @is_valid() and begins_with(@settled(), (old self).settled())
   claim @keeps_endings_of(old self)

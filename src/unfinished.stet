@@ -7,7 +7,7 @@
 part of pruner
 
 // `finishing` has their positions, in increasing order. There are no survivors if it has them all.
-pub fn Pruner.select_unfinished(
+pub inline fn Pruner.select_unfinished(
   edit self,
   candidates: Candidates,
   finishing: [u32],
