@@ -2,7 +2,7 @@ import random
 import sim
 import ./tests/plain
 import ./tests/samples { Finishing, Sample, Scores, Shape, States, sample }
-import ./tests/searches { Reader, Route, Step }
+import ./tests/searches { Layout, Reader, Route, Step }
 
 fn states_of(steps: [Survivor]) -> List<u64> { steps.map(step => step.state) }
 
@@ -204,6 +204,24 @@ test "a handwriting reader agrees with the plain version" {
   check_search(Beam.new(24, cap: each(none, 4)), 10, (survivors, edit step) => {
     reader.extend(survivors, edit step)
   })
+}
+
+test "a handwriting reader agrees with the plain version, wherever its finishing candidates are" {
+  set_time_limit(120s)
+  var reader = Reader.new(2), rng = random.new(7), step = Step {}
+  caps: List<Int?> = [none, 4]
+  for layout in Layout.all {
+    for cap in caps {
+      var search = Beam.new(12, cap: cap)
+      for _ in 0..6 {
+        reader.extend(search.survivors(), edit step)
+        finishing = layout.apply(edit step, edit rng)
+        search.advance(step.scores, step.states, step.parents, finishing)
+        expected = plain.survivors(step.scores, step.states, step.parents, 12, cap, finishing)
+        expect arrivals_of(search.survivors()) == expected.map(at => u32(at))
+      }
+    }
+  }
 }
 
 test "a route finder agrees with the plain version" {

@@ -56,6 +56,12 @@ test "a finishing candidate counts once, isn't capped, and takes no state from a
   expect search.settled().is_empty() and not search.can_stop()
 }
 
+test "a finishing candidate takes no place or state from one at minus infinity" {
+  var search = Beam.new(3, cap: each(none, 2))
+  search.pass([(5.0, 1, 0), (5.0, 2, 0), (-F32.infinity(), 1, 0), (0.0, 3, 0)], [0, 1])
+  expect search.survivors().map(step => step.arrival) == [3, 2]
+}
+
 test "a lone result at minus infinity ends the search, and is all settled" {
   var search = Beam.new(2)
   search.pass([(-F32.infinity(), 4, 0)], [0])

@@ -45,6 +45,52 @@ pub simd fn Reader.extend(edit self, survivors: [Survivor], edit step: Step) {
   }
 }
 
+// Which of each survivor's candidates finishes, in a step of the reader.
+pub type Layout =
+  | nobody
+  | first_letter
+  | middle_letter
+  | any_letter
+  // These add a candidate, either after each survivor's letters or after all of them.
+  | extra_with_letters
+  | extra_at_end
+
+// Makes the finishing candidates, and returns their positions.
+pub fn Layout.apply(self, edit step: Step, edit rng: random.Rng) -> List<u32> {
+  count = step.scores.size / letter_count
+  if self is :extra_with_letters | :extra_at_end { add_extras(edit step, self is :extra_at_end) }
+
+  List.filled_by(if self is :nobody { 0 } else { count }, rank => u32(match self {
+    :nobody | :first_letter => rank * letter_count
+    :middle_letter => rank * letter_count + letter_count / 2
+    :any_letter => rank * letter_count + rng.below(letter_count)
+    :extra_with_letters => rank * (letter_count + 1) + letter_count
+    :extra_at_end => count * letter_count + rank
+  }))
+}
+
+// Each is like its parent's first letter, with a state of its own.
+fn add_extras(edit step: Step, is_at_end: Bool) {
+  add_after_runs(edit step.scores, is_at_end, score => score)
+  add_after_runs(edit step.states, is_at_end, state => state + 1_000_000)
+  add_after_runs(edit step.parents, is_at_end, parent => parent)
+}
+
+fn add_after_runs<T: Plain + Copy>(edit items: List<T>, is_at_end: Bool, extra: fn(T) -> T) {
+  count = items.size / letter_count
+  for run in 0..count { items.push(extra(items[run * letter_count])) }
+  if is_at_end { return }
+
+  extras = copy items[count * letter_count..]
+  for run in reverse 0..count {
+    for k in reverse 0..letter_count {
+      items[run * (letter_count + 1) + k] = items[run * letter_count + k]
+    }
+
+    items[run * (letter_count + 1) + letter_count] = extras[run]
+  }
+}
+
 const moves = [(-1, -1), (-1, 0), (-1, 1), (0, -1), (0, 1), (1, -1), (1, 0), (1, 1)]
 
 // A route finder. A state has a cell's row in its high half, and its column in its low half.

@@ -1,0 +1,10 @@
+#!/bin/sh
+# This fails if finishing candidates slow the handwriting reader more than the README says, or if
+# results get slower to take in as paths grow. It also checks the results at their real size.
+set -e
+
+folder=$(mktemp -d)
+trap 'rm -rf "$folder"' EXIT
+
+stet build bench/finishing.stet -o "$folder/finishing"
+"$folder/finishing"
