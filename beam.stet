@@ -7,10 +7,11 @@
 
 pub module
 
-import ./src/finish { are_results }
+import ./src/finish { are_results, is_among }
 import ./src/keys { max_candidates }
 import ./src/model
 import ./src/network
+import ./src/proofs/survivors { beam_ends_if_all_finish, only_members_matter, survivors_fit_trail }
 import ./src/pruner { Pruner }
 import ./src/results { Results }
 import ./src/rules { Candidates, Invalid }
@@ -52,9 +53,11 @@ Refusal is Shown {
 // A search in progress.
 pub type Beam { width: Limit, cap: Limit?, trail: Trail, pruner: Pruner, best: Results }
   claim @trail.is_valid()
+  // The results are the best of all that have finished.
+  claim are_results(@best.ranked.items, @best.finished, @best.wanted)
   // The trail has the paths of just the results.
   claim every one: Finish {
-    @trail.endings.keeps(one) == finish.is_among(one, @best.ranked.items)
+    @trail.endings.keeps(one) == is_among(one, @best.ranked.items)
   }
   claim every one in @best.finished { one.depth <= @trail.depth }
   // No call takes back a settled step or changes the limits, including one that's added later.
@@ -144,9 +147,7 @@ pub fn Beam.advance(edit self, scores: [F32], states: [u64], parents: [u32], fin
 
   // The search ends just if they all finish.
   claim if succeeds {
-    (@survivors().size == 0) == every at in 0..scores.size {
-      model.Step { scores, states, parents, finishing }.finishes(at)
-    }
+    (@survivors().size == 0) == model.Step { scores, states, parents, finishing }.is_last()
   }
 
   // Exactly the invalid steps are refused, and for a true reason.
@@ -198,12 +199,23 @@ pub fn Beam.advance(edit self, scores: [F32], states: [u64], parents: [u32], fin
     fail refusal_for(invalid)
   }
 
+  chosen = @pruner.ranked[..]
+  proof survivors_fit_trail(candidates, positions, chosen, @width, @cap else @width)
+  proof only_members_matter(candidates, positions, finishing, chosen, @width, @cap else @width)
+  proof beam_ends_if_all_finish(
+    model.Step { scores, states, parents, finishing },
+    chosen.map(at => Int(at)),
+    @width,
+    @cap else @width,
+  )
   if not finishing.is_empty() {
     new_results = positions.map(at => @trail.finish_at(candidates, at))
+    prove are_finishes(new_results, @chains(), scores, states, parents, finishing)
     displaced = @best.admit(edit new_results)
   }
 
-  @trail.extend(candidates, @pruner.ranked, new_results, displaced)
+  @trail.extend(candidates, chosen, new_results, displaced)
+  prove arrivals(@survivors()) == chosen.map(at => Int(at))
 
   // No later step will give back the pruner's memory.
   if @pruner.ranked.is_empty() { @pruner = Pruner.new(@width) }
@@ -225,8 +237,15 @@ fn refusal_for(invalid: Invalid) -> Refusal {
 
 // Returns the positions in increasing order, once each.
 fn in_order(positions: [u32]) -> List<u32> {
+  claim every j, at in result {
+    positions.has(at) and every i in 0..j { result[i] < at }
+  }
+
+  claim every at in positions { result.has(at) }
+
   var sorted = copy positions
   network.sort_short(edit sorted)
+  proof permutation_has_same_items(sorted, positions)
   sorted.reverse()
   sorted.dedup()
   sorted
@@ -304,7 +323,6 @@ pub fn Beam.best_paths(self, count: PathCount) -> List<List<Survivor>> {
 pub fn Beam.results(self) -> List<Survivor> {
   claim never panics
   claim terminates
-  claim are_results(@ranking(), @finished(), @wanted())
   claim result.size == @ranking().size
     and every rank, step in result { identical(step, @ranking()[rank].step) }
 
@@ -363,7 +381,7 @@ pub spec fn Beam.chains(self) -> [List<Survivor>] { @trail.paths }
 // `advance` say what these are.
 pub spec fn Beam.finished(self) -> [Finish] { @best.finished }
 
-// Those that are the results. The claims of `results` say which.
+// Those that are the results. The claims of Beam say which.
 pub spec fn Beam.ranking(self) -> [Finish] { @best.ranked.items }
 
 pub spec fn Beam.result_chains(self) -> [List<Survivor>] { @ranking().map(one => one.path) }

@@ -13,15 +13,16 @@ pub fn survivors_are_plain(
   scores: [F32],
   states: [u64],
   parents: [u32],
+  finishing: [u32],
 ) -> Bool {
   proved require search.has_limits(width, cap)
   claim if succeeds { result }
 
-  search.advance(scores, states, parents)
+  search.advance(scores, states, parents, finishing)
   arrivals = search.survivors().map(survivor => Int(survivor.arrival))
-  expected = plain.survivors(scores, states, parents, width, cap)
+  expected = plain.survivors(scores, states, parents, width, cap, finishing)
   proof survivors_are_unique(
-    Step { scores, states, parents, finishing: [] },
+    Step { scores, states, parents, finishing },
     arrivals,
     expected,
     width,
@@ -38,11 +39,12 @@ pub fn paths_are_real(
   scores: [F32],
   states: [u64],
   parents: [u32],
+  finishing: [u32],
 ) -> ProofOnly<Bool> {
   claim if succeeds { result }
 
   before = search.path(parent)
-  search.advance(scores, states, parents)
+  search.advance(scores, states, parents, finishing)
   after = search.path(rank)
   proof_only(
     if search.survivors().get(rank) is some(survivor) and survivor.parent == parent {

@@ -32,7 +32,7 @@ pub fn BlockList.at(self, rank: Int) -> T {
 }
 
 pub fn BlockList.insert(edit self, rank: Int, take item: T) {
-  proved require 0 <= rank <= @items.size
+  proved require 0 <= rank <= @items.size < Int.max_value()
   claim identical(@items, (old @items)[..rank] + [item] + (old @items)[rank..])
 
   block = @block_of(rank)
@@ -67,6 +67,7 @@ fn BlockList.block_of(self, rank: Int) -> Size {
 }
 
 simd fn shift(edit bounds: [Int], change: Int) {
+  proved require every bound in bounds { 0 <= bound + change <= Int.max_value() }
   claim every at, bound in bounds { bound == (old bounds)[at] + change }
 
   for edit bound in bounds { bound += change }

@@ -39,6 +39,10 @@ pub spec fn Step.finishes(self, at: Int) -> Bool {
   any position in @finishing { position == at }
 }
 
+pub spec fn Step.is_last(self) -> Bool {
+  every at in 0..@scores.size { @finishes(at) }
+}
+
 pub spec fn Step.has_no_room(self, at: Int, chosen: [Int], width: Int, cap: Int) -> Bool {
   (chosen.size == width and every other in chosen { @beats(other, at) })
     or (@child_count(chosen, @parent(at)) == cap

@@ -19,7 +19,7 @@
 //
 // Each of these ways is proved to find `are_survivors` in rules.stet, which only one list can be.
 
-part unfinished, proofs/pruner
+part unfinished, proofs/pruner, proofs/unfinished
 
 import ./families { Families }
 import ./forecast { Forecast }
@@ -27,6 +27,7 @@ import ./keys { SortKey, arrival_in, arrival_of, key_of, max_candidates, no_key,
 import ./model
 import ./network
 import ./packed { Packer }
+import ./proofs/survivors { survivors_meet_model }
 import ./rows { resize }
 import ./shortlist
 import ./rules {

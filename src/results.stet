@@ -50,17 +50,31 @@ pub fn Results.admit(edit self, edit finishes: List<Finish>) -> List<Finish> {
   }
 
   claim @wanted == old @wanted and identical(@finished, old @finished + old finishes)
+  claim finishes.size <= old finishes.size
+  claim old finishes.size == 0
+    or finishes.size > 0
+    or any one in old @ranked.items { not is_among(one, result) }
   claim are_in_time_order(finishes)
     and every new in finishes { is_among(new, old finishes) and is_among(new, @ranked.items) }
 
-  claim every loser in result { is_among(loser, old @ranked.items) and not @has(loser) }
+  claim every j, loser in result {
+    is_among(loser, old @ranked.items)
+      and not is_among(loser, @ranked.items)
+      and every i in 0..j { not identical(result[i], loser) }
+  }
+
   claim every one in old @ranked.items { is_among(one, @ranked.items) or is_among(one, result) }
   claim every one in @ranked.items { is_among(one, old @ranked.items) or is_among(one, finishes) }
 
   var displaced = List<Finish>()
   for done, new in finishes {
     invariant @wanted == old @wanted and identical(@finished, old @finished + finishes[..done])
-    invariant every loser in displaced { is_among(loser, old @ranked.items) and not @has(loser) }
+    invariant every j, loser in displaced {
+      is_among(loser, old @ranked.items)
+        and not @has(loser)
+        and every i in 0..j { not identical(displaced[i], loser) }
+    }
+
     invariant every one in old @ranked.items {
       is_among(one, @ranked.items) or is_among(one, displaced)
     }
@@ -72,6 +86,7 @@ pub fn Results.admit(edit self, edit finishes: List<Finish>) -> List<Finish> {
     if @offer(new) is some(loser) and loser.depth < new.depth { displaced.push(loser) }
   }
 
+  prove finishes.size == 0 or is_among(finishes[0], @finished) and @ranked.items.size > 0
   finishes.retain(new => @has(new))
   displaced
 }

@@ -649,6 +649,10 @@ simd fn Trail.find_live(edit self, first_row: Int) {
     }
 
     spec marked = @marks
+    prove every ending in @endings.list {
+      if ending.is_kept_at(@depth - back) { ending.place < size and marked[ending.place] != 0 }
+    }
+
     end = list_marks(edit @marks, size, edit @live, count)
     @live_bounds.push(end)
     prove if back > 0 {

@@ -24,8 +24,10 @@ pub inline fn Pruner.select_unfinished(
   Candidates { scores, parents, parent_count, .. } = candidates
   if finishing.any(at => scores[at].is_nan() or parents[at] >= parent_count) { candidates.check() }
 
+  proof positions_are_spread(finishing, scores.size)
   if finishing.is_empty() {
     @select(candidates, width, cap)
+    proof survivors_meet_model(candidates, @ranked, width, cap)
   } else if finishing.size == scores.size {
     @ranked.clear()
   } else {
@@ -85,16 +87,32 @@ fn Pruner.try_sinking(
   cap: Int,
   edit scores: List<F32>,
 ) -> Bool fails Invalid {
+  proved require can_finish(candidates, finishing) and width > 0 and cap > 0
+  claim if fails problem { candidates.is_first_fault(problem) }
+  claim if succeeds { candidates.are_valid() }
+  claim if succeeds and result { are_chosen(candidates, finishing, @ranked, width, cap) }
+
   scores.clear()
   scores.extend(candidates.scores)
-  for at in finishing { scores[at] = -F32.infinity() }
-  @select(Candidates { ..candidates, scores }, width, cap)
+  for done, at in finishing {
+    invariant are_sunk(candidates.scores, finishing[..done], scores)
 
+    scores[at] = -F32.infinity()
+  }
+
+  sunk = Candidates { ..candidates, scores }
+  @select(sunk, width, cap)
+  proof survivors_meet_model(sunk, @ranked, width, cap)
+
+  spec with_sunk = @ranked
   @ranked.truncate(@ranked.partition_point(at => scores[at] > -F32.infinity()))
+  proof sinking_changes_nothing(candidates, finishing, sunk, with_sunk, @ranked.size, width, cap)
   @ranked.size == width or not has_minus_infinity(candidates.scores)
 }
 
 simd fn has_minus_infinity(scores: [F32]) -> Bool {
+  claim result or every score in scores { score != -F32.infinity() }
+
   scores.count(score => score == -F32.infinity()) > 0
 }
 
@@ -106,6 +124,12 @@ fn Pruner.select_from_copy(
   cap: Int,
   edit spare: Spare,
 ) fails Invalid {
+  proved require can_finish(candidates, finishing) and width > 0 and cap > 0
+  claim if fails problem { candidates.is_first_fault(problem) }
+  claim if succeeds {
+    candidates.are_valid() and are_chosen(candidates, finishing, @ranked, width, cap)
+  }
+
   copy_except(candidates.scores, finishing, edit spare.scores)
   copy_except(candidates.states, finishing, edit spare.states)
   copy_except(candidates.parents, finishing, edit spare.parents)
@@ -118,13 +142,25 @@ fn Pruner.select_from_copy(
 
   // The refusal has to name the candidate by its place in the whole step.
   @select(others, width, cap) catch _ { candidates.check() }
+  spec among_others = @ranked
   for edit at in @ranked { at = position_among_all(at, finishing) }
+  proof copying_changes_nothing(candidates, finishing, others, among_others, @ranked, width, cap)
 }
 
 fn copy_except<T: Plain + Copy>(all: [T], left_out: [u32], edit rest: List<T>) {
+  proved require are_positions(left_out, all.size)
+  claim rest.size == all.size - left_out.size
+  claim every at, item in rest { identical(item, all[place_of(at, left_out)]) }
+
   rest.clear()
   var from: Size = 0
-  for at in left_out {
+  for done, at in left_out {
+    invariant from == (if done == 0 { 0 } else { left_out[done - 1] + 1 })
+      and rest.size == from - done
+    invariant every k, item in rest {
+      place_of(k, left_out) < from and identical(item, all[place_of(k, left_out)])
+    }
+
     rest.extend(all[from..at])
     from = at + 1
   }
@@ -135,14 +171,28 @@ fn copy_except<T: Plain + Copy>(all: [T], left_out: [u32], edit rest: List<T>) {
 // Turns a position among the unfinished candidates into one among them all. The nth that finishes
 // has `finishing[n] - n` unfinished ones before it.
 fn position_among_all(at: u32, finishing: [u32]) -> u32 {
+  proved require finishing.size > 0
+    and are_positions(finishing, max_candidates)
+    and at < max_candidates
+  claim result == place_of(at, finishing)
+
+  proof positions_are_spread(finishing, max_candidates)
   var low: Size = 0, span = finishing.size
   while span > 1 {
+    invariant span >= 1
+      and low + span <= finishing.size
+      and (low == 0 or finishing[low] <= at + low)
+    invariant low + span == finishing.size
+      or every n in low + span..finishing.size { finishing[n] > at + n }
+
     half = span / 2
     low += if finishing[low + half] <= at + low + half { half } else { 0 }
     span -= half
   }
 
-  u32(at + low + Int(finishing[low] <= at + low))
+  passed = low + Int(finishing[low] <= at + low)
+  proof place_is_between(at, finishing, max_candidates, passed)
+  u32(at + passed)
 }
 
 // The claims above are written in these terms.
