@@ -3,6 +3,9 @@
 
 import ./beam { Beam }
 import ./src/model { Step, survivors_are_unique }
+import ./src/proofs/results {
+  lower_scores_change_nothing, plain_sort_gives_results, results_are_unique,
+}
 import ./tests/plain
 
 // The survivors of any step that's accepted are those of the plain sort, in its order.
@@ -55,14 +58,73 @@ pub fn paths_are_real(
   )
 }
 
+// The results are those of plainly sorting every candidate that ever finished, in its order.
+pub fn results_are_plain(
+  search: Beam,
+  wanted: Int,
+  scores: [F32],
+  states: [u64],
+) -> ProofOnly<Bool> {
+  spec finished = search.finished()
+
+  proved require search.wanted() == wanted
+    and scores.size == finished.size
+    and states.size == finished.size
+  proved require every at, one in finished {
+    identical(scores[at], one.step.score) and states[at] == one.step.state
+  }
+
+  claim result
+
+  results = search.results()
+  expected = plain.results(scores, states, wanted)
+  proof plain_sort_gives_results(finished, scores, states, expected, wanted)
+  proof results_are_unique(finished, search.ranking(), expected.map(at => finished[at]), wanted)
+  proof_only(identical(results, expected.map(at => finished[at].step)))
+}
+
+// Stopping when advised loses nothing, if no candidate's score is above the best survivor's:
+// another step leaves the results as they were, and the advice stands.
+pub fn stopping_loses_nothing(
+  edit search: Beam,
+  scores: [F32],
+  states: [u64],
+  parents: [u32],
+  finishing: [u32],
+) -> ProofOnly<Bool> {
+  proved require search.can_stop()
+  proved require search.survivors().size == 0
+    or every score in scores { score <= search.survivors()[0].score }
+  claim if succeeds { result }
+
+  spec before = search
+  search.advance(scores, states, parents, finishing)
+  proof lower_scores_change_nothing(
+    before.finished(),
+    search.finished(),
+    before.ranking(),
+    search.wanted(),
+  )
+  proof results_are_unique(search.finished(), before.ranking(), search.ranking(), search.wanted())
+  proof_only(identical(search.ranking(), before.ranking()) and search.can_stop())
+}
+
 // A caller's numbers meet the types of the calls, so the checks of those don't panic either. Any
-// rank will do, as will a width or a cap from 1 up, and a count from 0 up.
-pub fn any_numbers_will_do(search: Beam, width: Int, cap: Int, rank: Int, count: Int) -> Bool {
-  proved require width >= 1 and cap >= 1 and count >= 0
+// rank will do, as will a width, a cap or a number of results from 1 up, and a count from 0 up.
+pub fn any_numbers_will_do(
+  search: Beam,
+  width: Int,
+  cap: Int,
+  wanted: Int,
+  rank: Int,
+  count: Int,
+) -> Bool {
+  proved require width >= 1 and cap >= 1 and wanted >= 1 and count >= 0
   claim never panics
   claim result
 
-  Beam.new(width, cap: cap).survivors().size == 1
+  Beam.new(width, cap: cap, results_wanted: wanted).survivors().size == 1
     and (search.path(rank) is none) == (search.unsettled(rank) is none)
+    and (search.result_path(rank) is none) == (search.result_unsettled(rank) is none)
     and search.best_paths(count).size == min(count, search.survivors().size)
 }

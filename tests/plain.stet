@@ -87,7 +87,13 @@ pub fn survivors(
 // Takes every candidate that ever finished, by step and then by arrival, and returns the positions
 // of the results, best first.
 pub fn results(scores: [F32], states: [u64], wanted: Int) -> List<Int> {
-  survivors(scores, states, List.filled(scores.size, u32(0)), wanted, none)
+  claim if states.size == scores.size and scores.all(score => not score.is_nan()) and wanted > 0 {
+    Step { scores, states, parents: scores.map(_ => u32(0)), finishing: [] }.has_survivors(
+      result, wanted, wanted,
+    )
+  }
+
+  survivors(scores, states, scores.map(_ => u32(0)), wanted, none)
 }
 
 // The rest is the proof of `survivors`.
