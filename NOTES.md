@@ -1,7 +1,7 @@
 # Notes
 
 ## Open questions about the spec
-There are none.
+- **Does the limit of three times as long hold however many results are wanted?** It's taken to be for a usual number, since the ticket lets a huge number cost once they come. It holds for up to 1,000. If the reader keeps 10,000 or more, ranking them can take longer than that, as the README says.
 
 ## Rules that must always hold
 1. The survivors are the ones that I'd get by sorting every unfinished candidate and applying the same limits, in the same order. Of two equal scores, the one that I passed first wins.

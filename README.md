@@ -1,5 +1,5 @@
 # beam
-A Stet package that keeps the best few candidates at each step of a search, as a route finder or a handwriting reader does. You pass it each step's scores, states and parents. It merges duplicate states, keeps the leaders, remembers the path behind each, and tells you which opening steps they all agree on.
+A Stet package that keeps the best few candidates at each step of a search, as a route finder or a handwriting reader does. You pass it each step's scores, states and parents. It merges duplicate states, keeps the leaders, remembers the path behind each, and tells you which opening steps they all agree on. It also keeps the best paths that have finished.
 
 Add it to a program with `stet add PATH/TO/THIS/FOLDER search/beam`. It uses no ports. Your first `stet prove` checks the proofs that your calls rely on, and `stet prove deps` checks them all. Together they take about a minute.
 
@@ -22,22 +22,58 @@ fn main() {
 
 demo/main.stet is a small handwriting reader to start from. Build it with `stet build demo/main.stet -o tmp/demo`.
 
+## A search that finishes
+With a step, pass the positions of the candidates that reach a goal or end a word. The best of those, over all the steps, are the results.
+
+```stet
+import search/beam { Beam }
+
+fn main() {
+  var search = Beam.new(width: 2, results_wanted: 2)
+
+  // State 9 is a goal, so candidate 1 finishes. It takes no place in the beam.
+  search.advance([-1.0, -2.0, -3.0], [7, 9, 8], [0, 0, 0], finishing: [1])
+  Console.print("{search.survivors().map(step => step.state)}")  // [7, 8]
+
+  // A better way to state 9 displaces that result, and state 6 is another goal.
+  search.advance([-1.5, -2.0, -2.5], [9, 6, 4], [0, 0, 0], finishing: [0, 1])
+  for rank, result in search.results() {
+    path = search.result_path(rank) else panic("every result has a path")
+    Console.print("{path.map(step => step.state)} {result.score}")  // [7, 9] -1.5, and [7, 6] -2
+  }
+
+  // The only survivor is behind both results, and all three begin with state 7.
+  Console.print("{search.can_stop()}")                         // true
+  Console.print("{search.settled().map(step => step.state)}")  // [7]
+}
+```
+
+- **A poor result delays settling.** Every result has to agree on a step, however far behind the survivors it is, so it holds back the settled steps until it's displaced. Ask for no more results than you'll use, and leave out a finishing candidate that's too poor to want.
+- **Don't subtract the best score as you go.** That spoils comparing results across steps, since each step's scores then have a different zero.
+- **`can_stop` is only advice,** which is sound if scores never rise along a path. You can take more steps anyway.
+- **A step whose candidates all finish ends the search.** There are then no survivors, `best_path()` is empty, and the results alone decide the settled steps.
+
 ## Calls
 | Call | What it does |
 |-|-|
-| `Beam.new(width, start: 0, cap: none)` | Begins a search from the state `start`. With a `cap`, at most that many of a step's survivors share a parent. |
-| `advance(scores, states, parents)` | Takes a step. Scores are F32s, states are any u64s, and a parent is a u32 position in `survivors()`. |
+| `Beam.new(width, start: 0, cap: none, results_wanted: 1)` | Begins a search from the state `start`. With a `cap`, at most that many of a step's survivors share a parent. |
+| `advance(scores, states, parents, finishing: [])` | Takes a step. Scores are F32s, states are any u64s, and a parent is a u32 position in `survivors()`. `finishing` has the u32 positions of the candidates that finish, in any order, and a repeat counts once. |
 | `survivors()` | The beam, best first. Each has its `score`, `state` and `parent`, and its `arrival`, which is its position among the candidates that you passed. |
-| `best_path()`, `best_paths(count)`, `path(rank)` | Whole paths, with one survivor for each step taken. |
-| `settled()` | The opening steps on which all the survivors agree. These never change. |
+| `best_path()`, `best_paths(count)`, `path(rank)` | Survivors' whole paths, with one survivor for each step taken. |
+| `settled()` | The opening steps on which all the survivors and results agree. These never change. |
 | `unsettled(rank)` | The rest of one survivor's path. |
+| `results()` | The last step of each result, best first. |
+| `result_path(rank)`, `result_unsettled(rank)` | A result's whole path, or its part after the settled steps. There's none for a rank out of range. |
+| `can_stop()` | Whether the search has ended, or the results are full and the best survivor's score is no higher than the last one's. |
 
-The survivors are what you'd get by sorting the candidates by score, with ties going to the earlier one, and then going down the list: skip a candidate if a better one had its state, skip it if its parent has reached the cap, and stop at `width`.
+The survivors are what you'd get by sorting the unfinished candidates by score, with ties going to the earlier one, and then going down the list: skip a candidate if a better one had its state, skip it if its parent has reached the cap, and stop at `width`.
 
-- **Higher is better,** so negate costs. A score is that of the whole path, and the package adds nothing to it. An F32 holds about seven digits, so in a long search, subtract the best survivor's score as you go.
+The results are what you'd get by sorting every candidate that ever finished, with ties going to the earlier step and then the earlier arrival, skipping one if a better one had its state, and stopping at `results_wanted`. The cap doesn't apply to them.
+
+- **Higher is better,** so negate costs. A score is that of the whole path, and the package adds nothing to it. An F32 holds about seven digits, so in a long search, subtract the best survivor's score as you go, unless you use results.
 - **The cap applies to the first step too,** which has one parent. A beam grows by at most that factor at each step, so a cap of 1 keeps it one wide.
-- **A step is refused** if it has no candidates, 2^31 or more, lists of different sizes, a NaN score or a parent that isn't in the beam. The search can go on afterward.
-- **Memory** is up to about 1.5 kB for each place in the beam, and 24 bytes for each settled step, since those are all kept. Each unsettled step on some survivor's path takes 28 bytes. Steps that drop out are freed in batches, the oldest last, so two or three times that many are usually held. If the cap turns away many of a step's best, that step can also take up to 100 bytes for each of its candidates.
+- **A step is refused** if the search has ended, or else if it has lists of different sizes, no candidates, 2^31 or more, a NaN score or a parent that isn't in the beam, or else if a finishing position isn't a candidate's. A refusal changes nothing.
+- **Memory** is up to about 1.5 kB for each place in the beam, and 24 bytes for each settled step, since those are all kept. Each unsettled step on some survivor's or result's path takes 28 bytes, and a result takes about 200 once it comes. Steps that drop out, a displaced result's among them, are freed in batches, the oldest last, so two or three times that many are usually held. If the cap turns away many of a step's best, that step can also take up to 100 bytes for each of its candidates. A step in which some finish takes up to 16 more for each candidate, and about 40 for each that finishes.
 - **A peak isn't kept.** What a large step took is given back within two steps that need far less, and what a long dispute took within 16 steps of its being settled, or later if a newer one is still open. A few megabytes, or a few kilobytes for each place in the beam, may be kept for reuse.
 
 ## Speed
@@ -84,16 +120,28 @@ In the last, every candidate has to be merged and ranked. Its time for each cand
 
 The script also fails if the package is slower than the plain sort on any of 90 capped searches whose parents have 8 to 100 children each (bench/capped_searches.stet). They take 0.4 to 15 ns a candidate. If the scores all tie, the plain sort has nothing to do, and under a cap it can be ten times quicker than the package.
 
+With one finishing candidate for each survivor, the handwriting reader takes this many times as long. test/finishing_speed.sh fails if one is over 3, with 1 or 100 results wanted.
+
+| Which candidate finishes | No cap | With a cap |
+|-|-:|-:|
+| The same letter for each survivor | 1.6 | 1.4 |
+| A letter picked at random | 1.6 | 2.6 |
+| An extra one | 1.6 | 2.4 |
+
+A candidate that becomes a result takes about 0.3 microseconds, or 2 to 4 among a million results. So the reader can pass three times if it keeps 10,000 results or more, and takes up to 15 times as long if it keeps all that finish. A result takes no longer as paths grow: a million steps of width 1 that each displace one, with nothing settled, take 0.6 seconds in all.
+
 States are hashed without a secret, so someone who chooses them can slow a step down, but can't change its result. Nor is there a secret in which survivor the trail follows to find the settled steps. Someone who chooses the scores can end that one's line at every step, and each of those steps then visits every unsettled node. With 2,000 separate paths of 2,000 steps, that takes 2 ms a step in place of 50 microseconds. Ending the best, the worst or a random one doesn't have that effect.
 
 ## What's proved
-These hold for every input, whichever way the package chooses the survivors. The claims are in beam.stet and proved.stet, and src/model.stet says what a survivor is.
-- **The survivors are the plain sort's,** in its order. The plain sort is tests/plain.stet. Each survivor is the candidate at its `arrival`, and no state's best is left out unless better ones have filled the beam or its parent's cap.
-- No state is in the beam twice, or by way of any but its best candidate. The beam is never empty or wider than the width, and no parent is over its cap.
-- **A survivor's path is its parent's path and then itself,** however the trail has been swept. `path`, `best_path` and `best_paths` return just those, and `unsettled` returns the part after the settled steps.
-- **A settled step never changes,** whichever method is called. Every path begins with the settled steps, and the paths don't all go on with the same step, so a step is announced as soon as they agree on it.
-- Exactly the invalid steps are refused, and for a true reason, which names the first candidate at fault if it names one. A refusal leaves the survivors, their paths and the settled steps as they were.
-- **No call of a Beam panics or loops forever.** Only a width or a cap below 1, or a negative count of paths, doesn't fit its type, and passing one is a panic in the caller.
+These hold for every input, whichever way the package chooses the survivors. The claims are in beam.stet and proved.stet, src/model.stet says what a survivor is, and src/finish.stet what a result is.
+- **The survivors are the plain sort's** of the unfinished candidates, in its order. The plain sort is tests/plain.stet. Each survivor is the candidate at its `arrival`, and no state's best is left out unless better ones have filled the beam or its parent's cap.
+- No state is in the beam twice, or by way of any but its best unfinished candidate. The beam is never wider than the width, no parent is over its cap, and the beam is empty just when every candidate of a step has finished.
+- **The results are the plain sort's** of every candidate that finished in an accepted step, in its order.
+- **A survivor's or a result's path is its parent's path and then itself,** however the trail has been swept. `path`, `best_path`, `best_paths` and `result_path` return just those, and `unsettled` and `result_unsettled` return the part after the settled steps.
+- **A settled step never changes,** whichever method is called. Every survivor's and result's path begins with the settled steps, and they don't all go on with the same candidate, so a step is announced as soon as they agree on it.
+- `can_stop` answers as the table says. Once it's true, a step with no score above the best survivor's leaves the results as they were, and it stays true.
+- Exactly the invalid steps are refused, and for a true reason, which names the first candidate or finishing position at fault if it names one. An ended search is always refused as ended, and a bad position is only named if nothing else is wrong. A refusal leaves the survivors, the results, their paths and the settled steps as they were.
+- **No call of a Beam panics or loops forever.** Only a width, a cap or a number of results below 1, or a negative count of paths, doesn't fit its type, and passing one is a panic in the caller.
 
 The proofs don't cover running out of memory, and they're about the source, so they trust the compiler and Stet's own library.
 
@@ -102,7 +150,7 @@ The sorting networks are proved to lose no key, but not to put the keys in order
 
 ## What's only tested
 - That the networks do sort, and that the shortcuts accept the steps that they're meant for.
-- That a sweep frees every node that's on no path, and that a peak's memory is given back.
+- That a sweep frees every node that's on no path, a displaced result's included, and that a peak's memory is given back.
 - That the built vector instructions give the same answers. test/real_size.sh runs them with and without AVX-512, on up to two million candidates, and checks long searches against the answers of the package's first version.
 - That a program that adds the package can prove its claims again, by slow/importer.sh. The gate doesn't run that, so run it after changing a proof.
-- The limits on time under a cap, by test/cap_speed.sh. The other times, and the memory, were measured by hand.
+- The limits on time under a cap, by test/cap_speed.sh, and with finishing candidates, by test/finishing_speed.sh. The other times, and the memory, were measured by hand.
