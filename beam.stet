@@ -245,7 +245,6 @@ fn in_order(positions: [u32]) -> List<u32> {
 
   var sorted = copy positions
   network.sort_short(edit sorted)
-  proof permutation_has_same_items(sorted, positions)
   sorted.reverse()
   sorted.dedup()
   sorted

@@ -141,6 +141,8 @@ fn count_better(ranked: BlockList<Finish>, finish: Finish) -> Int {
   var low = 0, high = ranked.size()
   while low < high {
     invariant 0 <= low <= high <= ranked.items.size
+
+    // Those before `low` are better, and those from `high` on aren't.
     invariant every rank in 0..low { outranks(ranked.items[rank], finish) }
     invariant every rank in high..ranked.items.size { not outranks(ranked.items[rank], finish) }
 

@@ -279,7 +279,6 @@ fn Trail.steps_to(
   var steps = List.filled(depth - skipped, blank), position = place
   steps[..@settled_count - skipped].copy_from(@settled()[skipped..])
   for back in 0..depth - @settled_count {
-    invariant steps.size == depth - skipped
     invariant back == depth - @settled_count
       or @has_node(depth - back, position, path[..depth - back])
     invariant every i in skipped..depth {
@@ -337,12 +336,7 @@ inline fn Trail.settle_up_to(edit self, count: Int) {
     or any ending in @endings.list { ending.is_kept and ending.shared == @settled_count }
 
   var settled = @settled_count
-  while settled < count and not @endings.has_one_sharing(settled) {
-    invariant @settled_count <= settled <= count
-    invariant every ending in @endings.list { not ending.is_kept or ending.shared >= settled }
-
-    settled += 1
-  }
+  while settled < count and not @endings.has_one_sharing(settled) { settled += 1 }
 
   @settled_count = settled
 }
@@ -535,10 +529,6 @@ inline fn Trail.move_rows(edit self, first_row: Int) {
         and @bounds[row - 1] == was.bounds[row - 1]
         and identical(@node_paths[row - 1], was.node_paths[row - 1]))
     invariant row == first_row or @has_moved(was, row - 1)
-    invariant every later in row..@node_paths.size {
-      identical(@node_paths[later], was.node_paths[later])
-    }
-
     invariant @has_endings_of(was) and every at, ending in @endings.list {
       not ending.is_kept
         or if ending.finish.depth < @depth_of(row) {
@@ -625,13 +615,11 @@ simd fn Trail.find_live(edit self, first_row: Int) {
   proved require @has_rows() and 0 <= first_row < @bounds.size - 1
   claim @has_rows() and @lists_live(first_row)
 
-  spec was = old self
   @live_bounds.clear()
   @live_bounds.push(0)
   for back in 0..@bounds.size - 1 - first_row {
     invariant @live_bounds.size == back + 1 and @live_bounds[back] <= @live.size
     invariant every j in 0..back + 1 { @live_bounds[j] <= @live_bounds[back] }
-    invariant @marks.all(mark => mark == 0)
     invariant every done in 0..back { @is_live_row(done, @bounds.size - 1 - back) }
 
     row = @bounds.size - 2 - back
@@ -642,7 +630,6 @@ simd fn Trail.find_live(edit self, first_row: Int) {
     if back == 0 {
       @marks[..size].fill(1)
     } else {
-      prove was.is_row(row + 1) and before.is_live_row(back - 1, row + 1)
       children = @live[@live_bounds[back - 1]..count]
       mark_parents(children, @links[@bounds[row + 1]..@bounds[row + 2]], edit @marks[..size])
       @endings.mark(@depth - back, edit @marks[..size])
@@ -662,7 +649,6 @@ simd fn Trail.find_live(edit self, first_row: Int) {
       }
     }
 
-    prove @is_live_row(back, row)
     prove every done in 0..back { @is_live_row(done, row) } by {
       prove before.is_live_row(done, row + 1)
     }

@@ -154,13 +154,7 @@ fn copy_except<T: Plain + Copy>(all: [T], left_out: [u32], edit rest: List<T>) {
 
   rest.clear()
   var from: Size = 0
-  for done, at in left_out {
-    invariant from == (if done == 0 { 0 } else { left_out[done - 1] + 1 })
-      and rest.size == from - done
-    invariant every k, item in rest {
-      place_of(k, left_out) < from and identical(item, all[place_of(k, left_out)])
-    }
-
+  for at in left_out {
     rest.extend(all[from..at])
     from = at + 1
   }
@@ -191,7 +185,6 @@ fn position_among_all(at: u32, finishing: [u32]) -> u32 {
   }
 
   passed = low + Int(finishing[low] <= at + low)
-  proof place_is_between(at, finishing, max_candidates, passed)
   u32(at + passed)
 }
 

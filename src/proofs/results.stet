@@ -51,11 +51,6 @@ pub proof fn plain_sort_gives_results(
 
   claim are_results(chosen.map(at => finished[at]), finished, wanted)
 
-  prove every a in 0..scores.size {
-    every b in 0..scores.size { step.beats(a, b) == outranks(finished[a], finished[b]) }
-  }
-
-  prove step.child_count(chosen, 0) == chosen.size
   prove every at in 0..scores.size {
     any best in 0..scores.size {
       step.is_best_for_state(best) and states[best] == states[at] and not step.beats(at, best)

@@ -48,8 +48,6 @@ pub proof fn survivors_fit_trail(
     and every at in chosen { at < count and not finishing.has(at) }
   claim chosen.size + finishing.size <= count
 
-  prove chosen.all_distinct(at => at)
-    and every at in chosen { at < count and not finishing.has(at) }
   pigeonhole_in_range(chosen + finishing, at => Int(at), 0, count)
 }
 
@@ -72,7 +70,6 @@ pub proof fn beam_ends_if_all_finish(step: Step, chosen: [Int], width: Int, cap:
   require step.has_survivors(chosen, width, cap)
   claim (chosen.size == 0) == step.is_last()
 
-  prove chosen.size == 0 or not step.finishes(chosen[0])
   prove every at in 0..step.scores.size { step.finishes(at) or chosen.size > 0 } by {
     if not step.finishes(at) { some_is_best(step, at, step.scores.size) }
   }

@@ -18,7 +18,6 @@ proof fn positions_are_spread(positions: [u32], count: Int) {
     j <= at <= count - positions.size + j and every i in 0..j { positions[i] - i <= at - j }
   }
 
-  prove every j in 0..positions.size { j <= positions[j] }
   prove every j in 0..positions.size {
     every i in 0..j { positions[i] - i <= positions[j] - j }
   }
@@ -63,20 +62,6 @@ spec fn place_of(at: Int, finishing: [u32]) -> Int {
     at + finishing.size
   } else {
     place_of(at, finishing[..finishing.size - 1])
-  }
-}
-
-// It's past just the first `passed` of the finishing ones.
-proof fn place_is_between(at: Int, finishing: [u32], count: Int, passed: Int) {
-  require count >= 0, are_positions(finishing, count), 0 <= passed <= finishing.size
-  decreases finishing.size
-  claim (place_of(at, finishing) == at + passed)
-    == ((passed == 0 or finishing[passed - 1] < at + passed)
-      and (passed == finishing.size or at + passed < finishing[passed]))
-
-  positions_are_spread(finishing, count)
-  if passed < finishing.size {
-    place_is_between(at, finishing[..finishing.size - 1], count, passed)
   }
 }
 
