@@ -87,6 +87,16 @@ pub fn Results.admit(edit self, edit finishes: List<Finish>) -> List<Finish> {
   }
 
   prove finishes.size == 0 or is_among(finishes[0], @finished) and @ranked.items.size > 0
+
+  // No two that have finished have the same depth and arrival. An importer's shorter search needs
+  // to be told.
+  prove every k, new in finishes { not @has(new) or is_among(new, @ranked.items) } by {
+    prove identical(@finished[old @finished.size + k], new)
+    if @by_state.get(new.step.state) is some(found) {
+      prove is_among(found, @ranked.items) and is_among(found, @finished)
+    }
+  }
+
   finishes.retain(new => @has(new))
   displaced
 }

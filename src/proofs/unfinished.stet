@@ -81,7 +81,33 @@ proof fn places_are_unfinished(finishing: [u32], count: Int) {
   decreases finishing.size
 
   positions_are_spread(finishing, count)
-  if finishing.last() is some(last) { places_are_unfinished(finishing[..finishing.size - 1], last) }
+  if finishing.last() is some(last) {
+    earlier = finishing[..finishing.size - 1]
+    places_are_unfinished(earlier, last)
+
+    // The last one only moves those after it. An importer's shorter search needs to be told.
+    prove every at in 0..last - earlier.size { place_of(at, finishing) == place_of(at, earlier) }
+    prove every place in 0..last {
+      is_listed(place, finishing)
+        or any at in 0..last - earlier.size { place_of(at, finishing) == place }
+    } by {
+      prove is_listed(place, earlier)
+        or any at in 0..last - earlier.size { place_of(at, earlier) == place }
+    }
+
+    prove every place in last + 1..count {
+      any at in 0..count - finishing.size { place_of(at, finishing) == place }
+    } by {
+      prove place_of(place - finishing.size, finishing) == place
+    }
+  } else {
+    // With none, each keeps its place.
+    prove every place in 0..count {
+      any at in 0..count { place_of(at, finishing) == place }
+    } by {
+      prove place_of(place, finishing) == place
+    }
+  }
 }
 
 spec fn are_others(candidates: Candidates, finishing: [u32], others: Candidates) -> Bool {
