@@ -1,16 +1,17 @@
 # Notes
 
 ## Open questions about the spec
-- **Does the limit of three times as long hold however many results are wanted?** It's taken to be for a usual number, since the ticket lets a huge number cost once they come. It holds for up to 1,000. If the reader keeps 10,000 or more, ranking them can take longer than that, as the README says.
+- **May the number of results be raised once a finished state has been left out?** It's taken that it may not. The ticket says that a higher number makes room for more, but by rule 4 that room belongs to the states that were turned away, displaced or dropped. They can't be brought back, since their paths are freed and may disagree with steps that have been settled since (rule 6). So just that raise is refused, which includes going back up after a lower number has dropped a result. To allow it, rule 4 would have to let a worse candidate take a forgotten one's place.
 
 ## Rules that must always hold
 1. The survivors are the ones that I'd get by sorting every unfinished candidate and applying the same limits, in the same order. Of two equal scores, the one that I passed first wins.
 2. No state is in the beam twice, and none is there by way of anything but its best unfinished candidate. A candidate that finishes is never in the beam.
 3. The beam is never wider than I asked, and no parent has more survivors than my cap.
-4. The results are the ones that I'd get by sorting every candidate that ever finished, keeping each state's best, and stopping at the number that I wanted. Ties go to the earlier step, and then to the earlier arrival.
+4. The results are the ones that I'd get by sorting every candidate that ever finished, keeping each state's best, and stopping at the number that I last set, so I never have more than that. Ties go to the earlier step, and then to the earlier arrival.
 5. A survivor's or a result's path is the chain of candidates that really led to it.
 6. A step that was announced as settled never changes, and every survivor's path and every result's begins with the settled steps. A step is announced as soon as they all agree on it.
-7. A step that's refused leaves the search as it was, results included.
+7. A step or a change that's refused leaves the search as it was, results included.
+8. Changing the number of results never changes the survivors or their paths.
 
 ## Other rules
 - A higher score is better. A route finder passes its costs negated.
@@ -27,3 +28,6 @@
 - Paths agree on a step only if it's the same candidate. A result and a survivor that have the same state don't agree on it.
 - A step whose candidates all finish ends the search, and every later step is refused as ended.
 - Being able to stop is only advice, and a step that's taken anyway is accepted.
+- A higher number of results is accepted just if every state that has finished is still a result. A worse candidate for a result's state doesn't count as left out.
+- A change of the number of results shows at once in the settled steps and the advice on stopping. It isn't a step, and doesn't end a search or reopen one.
+- With up to 1,000 results wanted, finishing candidates may make the handwriting reader take three times as long, or four under a cap if a letter picked at random finishes.
