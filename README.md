@@ -120,7 +120,7 @@ In the last, every candidate has to be merged and ranked. Its time for each cand
 
 The script also fails if the package is slower than the plain sort on any of 90 capped searches whose parents have 8 to 100 children each (bench/capped_searches.stet). They take 0.4 to 15 ns a candidate. If the scores all tie, the plain sort has nothing to do, and under a cap it can be ten times quicker than the package.
 
-With one finishing candidate for each survivor, the handwriting reader takes this many times as long. test/finishing_speed.sh fails if one is over 3, with 1 or 100 results wanted.
+With one finishing candidate for each survivor, the handwriting reader takes this many times as long. test/finishing_speed.sh fails if one is over 3, or over 4 for a letter picked at random under a cap, with 1, 100 or 1,000 results wanted. The table is for 1, and 1,000 add about 0.3.
 
 | Which candidate finishes | No cap | With a cap |
 |-|-:|-:|

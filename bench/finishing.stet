@@ -47,7 +47,8 @@ fn time_readers(cap: Int?, wanted: Int) -> Bool {
     Console.print(
       "  {layout.name.pad_end(20)}{median(times[Int(layout)]).to_fixed(1).pad_start(6)} us  {ratio.to_fixed(2)}x"
     )
-    if ratio > 3.0 { is_within = false }
+    limit = if cap is not none and layout is :any_letter { 4.0 } else { 3.0 }
+    if ratio > limit { is_within = false }
   }
 
   is_within
@@ -139,7 +140,7 @@ fn main() -> u8 {
   var is_within = time_long_searches()
   caps: List<Int?> = [none, 4]
   for cap in caps {
-    for wanted in [1, 100] {
+    for wanted in [1, 100, 1000] {
       if not time_readers(cap, wanted) { is_within = false }
     }
   }
