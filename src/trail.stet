@@ -164,6 +164,26 @@ pub inline fn Trail.extend(
   if @depth % steps_per_sweep(size) == 0 { @sweep(2 << @depth.trailing_zeros()) }
 }
 
+// Lets go of the paths of these results between steps, and settles what they held back.
+pub fn Trail.drop_results(edit self, dropped: [Finish]) {
+  proved require @is_valid() and @can_displace(dropped)
+  proved require any ending in @endings.list {
+    ending.is_kept and not is_among(ending.finish, dropped)
+  }
+
+  claim never panics
+  claim @is_valid() and identical(@paths, old @paths) and @depth == old @depth
+  claim identical(@survivors(), (old self).survivors())
+  claim every one: Finish {
+    @endings.keeps(one) == ((old @endings).keeps(one) and not is_among(one, dropped))
+  }
+
+  claim begins_with(@settled(), (old self).settled())
+
+  @release(dropped)
+  if @survivor_count > 0 { @settle() } else if @settled_count < @depth { @end() }
+}
+
 fn Trail.release(edit self, displaced: [Finish]) {
   proved require @has_rows() and @follows_guide() and @can_displace(displaced)
   claim @has_rows() and @follows_guide()
@@ -299,13 +319,13 @@ inline fn Trail.start_of(self, depth: Int) -> Size { @bounds[@row_of(depth)] }
 inline fn Trail.row_of(self, depth: Int) -> Int { @bounds.size - 2 - (@depth - depth) }
 
 inline fn Trail.settle(edit self) {
-  proved require @has_rows() and @follows_guide() and @survivor_count > 0 and @guide.size < @depth
+  proved require @has_rows() and @follows_guide() and @survivor_count > 0
   claim @is_valid() and begins_with(@settled(), (old self).settled())
   claim @keeps_endings_of(old self)
 
   (least, most) = extremes(@shared[..@survivor_count])
   @settle_up_to(least)
-  if @settled_count < most { return }
+  if @settled_count < most or @settled_count == @depth { return }
 
   // A new guide visits every unsettled node, so it should last. The best survivor may always be the
   // next to drop out, as where hypotheses expire with age, but one that's picked at random isn't.
@@ -316,8 +336,8 @@ inline fn Trail.settle(edit self) {
 
 // With no survivors, the results alone decide the settled steps. No later step will sweep.
 fn Trail.end(edit self) {
-  proved require @has_rows() and @follows_guide() and @survivor_count == 0 and @guide.size < @depth
-  proved require @endings.list.any(ending => ending.is_kept)
+  proved require @has_rows() and @follows_guide() and @survivor_count == 0
+  proved require @settled_count < @depth and @endings.list.any(ending => ending.is_kept)
   claim @is_valid() and begins_with(@settled(), (old self).settled())
   claim @keeps_endings_of(old self)
 
@@ -568,9 +588,9 @@ inline fn Trail.move_rows(edit self, first_row: Int) {
     from = end
   }
 
-  // All of the last row is live, so each survivor keeps its rank.
-  spec beam = @live[@live_bounds[0]..@live_bounds[1]]
-  proof all_positions(beam, was.bounds[@bounds.size - 1] - was.bounds[@bounds.size - 2])
+  // The survivors come first in the last row and are all live, so each keeps its rank.
+  spec last_row = @live[@live_bounds[0]..@live_bounds[1]]
+  proof first_positions(last_row, @survivor_count)
 }
 
 // Moves a row's live nodes to the front. If the row before has moved, their links have to follow.
@@ -628,13 +648,13 @@ simd fn Trail.find_live(edit self, first_row: Int) {
     count = @live_bounds[back]
     @marks.grow_to(size.round_up(64), 0)
     if back == 0 {
-      @marks[..size].fill(1)
+      @marks[..@survivor_count].fill(1)
     } else {
       children = @live[@live_bounds[back - 1]..count]
       mark_parents(children, @links[@bounds[row + 1]..@bounds[row + 2]], edit @marks[..size])
-      @endings.mark(@depth - back, edit @marks[..size])
     }
 
+    @endings.mark(@depth - back, edit @marks[..size])
     spec marked = @marks
     prove every ending in @endings.list {
       if ending.is_kept_at(@depth - back) { ending.place < size and marked[ending.place] != 0 }

@@ -128,6 +128,13 @@ fn Checked.advance(edit self, parents: [Int], count: Int, displaced: [Finish]) {
   @paths = next[..count].map(one => @paths[one.parent] + [one])
 }
 
+// Drops some of the results, or none, but never all.
+fn Checked.drop_some(edit self, edit rng: random.Rng) {
+  rng.shuffle(edit @results)
+  dropped = @results.split_off(rng.between(1, @results.size))
+  @trail.drop_results(dropped.map(((one, _)) => one))
+}
+
 fn Checked.check(self) {
   settled = @trail.settled()
   for rank, path in @paths { expect @trail.path(rank) == path }
@@ -154,11 +161,12 @@ fn Checked.check(self) {
 
 type Few = Int where 1 <= it <= 5
 
-test "it keeps the paths of results until they're displaced, and to the end" (
+test "it keeps the paths of results until they're displaced or dropped, and to the end" (
   seed: u32,
   width: Few,
   wanted: Few,
   rarity: Few,
+  is_dropping: Bool,
 ) {
   set_time_limit(120s)
   var rng = random.new(seed), checked = Checked {}
@@ -172,5 +180,9 @@ test "it keeps the paths of results until they're displaced, and to the end" (
     rng.shuffle(edit held)
     checked.advance(parents, count, held.first_items(max(held.size + added - wanted, 0)))
     checked.check()
+    while is_dropping and checked.results.size > 1 and (left == 0 or rng.below(4) == 0) {
+      checked.drop_some(edit rng)
+      checked.check()
+    }
   }
 }

@@ -149,7 +149,7 @@ spec fn Trail.is_live_row(self, back: Int, first_row: Int) -> Bool {
     and (every j in from..to {
       @live[j] < @bounds[row + 1] - @bounds[row] and every i in from..j { @live[i] < @live[j] }
     })
-    and (back > 0 or every place in 0..@bounds[row + 1] - @bounds[row] {
+    and (back > 0 or every place in 0..@survivor_count {
       any j in from..to { @live[j] == place }
     })
     and (every ending in @endings.list {
@@ -198,18 +198,18 @@ proof fn increasing_positions(positions: [u32], size: Int) {
   prove every j in 0..positions.size { j <= positions[j] }
 }
 
-proof fn all_positions(positions: [u32], size: Int) {
-  require size >= 0,
+proof fn first_positions(positions: [u32], count: Int) {
+  require count >= 0,
     every j, position in positions {
-      position < size and every i in 0..j { positions[i] < position }
+      every i in 0..j { positions[i] < position }
     }
 
-  require every wanted in 0..size {
+  require every wanted in 0..count {
     any position in positions { position == wanted }
   }
 
-  claim positions.size == size and every j, position in positions { position == j }
+  claim positions.size >= count and every j in 0..count { positions[j] == j }
 
-  increasing_positions(positions, size)
-  prove every j in 0..size { j < positions.size and positions[j] == j }
+  increasing_positions(positions, 1 << 32)
+  prove every j in 0..count { j < positions.size and positions[j] == j }
 }
