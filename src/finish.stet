@@ -38,6 +38,13 @@ pub spec fn are_results(results: [Finish], finished: [Finish], wanted: Int) -> B
     }
 }
 
+// Some state has finished and isn't a result's.
+pub spec fn leaves_out_state(results: [Finish], finished: [Finish]) -> Bool {
+  any other in finished {
+    every result in results { result.step.state != other.step.state }
+  }
+}
+
 pub spec fn outranks(a: Finish, b: Finish) -> Bool {
   a.step.score > b.step.score or (a.step.score == b.step.score and came_first(a, b))
 }

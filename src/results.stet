@@ -1,10 +1,13 @@
 // The best of the candidates that have finished, with one for each state.
 //
-// One that's turned away or displaced can be forgotten, since those ahead of it only ever give way
-// to better ones. The trail keeps the paths.
+// One that's turned away, displaced or dropped can be forgotten, since those ahead of it only ever
+// give way to better ones. That holds as long as no more room is made once a state has been left
+// out. The trail keeps the paths.
 
 import ./block_list { BlockList }
-import ./finish { Finish, are_in_time_order, are_results, came_first, is_among, outranks }
+import ./finish {
+  Finish, are_in_time_order, are_results, came_first, is_among, leaves_out_state, outranks,
+}
 
 pub type Wanted = Int where it >= 1
 
@@ -13,10 +16,12 @@ pub type Results {
   // Best first.
   pub readonly ranked: BlockList<Finish> = BlockList.new(),
   by_state: Map<u64, Finish> = Map(),
+  pub readonly has_left_out: Bool = false,
   // Every candidate that has finished, earliest first.
   pub readonly finished: ProofOnly<List<Finish>> = proof_only([]),
 }
   claim are_results(@ranked.items, @finished, @wanted)
+  claim @has_left_out == leaves_out_state(@ranked.items, @finished)
   claim are_in_time_order(@finished) and every one in @finished { not one.step.score.is_nan() }
   claim every result in @ranked.items {
     @by_state.get(result.step.state) is some(found) and identical(found, result)
@@ -38,6 +43,36 @@ pub fn Results.cutoff(self) -> Finish? {
   claim if result is some(last) { identical(last, @ranked.items[@wanted - 1]) }
 
   if @ranked.size() == @wanted { @ranked.at(@wanted - 1) } else { none }
+}
+
+// Changes how many are wanted, and returns the results that are beyond that.
+pub fn Results.set_wanted(edit self, wanted: Wanted) -> List<Finish> {
+  proved require wanted <= @wanted or not @has_left_out
+  claim @wanted == wanted and identical(@finished, old @finished)
+  claim @ranked.items.size == min(wanted, old @ranked.items.size)
+  claim identical(@ranked.items + result, old @ranked.items)
+
+  var dropped = List<Finish>()
+  while @ranked.size() > wanted { dropped.push(@drop_last()) }
+
+  @wanted = wanted
+  dropped.reverse()
+  dropped
+}
+
+// It leaves no room for another.
+fn Results.drop_last(edit self) -> Finish {
+  proved require @ranked.items.size > 1
+  claim identical(@ranked.items + [result], old @ranked.items)
+  claim identical(@finished, old @finished)
+
+  count = @ranked.size() - 1
+  last = @ranked.at(count)
+  @ranked.remove(count)
+  @by_state.swap_remove(last.step.state)
+  @wanted = count
+  @has_left_out = true
+  last
 }
 
 // Takes in one step's finishes, and leaves in the list those that became results. Returns the
@@ -97,7 +132,9 @@ pub fn Results.admit(edit self, edit finishes: List<Finish>) -> List<Finish> {
     }
   }
 
-  finishes.retain(new => @has(new))
+  // Most are below the last result, and needn't be looked up.
+  last = @cutoff()
+  finishes.retain(new => not (last is some(one) and is_better(one, new)) and @has(new))
   displaced
 }
 
@@ -120,6 +157,10 @@ inline fn Results.offer(edit self, new: Finish) -> Finish? {
   last = @cutoff()
   is_too_low = last is some(one) and not is_better(new, one)
   rival = if is_too_low { last } else { copy @by_state.get(new.step.state) else last }
+  if not @has_left_out and last is not none and not @by_state.has(new.step.state) {
+    @has_left_out = true
+  }
+
   if rival is some(one) and not is_better(new, one) {
     @finished = proof_only(@finished + [new])
     return none

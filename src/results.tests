@@ -39,6 +39,7 @@ test "it keeps the plain sort's best, and says which came and went" (
 
     gone = before.filter(one => not after.has(one))
     expect displaced.size == gone.size and gone.all(one => displaced.has(one))
+    expect results.has_left_out == (Set.of(all.map(one => one.step.state)).size > wanted)
   }
 }
 
@@ -49,4 +50,17 @@ test "a state that was displaced can come back, but only with a better score" {
     _ = results.admit(edit finishes)
     expect results.ranked.at(0).depth == [1, 2, 2, 4][at]
   }
+}
+
+test "a lower number returns the results beyond it, and leaves their states out" {
+  (count, wanted) = (1300, each(1, 2, 600, 1299, 1300, 1301))
+  var results = Results.new(2000)
+  var finishes = List.filled_by(count, at => finish(F32(at % 7), u64(at), 1, at))
+  _ = results.admit(edit finishes)
+  before = results.steps()
+
+  dropped = tagged(results.set_wanted(wanted))
+  expect results.steps()[..] == before.first_items(wanted) and results.steps() + dropped == before
+  expect results.wanted == wanted and results.has_left_out == (wanted < count)
+  expect results.by_state.size == min(wanted, count)
 }
