@@ -7,7 +7,7 @@
 
 pub module
 
-import ./src/finish { are_results, is_among }
+import ./src/finish { are_results, is_among, leaves_out_state }
 import ./src/keys { max_candidates }
 import ./src/model
 import ./src/network
@@ -50,6 +50,21 @@ Refusal is Shown {
   }
 }
 
+// Why a change to the number of results was refused.
+pub type ChangeRefusal =
+  | below_one
+  // The number is higher, and a state that finished has been left out of the results.
+  | results_left_out
+
+ChangeRefusal is Shown {
+  fn text(self) -> Text {
+    match self {
+      :below_one => "at least one result has to be wanted"
+      :results_left_out => "there can't be more results, since some have already been left out"
+    }
+  }
+}
+
 // A search in progress.
 pub type Beam { width: Limit, cap: Limit?, trail: Trail, pruner: Pruner, best: Results }
   claim @trail.is_valid()
@@ -62,10 +77,10 @@ pub type Beam { width: Limit, cap: Limit?, trail: Trail, pruner: Pruner, best: R
   claim every one in @best.finished { one.depth <= @trail.depth }
   // No call takes back a settled step or changes the limits, including one that's added later.
   claim every method {
-    begins_with(@settled(), (old self).settled())
-      and @has_limits(old @width, old @cap)
-      and @wanted() == (old self).wanted()
+    begins_with(@settled(), (old self).settled()) and @has_limits(old @width, old @cap)
   }
+
+  claim every method except [set_results_wanted] { @wanted() == (old self).wanted() }
 
 // Begins a search that keeps at most `width` survivors. Until the first step there's one, whose
 // state is `start` and whose score is 0. It's the first step's parent 0, and isn't part of any
@@ -248,6 +263,52 @@ fn in_order(positions: [u32]) -> List<u32> {
   sorted.reverse()
   sorted.dedup()
   sorted
+}
+
+// Returns the most results that the search keeps.
+pub fn Beam.results_wanted(self) -> Int {
+  claim never panics
+  claim terminates
+  claim result == @wanted() and @ranking().size <= result
+
+  @best.wanted
+}
+
+// Changes the most results that the search keeps, at any time. A lower number drops those beyond
+// it for good, and the settled steps and `can_stop` show that at once.
+//
+// A higher number makes room for more. It's refused if a state that finished has been left out of
+// the results, since that one would be owed a place, and its path is gone.
+//
+// A change that's refused changes nothing.
+pub fn Beam.set_results_wanted(edit self, count: Int) fails ChangeRefusal {
+  claim never panics
+  claim terminates
+
+  // The best results stay, in their order and with their paths.
+  claim if succeeds {
+    @wanted() == count
+      and identical(@ranking(), (old self).ranking()[..min(count, (old self).ranking().size)])
+  }
+
+  claim identical(@survivors(), (old self).survivors())
+    and identical(@chains(), (old self).chains())
+  claim identical(@finished(), (old self).finished())
+  claim if fails or count == (old self).wanted() { identical(self, old self) }
+
+  // Exactly these changes are refused, and for a true reason.
+  spec needs_lost_result =
+    count > (old self).wanted() and leaves_out_state((old self).ranking(), (old self).finished())
+
+  claim fails == (count < 1 or needs_lost_result)
+  claim if fails refusal { (refusal is :below_one) == (count < 1) }
+
+  if count < 1 { fail :below_one }
+  if count == @best.wanted { return }
+  if count > @best.wanted and @best.has_left_out { fail :results_left_out }
+
+  dropped = @best.set_wanted(count)
+  if not dropped.is_empty() { @trail.drop_results(dropped) }
 }
 
 // Returns the current beam, best first. It's empty once the search has ended.

@@ -1,6 +1,6 @@
 // Searches in which candidates finish, as a caller sees them.
 
-import ../beam { Beam, Refusal, Survivor }
+import ../beam { Beam, ChangeRefusal, Refusal, Survivor }
 
 // Each candidate is a score, a state and a parent.
 fn Beam.pass(edit self, candidates: [(F32, u64, u32)], finishing: [u32]) {
@@ -101,6 +101,91 @@ test "a bad position is the last reason to refuse a step" {
   expect search.pass([(1.0, 1, 0), (1.0, 2, 0)], [0, 2]) fails :unknown_position(2)
   expect search.results().is_empty() and search.survivor_paths() == [[]]
 }
+
+test "a lower number of results drops the worst, settles steps at once, and holds for later steps" {
+  var search = Beam.new(2, results_wanted: 3)
+  search.pass([(-1.0, 7, 0), (-5.0, 9, 0), (-3.0, 8, 0)], [1])
+  search.pass([(-1.5, 4, 0), (-2.5, 5, 0), (-2.0, 6, 0)], [2])
+  search.pass([(-1.75, 3, 0), (-3.0, 1, 0), (-3.5, 2, 0)], [0])
+  expect search.scored_results() == [(-1.75, [7, 4, 3]), (-2.0, [7, 6]), (-5.0, [9])]
+  expect search.results_wanted() == 3 and search.settled().is_empty() and not search.can_stop()
+
+  search.set_results_wanted(2)
+  expect search.scored_results() == [(-1.75, [7, 4, 3]), (-2.0, [7, 6])]
+  expect states_of(search.settled()) == [7] and search.can_stop()
+
+  // The second time, it's the same number.
+  for _ in 0..2 {
+    search.set_results_wanted(1)
+    expect search.set_results_wanted(0) fails :below_one
+    expect search.set_results_wanted(-1) fails :below_one
+    expect search.results_wanted() == 1 and search.scored_results() == [(-1.75, [7, 4, 3])]
+    expect search.result_path(1) is none and search.result_unsettled(1) is none
+    expect states_of(search.settled()) == [7, 4] and search.can_stop()
+    expect search.result_unsettled(0) is some(rest) and states_of(rest) == [3]
+    expect search.survivor_paths() == [[7, 4, 1], [7, 4, 2]]
+  }
+
+  search.pass([(-1.5, 6, 1), (-4.0, 1, 1), (-1.625, 9, 0)], [0, 2])
+  expect search.scored_results() == [(-1.5, [7, 4, 2, 6])]
+  expect search.survivor_paths() == [[7, 4, 2, 1]] and states_of(search.settled()) == [7, 4, 2]
+}
+
+test "a higher number makes room, though a worse way to a result's state was turned away" {
+  var search = Beam.new(1)
+  search.pass([(-1.0, 5, 0), (-2.0, 6, 0), (-1.5, 5, 0)], [0, 2])
+  expect search.results_wanted() == 1 and search.can_stop()
+
+  search.set_results_wanted(2)
+  expect search.scored_results() == [(-1.0, [5])] and not search.can_stop()
+
+  search.pass([(-3.0, 7, 0), (-4.0, 8, 0)], [0])
+  expect search.scored_results() == [(-1.0, [5]), (-3.0, [6, 7])] and search.can_stop()
+}
+
+test "a lower number after the end settles more steps, and doesn't reopen the search" {
+  var search = Beam.new(2, results_wanted: 2)
+  search.pass([(-1.0, 7, 0), (-2.0, 8, 0)], [])
+  search.pass([(-3.0, 4, 1), (-3.0, 5, 0)], [0, 1])
+  expect search.scored_results() == [(-3.0, [8, 4]), (-3.0, [7, 5])] and search.settled().is_empty()
+
+  search.set_results_wanted(1)
+  expect search.scored_results() == [(-3.0, [8, 4])] and states_of(search.settled()) == [8, 4]
+  expect search.pass([(0.0, 1, 0)], []) fails :ended
+}
+
+test "a huge number can be set before the first step, and lowered to fit the results" {
+  var search = Beam.new(1)
+  search.set_results_wanted(each(1_000_000_000_000, Int.max_value()))
+  search.pass([(-3.0, 1, 0), (-1.0, 2, 0), (-2.0, 3, 0), (-4.0, 4, 0)], [0, 1, 2])
+  expect search.scored_results() == [(-1.0, [2]), (-2.0, [3]), (-3.0, [1])]
+  expect not search.can_stop()
+
+  search.set_results_wanted(3)
+  expect search.scored_results() == [(-1.0, [2]), (-2.0, [3]), (-3.0, [1])] and search.can_stop()
+
+  // None was dropped, so it can go back up.
+  search.set_results_wanted(4)
+  expect search.results_wanted() == 4 and not search.can_stop()
+}
+
+// With room for two, state 8 would have to be the second result.
+test "a higher number is refused once a state has been turned away, displaced or dropped" {
+  (wanted, finishing) = each((1, [u32(0), 1]), (1, [u32(1), 2]), (2, [u32(0), 1]))
+  var search = Beam.new(1, results_wanted: wanted)
+  search.pass([(-1.0, 7, 0), (-2.0, 8, 0), (-1.0, 7, 0)], finishing)
+  search.set_results_wanted(1)
+
+  expect search.set_results_wanted(2) fails :results_left_out
+  expect search.set_results_wanted(Int.min_value()) fails :below_one
+  expect search.results_wanted() == 1 and search.scored_results() == [(-1.0, [7])]
+  expect search.can_stop()
+}
+
+expect "{ChangeRefusal.below_one}" == "at least one result has to be wanted"
+
+expect "{ChangeRefusal.results_left_out}"
+  == "there can't be more results, since some have already been left out"
 
 expect "{Refusal.ended}" == "the search has ended"
 expect "{Refusal.unknown_position(5)}" == "there's no candidate 5 to finish"
