@@ -130,10 +130,14 @@ fn PlainSearch.advance(edit self, step: Sample, finishing: [u32], width: Int, ca
   }
 }
 
-fn PlainSearch.check(self, search: Beam, wanted: Int) {
+fn PlainSearch.results(self, wanted: Int) -> List<List<Survivor>> {
   ends = @finished.map(path => last_of(path))
-  results =
-    plain.results(ends.map(end => end.score), states_of(ends), wanted).map(at => @finished[at])
+  plain.results(ends.map(end => end.score), states_of(ends), wanted).map(at => @finished[at])
+}
+
+fn PlainSearch.check(self, search: Beam, wanted: Int) {
+  results = @results(wanted)
+  expect search.results_wanted() == wanted
   expect search.best_paths(Int.max_value()) == @paths
   expect search.results() == results.map(path => last_of(path))
   for rank, path in results {
@@ -151,18 +155,33 @@ fn PlainSearch.check(self, search: Beam, wanted: Int) {
         and last_of(@paths[0]).score <= last_of(results[wanted - 1]).score))
 }
 
+// Asks for a number near the present one. It's refused if it would need a result that's gone.
+fn PlainSearch.try_change(self, edit search: Beam, edit wanted: Int, edit rng: random.Rng) {
+  count = wanted + rng.between(-3, 4)
+  announced = copy search.settled()
+  if count < 1 {
+    expect search.set_results_wanted(count) fails :below_one
+  } else if @results(count).size > @results(wanted).size {
+    expect search.set_results_wanted(count) fails :results_left_out
+  } else {
+    search.set_results_wanted(count)
+    wanted = count
+  }
+
+  @check(search, wanted)
+  expect search.settled().starts_with(announced)
+}
+
 // A drift makes later steps' scores better or worse, so that results are displaced or last.
-test "a whole search in which candidates finish agrees with the plain version" (
-  seed: u32,
-  cap: Cap?,
-  shape: Shape,
-  kinds: List<Finishing>,
-) {
-  set_time_limit(120s)
+fn check_finishing(seed: u32, cap: Cap?, shape: Shape, kinds: [Finishing], is_changing: Bool) {
   var rng = random.new(seed), expected = PlainSearch {}
-  (width, wanted, drift) = (rng.between(1, 6), rng.between(1, 8), rng.between(-1, 2))
-  var search = Beam.new(width, cap: cap, results_wanted: wanted)
+  (width, first_wanted, drift) = (rng.between(1, 6), rng.between(1, 8), rng.between(-1, 2))
+  var search = Beam.new(width, cap: cap, results_wanted: first_wanted), wanted = first_wanted
   for done in 0..=3 * kinds.size {
+    while is_changing and rng.below(3) == 0 {
+      expected.try_change(edit search, edit wanted, edit rng)
+    }
+
     count = rng.between(1, 16)
     var step = sample(edit rng, shape, count, expected.paths.size)
     for edit score in step.scores { score += F32(drift * done) / 4.0 }
@@ -186,7 +205,29 @@ test "a whole search in which candidates finish agrees with the plain version" (
     if expected.paths.is_empty() { break }
   }
 
+  while is_changing and rng.below(4) > 0 { expected.try_change(edit search, edit wanted, edit rng) }
+
   expect search.advance([0.0], [0], [0]) fails :ended
+}
+
+test "a whole search in which candidates finish agrees with the plain version" (
+  seed: u32,
+  cap: Cap?,
+  shape: Shape,
+  kinds: List<Finishing>,
+) {
+  set_time_limit(120s)
+  check_finishing(seed, cap, shape, kinds, is_changing: false)
+}
+
+test "a whole search that changes its number of results agrees with the plain version" (
+  seed: u32,
+  cap: Cap?,
+  shape: Shape,
+  kinds: List<Finishing>,
+) {
+  set_time_limit(120s)
+  check_finishing(seed, cap, shape, kinds, is_changing: true)
 }
 
 fn check_search(take search: Beam, steps: Int, extend: fn([Survivor], edit Step)) {
