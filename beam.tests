@@ -401,3 +401,40 @@ test "a search gives back what it took for a large step in which many finished" 
   if stride > 1 { search.extend_each([0, 0]) }
   expect bytes_held(search) < 100_000
 }
+
+test "a search gives back a result's long path once it's dropped" {
+  (steps, is_at_end) = (40_000, each(false, true))
+  var search = Beam.new(2, results_wanted: 2)
+  search.extend_each([0, 0])
+  for _ in 0..steps { search.extend_each([0, 1]) }
+  finishing: List<u32> = if is_at_end { [0, 1, 2] } else { [0, 1] }
+  search.advance([1.0, 0.0, 0.0], [1, 2, 1], [0, 1, 0], finishing)
+  expect search.settled().is_empty()
+
+  search.set_results_wanted(1)
+  expect search.settled().size > steps
+  if not is_at_end {
+    for _ in 0..16 { search.extend_each([0]) }
+  }
+
+  expect bytes_held(search) < 24 * steps + 100_000
+}
+
+test "a search gives back what it took for many results, once they're dropped" {
+  set_time_limit(120s)
+  (count, is_at_end) = (70_000, each(false, true))
+  var search = Beam.new(1, results_wanted: count)
+  search.advance(
+    List.filled_by(count, at => F32(-at)),
+    List.filled_by(count, at => u64(at)),
+    List.filled(count, u32(0)),
+    List.filled_by(if is_at_end { count } else { count - 1 }, at => u32(at)),
+  )
+
+  search.set_results_wanted(2)
+  if not is_at_end {
+    for _ in 0..16 { search.extend_each([0]) }
+  }
+
+  expect search.results().size == 2 and bytes_held(search) < 100_000
+}

@@ -149,6 +149,13 @@ pub fn Endings.forget_displaced(edit self, depth: Int) {
   @list.append(recent)
 }
 
+pub fn Endings.shrink_to_fit(edit self) {
+  claim identical(@list, old @list)
+
+  @list.shrink_to_fit()
+  @tally.shrink_to_fit()
+}
+
 inline fn uncount(edit tally: Map<Int, Int>, steps: Int) {
   tally[steps] -= 1
   if tally[steps] == 0 { tally.swap_remove(steps) }

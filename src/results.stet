@@ -52,8 +52,12 @@ pub fn Results.set_wanted(edit self, wanted: Wanted) -> List<Finish> {
   claim @ranked.items.size == min(wanted, old @ranked.items.size)
   claim identical(@ranked.items + result, old @ranked.items)
 
+  former_size = @ranked.size()
   var dropped = List<Finish>()
   while @ranked.size() > wanted { dropped.push(@drop_last()) }
+
+  // Shrinking visits every result, so it's only done as their number falls past a power of two.
+  if @ranked.size().bit_width() < former_size.bit_width() { @by_state.shrink_to_fit() }
 
   @wanted = wanted
   dropped.reverse()

@@ -181,7 +181,14 @@ pub fn Trail.drop_results(edit self, dropped: [Finish]) {
   claim begins_with(@settled(), (old self).settled())
 
   @release(dropped)
-  if @survivor_count > 0 { @settle() } else if @settled_count < @depth { @end() }
+  if @survivor_count > 0 {
+    @settle()
+  } else if @settled_count < @depth {
+    @end()
+
+    // The former guide may have been a far longer path, that of a dropped result.
+    @guide.shrink_to_fit()
+  }
 }
 
 fn Trail.release(edit self, displaced: [Finish]) {
@@ -488,10 +495,12 @@ fn Trail.sweep(edit self, reach: Size) {
   @free_spare_nodes()
 }
 
-// A long dispute leaves room for far more nodes than the steps before the next sweep will need.
+// A long dispute, or dropping many results, leaves room for far more nodes than the steps before
+// the next sweep will need.
 fn Trail.free_spare_nodes(edit self) {
   proved require @is_valid()
   claim @is_valid() and identical(@survivors(), (old self).survivors())
+  claim @keeps_endings_of(old self)
 
   used = @start_of(@depth + 1)
   if @nodes.size <= 4 * used + 2 * nodes_per_sweep { return }
@@ -501,8 +510,15 @@ fn Trail.free_spare_nodes(edit self) {
   @links.truncate(used)
   @links.shrink_to_fit()
   @bounds.shrink_to_fit()
+  @shared.truncate(@survivor_count)
+  @shared.shrink_to_fit()
+  @endings.shrink_to_fit()
+  @former_shared = []
   @live = []
   @live_bounds = []
+  @marks = []
+  @moved_to = []
+  @former_moved_to = []
 }
 
 inline fn Trail.drop_rows(edit self, count: Int) {
