@@ -308,7 +308,7 @@ pub fn Beam.set_results_wanted(edit self, count: Int) fails ChangeRefusal {
   if count > @best.wanted and @best.has_left_out { fail :results_left_out }
 
   dropped = @best.set_wanted(count)
-  if not dropped.is_empty() { @trail.drop_results(dropped) }
+  if not dropped.is_empty() { @trail.drop_results(dropped, best: @best.ranked.at(0)) }
 }
 
 // Returns the current beam, best first. It's empty once the search has ended.

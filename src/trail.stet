@@ -54,6 +54,8 @@ pub type Trail {
   // How many steps each survivor shares with the guide.
   shared: List<Int> = [0],
   pub readonly endings: Endings = Endings.new(),
+  // After the end, at most this many nodes are waiting for a sweep.
+  loose_count: Size = 0,
   // Each survivor's whole path.
   pub readonly paths: ProofOnly<List<List<Survivor>>> = proof_only([[]]),
   // For each row, the whole path of each of its nodes.
@@ -164,13 +166,11 @@ pub inline fn Trail.extend(
   if @depth % steps_per_sweep(size) == 0 { @sweep(2 << @depth.trailing_zeros()) }
 }
 
-// Lets go of the paths of these results between steps, and settles what they held back.
-pub fn Trail.drop_results(edit self, dropped: [Finish]) {
+// Lets go of the paths of these results between steps, and settles what they held back. `best` is a
+// result that stays.
+pub fn Trail.drop_results(edit self, dropped: [Finish], best: Finish) {
   proved require @is_valid() and @can_displace(dropped)
-  proved require any ending in @endings.list {
-    ending.is_kept and not is_among(ending.finish, dropped)
-  }
-
+  proved require @endings.keeps(best) and not is_among(best, dropped)
   claim never panics
   claim @is_valid() and identical(@paths, old @paths) and @depth == old @depth
   claim identical(@survivors(), (old self).survivors())
@@ -180,14 +180,48 @@ pub fn Trail.drop_results(edit self, dropped: [Finish]) {
 
   claim begins_with(@settled(), (old self).settled())
 
-  @release(dropped)
-  if @survivor_count > 0 {
+  if @survivor_count == 0 {
+    @drop_after_end(dropped, best)
+  } else {
+    @release(dropped)
     @settle()
-  } else if @settled_count < @depth {
-    @end()
+  }
+}
 
-    // The former guide may have been a far longer path, that of a dropped result.
+// No step will sweep, so this does, once half of the nodes may have come loose. Sweeping at every
+// call would make dropping results one by one take quadratic time.
+inline fn Trail.drop_after_end(edit self, dropped: [Finish], best: Finish) {
+  proved require @is_valid() and @survivor_count == 0 and @can_displace(dropped)
+  proved require @endings.keeps(best) and not is_among(best, dropped)
+  claim @is_valid() and begins_with(@settled(), (old self).settled())
+  claim every one: Finish {
+    @endings.keeps(one) == ((old @endings).keeps(one) and not is_among(one, dropped))
+  }
+
+  // The best is never dropped, so this guide lasts. The former one may have been far longer.
+  ending = copy @endings.list[@endings.find(best)]
+  if ending.shared < best.depth {
+    @choose_guide(best.depth, ending.place, best.path)
     @guide.shrink_to_fit()
+  }
+
+  // A node comes loose if it's settled, or perhaps if it's off the guide and on a dropped path.
+  var loose: Int = @loose_count
+  (half, former_count) = (@start_of(@depth + 1) / 2, @settled_count)
+  for one in dropped {
+    if loose < half {
+      loose += one.depth - @endings.list[@endings.find(one)].shared
+    }
+  }
+
+  @release(dropped)
+  @settle_up_to(best.depth)
+  loose += @settled_count - former_count
+  if loose < half {
+    @loose_count = loose
+  } else {
+    @loose_count = 0
+    @sweep(@depth)
   }
 }
 
@@ -343,8 +377,8 @@ inline fn Trail.settle(edit self) {
 
 // With no survivors, the results alone decide the settled steps. No later step will sweep.
 fn Trail.end(edit self) {
-  proved require @has_rows() and @follows_guide() and @survivor_count == 0
-  proved require @settled_count < @depth and @endings.list.any(ending => ending.is_kept)
+  proved require @has_rows() and @follows_guide() and @survivor_count == 0 and @guide.size < @depth
+  proved require @endings.list.any(ending => ending.is_kept)
   claim @is_valid() and begins_with(@settled(), (old self).settled())
   claim @keeps_endings_of(old self)
 

@@ -132,7 +132,7 @@ fn Checked.advance(edit self, parents: [Int], count: Int, displaced: [Finish]) {
 fn Checked.drop_some(edit self, edit rng: random.Rng) {
   rng.shuffle(edit @results)
   dropped = @results.split_off(rng.between(1, @results.size))
-  @trail.drop_results(dropped.map(((one, _)) => one))
+  @trail.drop_results(dropped.map(((one, _)) => one), best: @results[0].0)
 }
 
 fn Checked.check(self) {
@@ -184,5 +184,23 @@ test "it keeps the paths of results until they're displaced or dropped, and to t
       checked.drop_some(edit rng)
       checked.check()
     }
+  }
+}
+
+test "after the end, dropping results one by one leaves at most twice the nodes that are needed" {
+  var checked = Checked {}
+  checked.advance(List.filled(12, 0), 12, [])
+
+  // A line finishes at each step, and the others go on.
+  for count in reverse 0..12 {
+    checked.advance(List.filled_by(count + 1, rank => rank), count, [])
+  }
+
+  if each(false, true) { checked.results.reverse() }
+  while checked.results.size > 1 {
+    (last, _) = checked.results.remove(checked.results.size - 1)
+    checked.trail.drop_results([last], best: checked.results[0].0)
+    checked.check()
+    expect checked.trail.node_count() <= 2 * checked.results.sum(((_, path)) => path.size)
   }
 }
