@@ -2,6 +2,7 @@
 // return true. Nothing runs them.
 
 import ./beam { Beam }
+import ./src/finish { are_results }
 import ./src/model { Step, survivors_are_unique }
 import ./src/proofs/results {
   lower_scores_change_nothing, plain_sort_gives_results, results_are_unique,
@@ -107,6 +108,38 @@ pub fn stopping_loses_nothing(
   )
   proof results_are_unique(search.finished(), before.ranking(), search.ranking(), search.wanted())
   proof_only(identical(search.ranking(), before.ranking()) and search.can_stop())
+}
+
+// Changing the number of results harms no survivor's path, nor that of a result that's still
+// wanted, and leaves no more results than that number.
+pub fn changing_keeps_paths(edit search: Beam, count: Int, rank: Int) -> ProofOnly<Bool> {
+  claim if succeeds { result }
+
+  (path, result_path) = (search.path(rank), search.result_path(rank))
+  search.set_results_wanted(count)
+  (new_path, new_result_path) = (search.path(rank), search.result_path(rank))
+  result_count = search.results().size
+  proof_only(
+    identical(new_path, path)
+      and (if rank < count {
+        identical(new_result_path, result_path)
+      } else {
+        new_result_path is none
+      })
+      and result_count <= count
+  )
+}
+
+// A higher number is refused only if the present results would be the wrong ones for it.
+pub fn raising_is_refused_only_if_wrong(edit search: Beam, count: Int) -> ProofOnly<Bool> {
+  proved require count > search.wanted()
+  claim result
+
+  search.set_results_wanted(count) catch _ {
+    return proof_only(not are_results(search.ranking(), search.finished(), count))
+  }
+
+  proof_only(true)
 }
 
 // A caller's numbers meet the types of the calls, so the checks of those don't panic either. Any

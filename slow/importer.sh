@@ -35,9 +35,20 @@ fn result_count(scores: [F32], states: [u64], parents: [u32], finishing: [u32]) 
   search.results().size
 }
 
+fn lowered_count(scores: [F32], states: [u64], parents: [u32], finishing: [u32]) -> Int {
+  claim never panics
+  claim if succeeds { result <= 1 }
+
+  var search = Beam.new(width: 2, results_wanted: 3)
+  search.advance(scores, states, parents, finishing)
+  search.set_results_wanted(1)
+  search.results().size
+}
+
 fn main() {
   Console.print("{survivor_count([-1.0, -3.0, -2.0], [7, 8, 9], [0, 0, 0])}")
   Console.print("{result_count([-1.0, -3.0, -2.0], [7, 8, 9], [0, 0, 0], [1])}")
+  Console.print("{lowered_count([-1.0, -3.0, -2.0], [7, 8, 9], [0, 0, 0], [1, 2])}")
 }
 END
 

@@ -157,16 +157,16 @@ inline fn Results.offer(edit self, new: Finish) -> Finish? {
 
   claim every one in @ranked.items { is_among(one, old @ranked.items) or identical(one, new) }
 
-  // It takes the place of its state's result, or else of the last if there's no room.
+  // If there's no room for another state, either it or the last result's is left out.
   last = @cutoff()
+  @has_left_out = @has_left_out or (last is not none and not @by_state.has(new.step.state))
+
+  // It takes the place of its state's result, or else of the last if there's no room.
   is_too_low = last is some(one) and not is_better(new, one)
   rival = if is_too_low { last } else { copy @by_state.get(new.step.state) else last }
-  if not @has_left_out and last is not none and not @by_state.has(new.step.state) {
-    @has_left_out = true
-  }
-
   if rival is some(one) and not is_better(new, one) {
     @finished = proof_only(@finished + [new])
+    prove identical(@finished[@finished.size - 1], new)
     return none
   }
 
@@ -175,9 +175,22 @@ inline fn Results.offer(edit self, new: Finish) -> Finish? {
     @by_state.swap_remove(loser.step.state)
   }
 
-  @ranked.insert(count_better(@ranked, new), new)
+  prove every _, one in @by_state { is_among(one, @ranked.items) }
+
+  spec others = @ranked.items
+  rank = count_better(@ranked, new)
+  @ranked.insert(rank, new)
+  prove identical(@ranked.items[rank], new) and every at, one in others {
+    identical(@ranked.items[if at < rank { at } else { at + 1 }], one)
+  }
+
   @by_state[new.step.state] = new
   @finished = proof_only(@finished + [new])
+  prove every at, one in old @finished { identical(@finished[at], one) }
+  prove if rival is some(loser) and loser.step.state != new.step.state {
+    is_among(loser, @finished) and every one in @ranked.items { one.step.state != loser.step.state }
+  }
+
   rival
 }
 

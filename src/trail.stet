@@ -209,6 +209,8 @@ inline fn Trail.drop_after_end(edit self, dropped: [Finish], best: Finish) {
   var loose: Int = @loose_count
   (half, former_count) = (@start_of(@depth + 1) / 2, @settled_count)
   for one in dropped {
+    invariant 0 <= loose <= 1 << 57
+
     if loose < half {
       loose += one.depth - @endings.list[@endings.find(one)].shared
     }
