@@ -48,10 +48,34 @@ fn main() {
 }
 ```
 
-- **A poor result delays settling.** Every result has to agree on a step, however far behind the survivors it is, so it holds back the settled steps until it's displaced. Ask for no more results than you'll use, and leave out a finishing candidate that's too poor to want.
+- **A poor result delays settling.** Every result has to agree on a step, however far behind the survivors it is, so it holds back the settled steps until it's displaced or dropped. Ask for no more results than you'll use, and leave out a finishing candidate that's too poor to want.
 - **Don't subtract the best score as you go.** That spoils comparing results across steps, since each step's scores then have a different zero.
 - **`can_stop` is only advice,** which is sound if scores never rise along a path. You can take more steps anyway.
 - **A step whose candidates all finish ends the search.** There are then no survivors, `best_path()` is empty, and the results alone decide the settled steps.
+
+## Changing the number of results
+You can change it at any time, even after the end. A lower number drops the worst results, so they no longer hold back the settled steps or keep the search from stopping.
+
+```stet
+import search/beam { Beam }
+
+fn main() {
+  var search = Beam.new(width: 2, results_wanted: 3)
+  search.advance([-1.0, -5.0, -3.0], [7, 9, 8], [0, 0, 0], finishing: [1])
+  search.advance([-1.5, -2.5, -2.0], [4, 5, 6], [0, 0, 0], finishing: [2])
+  search.advance([-1.75, -3.0, -3.5], [3, 1, 2], [0, 0, 0], finishing: [0])
+  Console.print("{search.results().map(step => step.state)}")  // [3, 6, 9]
+  Console.print("{search.settled().size} {search.can_stop()}")  // 0 false
+
+  // There's now only room to show the best.
+  search.set_results_wanted(1)
+  Console.print("{search.results().map(step => step.state)}")  // [3]
+  Console.print("{search.settled().map(step => step.state)}")  // [7, 4]
+  Console.print("{search.can_stop()}")                         // true
+}
+```
+
+**Start with the most that you may need.** A higher number makes room for more, but only while every state that has finished is still a result. Once one has been turned away, displaced or dropped, the new room would be owed to a path that's gone, so a higher number is refused with `:results_left_out`. A number below 1 is refused with `:below_one`. A refusal changes nothing.
 
 ## Calls
 | Call | What it does |
@@ -64,6 +88,7 @@ fn main() {
 | `unsettled(rank)` | The rest of one survivor's path. |
 | `results()` | The last step of each result, best first. |
 | `result_path(rank)`, `result_unsettled(rank)` | A result's whole path, or its part after the settled steps. There's none for a rank out of range. |
+| `results_wanted()`, `set_results_wanted(count)` | Reads or changes the most results that are kept. A change can fail with a `ChangeRefusal`. |
 | `can_stop()` | Whether the search has ended, or the results are full and the best survivor's score is no higher than the last one's. |
 
 The survivors are what you'd get by sorting the unfinished candidates by score, with ties going to the earlier one, and then going down the list: skip a candidate if a better one had its state, skip it if its parent has reached the cap, and stop at `width`.
@@ -73,8 +98,8 @@ The results are what you'd get by sorting every candidate that ever finished, wi
 - **Higher is better,** so negate costs. A score is that of the whole path, and the package adds nothing to it. An F32 holds about seven digits, so in a long search, subtract the best survivor's score as you go, unless you use results.
 - **The cap applies to the first step too,** which has one parent. A beam grows by at most that factor at each step, so a cap of 1 keeps it one wide.
 - **A step is refused** if the search has ended, or else if it has lists of different sizes, no candidates, 2^31 or more, a NaN score or a parent that isn't in the beam, or else if a finishing position isn't a candidate's. A refusal changes nothing.
-- **Memory** is up to about 1.5 kB for each place in the beam, and 24 bytes for each settled step, since those are all kept. Each unsettled step on some survivor's or result's path takes 28 bytes, and a result takes about 200 once it comes. Steps that drop out, a displaced result's among them, are freed in batches, the oldest last, so two or three times that many are usually held. If the cap turns away many of a step's best, that step can also take up to 100 bytes for each of its candidates. A step in which some finish takes up to 16 more for each candidate, and about 40 for each that finishes.
-- **A peak isn't kept.** What a large step took is given back within two steps that need far less, and what a long dispute took within 16 steps of its being settled, or later if a newer one is still open. A few megabytes, or a few kilobytes for each place in the beam, may be kept for reuse.
+- **Memory** is up to about 1.5 kB for each place in the beam, and 24 bytes for each settled step, since those are all kept. Each unsettled step on some survivor's or result's path takes 28 bytes, and a result takes about 200 once it comes. Steps that drop out, a displaced or dropped result's among them, are freed in batches, the oldest last, so two or three times that many are usually held. If the cap turns away many of a step's best, that step can also take up to 100 bytes for each of its candidates. A step in which some finish takes up to 16 more for each candidate, and about 40 for each that finishes.
+- **A peak isn't kept.** What a large step took is given back within two steps that need far less, and what a long dispute took within 16 steps of its being settled, or later if a newer one is still open. After the end, a lower number of results frees steps itself, whenever half of them may have become free. A few megabytes, or a few kilobytes for each place in the beam, may be kept for reuse.
 
 ## Speed
 Vector masks discard the candidates below a rising cutoff, 64 at a time, and sorting networks rank the rest. The cutoff starts from a guess, which a sample of the scores provides. The top of src/pruner.stet explains the design.
@@ -128,7 +153,7 @@ With one finishing candidate for each survivor, the handwriting reader takes thi
 | A letter picked at random | 1.6 | 2.6 |
 | An extra one | 1.6 | 2.4 |
 
-A candidate that becomes a result takes about 0.3 microseconds, or 2 to 4 among a million results. So the reader can pass three times if it keeps 10,000 results or more, and takes up to 15 times as long if it keeps all that finish. A result takes no longer as paths grow: a million steps of width 1 that each displace one, with nothing settled, take 0.6 seconds in all.
+A candidate that becomes a result takes about 0.3 microseconds, or 2 to 4 among a million results. So the reader can pass three times if it keeps 10,000 results or more, and takes up to 15 times as long if it keeps all that finish. A result takes no longer as paths grow: a million steps of width 1 that each displace one, with nothing settled, take 0.6 seconds in all. Dropping a result takes about 0.3 microseconds, and a million take about a second if they're dropped one by one.
 
 States are hashed without a secret, so someone who chooses them can slow a step down, but can't change its result. Nor is there a secret in which survivor the trail follows to find the settled steps. Someone who chooses the scores can end that one's line at every step, and each of those steps then visits every unsettled node. With 2,000 separate paths of 2,000 steps, that takes 2 ms a step in place of 50 microseconds. Ending the best, the worst or a random one doesn't have that effect.
 
@@ -137,11 +162,13 @@ These hold for every input, whichever way the package chooses the survivors. The
 - **The survivors are the plain sort's** of the unfinished candidates, in its order. The plain sort is tests/plain.stet. Each survivor is the candidate at its `arrival`, and no state's best is left out unless better ones have filled the beam or its parent's cap.
 - No state is in the beam twice, or by way of any but its best unfinished candidate. The beam is never wider than the width, no parent is over its cap, and the beam is empty just when every candidate of a step has finished.
 - **The results are the plain sort's** of every candidate that finished in an accepted step, in its order.
+- **There are never more results than the number last set,** and no other call changes that number. A change keeps the best results, in their order and with their paths, and **leaves the survivors and their paths as they were.** The other rules here hold straight after it.
+- A change is refused just if the number is below 1, or is higher when a finished state isn't a result's, and it says which. In the second case the present results would be the wrong ones for that number. A refusal, or the same number, changes nothing.
 - **A survivor's or a result's path is its parent's path and then itself,** however the trail has been swept. `path`, `best_path`, `best_paths` and `result_path` return just those, and `unsettled` and `result_unsettled` return the part after the settled steps.
 - **A settled step never changes,** whichever method is called. Every survivor's and result's path begins with the settled steps, and they don't all go on with the same candidate, so a step is announced as soon as they agree on it.
 - `can_stop` answers as the table says. Once it's true, a step with no score above the best survivor's leaves the results as they were, and it stays true.
 - Exactly the invalid steps are refused, and for a true reason, which names the first candidate or finishing position at fault if it names one. An ended search is always refused as ended, and a bad position is only named if nothing else is wrong. A refusal leaves the survivors, the results, their paths and the settled steps as they were.
-- **No call of a Beam panics or loops forever.** Only a width, a cap or a number of results below 1, or a negative count of paths, doesn't fit its type, and passing one is a panic in the caller.
+- **No call of a Beam panics or loops forever.** Only a width, a cap or a number of results below 1 in `Beam.new`, or a negative count of paths, doesn't fit its type, and passing one is a panic in the caller.
 
 The proofs don't cover running out of memory, and they're about the source, so they trust the compiler and Stet's own library.
 
@@ -150,7 +177,7 @@ The sorting networks are proved to lose no key, but not to put the keys in order
 
 ## What's only tested
 - That the networks do sort, and that the shortcuts accept the steps that they're meant for.
-- That a sweep frees every node that's on no path, a displaced result's included, and that a peak's memory is given back.
+- That a sweep frees every node that's on no path, a displaced or dropped result's included, and that a peak's memory is given back.
 - That the built vector instructions give the same answers. test/real_size.sh runs them with and without AVX-512, on up to two million candidates, and checks long searches against the answers of the package's first version.
 - That a program that adds the package can prove its claims again, by slow/importer.sh. The gate doesn't run that, so run it after changing a proof.
-- The limits on time under a cap, by test/cap_speed.sh, and with finishing candidates, by test/finishing_speed.sh. The other times, and the memory, were measured by hand.
+- The limits on time under a cap, by test/cap_speed.sh, and with finishing candidates and dropped results, by test/finishing_speed.sh. The other times, and the memory, were measured by hand.
