@@ -166,7 +166,7 @@ These hold for every input, whichever way the package chooses the survivors. The
 - A change is refused just if the number is below 1, or is higher when a finished state isn't a result's, and it says which. In the second case the present results would be the wrong ones for that number. A refusal, or the same number, changes nothing.
 - **A survivor's or a result's path is its parent's path and then itself,** however the trail has been swept. `path`, `best_path`, `best_paths` and `result_path` return just those, and `unsettled` and `result_unsettled` return the part after the settled steps.
 - **A settled step never changes,** whichever method is called. Every survivor's and result's path begins with the settled steps, and they don't all go on with the same candidate, so a step is announced as soon as they agree on it.
-- `can_stop` answers as the table says. Once it's true, a step with no score above the best survivor's leaves the results as they were, and it stays true.
+- `can_stop` answers as the table says. Once it's true, a step with no score above the best survivor's leaves the results as they were, and it stays true through such steps.
 - Exactly the invalid steps are refused, and for a true reason, which names the first candidate or finishing position at fault if it names one. An ended search is always refused as ended, and a bad position is only named if nothing else is wrong. A refusal leaves the survivors, the results, their paths and the settled steps as they were.
 - **No call of a Beam panics or loops forever.** Only a width, a cap or a number of results below 1 in `Beam.new`, or a negative count of paths, doesn't fit its type, and passing one is a panic in the caller.
 
