@@ -157,13 +157,16 @@ inline fn Results.offer(edit self, new: Finish) -> Finish? {
 
   claim every one in @ranked.items { is_among(one, old @ranked.items) or identical(one, new) }
 
-  // If there's no room for another state, either it or the last result's is left out.
-  last = @cutoff()
-  @has_left_out = @has_left_out or (last is not none and not @by_state.has(new.step.state))
-
   // It takes the place of its state's result, or else of the last if there's no room.
+  last = @cutoff()
   is_too_low = last is some(one) and not is_better(new, one)
   rival = if is_too_low { last } else { copy @by_state.get(new.step.state) else last }
+
+  // If there's no room for another state, either it or the last result's is left out.
+  if not @has_left_out and last is not none and not @by_state.has(new.step.state) {
+    @has_left_out = true
+  }
+
   if rival is some(one) and not is_better(new, one) {
     @finished = proof_only(@finished + [new])
     prove identical(@finished[@finished.size - 1], new)
