@@ -158,19 +158,20 @@ A candidate that becomes a result takes about 0.3 microseconds, or 2 to 4 among 
 States are hashed without a secret, so someone who chooses them can slow a step down, but can't change its result. Nor is there a secret in which survivor the trail follows to find the settled steps. Someone who chooses the scores can end that one's line at every step, and each of those steps then visits every unsettled node. With 2,000 separate paths of 2,000 steps, that takes 2 ms a step in place of 50 microseconds. Ending the best, the worst or a random one doesn't have that effect.
 
 ## What's proved
-These hold for every input, whichever way the package chooses the survivors. The claims are in beam.stet and proved.stet, src/model.stet says what a survivor is, and src/finish.stet what a result is.
-- **The survivors are the plain sort's** of the unfinished candidates, in its order. The plain sort is tests/plain.stet. Each survivor is the candidate at its `arrival`, and no state's best is left out unless better ones have filled the beam or its parent's cap.
-- No state is in the beam twice, or by way of any but its best unfinished candidate. The beam is never wider than the width, no parent is over its cap, and the beam is empty just when every candidate of a step has finished.
-- **The results are the plain sort's** of every candidate that finished in an accepted step, in its order.
-- **There are never more results than the number last set,** and no other call changes that number. A change keeps the best results, in their order and with their paths, and **leaves the survivors and their paths as they were.** The other rules here hold straight after it.
-- A change is refused just if the number is below 1, or is higher when a finished state isn't a result's, and it says which. In the second case the present results would be the wrong ones for that number. A refusal, or the same number, changes nothing.
-- **A survivor's or a result's path is its parent's path and then itself,** however the trail has been swept. `path`, `best_path`, `best_paths` and `result_path` return just those, and `unsettled` and `result_unsettled` return the part after the settled steps.
-- **A settled step never changes,** whichever method is called. Every survivor's and result's path begins with the settled steps, and they don't all go on with the same candidate, so a step is announced as soon as they agree on it.
-- `can_stop` answers as the table says. Once it's true, a step with no score above the best survivor's leaves the results as they were, and it stays true through such steps.
-- Exactly the invalid steps are refused, and for a true reason, which names the first candidate or finishing position at fault if it names one. An ended search is always refused as ended, and a bad position is only named if nothing else is wrong. A refusal leaves the survivors, the results, their paths and the settled steps as they were.
-- **No call of a Beam panics or loops forever.** Only a width, a cap or a number of results below 1 in `Beam.new`, or a negative count of paths, doesn't fit its type, and passing one is a panic in the caller.
+These hold for every input. The claims are in beam.stet and proved.stet, src/model.stet says what a survivor is, and src/finish.stet what a result is. "The plain sort" is the sorting described under Calls, which tests/plain.stet writes out.
+- **The survivors are the ones that the plain sort picks** from the unfinished candidates, in the same order. Each is the candidate at its `arrival`. A state's best is only left out if better ones have filled the beam or its parent's cap.
+- No state is in the beam twice, and each is there by its best unfinished candidate. The beam is never wider than you asked, and no parent is over its cap. The beam is empty just when every candidate of a step has finished.
+- **The results are the ones that the plain sort picks** from every candidate that finished in an accepted step, in the same order.
+- **There are never more results than the number you last set,** and only `set_results_wanted` changes that number.
+- **Changing the number leaves the survivors and their paths as they were.** It keeps the best results, in their order and with their paths, and the other rules here hold straight after it. Setting the same number changes nothing.
+- A change is refused in just two cases, and says which: the number is below 1, or it's higher and a state that finished is missing from the results. That state would be owed a place. A refused change leaves the search as it was.
+- **A survivor's or a result's path is its parent's path and then itself.** `path`, `best_path`, `best_paths` and `result_path` return those paths, and `unsettled` and `result_unsettled` return the part after the settled steps.
+- **A settled step never changes,** whatever you call. Every survivor's and result's path begins with the settled steps, and a step is settled as soon as they all agree on it.
+- `can_stop` answers as the table under Calls says. Once it's true, a step with no score above the best survivor's leaves the results as they were, and `can_stop` still true.
+- A step is refused just if it's invalid, and the reason given is true. If that names a candidate or a finishing position, it's the first one at fault. After the end the reason is always `:ended`, and a bad finishing position is only named if nothing else is wrong. A refused step leaves the survivors, the results, their paths and the settled steps as they were.
+- **No call of a Beam panics or loops forever, if its arguments fit their types.** Your program does panic if it gives `Beam.new` a width, a cap or a number of results below 1, or gives `best_paths` a negative count.
 
-The proofs don't cover running out of memory, and they're about the source, so they trust the compiler and Stet's own library.
+The proofs say nothing of how long a call takes or how much memory it uses, and don't cover running out of memory. They're about the source, so they trust the compiler and Stet's own library.
 
 ## What's checked as it runs
 The sorting networks are proved to lose no key, but not to put the keys in order. So each sort checks the order, and would fall back on the standard sort. The shortcuts likewise check that a step fits them, and otherwise leave it to the scan. Such a check can cost time, but can't fail a call or change an answer.
