@@ -42,3 +42,47 @@ None of these is counted as a bug.
 - Memory after lowering 2 million results to 1. It's given back at once after the end. Before the end, 32 more steps took it from 440 MB to 64 if the newest result was the best, and from 500 only to 300 if the oldest was, which README.md allows.
 - Dropping the handwriting reader's results one by one after the end, which was quick, with 1,000 and with 82,000.
 - README.md's three examples and the demo run, and the examples print what it says. slow/importer.sh passes, but took nearly 4 minutes, where README.md says about one.
+
+## 2027-01-09, a second review, at 81e3490
+One new bug, a small one about memory. No wrong answer or panic was found. The bug above is still open: with n = 10,000, the last line took 11 seconds.
+
+### Bug: an ended search keeps memory for steps that are on no path
+It was seen where a long search ends, and its only result finished early.
+
+**Input.** With n = 10,000,000:
+
+```stet
+var search = Beam.new(2)
+search.advance([0.0, 0.0, 0.0], [1, 2, 3], [0, 0, 0], finishing: [2])
+for _ in 0..n { search.advance([0.0, 0.0], [1, 2], [0, 1]) }  // Two paths stay in dispute.
+search.advance([0.0], [1], [0])
+search.advance([-1.0], [4], [0], finishing: [0])  // This ends the search, and isn't a result.
+```
+
+**The right answer.** The search then holds a few megabytes at most. All that's left is one result, whose path is one settled step. README.md says that "a peak isn't kept", that steps which drop out are freed, and that just "a few megabytes, or a few kilobytes for each place in the beam, may be kept for reuse".
+
+**What it did.** Its answers are right, but the program stayed at **321 MB**, down from 1,023. No later step can free that. Replacing the search with a new one took it to 1 MB, so it's the search that holds it. These are resident sizes, from `stet build`:
+
+| Search | MB after the end |
+|-|-:|
+| As above | 321 |
+| With 2 results wanted, lowered to 1 after the end | 321 |
+| With parent 1 in the fourth line, so that the other path wins | 81 |
+| With parents `[0, 0]` in the loop, so that the survivors have no long dispute | 81 |
+
+It grows with the steps, and a million left 34 MB. So it matters to a caller that keeps long searches after they've ended.
+
+### For the owner to decide
+Neither is counted as a bug.
+- **A width that means "no limit" keeps its peak.** README.md lets a few kilobytes be kept for each place in the beam, used or not. With a width of `Int.max_value()`, one step of 10 million candidates still held 375 MB after 1,000 steps of one candidate each. With a width of 64, such a step left under 1 MB.
+- **The tests of memory can't see all of it.** They measure a copy of the search, which leaves out its lists' spare capacity, as beam.tests says. README.md lists "a peak's memory is given back" as tested, with no such limit.
+
+### What was tried
+The first review's random searches were short, and all from `stet build`. So this one tried long searches, other builds and the largest step, from a program that adds the package.
+- About 4,000 random searches of 40 million steps in all, against a new model. They had up to 20,000 steps, widths up to 17,000, and disputes up to 17,000 steps long. Each kept changing the shape of its steps, went back to saved copies of itself, changed its number of results, and carried on after refused steps. The survivors and each refusal's words matched at every step, and the results, paths, settled steps and `can_stop` at 400,000 points.
+- Those were spread over a release, `--dev`, `--min`, JavaScript, Wasm, and a build without AVX-512 that ran searches on four threads. The Wasm run crashed Node under Node's experimental WASI module, and the same file and searches passed without that module. ARM, Mac and Windows weren't tried, since their runtimes aren't installed here.
+- A step of 2^31 - 1 candidates with the best at its far end: plain, under a cap, with finishing ones, and with a NaN or a bad parent last. Each was right, in 2 to 33 seconds, and a step of 2^31 was refused.
+- 231 shapes of long search, each timed at two lengths, in a plain build, `--dev` and JavaScript. They had beams that grow, shrink or rotate, and results that slide or come in bursts. None took over 3.3 seconds, at up to 900,000 steps.
+- A million candidates that each become a result, at 108 numbers of results around the sizes where a table grows. None took over 1.3 seconds.
+- Resident memory after ten kinds of step of 10 million candidates, refused ones among them, and after a dispute of 10 million steps that a survivor wins. It was given back as README.md says.
+- `stet release` passes, both on the package and on the program that adds it.
