@@ -1,0 +1,82 @@
+// Times dropping results one by one, and fails if that's over its limit or gives a wrong answer.
+
+import beam { Beam, Survivor }
+
+data WrongAnswer { name: Text, wanted: Int }
+data TooSlow { name: Text, limit: Duration, left: Int }
+
+// Lowers the number of results one at a time to 1, and checks the search after each call. It fails
+// as soon as the time is up, since a slow drop could go on for days.
+fn drop_each(name: Str, edit search: Beam, limit: Duration, is_right: fn(Beam) -> Bool) {
+  start = Clock.monotonic()
+  for count in reverse 1..search.results_wanted() {
+    search.set_results_wanted(count)
+    if not is_right(search) { fail WrongAnswer { name, wanted: count } }
+    if Clock.monotonic() - start > limit { fail TooSlow { name, limit, left: count } }
+  }
+
+  Console.print("{name.pad_end(48)}{(Clock.monotonic() - start).float_seconds().to_fixed(3)} s")
+}
+
+fn states_of(steps: [Survivor]) -> List<u64> { steps.map(step => step.state) }
+
+fn result_paths(search: Beam) -> List<List<u64>> {
+  List.filled_by(search.results().size, rank => {
+    states_of(search.result_path(rank) else panic("a result has no path"))
+  })
+}
+
+const step_count = 50_000
+
+// One candidate finishes at each step, and its score is the step's number times `slope`.
+fn finish_at_each_step(slope: Int) -> Beam {
+  var search = Beam.new(1, results_wanted: step_count)
+  for n in 1..=step_count {
+    search.advance([F32(slope * n), F32(slope * n)], [0, u64(n)], [0, 0], finishing: [1])
+  }
+
+  search.advance([F32(-step_count - 1)], [0], [0], finishing: [0])
+  search
+}
+
+fn time_falling_scores() {
+  var search = finish_at_each_step(-1)
+  drop_each("The best finished first", edit search, 1s, now => match now.results_wanted() {
+    1 => result_paths(now) == [[1]]
+      and now.results()[0].score == -1.0
+      and states_of(now.settled()) == [1]
+    2 => result_paths(now) == [[1], [0, 2]] and now.settled().is_empty()
+    else => now.settled().is_empty()
+  })
+}
+
+fn time_rising_scores() {
+  var search = finish_at_each_step(1)
+  path = List.filled(step_count - 1, u64(0)) + [u64(step_count)]
+  drop_each("The best finished last", edit search, 1s, now => match now.results_wanted() {
+    1 => result_paths(now) == [path] and states_of(now.settled()) == path
+    count => now.settled().size == step_count - count and now.settled().last()?.state == 0
+  })
+}
+
+fn time_long_shared_path() {
+  var search = Beam.new(1, results_wanted: 1000)
+  search.advance([0.0, 0.0], [0, 1], [0, 0], finishing: [1])
+  for _ in 0..1_000_000 { search.advance([0.0], [0], [0]) }
+  search.advance(
+    List.filled_by(999, at => F32(-at - 1)),
+    List.filled_by(999, at => u64(at + 2)),
+    List.filled(999, u32(0)),
+    List.filled_by(999, at => u32(at)),
+  )
+
+  drop_each("All but the best share a million steps", edit search, 1s, now => {
+    now.results_wanted() > 1 or (result_paths(now) == [[1]] and states_of(now.settled()) == [1])
+  })
+}
+
+fn main() {
+  time_rising_scores()
+  time_falling_scores()
+  time_long_shared_path()
+}
