@@ -1,6 +1,8 @@
 // Times dropping results one by one, and fails if that's over its limit or gives a wrong answer.
 
 import beam { Beam, Survivor }
+import random
+import ../tests/lanes { Lanes }
 
 data WrongAnswer { name: Text, wanted: Int }
 data TooSlow { name: Text, limit: Duration, left: Int }
@@ -15,7 +17,7 @@ fn drop_each(name: Str, edit search: Beam, limit: Duration, is_right: fn(Beam) -
     if Clock.monotonic() - start > limit { fail TooSlow { name, limit, left: count } }
   }
 
-  Console.print("{name.pad_end(48)}{(Clock.monotonic() - start).float_seconds().to_fixed(3)} s")
+  Console.print("{(Clock.monotonic() - start).float_seconds().to_fixed(3)} s  {name}")
 }
 
 fn states_of(steps: [Survivor]) -> List<u64> { steps.map(step => step.state) }
@@ -75,8 +77,27 @@ fn time_long_shared_path() {
   })
 }
 
+// One by one may take a few times as long as all at once, and a little more for each call. The last
+// part of the limit allows for a busy machine.
+fn time_drawn_search(seed: Int) {
+  var rng = random.new(seed)
+  shape = Lanes.draw(edit rng, 1_000_000)
+  var search = shape.run(edit rng)
+  lanes.end(edit search, edit rng)
+
+  var at_once = copy search
+  start = Clock.monotonic()
+  at_once.set_results_wanted(1)
+  limit = (Clock.monotonic() - start) * 10 + 5us * shape.result_count + 250ms
+  drop_each("{shape}", edit search, limit, now => {
+    now.results_wanted() > 1
+      or (now.results() == at_once.results() and now.settled() == at_once.settled())
+  })
+}
+
 fn main() {
   time_rising_scores()
   time_falling_scores()
   time_long_shared_path()
+  for seed in 0..40 { time_drawn_search(seed) }
 }

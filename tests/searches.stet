@@ -15,6 +15,14 @@ fn Step.resize(edit self, size: Size) {
   @parents.truncate(size)
 }
 
+pub fn Step.clear(edit self) { @resize(0) }
+
+pub fn Step.add(edit self, score: Int, state: Int, parent: Int) {
+  @scores.push(F32(score))
+  @states.push(u64(state))
+  @parents.push(u32(parent))
+}
+
 const letter_count = 100
 
 // A handwriting reader. A state is the last three letters, as the digits of a number in base 100.
