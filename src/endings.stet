@@ -66,39 +66,44 @@ pub inline fn Endings.has_one_sharing(self, steps: Int) -> Bool {
   not @list.is_empty() and (@tally.get(steps) else 0) > 0
 }
 
-// Returns the part of the list that's at this depth.
-inline fn Endings.span(self, depth: Int) -> (Size, Size) {
-  claim result.0 <= result.1 <= @list.size
+// Returns the part of the list that's at this depth. It walks there from `cursor`, so a pass over
+// the rows that keeps its cursor takes no longer than one over their endings.
+inline fn Endings.span(self, depth: Int, edit cursor: Size) -> (Size, Size) {
+  proved require cursor <= @list.size
+  claim result.0 <= result.1 <= @list.size and cursor <= @list.size
   claim every at, ending in @list {
     (ending.finish.depth == depth) == (result.0 <= at < result.1)
   }
 
-  if @list.is_empty() { return (0, 0) }
+  while cursor > 0 and @list[cursor - 1].finish.depth >= depth { cursor -= 1 }
+  while cursor < @list.size and @list[cursor].finish.depth < depth { cursor += 1 }
 
-  (
-    @list.partition_point(ending => ending.finish.depth < depth),
-    @list.partition_point(ending => ending.finish.depth <= depth),
-  )
+  from = cursor
+  while cursor < @list.size and @list[cursor].finish.depth == depth { cursor += 1 }
+
+  (from, cursor)
 }
 
 // Marks the places of those that are kept at this depth.
-pub inline fn Endings.mark(self, depth: Int, edit marks: [u8]) {
-  proved require @fit_row(depth, marks.size)
+pub inline fn Endings.mark(self, depth: Int, edit marks: [u8], edit cursor: Size) {
+  proved require @fit_row(depth, marks.size) and cursor <= @list.size
+  claim cursor <= @list.size
   claim every ending in @list {
     if ending.is_kept_at(depth) { marks[ending.place] != 0 }
   }
 
   claim every at, mark in old marks { mark == 0 or marks[at] != 0 }
 
-  (from, to) = @span(depth)
+  (from, to) = @span(depth, edit cursor)
   for ending in @list[from..to] {
     if ending.is_kept { marks[ending.place] = 1 }
   }
 }
 
 // Follows the nodes of the row at this depth to their new places.
-pub inline fn Endings.follow(edit self, depth: Int, moved_to: [u32]) {
-  proved require @fit_row(depth, moved_to.size)
+pub inline fn Endings.follow(edit self, depth: Int, moved_to: [u32], edit cursor: Size) {
+  proved require @fit_row(depth, moved_to.size) and cursor <= @list.size
+  claim cursor <= @list.size
   claim @list.size == old @list.size and every at, was in old @list {
     identical(
       @list[at],
@@ -106,7 +111,7 @@ pub inline fn Endings.follow(edit self, depth: Int, moved_to: [u32]) {
     )
   }
 
-  (from, to) = @span(depth)
+  (from, to) = @span(depth, edit cursor)
   for at in from..to {
     edit ending = @list[at]
     if ending.is_kept { ending.place = moved_to[ending.place] }
@@ -114,8 +119,9 @@ pub inline fn Endings.follow(edit self, depth: Int, moved_to: [u32]) {
 }
 
 // Takes how many steps each node of the row at this depth shares with a new guide.
-pub inline fn Endings.compare(edit self, depth: Int, shared: [Int]) {
-  proved require @fit_row(depth, shared.size)
+pub inline fn Endings.compare(edit self, depth: Int, shared: [Int], edit cursor: Size) {
+  proved require @fit_row(depth, shared.size) and cursor <= @list.size
+  claim cursor <= @list.size
   claim @list.size == old @list.size and every at, was in old @list {
     identical(
       @list[at],
@@ -123,7 +129,7 @@ pub inline fn Endings.compare(edit self, depth: Int, shared: [Int]) {
     )
   }
 
-  (from, to) = @span(depth)
+  (from, to) = @span(depth, edit cursor)
   for at in from..to {
     edit ending = @list[at]
     if ending.is_kept {

@@ -32,13 +32,13 @@ test "a number of shared steps is held until the last ending with it is released
   expect endings.list.map(ending => ending.finish.depth) == [1, 4]
 }
 
-test "only the kept endings of one row are marked, moved and compared" {
-  var endings = four_endings(), marks = [u8(0); 4]
+test "only the kept endings of one row are marked, moved and compared, from any cursor" {
+  var endings = four_endings(), marks = [u8(0); 4], cursor: Size = each(0..=4)
   endings.release(finish(2, 0))
-  endings.mark(2, edit marks)
+  endings.mark(2, edit marks, edit cursor)
   expect marks == [0, 0, 0, 1]
 
-  endings.follow(2, [7, 7, 7, 0])
-  endings.compare(2, [2])
+  endings.follow(2, [7, 7, 7, 0], edit cursor)
+  endings.compare(2, [2], edit cursor)
   expect endings.list[endings.find(finish(2, 5))].place == 0 and endings.shares() == [0, 2, 3]
 }

@@ -445,7 +445,9 @@ inline fn Trail.compare_with_guide(edit self) {
   proved require @has_rows() and @has_new_guide() and @settled_count < @depth
   claim @has_rows() and @follows_guide() and @keeps_endings_of(old self)
 
+  var cursor: Size = @endings.list.size
   for above in @settled_count..@depth {
+    invariant cursor <= @endings.list.size
     invariant above == @settled_count or @is_compared(@row_of(above))
     invariant @endings.list.size == old @endings.list.size and every at, ending in @endings.list {
       identical(ending, endings.Ending { ..(old @endings.list)[at], shared: ending.shared })
@@ -468,7 +470,7 @@ inline fn Trail.compare_with_guide(edit self) {
     }
 
     if depth <= @guide.size { @shared[@live[@guide.size - depth]] = depth }
-    @endings.compare(depth, @shared)
+    @endings.compare(depth, @shared, edit cursor)
   }
 }
 
@@ -580,11 +582,11 @@ inline fn Trail.move_rows(edit self, first_row: Int) {
   }
 
   spec was = old self
-  var from = @bounds[first_row]
+  var from = @bounds[first_row], cursor: Size = @endings.list.size
   if first_row == 0 { @bounds[0] = 0 }
   for row in first_row..@bounds.size - 1 {
     invariant @bounds.size == was.bounds.size and @node_paths.size == was.node_paths.size
-    invariant from == was.bounds[row] and @bounds[row] <= from
+    invariant from == was.bounds[row] and @bounds[row] <= from and cursor <= @endings.list.size
     invariant every j in 0..row + 1 {
       every i in 0..j { @bounds[i] <= @bounds[j] }
     }
@@ -632,7 +634,7 @@ inline fn Trail.move_rows(edit self, first_row: Int) {
 
     move_row(edit nodes, edit links, from - to, live, edit @moved_to, former, is_relinked)
 
-    @endings.follow(@depth - back, @moved_to)
+    @endings.follow(@depth - back, @moved_to, edit cursor)
     @node_paths =
       proof_only(@node_paths.with_item_at(row, live.map(place => was.node_paths[row][place])))
     @bounds[row + 1] = to + live.size
@@ -689,7 +691,9 @@ simd fn Trail.find_live(edit self, first_row: Int) {
 
   @live_bounds.clear()
   @live_bounds.push(0)
+  var cursor: Size = @endings.list.size
   for back in 0..@bounds.size - 1 - first_row {
+    invariant cursor <= @endings.list.size
     invariant @live_bounds.size == back + 1 and @live_bounds[back] <= @live.size
     invariant every j in 0..back + 1 { @live_bounds[j] <= @live_bounds[back] }
     invariant every done in 0..back { @is_live_row(done, @bounds.size - 1 - back) }
@@ -706,7 +710,7 @@ simd fn Trail.find_live(edit self, first_row: Int) {
       mark_parents(children, @links[@bounds[row + 1]..@bounds[row + 2]], edit @marks[..size])
     }
 
-    @endings.mark(@depth - back, edit @marks[..size])
+    @endings.mark(@depth - back, edit @marks[..size], edit cursor)
     spec marked = @marks
     prove every ending in @endings.list {
       if ending.is_kept_at(@depth - back) { ending.place < size and marked[ending.place] != 0 }
