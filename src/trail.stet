@@ -54,8 +54,10 @@ pub type Trail {
   // How many steps each survivor shares with the guide.
   shared: List<Int> = [0],
   pub readonly endings: Endings = Endings.new(),
-  // After the end, at most this many nodes are waiting for a sweep.
+  // After the end, how many nodes the next sweep would free, and each node's number of children
+  // that are on some path. Those are counted at the first drop after a sweep.
   loose_count: Size = 0,
+  child_counts: List<u32> = [],
   // Each survivor's whole path.
   pub readonly paths: ProofOnly<List<List<Survivor>>> = proof_only([[]]),
   // For each row, the whole path of each of its nodes.
@@ -188,8 +190,9 @@ pub fn Trail.drop_results(edit self, dropped: [Finish], best: Finish) {
   }
 }
 
-// No step will sweep, so this does, once half of the nodes may have come loose. Sweeping at every
-// call would make dropping results one by one take quadratic time.
+// No step will sweep, so this does, once a quarter of the nodes have come loose. Each sweep then
+// has far fewer to visit than the one before, so together they take a few times as long as the
+// first.
 inline fn Trail.drop_after_end(edit self, dropped: [Finish], best: Finish) {
   proved require @is_valid() and @survivor_count == 0 and @can_displace(dropped)
   proved require @endings.keeps(best) and not is_among(best, dropped)
@@ -205,26 +208,63 @@ inline fn Trail.drop_after_end(edit self, dropped: [Finish], best: Finish) {
     @guide.shrink_to_fit()
   }
 
-  // A node comes loose if it's settled, or perhaps if it's off the guide and on a dropped path.
+  // A node comes loose if it's settled, or if it was only on dropped paths.
   var loose: Int = @loose_count
-  (half, former_count) = (@start_of(@depth + 1) / 2, @settled_count)
+  (quarter, former_count) = (@start_of(@depth + 1) / 4, @settled_count)
   for one in dropped {
     invariant 0 <= loose <= 1 << 57
 
-    if loose < half {
-      loose += one.depth - @endings.list[@endings.find(one)].shared
-    }
+    if loose < quarter { loose += @unlink(one) }
   }
 
   @release(dropped)
   @settle_up_to(best.depth)
   loose += @settled_count - former_count
-  if loose < half {
+  if loose < quarter {
     @loose_count = loose
   } else {
     @loose_count = 0
+    @child_counts = []
     @sweep(@depth)
   }
+}
+
+// Takes a result's path out of the counts of children, and returns how many nodes no other path
+// has.
+fn Trail.unlink(edit self, finish: Finish) -> Size {
+  proved require @has_rows() and @follows_guide() and @endings.keeps(finish)
+  claim result <= finish.depth
+
+  if @child_counts.size != @start_of(@depth + 1) { @child_counts = @count_children() }
+
+  var position = @endings.list[@endings.find(finish)].place
+  for back in 0..finish.depth - @settled_count {
+    invariant back == finish.depth - @settled_count
+      or @has_node(finish.depth - back, position, finish.path[..finish.depth - back])
+
+    at = @start_of(finish.depth - back) + position
+    if @child_counts[at] > 1 {
+      @child_counts[at] -= 1
+      return back
+    }
+
+    position = @links[at]
+  }
+
+  finish.depth - @settled_count
+}
+
+fn Trail.count_children(self) -> List<u32> {
+  proved require @has_rows()
+  claim result.size == @bounds[@bounds.size - 1]
+
+  var counts = List.filled(@start_of(@depth + 1), u32(0))
+  for row in 1..@bounds.size - 1 {
+    (above, start, end) = (@bounds[row - 1], @bounds[row], @bounds[row + 1])
+    for link in @links[start..end] { counts[above + link] += 1 }
+  }
+
+  counts
 }
 
 fn Trail.release(edit self, displaced: [Finish]) {

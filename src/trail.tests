@@ -157,6 +157,11 @@ fn Checked.check(self) {
 
   swept.sweep(@trail.depth)
   expect swept.node_count() == disputed.size and swept.endings.list.size == @results.size
+
+  // After the end, it knows what that sweep would free. A lone result's last node may be either.
+  if @paths.is_empty() and @results.size > 1 {
+    expect @trail.loose_count == @trail.node_count() - disputed.size
+  }
 }
 
 type Few = Int where 1 <= it <= 5
