@@ -77,6 +77,24 @@ fn time_long_shared_path() {
   })
 }
 
+fn time_wide_beam() {
+  width = 400_000
+  var search = Beam.new(width, results_wanted: width)
+  search.advance(
+    List.filled_by(2 * width, at => F32(-at)),
+    List.filled_by(2 * width, at => u64(at)),
+    List.filled(2 * width, u32(0)),
+    List.filled_by(width, n => u32(2 * n)),
+  )
+
+  odd_states = List.filled_by(width, n => u64(2 * n + 1))
+  drop_each("The beam is 400,000 wide", edit search, 2s, now => {
+    now.settled().is_empty()
+      and (now.results_wanted() > 1
+        or (result_paths(now) == [[0]] and states_of(now.survivors()) == odd_states))
+  })
+}
+
 // One by one may take a few times as long as all at once, and a little more for each call. The last
 // part of the limit allows for a busy machine.
 fn time_drawn_search(seed: Int) {
@@ -99,5 +117,6 @@ fn main() {
   time_rising_scores()
   time_falling_scores()
   time_long_shared_path()
+  time_wide_beam()
   for seed in 0..40 { time_drawn_search(seed) }
 }
