@@ -97,20 +97,24 @@ fn time_wide_beam() {
 
 // One by one may take a few times as long as all at once, and a little more for each call. The last
 // part of the limit allows for a busy machine.
+fn compare_with_one_drop(name: Str, take search: Beam) {
+  var at_once = copy search
+  start = Clock.monotonic()
+  at_once.set_results_wanted(1)
+  limit = (Clock.monotonic() - start) * 10 + 5us * search.results_wanted() + 250ms
+  drop_each(name, edit search, limit, now => {
+    now.results_wanted() > 1
+      or (now.results() == at_once.results() and now.settled() == at_once.settled())
+  })
+}
+
 fn time_drawn_search(seed: Int) {
   var rng = random.new(seed)
   shape = Lanes.draw(edit rng, 1_000_000)
   var search = shape.run(edit rng)
+  compare_with_one_drop("{shape}", search)
   lanes.end(edit search, edit rng)
-
-  var at_once = copy search
-  start = Clock.monotonic()
-  at_once.set_results_wanted(1)
-  limit = (Clock.monotonic() - start) * 10 + 5us * shape.result_count + 250ms
-  drop_each("{shape}", edit search, limit, now => {
-    now.results_wanted() > 1
-      or (now.results() == at_once.results() and now.settled() == at_once.settled())
-  })
+  compare_with_one_drop("{shape}, ended", search)
 }
 
 fn main() {
