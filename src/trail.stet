@@ -53,6 +53,9 @@ pub type Trail {
   settled_count: Size = 0,
   // How many steps each survivor shares with the guide.
   shared: List<Int> = [0],
+  // The least and the most of those, so that dropping a result needn't visit the beam.
+  least_shared: Int = 0,
+  most_shared: Int = 0,
   pub readonly endings: Endings = Endings.new(),
   // After the end, how many nodes the next sweep would free, and each node's number of children
   // that are on some path. Those are counted at the first drop after a sweep.
@@ -161,6 +164,7 @@ pub inline fn Trail.extend(
     return
   }
 
+  @find_extremes()
   @settle()
 
   // Old rows change slowly, so only every second sweep goes twice as far back, every fourth four
@@ -402,19 +406,26 @@ inline fn Trail.start_of(self, depth: Int) -> Size { @bounds[@row_of(depth)] }
 inline fn Trail.row_of(self, depth: Int) -> Int { @bounds.size - 2 - (@depth - depth) }
 
 inline fn Trail.settle(edit self) {
-  proved require @has_rows() and @follows_guide() and @survivor_count > 0
+  proved require @has_rows() and @follows_guide() and @survivor_count > 0 and @has_extremes()
   claim @is_valid() and begins_with(@settled(), (old self).settled())
   claim @keeps_endings_of(old self)
 
-  (least, most) = extremes(@shared[..@survivor_count])
-  @settle_up_to(least)
-  if @settled_count < most or @settled_count == @depth { return }
+  @settle_up_to(@least_shared)
+  if @settled_count < @most_shared or @settled_count == @depth { return }
 
   // A new guide visits every unsettled node, so it should last. The best survivor may always be the
   // next to drop out, as where hypotheses expire with age, but one that's picked at random isn't.
   rank = Int((u64(@depth) *% 0x9e37_79b9_7f4a_7c15).mul_high(u64(@survivor_count)))
   @choose_guide(@depth, rank, proof_only(@paths[rank]))
-  @settle_up_to(extremes(@shared[..@survivor_count]).0)
+  @find_extremes()
+  @settle_up_to(@least_shared)
+}
+
+inline fn Trail.find_extremes(edit self) {
+  proved require @has_rows() and @follows_guide() and @survivor_count > 0
+  claim @has_extremes()
+
+  (@least_shared, @most_shared) = extremes(@shared[..@survivor_count])
 }
 
 // With no survivors, the results alone decide the settled steps. No later step will sweep.
@@ -862,4 +873,6 @@ pub spec fn Trail.can_displace(self, results: [Finish]) -> Bool {
   }
 }
 
-pub spec fn Trail.is_valid(self) -> Bool { @has_rows() and @follows_guide() and @is_settled() }
+pub spec fn Trail.is_valid(self) -> Bool {
+  @has_rows() and @follows_guide() and @has_extremes() and @is_settled()
+}

@@ -94,6 +94,14 @@ spec fn Trail.shares(self, path: [Survivor], count: Int) -> Bool {
     and (count == min(@guide.size, path.size) or path[count].arrival != @guide[count].arrival)
 }
 
+spec fn Trail.has_extremes(self) -> Bool {
+  @survivor_count == 0
+    or (@shared.size >= @survivor_count
+      and (every rank in 0..@survivor_count { @least_shared <= @shared[rank] <= @most_shared })
+      and (any rank in 0..@survivor_count { @shared[rank] == @least_shared })
+      and any rank in 0..@survivor_count { @shared[rank] == @most_shared })
+}
+
 // One path shares no more than the settled steps, and one either shares more or has no more.
 spec fn Trail.is_settled(self) -> Bool {
   @shared.size >= @paths.size
