@@ -1,0 +1,50 @@
+// Runs the search that its argument names, and fails if the program then has more memory resident
+// than it should, or the search has a wrong answer. With no argument, it lists the names.
+//
+// Each search needs a process of its own, and Linux's /proc.
+
+import beam { Beam, Survivor }
+import io
+
+data WrongAnswer { name: Text }
+data TooLarge { name: Text, bytes: Int, limit: Int }
+
+const megabyte = 1_000_000
+const long_count = 10_000_000
+
+fn resident_bytes() -> Int {
+  status = io.read_text("/proc/self/status")
+  line = status.lines().first_where(one => one.starts_with("VmRSS:")) else panic("there's no VmRSS")
+  1024 * (line.words().get(1)?.to_int() else panic("VmRSS isn't a number"))
+}
+
+// It reads the search after measuring, so that the search is sure to be held until then.
+fn check(name: Str, search: Beam, limit: Int, is_right: fn(Beam) -> Bool) {
+  bytes = resident_bytes()
+  if not is_right(search) { fail WrongAnswer { name } }
+  if bytes >= limit { fail TooLarge { name, bytes, limit } }
+
+  Console.print("{bytes / megabyte} MB of {limit / megabyte}".pad_end(18) + name)
+}
+
+fn check_settled_dispute(name: Str) {
+  var search = Beam.new(2)
+  search.advance([0.0, 0.0], [1, 2], [0, 0])
+  for _ in 0..long_count { search.advance([0.0, 0.0], [1, 2], [0, 1]) }
+  for _ in 0..17 { search.advance([0.0], [1], [0]) }
+  check(name, search, 300 * megabyte, now => now.settled().size == long_count + 18)
+}
+
+type Case = settled_dispute
+
+fn main() {
+  [argument] = Env.args() else {
+    for case in Case.all { Console.print(case.name) }
+    return
+  }
+
+  name = argument.utf8_lossy()
+  match Case.from_name(name) else panic("no search has that name") {
+    :settled_dispute => check_settled_dispute(name)
+  }
+}

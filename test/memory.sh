@@ -1,0 +1,16 @@
+#!/bin/sh
+# This fails if a program that keeps a search has more memory resident than the README says. The
+# other tests measure a copy of the search, which leaves out room that's reserved and unused.
+set -e
+
+if [ ! -r /proc/self/status ]; then
+  echo "It reads a program's resident memory from Linux's /proc." > "${SKIP_FILE:-/dev/stderr}"
+  exit 0
+fi
+
+folder=$(mktemp -d)
+trap 'rm -rf "$folder"' EXIT
+
+stet build bench/memory.stet -o "$folder/memory"
+names=$("$folder/memory")
+for name in $names; do "$folder/memory" "$name"; done
