@@ -35,7 +35,38 @@ fn check_settled_dispute(name: Str) {
   check(name, search, 300 * megabyte, now => now.settled().size == long_count + 18)
 }
 
-type Case = settled_dispute
+// State 3 finishes at once. Then a step with these parents is repeated, and the survivor `winner`
+// goes on alone to a worse finish.
+fn outlast_first_result(wanted: Int, parents: [u32], winner: u32) -> Beam {
+  var search = Beam.new(2, results_wanted: wanted)
+  search.advance([0.0, 0.0, 0.0], [1, 2, 3], [0, 0, 0], finishing: [2])
+  for _ in 0..long_count { search.advance([0.0, 0.0], [1, 2], parents) }
+  search.advance([0.0], [1], [winner])
+  search.advance([-1.0], [4], [0], finishing: [0])
+  search
+}
+
+fn states_of(steps: [Survivor]) -> List<u64> { steps.map(step => step.state) }
+
+fn check_lone_result(name: Str, search: Beam) {
+  check(name, search, 10 * megabyte, now => {
+    now.results().size == 1
+      and now.result_path(0) == some(copy now.settled())
+      and states_of(now.settled()) == [3]
+  })
+}
+
+fn check_lowering(name: Str) {
+  var search = outlast_first_result(2, [0, 1], 0)
+  check(name, search, 850 * megabyte, now => {
+    now.result_path(1)?.size == long_count + 3 and now.settled().is_empty()
+  })
+
+  search.set_results_wanted(1)
+  check_lone_result(name, search)
+}
+
+type Case = settled_dispute | first_wins | second_wins | no_dispute | lowered
 
 fn main() {
   [argument] = Env.args() else {
@@ -46,5 +77,9 @@ fn main() {
   name = argument.utf8_lossy()
   match Case.from_name(name) else panic("no search has that name") {
     :settled_dispute => check_settled_dispute(name)
+    :first_wins => check_lone_result(name, outlast_first_result(1, [0, 1], 0))
+    :second_wins => check_lone_result(name, outlast_first_result(1, [0, 1], 1))
+    :no_dispute => check_lone_result(name, outlast_first_result(1, [0, 0], 0))
+    :lowered => check_lowering(name)
   }
 }
