@@ -1,10 +1,13 @@
-// Runs the search that its argument names, and fails if the program then has more memory resident
-// than it should, or the search has a wrong answer. With no argument, it lists the names.
+// Runs the search with the name and seed that it's given, and fails if the program then has more
+// memory resident than it should, or the search has a wrong answer. With no arguments, it lists
+// them.
 //
 // Each search needs a process of its own, and Linux's /proc.
 
 import beam { Beam, Survivor }
 import io
+import random
+import ../tests/lanes { Lanes }
 
 data WrongAnswer { name: Text }
 data TooLarge { name: Text, bytes: Int, limit: Int }
@@ -66,20 +69,48 @@ fn check_lowering(name: Str) {
   check_lone_result(name, search)
 }
 
-type Case = settled_dispute | first_wins | second_wins | no_dispute | lowered
+// An ended search may hold what README.md gives for the results that it still has, however many it
+// had before, and however long or wide it was.
+fn check_ended_search(seed: Int) {
+  var rng = random.new(seed)
+  shape = Lanes.draw(edit rng, 2_000_000)
+  var search = shape.run(edit rng), count = shape.result_count
+  lanes.end(edit search, edit rng)
+  Console.print("{shape}")
+  while count > 0 {
+    search.set_results_wanted(count)
+    settled = search.settled().size
+    unsettled = shape.steps_behind(search.results()) - settled
+    limit = 24 * settled + 3 * 28 * unsettled + 200 * count + 10 * megabyte
+    check("{count} results", search, limit, now => now.results().size == count)
+    count = count * 3 / 4
+  }
+}
+
+table Case        | runs: Int {
+  settled_dispute | 1
+  first_wins      | 1
+  second_wins     | 1
+  no_dispute      | 1
+  lowered         | 1
+  ended           | 30
+}
 
 fn main() {
-  [argument] = Env.args() else {
-    for case in Case.all { Console.print(case.name) }
+  [name, seed] = Env.args().map(argument => argument.utf8_lossy()) else {
+    for case in Case.all {
+      for seed in 0..case.runs { Console.print("{case.name} {seed}") }
+    }
+
     return
   }
 
-  name = argument.utf8_lossy()
   match Case.from_name(name) else panic("no search has that name") {
     :settled_dispute => check_settled_dispute(name)
     :first_wins => check_lone_result(name, outlast_first_result(1, [0, 1], 0))
     :second_wins => check_lone_result(name, outlast_first_result(1, [0, 1], 1))
     :no_dispute => check_lone_result(name, outlast_first_result(1, [0, 0], 0))
     :lowered => check_lowering(name)
+    :ended => check_ended_search(seed.to_int() else panic("the seed isn't a number"))
   }
 }

@@ -12,5 +12,5 @@ folder=$(mktemp -d)
 trap 'rm -rf "$folder"' EXIT
 
 stet build bench/memory.stet -o "$folder/memory"
-names=$("$folder/memory")
-for name in $names; do "$folder/memory" "$name"; done
+"$folder/memory" > "$folder/searches"
+while read -r name seed; do "$folder/memory" "$name" "$seed"; done < "$folder/searches"

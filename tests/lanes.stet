@@ -2,7 +2,7 @@
 // time and memory.
 
 import random
-import ../beam { Beam }
+import ../beam { Beam, Survivor }
 import ./searches { Step }
 
 // Which results are the best.
@@ -71,6 +71,18 @@ pub fn Lanes.run(self, edit rng: random.Rng) -> Beam {
   }
 
   search
+}
+
+// Counts the steps that are on these results' paths, once each.
+pub fn Lanes.steps_behind(self, results: [Survivor]) -> Int {
+  var in_trunk = 0, in_lanes = List.filled(@width, 0)
+  for result in results {
+    parent_depth = @depth_of(Int(result.state)) - 1
+    in_trunk = max(in_trunk, min(parent_depth, @trunk))
+    in_lanes[result.parent] = max(in_lanes[result.parent], parent_depth - @trunk)
+  }
+
+  in_trunk + in_lanes.sum() + results.size
 }
 
 // Lets one lane outlast the others, and then finish too poorly to be a result.
