@@ -74,7 +74,7 @@ pub type Beam { width: Limit, cap: Limit?, trail: Trail, pruner: Pruner, best: R
   claim every one: Finish {
     @trail.endings.keeps(one) == is_among(one, @best.ranked.items)
   }
-  claim every one in @best.finished { one.depth <= @trail.depth }
+  claim @trail.paths.size == 0 or every one in @best.finished { one.depth <= @trail.depth }
   // No call takes back a settled step or changes the limits, including one that's added later.
   claim every method {
     begins_with(@settled(), (old self).settled()) and @has_limits(old @width, old @cap)

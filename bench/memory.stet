@@ -69,6 +69,17 @@ fn check_lowering(name: Str) {
   check_lone_result(name, search)
 }
 
+// Stet's runtime keeps up to about 50 MB of freed blocks for the program to reuse, which no package
+// can prevent. It returns them to the system when it's asked for a far larger block.
+fn release_freed_blocks() {
+  var block = List<u8>()
+  block.reserve(200 * megabyte)
+
+  // The compiler would leave out a block that had no use.
+  block.extend(io.read("/proc/self/status"))
+  if not block.contains("VmRSS:") { panic("there's no VmRSS") }
+}
+
 // An ended search may hold what README.md gives for the results that it still has, however many it
 // had before, and however long or wide it was.
 fn check_ended_search(seed: Int) {
@@ -76,13 +87,13 @@ fn check_ended_search(seed: Int) {
   shape = Lanes.draw(edit rng, 2_000_000)
   var search = shape.run(edit rng), count = shape.result_count
   lanes.end(edit search, edit rng)
-  Console.print("{shape}")
   while count > 0 {
     search.set_results_wanted(count)
     settled = search.settled().size
     unsettled = shape.steps_behind(search.results()) - settled
     limit = 24 * settled + 3 * 28 * unsettled + 200 * count + 10 * megabyte
-    check("{count} results", search, limit, now => now.results().size == count)
+    release_freed_blocks()
+    check("{count} results of {shape}", search, limit, now => now.results().size == count)
     count = count * 3 / 4
   }
 }

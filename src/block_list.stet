@@ -57,6 +57,13 @@ pub fn BlockList.remove(edit self, rank: Int) {
   }
 }
 
+pub fn BlockList.shrink_to_fit(edit self) {
+  claim identical(@items, old @items)
+
+  @blocks.shrink_to_fit()
+  @bounds.shrink_to_fit()
+}
+
 // The rank after the last belongs to the last block.
 fn BlockList.block_of(self, rank: Int) -> Size {
   proved require 0 <= rank <= @items.size

@@ -57,7 +57,10 @@ pub fn Results.set_wanted(edit self, wanted: Wanted) -> List<Finish> {
   while @ranked.size() > wanted { dropped.push(@drop_last()) }
 
   // Shrinking visits every result, so it's only done as their number falls past a power of two.
-  if @ranked.size().bit_width() < former_size.bit_width() { @by_state.shrink_to_fit() }
+  if @ranked.size().bit_width() < former_size.bit_width() {
+    @ranked.shrink_to_fit()
+    @by_state.shrink_to_fit()
+  }
 
   @wanted = wanted
   dropped.reverse()

@@ -37,8 +37,11 @@ const blank = Survivor { score: 0.0, state: 0, parent: 0, arrival: 0 }
 // that would let more than this many nodes pile up.
 const nodes_per_sweep = 1 << 15
 
+// A result's ending takes about as much memory as this many nodes.
+const nodes_per_ending = 2
+
 pub type Trail {
-  // How many steps have been taken.
+  // The depth of the last row, which until the end is how many steps have been taken.
   pub readonly depth: Size = 0,
   survivor_count: Size = 1,
   // The rows, oldest first. What's after the last of them is unused.
@@ -57,9 +60,10 @@ pub type Trail {
   least_shared: Int = 0,
   most_shared: Int = 0,
   pub readonly endings: Endings = Endings.new(),
-  // After the end, how many nodes the next sweep would free, and each node's number of children
-  // that are on some path. Those are counted at the first drop after a sweep.
+  // After the end, how much the next sweep would free, in nodes.
   loose_count: Size = 0,
+  // How many children of each node are on some path. They're counted at the first drop after a
+  // sweep.
   child_counts: List<u32> = [],
   // Each survivor's whole path.
   pub readonly paths: ProofOnly<List<List<Survivor>>> = proof_only([[]]),
@@ -123,7 +127,8 @@ pub inline fn Trail.extend(
     or any ending in @endings.list { ending.is_kept and not is_among(ending.finish, displaced) }
 
   claim never panics
-  claim @is_valid() and @paths.size == chosen.size and @depth == old @depth + 1
+  claim @is_valid() and @paths.size == chosen.size
+  claim chosen.size == 0 or @depth == old @depth + 1
   claim every rank, at in chosen { identical(@survivors()[rank], survivor_at(candidates, at)) }
   claim every rank, at in chosen {
     identical(@paths[rank], (old @paths)[candidates.parents[at]] + [survivor_at(candidates, at)])
@@ -169,7 +174,10 @@ pub inline fn Trail.extend(
 
   // Old rows change slowly, so only every second sweep goes twice as far back, every fourth four
   // times as far, and so on.
-  if @depth % steps_per_sweep(size) == 0 { @sweep(2 << @depth.trailing_zeros()) }
+  if @depth % steps_per_sweep(size) == 0 {
+    @sweep(2 << @depth.trailing_zeros())
+    @free_spare_nodes()
+  }
 }
 
 // Lets go of the paths of these results between steps, and settles what they held back. `best` is a
@@ -178,7 +186,8 @@ pub fn Trail.drop_results(edit self, dropped: [Finish], best: Finish) {
   proved require @is_valid() and @can_displace(dropped)
   proved require @endings.keeps(best) and not is_among(best, dropped)
   claim never panics
-  claim @is_valid() and identical(@paths, old @paths) and @depth == old @depth
+  claim @is_valid() and identical(@paths, old @paths)
+  claim @paths.size == 0 or @depth == old @depth
   claim identical(@survivors(), (old self).survivors())
   claim every one: Finish {
     @endings.keeps(one) == ((old @endings).keeps(one) and not is_among(one, dropped))
@@ -194,9 +203,9 @@ pub fn Trail.drop_results(edit self, dropped: [Finish], best: Finish) {
   }
 }
 
-// No step will sweep, so this does, once a quarter of the nodes have come loose. Each sweep then
-// has far fewer to visit than the one before, so together they take a few times as long as the
-// first.
+// No step will sweep, so this does, once a quarter of what's held has come loose. Each sweep then
+// has that much less to visit than the one before, so together they take about four times as long
+// as the first.
 inline fn Trail.drop_after_end(edit self, dropped: [Finish], best: Finish) {
   proved require @is_valid() and @survivor_count == 0 and @can_displace(dropped)
   proved require @endings.keeps(best) and not is_among(best, dropped)
@@ -205,32 +214,27 @@ inline fn Trail.drop_after_end(edit self, dropped: [Finish], best: Finish) {
     @endings.keeps(one) == ((old @endings).keeps(one) and not is_among(one, dropped))
   }
 
-  // The best is never dropped, so this guide lasts. The former one may have been far longer.
+  // The best is never dropped, so this guide lasts.
   ending = copy @endings.list[@endings.find(best)]
   if ending.shared < best.depth {
-    @choose_guide(best.depth, ending.place, best.path)
-    @guide.shrink_to_fit()
+    @guide_by_result(ending)
+    @shrink_to_fit()
   }
 
   // A node comes loose if it's settled, or if it was only on dropped paths.
   var loose: Int = @loose_count
-  (quarter, former_count) = (@start_of(@depth + 1) / 4, @settled_count)
+  quarter = (@start_of(@depth + 1) + nodes_per_ending * @endings.list.size) / 4
+  former_count = @settled_count
   for one in dropped {
     invariant 0 <= loose <= 1 << 57
 
-    if loose < quarter { loose += @unlink(one) }
+    if loose < quarter { loose += nodes_per_ending + @unlink(one) }
   }
 
   @release(dropped)
   @settle_up_to(best.depth)
   loose += @settled_count - former_count
-  if loose < quarter {
-    @loose_count = loose
-  } else {
-    @loose_count = 0
-    @child_counts = []
-    @sweep(@depth)
-  }
+  if loose < quarter { @loose_count = loose } else { @sweep_after_end() }
 }
 
 // Takes a result's path out of the counts of children, and returns how many nodes no other path
@@ -436,9 +440,30 @@ fn Trail.end(edit self) {
   claim @keeps_endings_of(old self)
 
   ending = copy @endings.list.first_where(one => one.is_kept) else panic("there's no result")
-  @choose_guide(ending.finish.depth, ending.place, ending.finish.path)
+  @guide_by_result(ending)
   @settle_up_to(@guide.size)
+  @sweep_after_end()
+}
+
+// Makes a result's path the guide. The former one may have been far longer.
+inline fn Trail.guide_by_result(edit self, ending: endings.Ending) {
+  former_size = @guide.size
+  @choose_guide(ending.finish.depth, ending.place, ending.finish.path)
+  if former_size - @guide.size > nodes_per_sweep { @guide.shrink_to_fit() }
+}
+
+// Leaves just the nodes that are on a result's path. No step will come, so it keeps no spare room,
+// nor the empty rows after the latest result.
+fn Trail.sweep_after_end(edit self) {
+  proved require @is_valid() and @survivor_count == 0
+  claim @is_valid() and @keeps_endings_of(old self)
+
   @sweep(@depth)
+  latest = @endings.list.last() else panic("there's no result")
+  @drop_rows_after(max(latest.finish.depth, @guide.size))
+  @shrink_to_fit()
+  @loose_count = 0
+  @child_counts = []
 }
 
 // Settles the first `count` steps of the guide, or as many of them as every result shares.
@@ -581,7 +606,6 @@ fn Trail.sweep(edit self, reach: Size) {
   @endings.forget_displaced(if reaches_settled { 0 } else { oldest })
   @find_live(@row_of(oldest))
   @move_rows(@row_of(oldest))
-  @free_spare_nodes()
 }
 
 // A long dispute, or dropping many results, leaves room for far more nodes than the steps before
@@ -591,9 +615,16 @@ fn Trail.free_spare_nodes(edit self) {
   claim @is_valid() and identical(@survivors(), (old self).survivors())
   claim @keeps_endings_of(old self)
 
-  used = @start_of(@depth + 1)
-  if @nodes.size <= 4 * used + 2 * nodes_per_sweep { return }
+  if @nodes.size > 4 * @start_of(@depth + 1) + 2 * nodes_per_sweep { @shrink_to_fit() }
+}
 
+fn Trail.shrink_to_fit(edit self) {
+  proved require @has_rows() and @follows_guide()
+  claim @has_rows() and @follows_guide() and identical(@survivors(), (old self).survivors())
+  claim identical(@endings.list, old @endings.list)
+  claim @shared == (old @shared)[..@survivor_count]
+
+  used = @start_of(@depth + 1)
   @nodes.truncate(used)
   @nodes.shrink_to_fit()
   @links.truncate(used)
@@ -618,6 +649,18 @@ inline fn Trail.drop_rows(edit self, count: Int) {
 
   @bounds.remove_range(0, count)
   @node_paths = proof_only(@node_paths[count..])
+}
+
+// The first row stays, even if it's after that depth.
+inline fn Trail.drop_rows_after(edit self, depth: Size) {
+  proved require @has_rows() and @survivor_count == 0 and @guide.size <= depth <= @depth
+  proved require every ending in @endings.list { ending.finish.depth <= depth }
+  claim @has_rows()
+
+  count = min(@depth - depth, @bounds.size - 2)
+  @bounds.truncate(@bounds.size - count)
+  @node_paths = proof_only(@node_paths[..@node_paths.size - count])
+  @depth -= count
 }
 
 // Closes up the live nodes, from this row on.

@@ -13,4 +13,19 @@ trap 'rm -rf "$folder"' EXIT
 
 stet build bench/memory.stet -o "$folder/memory"
 "$folder/memory" > "$folder/searches"
-while read -r name seed; do "$folder/memory" "$name" "$seed"; done < "$folder/searches"
+
+run_half() {
+  awk "NR % 2 == $1" "$folder/searches" | while read -r name seed; do
+    "$folder/memory" "$name" "$seed"
+  done
+}
+
+# Two at a time keeps it under a minute.
+run_half 0 &
+even=$!
+run_half 1 &
+odd=$!
+status=0
+wait "$even" || status=1
+wait "$odd" || status=1
+exit "$status"
