@@ -69,6 +69,18 @@ fn check_lowering(name: Str) {
   check_lone_result(name, search)
 }
 
+fn check_empty_places(name: Str, width: Int) {
+  var search = Beam.new(width)
+  search.advance(
+    List.filled_by(long_count, at => F32(-at)),
+    List.filled_by(long_count, at => u64(at)),
+    List.filled(long_count, u32(0)),
+  )
+
+  for _ in 0..1000 { search.advance([0.0], [0], [0]) }
+  check(name, search, 10 * megabyte, now => now.settled().size == 1001)
+}
+
 // Stet's runtime keeps up to about 50 MB of freed blocks for the program to reuse, which no package
 // can prevent. It returns them to the system when it's asked for a far larger block.
 fn release_freed_blocks() {
@@ -104,6 +116,8 @@ table Case        | runs: Int {
   second_wins     | 1
   no_dispute      | 1
   lowered         | 1
+  largest_width   | 1
+  unused_width    | 1
   ended           | 30
 }
 
@@ -122,6 +136,8 @@ fn main() {
     :second_wins => check_lone_result(name, outlast_first_result(1, [0, 1], 1))
     :no_dispute => check_lone_result(name, outlast_first_result(1, [0, 0], 0))
     :lowered => check_lowering(name)
+    :largest_width => check_empty_places(name, Int.max_value())
+    :unused_width => check_empty_places(name, long_count)
     :ended => check_ended_search(seed.to_int() else panic("the seed isn't a number"))
   }
 }
