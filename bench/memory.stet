@@ -8,6 +8,7 @@ import beam { Beam, Survivor }
 import io
 import random
 import ../tests/lanes { Lanes }
+import ../tests/samples { Finishing, Parents, Scores, Shape, States, sample }
 
 data WrongAnswer { name: Text }
 data TooLarge { name: Text, bytes: Int, limit: Int }
@@ -110,6 +111,40 @@ fn check_ended_search(seed: Int) {
   }
 }
 
+// The beam grows by steps of one shape, until two of them have had millions of candidates.
+fn take_large_steps(edit search: Beam, edit rng: random.Rng, shape: Shape, kind: Finishing) {
+  most = 3_000_000
+  var large_count = 0, wanted = 32
+  while large_count < 2 {
+    parent_count = search.survivors().size
+    count = parent_count * max(min(wanted, most) / parent_count, 1)
+    step = sample(edit rng, shape, count, parent_count)
+    search.advance(step.scores, step.states, step.parents, kind.positions(edit rng, count))
+    if wanted >= most { large_count += 1 }
+    wanted *= 8
+  }
+}
+
+// What large steps took is all given back within 32 small ones, whatever their shape.
+fn check_narrowed_search(seed: Int) {
+  var rng = random.new(seed)
+  shape = Shape {
+    scores: Scores.all[seed % Scores.all.size],
+    states: States.all[rng.below(States.all.size)],
+    parents: Parents.all[rng.below(Parents.all.size)],
+  }
+
+  cap: Int? = if rng.chance(0.5) { none } else { rng.between(6, 10) }
+  kind: Finishing = if rng.chance(0.75) { :nobody } else { :few }
+  var search = Beam.new(if seed % 2 == 0 { Int.max_value() } else { 1_000_000 }, cap: cap)
+  take_large_steps(edit search, edit rng, shape, kind)
+  for _ in 0..32 { search.advance([0.0], [0], [0]) }
+  release_freed_blocks()
+  check("{shape}, cap {cap else 0}, {kind} finishing", search, 5 * megabyte, now => {
+    now.survivors().size == 1
+  })
+}
+
 table Case        | runs: Int {
   settled_dispute | 1
   first_wins      | 1
@@ -119,17 +154,19 @@ table Case        | runs: Int {
   largest_width   | 1
   unused_width    | 1
   ended           | 30
+  narrowed        | 28
 }
 
 fn main() {
-  [name, seed] = Env.args().map(argument => argument.utf8_lossy()) else {
+  [name, number] = Env.args().map(argument => argument.utf8_lossy()) else {
     for case in Case.all {
-      for seed in 0..case.runs { Console.print("{case.name} {seed}") }
+      for run in 0..case.runs { Console.print("{case.name} {run}") }
     }
 
     return
   }
 
+  seed = number.to_int() else panic("the seed isn't a number")
   match Case.from_name(name) else panic("no search has that name") {
     :settled_dispute => check_settled_dispute(name)
     :first_wins => check_lone_result(name, outlast_first_result(1, [0, 1], 0))
@@ -138,6 +175,7 @@ fn main() {
     :lowered => check_lowering(name)
     :largest_width => check_empty_places(name, Int.max_value())
     :unused_width => check_empty_places(name, long_count)
-    :ended => check_ended_search(seed.to_int() else panic("the seed isn't a number"))
+    :ended => check_ended_search(seed)
+    :narrowed => check_narrowed_search(seed)
   }
 }
