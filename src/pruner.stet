@@ -65,8 +65,11 @@ pub type Pruner {
   packer_rest: Size = 0,
   merger: Merger = Merger.new(),
   pool: List<u32> = [],
-  // The most of the pool that this step's scans have asked for.
+  // The most candidates that this step has needed room for, and the most since the lists were
+  // freed.
   room_used: Size = 0,
+  room_held: Size = 0,
+  recent: RecentSurvivors = RecentSurvivors {},
   leaders: List<SortKey> = [],
   child_counts: List<u32> = [],
   spare: Spare = Spare {},
@@ -82,7 +85,6 @@ pub fn Pruner.select(edit self, candidates: Candidates, width: Int, cap: Int) fa
   claim if fails problem { candidates.is_first_fault(problem) }
   claim if succeeds { candidates.are_survivors(@ranked, width, cap) }
 
-  @room_used = 0
   most = min(width, candidates.scores.size)
   is_chosen = (cap < most and @try_families(candidates, most, cap))
     or @try_scans(candidates, most, cap)
@@ -94,22 +96,47 @@ pub fn Pruner.select(edit self, candidates: Candidates, width: Int, cap: Int) fa
   }
 
   proof spare_width_changes_nothing(candidates, @ranked, width, cap)
-  @free_spare_room(width)
+}
+
+inline fn Pruner.use_room(edit self, room: Size) {
+  @room_used = max(@room_used, room)
+  @room_held = max(@room_held, room)
 }
 
 // The lists are kept from step to step, unless an earlier step left them far larger than this one
-// or a usual one needs. They all grow with the pool.
-fn Pruner.free_spare_room(edit self, width: Int) {
-  proved require width > 0
+// needs, or a usual one with as many survivors as there have lately been.
+inline fn Pruner.free_spare_room(edit self) {
   claim @ranked == old @ranked
 
-  if @pool.size / 4 <= max(@room_used, room_for(min(width, max_candidates))) { return }
+  @recent.note(@ranked.size)
+  @use_room(room_for(min(@recent.most(), max_candidates)))
+  if @room_held / 4 <= @room_used { return }
 
+  @room_held = @room_used
+  @families = Families.new()
+  @packer = Packer.new()
+  @merger = Merger.new()
   @pool = []
   @leaders = []
-  @merger = Merger.new()
+  @child_counts = []
   @ranked.shrink_to_fit()
 }
+
+// The most survivors in this period of steps, and in the one before.
+type RecentSurvivors { this_period: Size = 0, last_period: Size = 0, steps_left: Size = 0 }
+
+const steps_per_period = 16
+
+inline fn RecentSurvivors.note(edit self, count: Size) {
+  if @steps_left == 0 {
+    self = RecentSurvivors { last_period: @this_period, steps_left: steps_per_period }
+  }
+
+  @steps_left -= 1
+  @this_period = max(@this_period, count)
+}
+
+inline fn RecentSurvivors.most(self) -> Size { max(@this_period, @last_period) }
 
 // Returns how many candidates a scan collects before it merges them.
 fn room_for(quota: Size) -> Int { 8 * quota + 1024 }
@@ -216,7 +243,7 @@ fn Pruner.scan(edit self, candidates: Candidates, floor: F32, quota: Size) -> Bo
 
   count = candidates.scores.size
   room = min(room_for(quota), count) + sieve.block_size
-  @room_used = max(@room_used, room)
+  @use_room(room)
   @pool.grow_to(room, 0)
   @leaders.clear()
   var at: Size = 0, cutoff = floor, has_risen = false
@@ -341,6 +368,8 @@ fn Pruner.try_packing(edit self, candidates: Candidates, floor: F32) -> Bool {
   }
 
   if is_resting(edit @packer_rest) { return false }
+
+  @use_room(candidates.scores.size)
   if @packer.rank(candidates, floor, edit @ranked) { return true }
 
   @packer_rest = rest_after_misfit

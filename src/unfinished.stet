@@ -24,6 +24,7 @@ pub inline fn Pruner.select_unfinished(
   Candidates { scores, parents, parent_count, .. } = candidates
   if finishing.any(at => scores[at].is_nan() or parents[at] >= parent_count) { candidates.check() }
 
+  @room_used = 0
   proof positions_are_spread(finishing, scores.size)
   if finishing.is_empty() {
     @select(candidates, width, cap)
@@ -44,6 +45,7 @@ pub inline fn Pruner.select_unfinished(
 
   // Its room is kept from step to step, unless that's far more than this step could have used.
   if @spare.most / 4 > max(scores.size, min_spare_size) { @spare = Spare {} }
+  @free_spare_room()
 }
 
 // Room for a copy of a step.
