@@ -145,6 +145,34 @@ fn check_narrowed_search(seed: Int) {
   })
 }
 
+// The drawn searches are too small for the shortcut for families to take much.
+fn check_large_families(name: Str) {
+  var search = Beam.new(Int.max_value(), cap: 8)
+  for _ in 0..7 { extend_each(edit search, 32) }
+  for _ in 0..32 { search.advance([0.0], [0], [0]) }
+  release_freed_blocks()
+  check(name, search, 5 * megabyte, now => now.settled().size == 39)
+}
+
+// The step is packed, so no scan needs room, and the cap leaves few survivors.
+fn check_packed_step(name: Str) {
+  var search = Beam.new(Int.max_value(), cap: 16)
+  extend_each(edit search, long_count)
+  for _ in 0..2 { search.advance([0.0], [0], [0]) }
+  release_freed_blocks()
+  check(name, search, 5 * megabyte, now => now.settled().size == 3)
+}
+
+// Gives each survivor this many children, which all tie, and each have a state of their own.
+fn extend_each(edit search: Beam, children: Int) {
+  count = search.survivors().size * children
+  search.advance(
+    List.filled(count, F32(0)),
+    List.filled_by(count, at => u64(at)),
+    List.filled_by(count, at => u32(at / children)),
+  )
+}
+
 table Case        | runs: Int {
   settled_dispute | 1
   first_wins      | 1
@@ -155,6 +183,8 @@ table Case        | runs: Int {
   unused_width    | 1
   ended           | 30
   narrowed        | 28
+  large_families  | 1
+  packed_step     | 1
 }
 
 fn main() {
@@ -177,5 +207,7 @@ fn main() {
     :unused_width => check_empty_places(name, long_count)
     :ended => check_ended_search(seed)
     :narrowed => check_narrowed_search(seed)
+    :large_families => check_large_families(name)
+    :packed_step => check_packed_step(name)
   }
 }
