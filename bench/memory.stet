@@ -163,6 +163,23 @@ fn check_packed_step(name: Str) {
   check(name, search, 5 * megabyte, now => now.settled().size == 3)
 }
 
+// An early result keeps a million steps unsettled, and then one step is wide.
+fn check_peak_in_dispute(name: Str, children: Int) {
+  steps = 1_000_000
+  var search = Beam.new(Int.max_value())
+  search.advance([0.0, 0.0], [0, 1], [0, 0], finishing: [1])
+  for _ in 0..steps { search.advance([0.0], [0], [0]) }
+  extend_each(edit search, children)
+  for _ in 0..32 { search.advance([0.0], [0], [0]) }
+  release_freed_blocks()
+  check(
+    "{name}, {children} wide",
+    search,
+    3 * 28 * steps + 5 * megabyte,
+    now => now.settled().is_empty(),
+  )
+}
+
 // Gives each survivor this many children, which all tie, and each have a state of their own.
 fn extend_each(edit search: Beam, children: Int) {
   count = search.survivors().size * children
@@ -184,6 +201,7 @@ table Case        | runs: Int {
   ended           | 30
   narrowed        | 28
   large_families  | 1
+  peak_in_dispute | 4
   packed_step     | 1
 }
 
@@ -208,6 +226,7 @@ fn main() {
     :ended => check_ended_search(seed)
     :narrowed => check_narrowed_search(seed)
     :large_families => check_large_families(name)
+    :peak_in_dispute => check_peak_in_dispute(name, 500_000 << seed)
     :packed_step => check_packed_step(name)
   }
 }
