@@ -608,14 +608,17 @@ fn Trail.sweep(edit self, reach: Size) {
   @move_rows(@row_of(oldest))
 }
 
-// A long dispute, or dropping many results, leaves room for far more nodes than the steps before
-// the next sweep will need.
+// A long dispute, a wide step or dropping many results leaves room for far more nodes than the
+// steps before the next sweep will need.
 fn Trail.free_spare_nodes(edit self) {
   proved require @is_valid()
   claim @is_valid() and identical(@survivors(), (old self).survivors())
   claim @keeps_endings_of(old self)
 
-  if @nodes.size > 4 * @start_of(@depth + 1) + 2 * nodes_per_sweep { @shrink_to_fit() }
+  // Shrinking copies the nodes that stay, so it waits until half as many are spare.
+  used = @start_of(@depth + 1)
+  needed = used + 3 * (used - @start_of(@depth)) + 2 * nodes_per_sweep
+  if @nodes.size > needed + used / 2 { @shrink_to_fit() }
 }
 
 fn Trail.shrink_to_fit(edit self) {
