@@ -327,6 +327,12 @@ pub fn Beam.settled(self) -> [Survivor] {
   claim terminates
   claim is_shared_opening(@chains() + @result_chains(), result)
 
+  spec paths = @chains() + @result_chains()
+  prove every rank, path in @chains() { identical(paths[rank], path) }
+  prove every ending in @trail.endings.list {
+    not ending.is_kept or any path in paths { identical(path, ending.finish.path) }
+  }
+
   @trail.settled()
 }
 

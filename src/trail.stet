@@ -268,8 +268,15 @@ fn Trail.count_children(self) -> List<u32> {
 
   var counts = List.filled(@start_of(@depth + 1), u32(0))
   for row in 1..@bounds.size - 1 {
+    invariant every at in @bounds[row - 1]..counts.size { counts[at] == 0 }
+
     (above, start, end) = (@bounds[row - 1], @bounds[row], @bounds[row + 1])
-    for link in @links[start..end] { counts[above + link] += 1 }
+    edit parents = counts[above..start]
+    for done, link in @links[start..end] {
+      invariant every count in parents { count <= done }
+
+      parents[link] += 1
+    }
   }
 
   counts
