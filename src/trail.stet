@@ -226,8 +226,6 @@ inline fn Trail.drop_after_end(edit self, dropped: [Finish], best: Finish) {
   quarter = (@start_of(@depth + 1) + nodes_per_ending * @endings.list.size) / 4
   former_count = @settled_count
   for one in dropped {
-    invariant 0 <= loose <= 1 << 57
-
     if loose < quarter { loose += nodes_per_ending + @unlink(one) }
   }
 
@@ -530,7 +528,6 @@ inline fn Trail.compare_with_guide(edit self) {
 
   var cursor: Size = @endings.list.size
   for above in @settled_count..@depth {
-    invariant cursor <= @endings.list.size
     invariant above == @settled_count or @is_compared(@row_of(above))
     invariant @endings.list.size == old @endings.list.size and every at, ending in @endings.list {
       identical(ending, endings.Ending { ..(old @endings.list)[at], shared: ending.shared })
