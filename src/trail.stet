@@ -203,9 +203,8 @@ pub fn Trail.drop_results(edit self, dropped: [Finish], best: Finish) {
   }
 }
 
-// No step will sweep, so this does, once a quarter of what's held has come loose. Each sweep then
-// has that much less to visit than the one before, so together they take about four times as long
-// as the first.
+// No step will sweep, so this does, once enough has come loose. Each sweep then has far less to
+// visit than the one before, so together they take a few times as long as the first.
 inline fn Trail.drop_after_end(edit self, dropped: [Finish], best: Finish) {
   proved require @is_valid() and @survivor_count == 0 and @can_displace(dropped)
   proved require @endings.keeps(best) and not is_among(best, dropped)
@@ -223,16 +222,21 @@ inline fn Trail.drop_after_end(edit self, dropped: [Finish], best: Finish) {
 
   // A node comes loose if it's settled, or if it was only on dropped paths.
   var loose: Int = @loose_count
-  quarter = (@start_of(@depth + 1) + nodes_per_ending * @endings.list.size) / 4
-  former_count = @settled_count
+  (limit, former_count) = (@loose_limit(), @settled_count)
   for one in dropped {
-    if loose < quarter { loose += nodes_per_ending + @unlink(one) }
+    if loose < limit { loose += nodes_per_ending + @unlink(one) }
   }
 
   @release(dropped)
   @settle_up_to(best.depth)
   loose += @settled_count - former_count
-  if loose < quarter { @loose_count = loose } else { @sweep_after_end() }
+  if loose < limit { @loose_count = loose } else { @sweep_after_end() }
+}
+
+// It's half of the nodes, but only a third of the results, and less if the guide has a copy of many
+// nodes. That keeps each step that's on a path to under three times its node's memory.
+inline fn Trail.loose_limit(self) -> Int {
+  (@start_of(@depth + 1) + @endings.list.size) / 2 - (@guide.size - @settled_count) / 3
 }
 
 // Takes a result's path out of the counts of children, and returns how many nodes no other path
