@@ -1,7 +1,7 @@
 # Notes
 
 ## Open questions about the spec
-- **May the number of results be raised once a finished state has been left out?** It's taken that it may not. The ticket says that a higher number makes room for more, but by rule 4 that room belongs to the states that were turned away, displaced or dropped. They can't be brought back, since their paths are freed and may disagree with steps that have been settled since (rule 6). So just that raise is refused, which includes going back up after a lower number has dropped a result. To allow it, rule 4 would have to let a worse candidate take a forgotten one's place.
+None.
 
 ## Rules that must always hold
 1. The survivors are the ones that I'd get by sorting every unfinished candidate and applying the same limits, in the same order. Of two equal scores, the one that I passed first wins.
@@ -12,6 +12,8 @@
 6. A step that was announced as settled never changes, and every survivor's path and every result's begins with the settled steps. A step is announced as soon as they all agree on it.
 7. A step or a change that's refused leaves the search as it was, results included.
 8. Changing the number of results never changes the survivors or their paths.
+9. Dropping results one by one costs about what dropping them at once does, plus a little for each call, however long or wide the search, before the end or after it.
+10. What a search holds depends on what it still has, and not on its past peak or on a limit that it isn't using. README.md says how soon the rest is given back.
 
 ## Other rules
 - A higher score is better. A route finder passes its costs negated.

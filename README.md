@@ -1,7 +1,7 @@
 # beam
 A Stet package that keeps the best few candidates at each step of a search, as a route finder or a handwriting reader does. You pass it each step's scores, states and parents. It merges duplicate states, keeps the leaders, remembers the path behind each, and tells you which opening steps they all agree on. It also keeps the best paths that have finished.
 
-Add it to a program with `stet add PATH/TO/THIS/FOLDER search/beam`. It uses no ports. Your first `stet prove` checks the proofs that your calls rely on, and `stet prove deps` checks them all. Together they take about a minute.
+Add it to a program with `stet add PATH/TO/THIS/FOLDER search/beam`. It uses no ports. Your first `stet prove` checks the proofs that your calls rely on, and `stet prove deps` checks them all. Together they take two or three minutes.
 
 ```stet
 import search/beam { Beam }
@@ -98,8 +98,10 @@ The results are what you'd get by sorting every candidate that ever finished, wi
 - **Higher is better,** so negate costs. A score is that of the whole path, and the package adds nothing to it. An F32 holds about seven digits, so in a long search, subtract the best survivor's score as you go, unless you use results.
 - **The cap applies to the first step too,** which has one parent. A beam grows by at most that factor at each step, so a cap of 1 keeps it one wide.
 - **A step is refused** if the search has ended, or else if it has lists of different sizes, no candidates, 2^31 or more, a NaN score or a parent that isn't in the beam, or else if a finishing position isn't a candidate's. A refusal changes nothing.
-- **Memory** is up to about 1.5 kB for each place in the beam, and 24 bytes for each settled step, since those are all kept. Each unsettled step on some survivor's or result's path takes 28 bytes, and a result takes about 200 once it comes. Steps that drop out, a displaced or dropped result's among them, are freed in batches, the oldest last, so two or three times that many are usually held. If the cap turns away many of a step's best, that step can also take up to 100 bytes for each of its candidates. A step in which some finish takes up to 16 more for each candidate, and about 40 for each that finishes.
-- **A peak isn't kept.** What a large step took is given back within two steps that need far less, and what a long dispute took within 16 steps of its being settled, or later if a newer one is still open. After the end, a lower number of results frees steps itself, whenever half of them may have become free. A few megabytes, or a few kilobytes for each place in the beam, may be kept for reuse.
+- **Memory** is up to about 1.5 kB for each survivor, whatever width you asked for, and 24 bytes for each settled step, since those are all kept. Each unsettled step on some survivor's or result's path takes 28 bytes, and a result takes about 200 once it comes. Steps that drop out, a displaced or dropped result's among them, are freed in batches, the oldest last, so two or three times that many are usually held. If the cap turns away many of a step's best, that step can also take up to 100 bytes for each of its candidates. A step in which some finish takes up to 16 more for each candidate, and about 40 for each that finishes.
+- **A peak isn't kept.** What a large step took is given back within two steps that need far less, and what a long dispute took within 16 steps of its being settled, or later if a newer one is still open. A few megabytes may be kept for reuse, and a few kilobytes for each survivor that the beam has lately had. So once the beam narrows, the rest is given back within 32 steps. Before the end, it's later steps that free a dropped result's path.
+- **A search that has ended** holds just its results, the steps on their paths and a few megabytes. A lower number of results then frees steps itself, in batches, so that it never holds over three times the 28 bytes for each unsettled step that's left.
+- **Stet's runtime keeps some of what's freed,** for the rest of your program to reuse. So the program can have up to about 60 MB more resident than these figures say.
 
 ## Speed
 Vector masks discard the candidates below a rising cutoff, 64 at a time, and sorting networks rank the rest. The cutoff starts from a guess, which a sample of the scores provides. The top of src/pruner.stet explains the design.
@@ -153,7 +155,9 @@ With one finishing candidate for each survivor, the handwriting reader takes thi
 | A letter picked at random | 1.6 | 2.6 |
 | An extra one | 1.6 | 2.4 |
 
-A candidate that becomes a result takes about 0.3 microseconds, or 2 to 4 among a million results. So the reader can pass three times if it keeps 10,000 results or more, and takes up to 15 times as long if it keeps all that finish. A result takes no longer as paths grow: a million steps of width 1 that each displace one, with nothing settled, take 0.6 seconds in all. Dropping a result takes about 0.3 microseconds, and a million take about a second if they're dropped one by one.
+A candidate that becomes a result takes about 0.3 microseconds, or 2 to 4 among a million results. So the reader can pass three times if it keeps 10,000 results or more, and takes up to 15 times as long if it keeps all that finish. A result takes no longer as paths grow: a million steps of width 1 that each displace one, with nothing settled, take 0.6 seconds in all.
+
+Dropping a result takes about 0.3 microseconds, however wide the beam is, and a million take about a second if they're dropped one by one, in any order of finishing. The first drop after a step may also visit every unsettled step once. After the end, drops also free the paths, which takes up to about 50 nanoseconds for each step if they're made one by one, or two to four times as long as all at once.
 
 States are hashed without a secret, so someone who chooses them can slow a step down, but can't change its result. Nor is there a secret in which survivor the trail follows to find the settled steps. Someone who chooses the scores can end that one's line at every step, and each of those steps then visits every unsettled node. With 2,000 separate paths of 2,000 steps, that takes 2 ms a step in place of 50 microseconds. Ending the best, the worst or a random one doesn't have that effect.
 
@@ -178,7 +182,8 @@ The sorting networks are proved to lose no key, but not to put the keys in order
 
 ## What's only tested
 - That the networks do sort, and that the shortcuts accept the steps that they're meant for.
-- That a sweep frees every node that's on no path, a displaced or dropped result's included, and that a peak's memory is given back.
+- That a sweep frees every node that's on no path, a displaced or dropped result's included.
+- That a peak's memory is given back, and that an ended search holds no more than its results need. test/memory.sh reads what the running program has resident, on Linux, after searches of up to ten million steps or survivors.
 - That the built vector instructions give the same answers. test/real_size.sh runs them with and without AVX-512, on up to two million candidates, and checks long searches against the answers of the package's first version.
 - That a program that adds the package can prove its claims again, by slow/importer.sh. The gate doesn't run that, so run it after changing a proof.
-- The limits on time under a cap, by test/cap_speed.sh, and with finishing candidates and dropped results, by test/finishing_speed.sh. The other times, and the memory, were measured by hand.
+- The limits on time under a cap, by test/cap_speed.sh, with finishing candidates, by test/finishing_speed.sh, and for dropping results one by one, by test/dropping_speed.sh. The other times and sizes were measured by hand.

@@ -82,7 +82,7 @@ fn check_empty_places(name: Str, width: Int) {
   check(name, search, 10 * megabyte, now => now.settled().size == 1001)
 }
 
-// Stet's runtime keeps up to about 50 MB of freed blocks for the program to reuse, which no package
+// Stet's runtime keeps up to about 60 MB of freed blocks for the program to reuse, which no package
 // can prevent. It returns them to the system when it's asked for a far larger block.
 fn release_freed_blocks() {
   var block = List<u8>()

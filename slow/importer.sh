@@ -1,7 +1,7 @@
 #!/bin/sh
 # A program that adds the package doesn't get proofs/found/, and searches less than the gate does.
 # This fails if it can't prove the package's claims, or its own from those. Run it after changing a
-# proof. It takes about a minute.
+# proof. It takes two or three minutes.
 set -e
 
 package=$(cd "$(dirname "$0")/.." && pwd)
