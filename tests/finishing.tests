@@ -182,6 +182,110 @@ test "a higher number is refused once a state has been turned away, displaced or
   expect search.can_stop()
 }
 
+test "a copy of a search goes its own way" {
+  var search = Beam.new(2, results_wanted: 2)
+  search.pass([(-1.0, 7, 0), (-2.0, 8, 0), (-3.0, 9, 0)], [2])
+  var other = copy search
+  other.pass([(-4.0, 5, 1)], [0])
+  search.set_results_wanted(1)
+  search.pass([(-2.0, 4, 0), (-2.5, 6, 0)], [1])
+
+  expect search.survivor_paths() == [[7, 4]] and search.scored_results() == [(-2.5, [7, 6])]
+  expect states_of(search.settled()) == [7] and not search.can_stop()
+  expect other.survivors().is_empty() and other.results_wanted() == 2
+  expect other.scored_results() == [(-3.0, [9]), (-4.0, [8, 5])] and other.settled().is_empty()
+}
+
+test "a state can come back in a later step, as can the start's" {
+  var search = Beam.new(2, start: 5, cap: 9)
+  search.pass([(-1.0, 5, 0), (-2.0, 6, 0), (-3.0, 7, 0)], [])
+  search.pass([(-3.0, 6, 0), (-3.0, 5, 1)], [])
+  expect search.survivor_paths() == [[5, 6], [6, 5]] and search.settled().is_empty()
+  expect search.best_paths(0).is_empty()
+
+  search.pass([(-4.0, 5, 1)], [])
+  expect search.survivor_paths() == [[6, 5, 5]] and states_of(search.settled()) == [6, 5, 5]
+}
+
+test "a result and a survivor with the same state don't agree on that step" {
+  var search = Beam.new(1)
+  search.pass([(-1.0, 5, 0), (-1.0, 5, 0)], [1])
+  expect search.survivor_paths() == [[5]] and search.scored_results() == [(-1.0, [5])]
+  expect search.survivors()[0].arrival == 0 and search.results()[0].arrival == 1
+  expect search.settled().is_empty()
+
+  search.pass([(-0.5, 5, 0), (-2.0, 6, 0)], [0])
+  expect search.scored_results() == [(-0.5, [5, 5])] and search.survivor_paths() == [[5, 6]]
+  expect search.settled().map(step => (step.state, step.arrival)) == [(5, 0)]
+}
+
+// Returns the words with which the step is refused.
+fn Beam.refusal_of(
+  edit self,
+  scores: [F32],
+  states: [u64],
+  parents: [u32],
+  finishing: [u32],
+) -> Text {
+  @advance(scores, states, parents, finishing) catch refusal { return "{refusal}" }
+  "it was accepted"
+}
+
+test "nothing finishes in a step that's refused, so the number can still be raised" {
+  var search = Beam.new(1)
+  search.pass([(-1.0, 5, 0), (-2.0, 6, 0)], [0])
+  expect search.refusal_of([0.0, F32.nan()], [7, 8], [0, 0], [0])
+    == "the score of candidate 1 is NaN"
+  expect search.refusal_of([], [], [], []) == "the step has no candidates"
+  expect search.refusal_of([0.0], [7, 8], [0], [])
+    == "the scores, states and parents differ in number"
+
+  search.set_results_wanted(2)
+  expect search.scored_results() == [(-1.0, [5])] and not search.can_stop()
+}
+
+test "a higher number after the end is accepted, and doesn't reopen the search" {
+  var search = Beam.new(1)
+  search.pass([(-2.0, 5, 0), (-1.0, 5, 0)], [0, 1])
+  search.set_results_wanted(3)
+  expect search.scored_results() == [(-1.0, [5])] and search.results()[0].arrival == 1
+  expect states_of(search.settled()) == [5] and search.can_stop()
+  expect search.pass([(0.0, 1, 0)], []) fails :ended
+}
+
+test "a result at infinity keeps its place against a later one, which is left out" {
+  top = F32.infinity()
+  var search = Beam.new(1)
+  search.pass([(top, 5, 0), (top, 6, 0)], [1])
+  expect search.can_stop()
+
+  search.pass([(top, 7, 0), (top, 8, 0)], [0])
+  expect search.scored_results() == [(top, [6])] and search.survivor_paths() == [[5, 8]]
+  expect search.settled().is_empty()
+  expect search.set_results_wanted(2) fails :results_left_out
+}
+
+test "dropping a far longer result after the end leaves the others their paths" {
+  var search = Beam.new(1, results_wanted: 3)
+  search.pass([(0.0, 1, 0)], [])
+  search.pass([(0.0, 2, 0), (-1.0, 7, 0)], [1])
+  search.pass([(0.0, 3, 0), (-2.0, 8, 0)], [1])
+  for _ in 0..40 { search.pass([(0.0, 4, 0)], []) }
+  search.pass([(-3.0, 9, 0)], [0])
+  expect search.result_path(2)?.size == 44
+
+  search.set_results_wanted(2)
+  expect search.scored_results() == [(-1.0, [1, 7]), (-2.0, [1, 2, 8])]
+  expect states_of(search.settled()) == [1]
+  expect search.result_unsettled(0) is some(rest) and states_of(rest) == [7]
+  expect search.result_unsettled(1) is some(rest) and states_of(rest) == [2, 8]
+
+  search.set_results_wanted(1)
+  expect states_of(search.settled()) == [1, 7]
+  expect search.set_results_wanted(2) fails :results_left_out
+  expect search.pass([(0.0, 1, 0)], []) fails :ended
+}
+
 expect "{ChangeRefusal.below_one}" == "at least one result has to be wanted"
 
 expect "{ChangeRefusal.results_left_out}"
