@@ -15,9 +15,10 @@ import ./src/proofs/survivors { beam_ends_if_all_finish, only_members_matter, su
 import ./src/pruner { Pruner }
 import ./src/results { Results }
 import ./src/rules { Candidates, Invalid }
+import ./src/survivor
 import ./src/trail { Trail, begins_with, is_shared_opening }
 
-pub type Survivor = trail.Survivor
+pub type Survivor = survivor.Survivor
 
 // This is only for claims. No call takes or returns one.
 pub type Finish = finish.Finish

@@ -1,4 +1,4 @@
-import ./trail { Survivor }
+import ./survivor { Survivor }
 
 fn finish(depth: Int, arrival: u32) -> Finish {
   Finish {

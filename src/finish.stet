@@ -1,6 +1,6 @@
 // A candidate that finished, and what it means to be a search's results.
 
-import ./trail { Survivor }
+import ./survivor { Survivor }
 
 pub data Finish {
   step: Survivor,

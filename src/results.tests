@@ -1,5 +1,5 @@
 import random
-import ./trail { Survivor }
+import ./survivor { Survivor }
 import ../tests/plain
 import ../tests/samples { Shape, sample }
 

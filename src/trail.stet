@@ -20,16 +20,7 @@ import ./endings { Endings }
 import ./finish { Finish, are_in_time_order, is_among }
 import ./rows { resize }
 import ./rules { Candidates }
-
-// A candidate that survived its step, or became a result.
-pub data Survivor {
-  score: F32,
-  state: u64,
-  // The rank of its parent in the beam before, where the best has rank 0.
-  parent: u32,
-  // Its position among its step's candidates, by which a caller can look up anything else about it.
-  arrival: u32,
-}
+import ./survivor { Survivor }
 
 const blank = Survivor { score: 0.0, state: 0, parent: 0, arrival: 0 }
 
