@@ -39,11 +39,7 @@ pub type Trail {
   least_shared: Int = 0,
   most_shared: Int = 0,
   pub readonly endings: Endings = Endings.new(),
-  // After the end, how much the next sweep would free, in nodes.
-  loose_count: Size = 0,
-  // How many children of each node are on some path. They're counted at the first drop after a
-  // sweep.
-  child_counts: List<u32> = [],
+  loose: Loose = Loose {},
   // Each survivor's whole path.
   pub readonly paths: ProofOnly<List<List<Survivor>>> = proof_only([[]]),
   // For each row, the whole path of each of its nodes.

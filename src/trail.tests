@@ -159,14 +159,14 @@ fn Checked.check(self) {
   expect swept.node_count() == disputed.size and swept.endings.list.size == @results.size
 
   // After the end, no row is kept without a node.
-  if @paths.is_empty() and @trail.loose_count == 0 {
+  if @paths.is_empty() and @trail.loose.count == 0 {
     expect @trail.bounds.size <= disputed.size + 2
   }
 
   // After the end, it knows what that sweep would free. A lone result's last node may be either.
   if @paths.is_empty() and @results.size > 1 {
     dropped = @trail.endings.list.size - @results.size
-    expect @trail.loose_count == @trail.node_count() - disputed.size + nodes_per_ending * dropped
+    expect @trail.loose.count == @trail.node_count() - disputed.size + nodes_per_ending * dropped
   }
 }
 

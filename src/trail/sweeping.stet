@@ -9,6 +9,10 @@ part of trail
 // that would let more than this many nodes pile up.
 const nodes_per_sweep = 1 << 15
 
+// Room is kept for twice the nodes that pile up between sweeps, so that a steady search doesn't
+// give it back and take it again.
+const spare_nodes_kept = 2 * nodes_per_sweep
+
 // It's a power of two.
 fn steps_per_sweep(width: Size) -> Size {
   require width > 0
@@ -46,9 +50,11 @@ fn Trail.free_spare_nodes(edit self) {
   claim @is_valid() and identical(@survivors(), (old self).survivors())
   claim @keeps_endings_of(old self)
 
-  // Shrinking copies the nodes that stay, so it waits until half as many are spare.
+  // A very wide beam adds two rows between sweeps, so there's also room for three like the last.
   used = @start_of(@depth + 1)
-  needed = used + 3 * (used - @start_of(@depth)) + 2 * nodes_per_sweep
+  needed = used + 3 * (used - @start_of(@depth)) + spare_nodes_kept
+
+  // Shrinking copies the nodes that stay, so it waits until half as many are spare.
   if @nodes.size > needed + used / 2 { @shrink_to_fit() }
 }
 
