@@ -44,9 +44,10 @@ pub type Trail {
   pub readonly paths: ProofOnly<List<List<Survivor>>> = proof_only([[]]),
   // For each row, the whole path of each of its nodes.
   node_paths: ProofOnly<List<List<List<Survivor>>>> = proof_only([[[]]]),
-  // The rest are fields only so that their memory is reused.
+  // The rest are fields only so that their memory is reused. A sweep and a new guide both need a
+  // list of places, and never at once, so each takes this one and puts it back.
+  spare_places: List<u32> = [],
   former_shared: List<Int> = [],
-  live: List<u32> = [],
   live_bounds: List<Size> = [],
   marks: List<u8> = [],
   moved_to: List<u32> = [],

@@ -115,11 +115,11 @@ spec fn Trail.is_settled(self) -> Bool {
       })
 }
 
-// `live` has the guide's places, and nothing has been compared with it yet.
-spec fn Trail.has_new_guide(self) -> Bool {
+// These are the guide's places, and nothing has been compared with it yet.
+spec fn Trail.has_new_guide(self, guide_places: [u32]) -> Bool {
   @settled_count <= @guide.size
-    and @live.size == @guide.size - @settled_count
-    and (every back, place in @live {
+    and guide_places.size == @guide.size - @settled_count
+    and (every back, place in guide_places {
       @has_node(@guide.size - back, place, @guide[..@guide.size - back])
     })
     and (every path in @paths { begins_with(path, @guide[..@settled_count]) })
@@ -140,39 +140,39 @@ spec fn Trail.is_compared(self, row: Int) -> Bool {
     }
 }
 
-spec fn Trail.lists_live(self, first_row: Int) -> Bool {
-  every back in 0..@bounds.size - 1 - first_row { @is_live_row(back, first_row) }
+spec fn Trail.lists_live(self, live: [u32], first_row: Int) -> Bool {
+  every back in 0..@bounds.size - 1 - first_row { @is_live_row(live, back, first_row) }
 }
 
 // A row's list is in order, and has every node that ends a path. Its nodes' parents are listed too.
-spec fn Trail.is_live_row(self, back: Int, first_row: Int) -> Bool {
+spec fn Trail.is_live_row(self, live: [u32], back: Int, first_row: Int) -> Bool {
   row = @bounds.size - 2 - back
   if not (0 <= back < @live_bounds.size - 1 and 0 <= first_row <= row < @node_paths.size) {
     return false
   }
 
   (from, to) = (@live_bounds[back], @live_bounds[back + 1])
-  from <= to <= @live.size
+  from <= to <= live.size
     and @bounds[row + 1] <= @links.size
     and (every j in from..to {
-      @live[j] < @bounds[row + 1] - @bounds[row] and every i in from..j { @live[i] < @live[j] }
+      live[j] < @bounds[row + 1] - @bounds[row] and every i in from..j { live[i] < live[j] }
     })
     and (back > 0 or every place in 0..@survivor_count {
-      any j in from..to { @live[j] == place }
+      any j in from..to { live[j] == place }
     })
     and (every ending in @endings.list {
-      not ending.is_kept_at(@depth - back) or any j in from..to { @live[j] == ending.place }
+      not ending.is_kept_at(@depth - back) or any j in from..to { live[j] == ending.place }
     })
     and (row == first_row
       or (back + 2 < @live_bounds.size
-        and @live_bounds[back + 2] <= @live.size
+        and @live_bounds[back + 2] <= live.size
         and every j in from..to {
-          any i in to..@live_bounds[back + 2] { @live[i] == @links[@bounds[row] + @live[j]] }
+          any i in to..@live_bounds[back + 2] { live[i] == @links[@bounds[row] + live[j]] }
         }))
 }
 
 // `moved_to` says where each of this row's live nodes went.
-spec fn Trail.has_moved(self, was: Trail, row: Int) -> Bool {
+spec fn Trail.has_moved(self, live: [u32], was: Trail, row: Int) -> Bool {
   back = @bounds.size - 2 - row
   if not (0 <= back < @live_bounds.size - 1
       and 0 <= row < min(@node_paths.size, was.node_paths.size)
@@ -181,17 +181,17 @@ spec fn Trail.has_moved(self, was: Trail, row: Int) -> Bool {
   }
 
   (from, to) = (@live_bounds[back], @live_bounds[back + 1])
-  to <= @live.size
+  to <= live.size
     and @bounds[row + 1] - @bounds[row] == to - from
     and @node_paths[row].size == to - from
     and @bounds[row + 1] <= @nodes.size
     and (every j in from..to {
-      @live[j] < @moved_to.size
-        and @moved_to[@live[j]] == j - from
-        and was.bounds[row] + @live[j] < was.nodes.size
-        and identical(@nodes[@bounds[row] + j - from], was.nodes[was.bounds[row] + @live[j]])
-        and @live[j] < was.node_paths[row].size
-        and identical(@node_paths[row][j - from], was.node_paths[row][@live[j]])
+      live[j] < @moved_to.size
+        and @moved_to[live[j]] == j - from
+        and was.bounds[row] + live[j] < was.nodes.size
+        and identical(@nodes[@bounds[row] + j - from], was.nodes[was.bounds[row] + live[j]])
+        and live[j] < was.node_paths[row].size
+        and identical(@node_paths[row][j - from], was.node_paths[row][live[j]])
     })
 }
 

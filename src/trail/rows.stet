@@ -142,7 +142,7 @@ fn Trail.shrink_to_fit(edit self) {
   @shared.shrink_to_fit()
   @endings.shrink_to_fit()
   @former_shared = []
-  @live = []
+  @spare_places = []
   @live_bounds = []
   @marks = []
   @moved_to = []

@@ -51,38 +51,46 @@ fn Trail.choose_guide(edit self, depth: Size, place: Int, path: ProofOnly<List<S
   claim @has_rows() and @follows_guide() and identical(@guide, path)
   claim identical(@settled(), (old self).settled()) and @keeps_endings_of(old self)
 
-  @copy_guide(depth, place, path)
-  @compare_with_guide()
+  var guide_places = replace(edit @spare_places, [])
+  @copy_guide(depth, place, path, edit guide_places)
+  @compare_with_guide(guide_places)
+  @spare_places = guide_places
 }
 
-// It also lists the guide's positions in `live`, from its last step back.
-inline fn Trail.copy_guide(edit self, depth: Size, place: Int, path: ProofOnly<List<Survivor>>) {
+// It also lists the places of the guide's nodes, from its last step back.
+inline fn Trail.copy_guide(
+  edit self,
+  depth: Size,
+  place: Int,
+  path: ProofOnly<List<Survivor>>,
+  edit guide_places: List<u32>,
+) {
   proved require @has_rows() and @follows_guide()
   proved require @has_node(depth, place, path) and begins_with(path, @settled())
-  claim @has_rows() and @has_new_guide() and identical(@guide, path)
+  claim @has_rows() and @has_new_guide(guide_places) and identical(@guide, path)
   claim identical(@settled(), (old self).settled())
 
   var position = place
   resize(edit @guide, depth, blank)
-  @live.clear()
+  guide_places.clear()
   for back in 0..depth - @settled_count {
     invariant back == depth - @settled_count
       or @has_node(depth - back, position, path[..depth - back])
     invariant every i in 0..@settled_count { identical(@guide[i], (old @guide)[i]) }
     invariant every i in depth - back..depth { identical(@guide[i], path[i]) }
-    invariant @live.size == back
-      and every done, at in @live { @has_node(depth - done, at, path[..depth - done]) }
+    invariant guide_places.size == back
+      and every done, at in guide_places { @has_node(depth - done, at, path[..depth - done]) }
 
     at = @start_of(depth - back) + position
     @guide[depth - back - 1] = @nodes[at]
-    @live.push(u32(position))
+    guide_places.push(u32(position))
     position = @links[at]
   }
 }
 
 // Works out how many steps each node shares with the guide, a row at a time, down to the beam.
-inline fn Trail.compare_with_guide(edit self) {
-  proved require @has_rows() and @has_new_guide() and @settled_count < @depth
+inline fn Trail.compare_with_guide(edit self, guide_places: [u32]) {
+  proved require @has_rows() and @has_new_guide(guide_places) and @settled_count < @depth
   claim @has_rows() and @follows_guide() and @keeps_endings_of(old self)
 
   var cursor: Size = @endings.list.size
@@ -108,7 +116,7 @@ inline fn Trail.compare_with_guide(edit self) {
       inherit(links, @former_shared, edit @shared)
     }
 
-    if depth <= @guide.size { @shared[@live[@guide.size - depth]] = depth }
+    if depth <= @guide.size { @shared[guide_places[@guide.size - depth]] = depth }
     @endings.compare(depth, @shared, edit cursor)
   }
 }

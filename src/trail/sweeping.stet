@@ -39,8 +39,10 @@ fn Trail.sweep(edit self, reach: Size) {
   if reaches_settled { @drop_rows(@row_of(oldest)) }
 
   @endings.forget_displaced(if reaches_settled { 0 } else { oldest })
-  @find_live(@row_of(oldest))
-  @move_rows(@row_of(oldest))
+  var live = replace(edit @spare_places, [])
+  @find_live(@row_of(oldest), edit live)
+  @move_rows(@row_of(oldest), live)
+  @spare_places = live
 }
 
 // A long dispute, a wide step or dropping many results leaves room for far more nodes than the
@@ -58,30 +60,30 @@ fn Trail.free_spare_nodes(edit self) {
   if @nodes.size > needed + used / 2 { @shrink_to_fit() }
 }
 
-// Lists the positions of the nodes that are on some path, a row at a time, from the beam
-// back to `first_row`.
-simd fn Trail.find_live(edit self, first_row: Int) {
+// Lists the places of the nodes that are on some path, a row at a time, from the beam back to
+// `first_row`. `live_bounds` says where each row's part of the list begins.
+simd fn Trail.find_live(edit self, first_row: Int, edit live: List<u32>) {
   proved require @has_rows() and 0 <= first_row < @bounds.size - 1
-  claim @has_rows() and @lists_live(first_row)
+  claim @has_rows() and @lists_live(live, first_row)
 
   @live_bounds.clear()
   @live_bounds.push(0)
   var cursor: Size = @endings.list.size
   for back in 0..@bounds.size - 1 - first_row {
     invariant cursor <= @endings.list.size
-    invariant @live_bounds.size == back + 1 and @live_bounds[back] <= @live.size
+    invariant @live_bounds.size == back + 1 and @live_bounds[back] <= live.size
     invariant every j in 0..back + 1 { @live_bounds[j] <= @live_bounds[back] }
-    invariant every done in 0..back { @is_live_row(done, @bounds.size - 1 - back) }
+    invariant every done in 0..back { @is_live_row(live, done, @bounds.size - 1 - back) }
 
     row = @bounds.size - 2 - back
-    spec before = self
+    spec (before, live_before) = (self, live)
     size = @bounds[row + 1] - @bounds[row]
     count = @live_bounds[back]
     @marks.grow_to(size.round_up(64), 0)
     if back == 0 {
       @marks[..@survivor_count].fill(1)
     } else {
-      children = @live[@live_bounds[back - 1]..count]
+      children = live[@live_bounds[back - 1]..count]
       mark_parents(children, @links[@bounds[row + 1]..@bounds[row + 2]], edit @marks[..size])
     }
 
@@ -91,17 +93,17 @@ simd fn Trail.find_live(edit self, first_row: Int) {
       if ending.is_kept_at(@depth - back) { ending.place < size and marked[ending.place] != 0 }
     }
 
-    end = list_marks(edit @marks, size, edit @live, count)
+    end = list_marks(edit @marks, size, edit live, count)
     @live_bounds.push(end)
     prove if back > 0 {
       every j in @live_bounds[back - 1]..count {
-        marked[@links[@bounds[row + 1] + @live[j]]] != 0
-          and any i in count..end { @live[i] == @links[@bounds[row + 1] + @live[j]] }
+        marked[@links[@bounds[row + 1] + live[j]]] != 0
+          and any i in count..end { live[i] == @links[@bounds[row + 1] + live[j]] }
       }
     }
 
-    prove every done in 0..back { @is_live_row(done, row) } by {
-      prove before.is_live_row(done, row + 1)
+    prove every done in 0..back { @is_live_row(live, done, row) } by {
+      prove before.is_live_row(live_before, done, row + 1)
     }
   }
 }
@@ -167,9 +169,9 @@ inline fn list_marks(edit marks: [u8], size: Size, edit live: List<u32>, start: 
 }
 
 // Closes up the live nodes, from this row on.
-inline fn Trail.move_rows(edit self, first_row: Int) {
+inline fn Trail.move_rows(edit self, first_row: Int, live: [u32]) {
   proved require @has_rows() and 0 <= first_row < @bounds.size - 1
-  proved require @lists_live(first_row)
+  proved require @lists_live(live, first_row)
   claim @has_rows() and @has_endings_of(old self)
   claim every rank in 0..@survivor_count {
     identical(
@@ -199,7 +201,7 @@ inline fn Trail.move_rows(edit self, first_row: Int) {
       or (@bounds[row] == from
         and @bounds[row - 1] == was.bounds[row - 1]
         and identical(@node_paths[row - 1], was.node_paths[row - 1]))
-    invariant row == first_row or @has_moved(was, row - 1)
+    invariant row == first_row or @has_moved(live, was, row - 1)
     invariant @has_endings_of(was) and every at, ending in @endings.list {
       not ending.is_kept
         or if ending.finish.depth < @depth_of(row) {
@@ -210,10 +212,10 @@ inline fn Trail.move_rows(edit self, first_row: Int) {
     }
 
     back = @bounds.size - 2 - row
-    prove was.is_row(row) and was.is_live_row(back, first_row)
-    live = @live[@live_bounds[back]..@live_bounds[back + 1]]
+    prove was.is_row(row) and was.is_live_row(live, back, first_row)
+    places = live[@live_bounds[back]..@live_bounds[back + 1]]
     (to, end) = (@bounds[row], @bounds[row + 1])
-    proof increasing_positions(live, end - from)
+    proof increasing_positions(places, end - from)
     swap(edit @moved_to, edit @former_moved_to)
     @moved_to.grow_to(end - from, 0)
     edit nodes = @nodes[to..end]
@@ -223,24 +225,24 @@ inline fn Trail.move_rows(edit self, first_row: Int) {
 
     // A live node's parent is live too, so it has a new position in the row before.
     prove if is_relinked {
-      every position in live {
+      every position in places {
         was.links[from + position] < former.size
           and former[was.links[from + position]] < to - @bounds[row - 1]
       }
     }
 
-    move_row(edit nodes, edit links, from - to, live, edit @moved_to, former, is_relinked)
+    move_row(edit nodes, edit links, from - to, places, edit @moved_to, former, is_relinked)
 
     @endings.follow(@depth - back, @moved_to, edit cursor)
     @node_paths =
-      proof_only(@node_paths.with_item_at(row, live.map(place => was.node_paths[row][place])))
-    @bounds[row + 1] = to + live.size
+      proof_only(@node_paths.with_item_at(row, places.map(place => was.node_paths[row][place])))
+    @bounds[row + 1] = to + places.size
 
     from = end
   }
 
   // The survivors come first in the last row and are all live, so each keeps its rank.
-  spec last_row = @live[@live_bounds[0]..@live_bounds[1]]
+  spec last_row = live[@live_bounds[0]..@live_bounds[1]]
   proof first_positions(last_row, @survivor_count)
 }
 
