@@ -211,7 +211,7 @@ pub fn Beam.advance(edit self, scores: [F32], states: [u64], parents: [u32], fin
   var positions = List<u32>(), new_results = List<Finish>(), displaced = List<Finish>()
   if not finishing.is_empty() { positions = in_order(finishing) }
 
-  @pruner.select_unfinished(candidates, positions, @width, @cap else @width) catch invalid {
+  @pruner.select(candidates, positions, @width, @cap else @width) catch invalid {
     fail refusal_for(invalid)
   }
 

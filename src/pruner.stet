@@ -1,4 +1,5 @@
-// Chooses one step's survivors.
+// Chooses one step's survivors. Every step comes in by `Pruner.select`, which leaves the candidates
+// that finish to pruner/unfinished.stet.
 //
 // A scan begins with its cutoff at a floor that's guessed from a sample of the scores. The sieve
 // discards what's below the cutoff and collects the rest in a pool, and the merger keeps the best
@@ -19,7 +20,7 @@
 //
 // Each of these ways is proved to find `are_survivors` in rules.stet, which only one list can be.
 
-part unfinished, proofs/pruner, proofs/unfinished
+part pruner/unfinished, proofs/pruner, proofs/unfinished
 
 import ./families { Families }
 import ./forecast { Forecast }
@@ -77,8 +78,44 @@ pub type Pruner {
 
 pub fn Pruner.new(width: Int) -> Pruner { Pruner { forecast: Forecast.new(width) } }
 
-// Chooses the survivors, or fails on the first candidate that's invalid.
-pub fn Pruner.select(edit self, candidates: Candidates, width: Int, cap: Int) fails Invalid {
+// Leaves the survivors in `ranked`, or fails on the first candidate that's invalid. `finishing` has
+// the positions of those that finish, in increasing order. There are no survivors if it has them
+// all.
+pub inline fn Pruner.select(
+  edit self,
+  candidates: Candidates,
+  finishing: [u32],
+  width: Int,
+  cap: Int,
+) fails Invalid {
+  require width > 0, cap > 0, candidates.scores.size > 0
+  proved require are_positions(finishing, candidates.scores.size)
+  claim if fails problem { candidates.is_first_fault(problem) }
+  claim if succeeds {
+    candidates.are_valid() and are_chosen(candidates, finishing, @ranked, width, cap)
+  }
+
+  Candidates { scores, parents, parent_count, .. } = candidates
+  if finishing.any(at => scores[at].is_nan() or parents[at] >= parent_count) { candidates.check() }
+
+  @room_used = 0
+  proof positions_are_spread(finishing, scores.size)
+  if finishing.is_empty() {
+    @select_from_all(candidates, width, cap)
+    proof survivors_meet_model(candidates, @ranked, width, cap)
+  } else if finishing.size == scores.size {
+    @ranked.clear()
+  } else {
+    @select_unfinished(candidates, finishing, width, cap)
+  }
+
+  // Its room is kept from step to step, unless that's far more than this step could have used.
+  if @spare.most / 4 > max(scores.size, min_spare_size) { @spare = Spare {} }
+  @free_spare_room()
+}
+
+// Chooses the survivors of a step in which none finish.
+fn Pruner.select_from_all(edit self, candidates: Candidates, width: Int, cap: Int) fails Invalid {
   require width > 0, cap > 0, candidates.scores.size > 0
   claim never panics
   claim terminates
@@ -466,4 +503,27 @@ simd fn apply_cap(
   }
 
   (kept, ranked.size)
+}
+
+// The claims above are written in these terms.
+
+pub spec fn are_positions(positions: [u32], count: Int) -> Bool {
+  every j, at in positions {
+    at < count and every i in 0..j { positions[i] < at }
+  }
+}
+
+pub spec fn are_chosen(
+  candidates: Candidates,
+  finishing: [u32],
+  chosen: [u32],
+  width: Int,
+  cap: Int,
+) -> Bool {
+  Candidates { scores, states, parents, .. } = candidates
+  model.Step { scores, states, parents, finishing }.has_survivors(
+    chosen.map(at => Int(at)),
+    width,
+    cap,
+  )
 }

@@ -2,10 +2,17 @@ import random
 import ../tests/plain
 import ../tests/samples { Finishing, Parents, Sample, Scores, Shape, States, sample }
 
-fn Pruner.arrivals(edit self, step: Sample, parent_count: Int, width: Int, cap: Int?) -> List<Int> {
+fn Pruner.arrivals(
+  edit self,
+  step: Sample,
+  parent_count: Int,
+  width: Int,
+  cap: Int?,
+  finishing: [u32] = [],
+) -> List<Int> {
   Sample { scores, states, parents } = step
   candidates = Candidates { scores, states, parents, parent_count: u32(parent_count) }
-  @select(candidates, width, cap else width)
+  @select(candidates, finishing, width, cap else width)
   @ranked.map(arrival => Int(arrival))
 }
 
@@ -155,20 +162,6 @@ test "steps whose scores are nearly all infinite agree with the plain version" {
   pruner.check(step, 4, 4, each(none, 1, 2))
 }
 
-fn Pruner.unfinished_arrivals(
-  edit self,
-  step: Sample,
-  parent_count: Int,
-  finishing: [u32],
-  width: Int,
-  cap: Int?,
-) -> List<Int> {
-  Sample { scores, states, parents } = step
-  candidates = Candidates { scores, states, parents, parent_count: u32(parent_count) }
-  @select_unfinished(candidates, finishing, width, cap else width)
-  @ranked.map(arrival => Int(arrival))
-}
-
 test "it agrees with the plain version when some finish" (
   seed: u32,
   shape: Shape,
@@ -180,7 +173,7 @@ test "it agrees with the plain version when some finish" (
   finishing = kind.positions(edit rng, step.scores.size)
   caps: List<Int?> = [none, 1, 3]
   for cap in caps {
-    expect pruner.unfinished_arrivals(step, parent_count, finishing, width, cap)
+    expect pruner.arrivals(step, parent_count, width, cap, finishing)
       == plain.survivors(step.scores, step.states, step.parents, width, cap, finishing)
   }
 }
@@ -191,11 +184,11 @@ test "the first invalid candidate is named by its place in the whole step, even 
   var rng = random.new(5), pruner = Pruner.new(4), step = sample(edit rng, shape, 202, 2)
   finishing: List<u32> = [50, 150]
   step.scores[190] = F32.nan()
-  expect pruner.unfinished_arrivals(step, 2, finishing, 3, cap) fails :score_is_nan(190)
+  expect pruner.arrivals(step, 2, 3, cap, finishing) fails :score_is_nan(190)
   step.parents[150] = 2
-  expect pruner.unfinished_arrivals(step, 2, finishing, 3, cap) fails :unknown_parent(150)
+  expect pruner.arrivals(step, 2, 3, cap, finishing) fails :unknown_parent(150)
   step.parents[70] = 2
-  expect pruner.unfinished_arrivals(step, 2, finishing, 3, cap) fails :unknown_parent(70)
+  expect pruner.arrivals(step, 2, 3, cap, finishing) fails :unknown_parent(70)
   step.scores[50] = F32.nan()
-  expect pruner.unfinished_arrivals(step, 2, finishing, 3, cap) fails :score_is_nan(50)
+  expect pruner.arrivals(step, 2, 3, cap, finishing) fails :score_is_nan(50)
 }

@@ -1,4 +1,4 @@
-// Chooses the survivors of a step in which some candidates finish.
+// Chooses the survivors of a step in which some candidates finish, and some don't.
 //
 // The quick way is to copy just the scores, and sink those of the finishing ones to minus infinity.
 // That's right unless another at minus infinity could survive. The other way is to copy the whole
@@ -6,46 +6,28 @@
 
 part of pruner
 
-// `finishing` has their positions, in increasing order. There are no survivors if it has them all.
-pub inline fn Pruner.select_unfinished(
+inline fn Pruner.select_unfinished(
   edit self,
   candidates: Candidates,
   finishing: [u32],
   width: Int,
   cap: Int,
 ) fails Invalid {
-  require width > 0, cap > 0, candidates.scores.size > 0
-  proved require are_positions(finishing, candidates.scores.size)
+  proved require can_finish(candidates, finishing) and width > 0 and cap > 0
   claim if fails problem { candidates.is_first_fault(problem) }
   claim if succeeds {
     candidates.are_valid() and are_chosen(candidates, finishing, @ranked, width, cap)
   }
 
-  Candidates { scores, parents, parent_count, .. } = candidates
-  if finishing.any(at => scores[at].is_nan() or parents[at] >= parent_count) { candidates.check() }
-
-  @room_used = 0
-  proof positions_are_spread(finishing, scores.size)
-  if finishing.is_empty() {
-    @select(candidates, width, cap)
-    proof survivors_meet_model(candidates, @ranked, width, cap)
-  } else if finishing.size == scores.size {
-    @ranked.clear()
-  } else {
-    var spare = replace(edit @spare, Spare {})
-    spare.most = max(spare.most, scores.size)
-    is_chosen = not (cap < width and are_in_the_way(candidates, finishing.size, cap))
-      and @try_sinking(candidates, finishing, width, cap, edit spare.scores)
-    if not is_chosen {
-      @select_from_copy(candidates, finishing, width, cap, edit spare)
-    }
-
-    @spare = spare
+  var spare = replace(edit @spare, Spare {})
+  spare.most = max(spare.most, candidates.scores.size)
+  is_chosen = not (cap < width and are_in_the_way(candidates, finishing.size, cap))
+    and @try_sinking(candidates, finishing, width, cap, edit spare.scores)
+  if not is_chosen {
+    @select_from_copy(candidates, finishing, width, cap, edit spare)
   }
 
-  // Its room is kept from step to step, unless that's far more than this step could have used.
-  if @spare.most / 4 > max(scores.size, min_spare_size) { @spare = Spare {} }
-  @free_spare_room()
+  @spare = spare
 }
 
 // Room for a copy of a step.
@@ -103,7 +85,7 @@ fn Pruner.try_sinking(
   }
 
   sunk = Candidates { ..candidates, scores }
-  @select(sunk, width, cap)
+  @select_from_all(sunk, width, cap)
   proof survivors_meet_model(sunk, @ranked, width, cap)
 
   spec with_sunk = @ranked
@@ -143,7 +125,7 @@ fn Pruner.select_from_copy(
   }
 
   // The refusal has to name the candidate by its place in the whole step.
-  @select(others, width, cap) catch _ { candidates.check() }
+  @select_from_all(others, width, cap) catch _ { candidates.check() }
   spec among_others = @ranked
   for edit at in @ranked { at = position_among_all(at, finishing) }
   proof copying_changes_nothing(candidates, finishing, others, among_others, @ranked, width, cap)
@@ -188,27 +170,4 @@ fn position_among_all(at: u32, finishing: [u32]) -> u32 {
 
   passed = low + Int(finishing[low] <= at + low)
   u32(at + passed)
-}
-
-// The claims above are written in these terms.
-
-pub spec fn are_positions(positions: [u32], count: Int) -> Bool {
-  every j, at in positions {
-    at < count and every i in 0..j { positions[i] < at }
-  }
-}
-
-pub spec fn are_chosen(
-  candidates: Candidates,
-  finishing: [u32],
-  chosen: [u32],
-  width: Int,
-  cap: Int,
-) -> Bool {
-  Candidates { scores, states, parents, .. } = candidates
-  model.Step { scores, states, parents, finishing }.has_survivors(
-    chosen.map(at => Int(at)),
-    width,
-    cap,
-  )
 }
