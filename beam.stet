@@ -233,9 +233,6 @@ pub fn Beam.advance(edit self, scores: [F32], states: [u64], parents: [u32], fin
   @trail.extend(candidates, chosen, new_results, displaced)
   prove arrivals(@survivors()) == chosen.map(at => Int(at))
 
-  // No later step will give back the pruner's memory.
-  if @pruner.ranked.is_empty() { @pruner = Pruner.new(@width) }
-
   proof survivors_do_no_harm(
     @survivors(),
     model.Step { scores, states, parents, finishing },

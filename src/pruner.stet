@@ -1,5 +1,5 @@
 // Chooses one step's survivors. Every step comes in by `Pruner.select`, which leaves the candidates
-// that finish to pruner/unfinished.stet.
+// that finish to pruner/unfinished.stet, and giving back memory to pruner/memory.stet.
 //
 // A scan begins with its cutoff at a floor that's guessed from a sample of the scores. The sieve
 // discards what's below the cutoff and collects the rest in a pool, and the merger keeps the best
@@ -20,7 +20,7 @@
 //
 // Each of these ways is proved to find `are_survivors` in rules.stet, which only one list can be.
 
-part pruner/unfinished, proofs/pruner, proofs/unfinished
+part pruner/unfinished, pruner/memory, proofs/pruner, proofs/unfinished
 
 import ./families { Families }
 import ./forecast { Forecast }
@@ -66,14 +66,13 @@ pub type Pruner {
   packer_rest: Size = 0,
   merger: Merger = Merger.new(),
   pool: List<u32> = [],
-  // The most candidates that this step has needed room for, and the most since the lists were
-  // freed.
-  room_used: Size = 0,
-  room_held: Size = 0,
-  recent: RecentSurvivors = RecentSurvivors {},
   leaders: List<SortKey> = [],
   child_counts: List<u32> = [],
   spare: Spare = Spare {},
+  // The room that's held by `spare`, and by all the other lists.
+  copy_room: Room = Room {},
+  list_room: Room = Room {},
+  recent: RecentSurvivors = RecentSurvivors {},
 }
 
 pub fn Pruner.new(width: Int) -> Pruner { Pruner { forecast: Forecast.new(width) } }
@@ -98,7 +97,7 @@ pub inline fn Pruner.select(
   Candidates { scores, parents, parent_count, .. } = candidates
   if finishing.any(at => scores[at].is_nan() or parents[at] >= parent_count) { candidates.check() }
 
-  @room_used = 0
+  @begin_step()
   proof positions_are_spread(finishing, scores.size)
   if finishing.is_empty() {
     @select_from_all(candidates, width, cap)
@@ -109,9 +108,7 @@ pub inline fn Pruner.select(
     @select_unfinished(candidates, finishing, width, cap)
   }
 
-  // Its room is kept from step to step, unless that's far more than this step could have used.
-  if @spare.most / 4 > max(scores.size, min_spare_size) { @spare = Spare {} }
-  @free_spare_room()
+  @end_step(scores.size, width)
 }
 
 // Chooses the survivors of a step in which none finish.
@@ -134,46 +131,6 @@ fn Pruner.select_from_all(edit self, candidates: Candidates, width: Int, cap: In
 
   proof spare_width_changes_nothing(candidates, @ranked, width, cap)
 }
-
-inline fn Pruner.use_room(edit self, room: Size) {
-  @room_used = max(@room_used, room)
-  @room_held = max(@room_held, room)
-}
-
-// The lists are kept from step to step, unless an earlier step left them far larger than this one
-// needs, or a usual one with as many survivors as there have lately been.
-inline fn Pruner.free_spare_room(edit self) {
-  claim @ranked == old @ranked
-
-  @recent.note(@ranked.size)
-  @use_room(room_for(min(@recent.most(), max_candidates)))
-  if @room_held / 4 <= @room_used { return }
-
-  @room_held = @room_used
-  @families = Families.new()
-  @packer = Packer.new()
-  @merger = Merger.new()
-  @pool = []
-  @leaders = []
-  @child_counts = []
-  @ranked.shrink_to_fit()
-}
-
-// The most survivors in this period of steps, and in the one before.
-type RecentSurvivors { this_period: Size = 0, last_period: Size = 0, steps_left: Size = 0 }
-
-const steps_per_period = 16
-
-inline fn RecentSurvivors.note(edit self, count: Size) {
-  if @steps_left == 0 {
-    self = RecentSurvivors { last_period: @this_period, steps_left: steps_per_period }
-  }
-
-  @steps_left -= 1
-  @this_period = max(@this_period, count)
-}
-
-inline fn RecentSurvivors.most(self) -> Size { max(@this_period, @last_period) }
 
 // Returns how many candidates a scan collects before it merges them.
 fn room_for(quota: Size) -> Int { 8 * quota + 1024 }
@@ -280,7 +237,7 @@ fn Pruner.scan(edit self, candidates: Candidates, floor: F32, quota: Size) -> Bo
 
   count = candidates.scores.size
   room = min(room_for(quota), count) + sieve.block_size
-  @use_room(room)
+  @list_room.use(room)
   @pool.grow_to(room, 0)
   @leaders.clear()
   var at: Size = 0, cutoff = floor, has_risen = false
@@ -406,7 +363,7 @@ fn Pruner.try_packing(edit self, candidates: Candidates, floor: F32) -> Bool {
 
   if is_resting(edit @packer_rest) { return false }
 
-  @use_room(candidates.scores.size)
+  @list_room.use(candidates.scores.size)
   if @packer.rank(candidates, floor, edit @ranked) { return true }
 
   @packer_rest = rest_after_misfit

@@ -19,8 +19,8 @@ inline fn Pruner.select_unfinished(
     candidates.are_valid() and are_chosen(candidates, finishing, @ranked, width, cap)
   }
 
+  @copy_room.use(candidates.scores.size)
   var spare = replace(edit @spare, Spare {})
-  spare.most = max(spare.most, candidates.scores.size)
   is_chosen = not (cap < width and are_in_the_way(candidates, finishing.size, cap))
     and @try_sinking(candidates, finishing, width, cap, edit spare.scores)
   if not is_chosen {
@@ -31,15 +31,7 @@ inline fn Pruner.select_unfinished(
 }
 
 // Room for a copy of a step.
-type Spare {
-  scores: List<F32> = [],
-  states: List<u64> = [],
-  parents: List<u32> = [],
-  // The most candidates that it has held.
-  most: Size = 0,
-}
-
-const min_spare_size = 1 << 14
+type Spare { scores: List<F32> = [], states: List<u64> = [], parents: List<u32> = [] }
 
 // Guesses whether the shortcut in families.stet only fits the step without its finishing ones, as
 // where each parent has an extra candidate that ends a word.
