@@ -1,12 +1,9 @@
 import random
 import sim
 import ./tests/plain
-import ./tests/samples { Finishing, Sample, Scores, Shape, States, sample }
-import ./tests/searches { Layout, Reader, Route, Step }
-
-fn states_of(steps: [Survivor]) -> List<u64> { steps.map(step => step.state) }
-
-fn arrivals_of(steps: [Survivor]) -> List<u32> { steps.map(step => step.arrival) }
+import ./tests/samples { Finishing, Scores, Shape, States, sample }
+import ./tests/searches { Layout, Reader, Route }
+import ./tests/steps { Step, arrivals_of, states_of, take_tied_step }
 
 test "a search begins with one survivor and no steps" {
   search = Beam.new(3, start: 42)
@@ -117,8 +114,8 @@ type PlainSearch { paths: List<List<Survivor>> = [[]], finished: List<List<Survi
 
 fn last_of(path: [Survivor]) -> Survivor { path[path.size - 1] }
 
-fn PlainSearch.advance(edit self, step: Sample, finishing: [u32], width: Int, cap: Int?) {
-  Sample { scores, states, parents } = step
+fn PlainSearch.advance(edit self, step: Step, finishing: [u32], width: Int, cap: Int?) {
+  Step { scores, states, parents } = step
   extended = List.filled_by(scores.size, at => {
     @paths[parents[at]]
       + [Survivor { score: scores[at], state: states[at], parent: parents[at], arrival: u32(at) }]
@@ -236,7 +233,7 @@ fn check_search(take search: Beam, steps: Int, extend: fn([Survivor], edit Step)
     extend(search.survivors(), edit step)
     search.advance(step.scores, step.states, step.parents)
     expected = plain.survivors(step.scores, step.states, step.parents, search.width, search.cap)
-    expect arrivals_of(search.survivors()) == expected.map(at => u32(at))
+    expect arrivals_of(search.survivors()) == expected
   }
 }
 
@@ -259,7 +256,7 @@ test "a handwriting reader agrees with the plain version, wherever its finishing
         finishing = layout.apply(edit step, edit rng)
         search.advance(step.scores, step.states, step.parents, finishing)
         expected = plain.survivors(step.scores, step.states, step.parents, 12, cap, finishing)
-        expect arrivals_of(search.survivors()) == expected.map(at => u32(at))
+        expect arrivals_of(search.survivors()) == expected
       }
     }
   }
@@ -298,14 +295,9 @@ fn bytes_held(search: Beam) -> Int {
   sim.bytes_allocated(() => copies.push(search))
 }
 
-// Gives each of these parents a child, with a state of its own.
-fn Beam.extend_each(edit self, parents: [u32]) {
-  @advance(List.filled(parents.size, F32(0)), List.filled_by(parents.size, at => u64(at)), parents)
-}
-
 // The first parent is far ahead, and has all of the second one's states.
 fn Beam.take_stolen_step(edit self, count: Int) {
-  @extend_each([0, 0])
+  take_tied_step(edit self, [0, 0])
   parents = List.filled_by(count, at => u32(at % 2))
   @advance(parents.map(parent => -F32(parent)), List.filled_by(count, at => u64(at / 2)), parents)
 }
@@ -313,33 +305,33 @@ fn Beam.take_stolen_step(edit self, count: Int) {
 test "the memory of a step that ranks every candidate isn't kept for the rest of the search" {
   var search = Beam.new(64, cap: 16)
   search.take_stolen_step(50_000)
-  for _ in 0..2 { search.extend_each([0, 0]) }
+  for _ in 0..2 { take_tied_step(edit search, [0, 0]) }
   expect bytes_held(search) < 500_000
 }
 
 test "a search gives back what it took for one large step, of any shape" {
   shape = Shape { scores: each(Scores.all), states: each(States.all), parents: :interleaved }
   var rng = random.new(6), search = Beam.new(16, cap: each(none, 4))
-  search.extend_each([0, 0, 0])
+  take_tied_step(edit search, [0, 0, 0])
 
   // The third parent has no children, so it never reaches its cap.
   step = sample(edit rng, shape, 20_000, 2)
   search.advance(step.scores, step.states, step.parents)
 
-  for _ in 0..2 { search.extend_each([0, 0]) }
+  for _ in 0..2 { take_tied_step(edit search, [0, 0]) }
   expect bytes_held(search) < 250_000
 }
 
 test "a search gives back what it took for a long dispute, once that's settled" {
   (width, steps) = each((2, 40_000), (300, 400), (9000, 12))
   var search = Beam.new(width)
-  search.extend_each(List.filled(width, u32(0)))
+  take_tied_step(edit search, List.filled(width, u32(0)))
   each_its_own = List.filled_by(width, rank => u32(rank))
-  for _ in 0..steps { search.extend_each(each_its_own) }
+  for _ in 0..steps { take_tied_step(edit search, each_its_own) }
   expect search.settled().is_empty()
 
   // The settled steps have to stay, and the next steps may be as wide as these were.
-  for _ in 0..16 { search.extend_each([0]) }
+  for _ in 0..16 { take_tied_step(edit search, [0]) }
   expect bytes_held(search) < 24 * search.settled().size + 150 * width + 100_000
 }
 
@@ -372,17 +364,17 @@ test "results that keep being displaced leave nothing behind, though an old one 
 test "a search gives back a result's long path once it's displaced" {
   (steps, is_at_end) = (40_000, each(false, true))
   var search = Beam.new(2)
-  search.extend_each([0, 0])
-  for _ in 0..steps { search.extend_each([0, 1]) }
+  take_tied_step(edit search, [0, 0])
+  for _ in 0..steps { take_tied_step(edit search, [0, 1]) }
   search.advance([0.0, 0.0], [1, 2], [0, 1], finishing: [1])
-  for _ in 0..40 { search.extend_each([0]) }
+  for _ in 0..40 { take_tied_step(edit search, [0]) }
   expect search.settled().is_empty()
 
   if is_at_end {
     search.advance([1.0], [2], [0], finishing: [0])
   } else {
     search.advance([0.0, 1.0], [1, 2], [0, 0], finishing: [1])
-    for _ in 0..16 { search.extend_each([0]) }
+    for _ in 0..16 { take_tied_step(edit search, [0]) }
   }
 
   expect search.settled().size > steps and bytes_held(search) < 24 * steps + 100_000
@@ -398,15 +390,15 @@ test "a search gives back what it took for a large step in which many finished" 
     List.filled_by(count / stride, n => u32(n * stride)),
   )
 
-  if stride > 1 { search.extend_each([0, 0]) }
+  if stride > 1 { take_tied_step(edit search, [0, 0]) }
   expect bytes_held(search) < 100_000
 }
 
 test "a search gives back a result's long path once it's dropped" {
   (steps, is_at_end) = (40_000, each(false, true))
   var search = Beam.new(2, results_wanted: 2)
-  search.extend_each([0, 0])
-  for _ in 0..steps { search.extend_each([0, 1]) }
+  take_tied_step(edit search, [0, 0])
+  for _ in 0..steps { take_tied_step(edit search, [0, 1]) }
   finishing: List<u32> = if is_at_end { [0, 1, 2] } else { [0, 1] }
   search.advance([1.0, 0.0, 0.0], [1, 2, 1], [0, 1, 0], finishing)
   expect search.settled().is_empty()
@@ -414,7 +406,7 @@ test "a search gives back a result's long path once it's dropped" {
   search.set_results_wanted(1)
   expect search.settled().size > steps
   if not is_at_end {
-    for _ in 0..16 { search.extend_each([0]) }
+    for _ in 0..16 { take_tied_step(edit search, [0]) }
   }
 
   expect bytes_held(search) < 24 * steps + 100_000
@@ -433,7 +425,7 @@ test "a search gives back what it took for many results, once they're dropped" {
 
   search.set_results_wanted(2)
   if not is_at_end {
-    for _ in 0..16 { search.extend_each([0]) }
+    for _ in 0..16 { take_tied_step(edit search, [0]) }
   }
 
   expect search.results().size == 2 and bytes_held(search) < 100_000

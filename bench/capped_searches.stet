@@ -6,6 +6,8 @@
 import beam { Beam }
 import random
 import ../tests/plain
+import ../tests/steps { arrivals_of, grouped_parents }
+import ./printing { print_row }
 
 // The best parent's children are ahead of the worst one's by `lead` times their own spread.
 data Search { width: Int, cap: Int, children: Int, lead: Int }
@@ -30,7 +32,7 @@ fn Search.run(self) -> Bool {
     // The last parent is a child short, which rules out the shortcut for families of one size.
     parent_count = search.survivors().size
     count = parent_count * @children - 1
-    parents = List.filled_by(count, at => u32(at / @children))
+    parents = grouped_parents(count, @children)
     scores = parents.map(parent => F32(rng.float() - F64(parent * @lead) / F64(@width)))
     states = List.filled_by(count, _ => u64(rng.below(1 << 40)))
 
@@ -39,7 +41,7 @@ fn Search.run(self) -> Bool {
     middle = Clock.monotonic()
     expected = plain.survivors(scores, states, parents, @width, @cap)
     end = Clock.monotonic()
-    if search.survivors().map(survivor => Int(survivor.arrival)) != expected { return false }
+    if arrivals_of(search.survivors()) != expected { return false }
     if parent_count == @width {
       times.push((ns_each(middle - start, count), ns_each(end - middle, count)))
     }
@@ -50,19 +52,15 @@ fn Search.run(self) -> Bool {
     (best, plain_best) = (min(best, time), min(plain_best, plain_time))
   }
 
-  limits = [@width, @cap, @children, @lead].map(number => "{number}")
-  print_row(limits + [best.to_fixed(2), plain_best.to_fixed(2)])
+  limits = [@cap, @children, @lead].map(number => "{number}")
+  print_row("{@width}", limits + [best.to_fixed(2), plain_best.to_fixed(2)])
   best <= plain_best
 }
 
 fn ns_each(time: Duration, count: Int) -> F64 { time.float_seconds() * 1e9 / F64(count) }
 
-fn print_row(cells: [Text]) {
-  Console.print(cells.map(cell => cell.pad_start(10)).join(""))
-}
-
 fn main() -> u8 {
-  print_row(["width", "cap", "children", "lead", "ns each", "plain"])
+  print_row("width", ["cap", "children", "lead", "ns each", "plain"])
   var status: u8 = 0
   for one in searches() {
     if not one.run() {

@@ -7,6 +7,8 @@
 import beam { Beam }
 import random
 import ../tests/plain
+import ../tests/steps { arrivals_of, grouped_parents, take_tied_step }
+import ./printing { print_row }
 
 type Kind =
   // The scores are scattered, and the parents take turns.
@@ -21,7 +23,8 @@ type Kind =
   // use.
   | stolen
 
-data Step {
+// One step to be timed.
+data Trial {
   name: Text,
   kind: Kind,
   count: Int,
@@ -32,17 +35,17 @@ data Step {
   share: F64,
 }
 
-const steps: List<Step> = [
-  step("first, small", :scattered, 50_000, parent_count: 1, width: 64, cap: 16, share: 0.1),
-  step("first, large", :scattered, 1_000_000, parent_count: 1, width: 64, cap: 16, share: 0.03),
-  step("first, huge", :tied, 10_000_000, parent_count: 1, width: 1000, cap: 3, share: 0.03),
-  step("few parents", :scattered, 1_000_000, parent_count: 3, width: 1000, cap: 3, share: 0.03),
-  step("dead end", :dead_end, 1_000_000, parent_count: 3, width: 64, cap: 16, share: 0.1),
-  step("tiers", :tiered, 1_000_000, parent_count: 1000, width: 1000, cap: 3, share: 0.5),
-  step("stolen states", :stolen, 1_000_000, parent_count: 2, width: 64, cap: 16, share: 1.0),
+const trials: List<Trial> = [
+  trial("first, small", :scattered, 50_000, parent_count: 1, width: 64, cap: 16, share: 0.1),
+  trial("first, large", :scattered, 1_000_000, parent_count: 1, width: 64, cap: 16, share: 0.03),
+  trial("first, huge", :tied, 10_000_000, parent_count: 1, width: 1000, cap: 3, share: 0.03),
+  trial("few parents", :scattered, 1_000_000, parent_count: 3, width: 1000, cap: 3, share: 0.03),
+  trial("dead end", :dead_end, 1_000_000, parent_count: 3, width: 64, cap: 16, share: 0.1),
+  trial("tiers", :tiered, 1_000_000, parent_count: 1000, width: 1000, cap: 3, share: 0.5),
+  trial("stolen states", :stolen, 1_000_000, parent_count: 2, width: 64, cap: 16, share: 1.0),
 ]
 
-fn step(
+fn trial(
   name: Str,
   kind: Kind,
   count: Int,
@@ -50,24 +53,23 @@ fn step(
   width: Int,
   cap: Int,
   share: F64,
-) -> Step {
-  Step { name, kind, count, parent_count, width, cap, share }
+) -> Trial {
+  Trial { name, kind, count, parent_count, width, cap, share }
 }
 
 // Returns a search that has as many survivors as the step has parents.
-fn Step.start(self) -> Beam {
+fn Trial.start(self) -> Beam {
   var search = Beam.new(@width, cap: @cap)
   while search.survivors().size < @parent_count {
     count = min(search.survivors().size * @cap, @parent_count)
-    states = List.filled_by(count, at => u64(at))
-    search.advance(List.filled(count, F32(0)), states, List.filled_by(count, at => u32(at / @cap)))
+    take_tied_step(edit search, grouped_parents(count, @cap))
   }
 
   search
 }
 
 // Prints a line of times, and returns whether the step passed.
-fn Step.run(self) -> Bool {
+fn Trial.run(self) -> Bool {
   var rng = random.new(1)
   parents = List.filled_by(@count, at => u32(at % (@parent_count - Int(@kind is :dead_end))))
   states = List.filled_by(@count, at => u64(if @kind is :stolen { at / @parent_count } else { at }))
@@ -87,7 +89,7 @@ fn Step.run(self) -> Bool {
     start = Clock.monotonic()
     search.advance(scores, states, parents)
     best = min(best, (Clock.monotonic() - start).float_seconds())
-    if search.survivors().map(survivor => Int(survivor.arrival)) != expected { return false }
+    if arrivals_of(search.survivors()) != expected { return false }
   }
 
   print_row(@name, [
@@ -99,15 +101,11 @@ fn Step.run(self) -> Bool {
   best <= @share * plain_time
 }
 
-fn print_row(name: Str, cells: [Text]) {
-  Console.print(name.pad_end(18) + cells.map(cell => cell.pad_start(12)).join(""))
-}
-
 fn main() -> u8 {
   wanted = Env.args().first()?.utf8_lossy() else ""
   print_row("", ["candidates", "ns each", "plain"])
   var status: u8 = 0
-  for one in steps {
+  for one in trials {
     if one.name.contains(wanted) and not one.run() {
       Log.line("{one.name}: it took too long, or its survivors differ from the plain version's")
       status = 1

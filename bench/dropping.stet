@@ -1,8 +1,9 @@
 // Times dropping results one by one, and fails if that's over its limit or gives a wrong answer.
 
-import beam { Beam, Survivor }
+import beam { Beam }
 import random
 import ../tests/lanes { Lanes }
+import ../tests/steps { states_of }
 
 data WrongAnswer { name: Text, wanted: Int }
 data TooSlow { name: Text, limit: Duration, left: Int }
@@ -19,8 +20,6 @@ fn drop_each(name: Str, edit search: Beam, limit: Duration, is_right: fn(Beam) -
 
   Console.print("{(Clock.monotonic() - start).float_seconds().to_fixed(3)} s  {name}")
 }
-
-fn states_of(steps: [Survivor]) -> List<u64> { steps.map(step => step.state) }
 
 fn result_paths(search: Beam) -> List<List<u64>> {
   List.filled_by(search.results().size, rank => {

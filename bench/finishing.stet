@@ -4,7 +4,8 @@
 import beam { Beam, Survivor }
 import random
 import ../tests/plain
-import ../tests/searches { Layout, Reader, Step }
+import ../tests/searches { Layout, Reader }
+import ../tests/steps { Step, arrivals_of, states_of }
 
 // Returns the microseconds that a step of bench/load.stet's reader takes.
 fn read_line(edit reader: Reader, layout: Layout, cap: Int?, wanted: Int) -> F64 {
@@ -20,9 +21,7 @@ fn read_line(edit reader: Reader, layout: Layout, cap: Int?, wanted: Int) -> F64
 
     if n == 150 {
       expected = plain.survivors(step.scores, step.states, step.parents, 256, cap, finishing)
-      if search.survivors().map(one => Int(one.arrival)) != expected {
-        panic("the survivors are wrong")
-      }
+      if arrivals_of(search.survivors()) != expected { panic("the survivors are wrong") }
     }
   }
 
@@ -86,7 +85,7 @@ fn run_long(
 }
 
 fn result_states(search: Beam, rank: Int) -> List<u64> {
-  (search.result_path(rank) else panic("a result is missing")).map(step => step.state)
+  states_of(search.result_path(rank) else panic("a result is missing"))
 }
 
 fn time_long_searches() -> Bool {

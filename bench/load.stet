@@ -5,7 +5,9 @@
 // With an argument, it runs only the searches whose names contain that.
 
 import beam { Beam, Survivor }
-import ../tests/searches { Reader, Route, Step }
+import ../tests/searches { Reader, Route }
+import ../tests/steps { Step }
+import ./printing { print_row }
 
 const routes = [
   Route { terrain: 1, row: 10_000, column: 10_000, goal_row: 14_000, goal_column: 14_000 },
@@ -66,10 +68,6 @@ fn find_routes(cap: Int?) -> Tally {
   }
 
   tally
-}
-
-fn print_row(name: Str, cells: [Text]) {
-  Console.print(name.pad_end(16) + cells.map(cell => cell.pad_start(12)).join(""))
 }
 
 fn report(name: Str, tally: Tally) {

@@ -6,6 +6,8 @@
 import beam { Beam, Survivor }
 import random
 import ../tests/plain
+import ../tests/steps { Step, arrivals_of }
+import ./printing { print_row }
 
 // How the candidates' scores and states are made.
 type Kind =
@@ -63,12 +65,8 @@ const searches: List<Search> = [
   },
 ]
 
-data Step { scores: List<F32> = [], states: List<u64> = [], parents: List<u32> = [] }
-
-fn Step.fill(edit self, search: Search, survivors: [Survivor], edit rng: random.Rng) {
-  @scores.clear()
-  @states.clear()
-  @parents.clear()
+fn fill(edit step: Step, search: Search, survivors: [Survivor], edit rng: random.Rng) {
+  step.clear()
   fits = List.filled_by(
     if search.kind is :pairs { search.children } else { 0 },
     _ => F32(-9.0 * rng.float()),
@@ -97,9 +95,9 @@ fn Step.fill(edit self, search: Search, survivors: [Survivor], edit rng: random.
       :hashed => (parent.score + F32(3.0 * rng.normal()), own_state *% 0x9e37_79b9_7f4a_7c15)
     }
 
-    @scores.push(score)
-    @states.push(state)
-    @parents.push(u32(rank))
+    step.scores.push(score)
+    step.states.push(state)
+    step.parents.push(u32(rank))
   }
 }
 
@@ -113,7 +111,7 @@ fn run(search: Search) -> Bool {
   var rng = random.new(1), pruned = Beam.new(search.width, cap: search.cap), step = Step {}
   var fast_time = 0s, plain_time = 0s, total = 0, largest = 0
   for _ in 0..search.steps {
-    step.fill(search, pruned.survivors(), edit rng)
+    fill(edit step, search, pruned.survivors(), edit rng)
     total += step.scores.size
     largest = max(largest, step.scores.size)
 
@@ -124,7 +122,7 @@ fn run(search: Search) -> Bool {
     fast_time += middle - start
     plain_time += Clock.monotonic() - middle
 
-    if pruned.survivors().map(survivor => Int(survivor.arrival)) != expected { return false }
+    if arrivals_of(pruned.survivors()) != expected { return false }
   }
 
   print_row(search.name, [
@@ -135,10 +133,6 @@ fn run(search: Search) -> Bool {
   ])
 
   true
-}
-
-fn print_row(name: Str, cells: [Text]) {
-  Console.print(name.pad_end(18) + cells.map(cell => cell.pad_start(12)).join(""))
 }
 
 fn main() -> u8 {

@@ -4,11 +4,12 @@
 //
 // Each search needs a process of its own, and Linux's /proc.
 
-import beam { Beam, Survivor }
+import beam { Beam }
 import io
 import random
 import ../tests/lanes { Lanes }
 import ../tests/samples { Finishing, Parents, Scores, Shape, States, sample }
+import ../tests/steps { grouped_parents, states_of, take_tied_step }
 
 data WrongAnswer { name: Text }
 data TooLarge { name: Text, bytes: Int, limit: Int }
@@ -49,8 +50,6 @@ fn outlast_first_result(wanted: Int, parents: [u32], winner: u32) -> Beam {
   search.advance([-1.0], [4], [0], finishing: [0])
   search
 }
-
-fn states_of(steps: [Survivor]) -> List<u64> { steps.map(step => step.state) }
 
 fn check_lone_result(name: Str, search: Beam) {
   check(name, search, 10 * megabyte, now => {
@@ -148,7 +147,10 @@ fn check_narrowed_search(seed: Int) {
 // The drawn searches are too small for the shortcut for families to take much.
 fn check_large_families(name: Str) {
   var search = Beam.new(Int.max_value(), cap: 8)
-  for _ in 0..7 { extend_each(edit search, 32) }
+  for _ in 0..7 {
+    take_tied_step(edit search, grouped_parents(32 * search.survivors().size, 32))
+  }
+
   for _ in 0..32 { search.advance([0.0], [0], [0]) }
   release_freed_blocks()
   check(name, search, 5 * megabyte, now => now.settled().size == 39)
@@ -157,7 +159,7 @@ fn check_large_families(name: Str) {
 // The step is packed, so no scan needs room, and the cap leaves few survivors.
 fn check_packed_step(name: Str) {
   var search = Beam.new(Int.max_value(), cap: 16)
-  extend_each(edit search, long_count)
+  take_tied_step(edit search, List.filled(long_count, u32(0)))
   for _ in 0..2 { search.advance([0.0], [0], [0]) }
   release_freed_blocks()
   check(name, search, 5 * megabyte, now => now.settled().size == 3)
@@ -169,7 +171,7 @@ fn check_peak_in_dispute(name: Str, children: Int) {
   var search = Beam.new(Int.max_value())
   search.advance([0.0, 0.0], [0, 1], [0, 0], finishing: [1])
   for _ in 0..steps { search.advance([0.0], [0], [0]) }
-  extend_each(edit search, children)
+  take_tied_step(edit search, List.filled(children, u32(0)))
   for _ in 0..32 { search.advance([0.0], [0], [0]) }
   release_freed_blocks()
   check(
@@ -177,16 +179,6 @@ fn check_peak_in_dispute(name: Str, children: Int) {
     search,
     3 * 28 * steps + 5 * megabyte,
     now => now.settled().is_empty(),
-  )
-}
-
-// Gives each survivor this many children, which all tie, and each have a state of their own.
-fn extend_each(edit search: Beam, children: Int) {
-  count = search.survivors().size * children
-  search.advance(
-    List.filled(count, F32(0)),
-    List.filled_by(count, at => u64(at)),
-    List.filled_by(count, at => u32(at / children)),
   )
 }
 

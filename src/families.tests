@@ -1,13 +1,13 @@
 import random
 import ./keys { arrival_of }
 import ../tests/plain
-import ../tests/samples { Sample }
+import ../tests/steps { Step }
 
 const family_count = 6
 
 // Each family's states begin at one of three numbers, and it's no better than the one before.
-fn fitting_step(edit rng: random.Rng, size: Int, lowest: u64) -> Sample {
-  var step = Sample { scores: [], states: [], parents: [] }
+fn fitting_step(edit rng: random.Rng, size: Int, lowest: u64) -> Step {
+  var step = Step {}
   fits = List.filled_by(3 * size, _ => F32(rng.below(40)))
   for family in 0..family_count {
     first = rng.below(3) * size
@@ -23,8 +23,8 @@ fn fitting_step(edit rng: random.Rng, size: Int, lowest: u64) -> Sample {
 
 // Returns what was found, which has to give the plain survivors. If it wasn't merged, those are the
 // ones that there'd be if every state were different.
-fn find(step: Sample, cap: Int) -> Found {
-  Sample { scores, states, parents } = step
+fn find(step: Step, cap: Int) -> Found {
+  Step { scores, states, parents } = step
   candidates = Candidates { scores, states, parents, parent_count: family_count }
   var families = Families.new(), pool = List<u32>(), best = List<SortKey>()
   found = families.find_best(candidates, cap, edit pool, edit best)

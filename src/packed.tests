@@ -1,10 +1,11 @@
 import random
 import ../tests/plain
-import ../tests/samples { Sample, Shape, sample }
+import ../tests/samples { Shape, sample }
+import ../tests/steps { Step }
 
 // Returns whether the step fit. If so, it has to give the plain ranking, down to the floor.
-fn Packer.fits(edit self, step: Sample, floor: F32) -> Bool {
-  Sample { scores, states, parents } = step
+fn Packer.fits(edit self, step: Step, floor: F32) -> Bool {
+  Step { scores, states, parents } = step
   var ranked: List<u32> = [7, 7, 7]
   fit = @rank(Candidates { scores, states, parents, parent_count: 5 }, floor, edit ranked)
   expect @table.all(word => word == empty)
@@ -17,8 +18,8 @@ fn Packer.fits(edit self, step: Sample, floor: F32) -> Bool {
 }
 
 // The scores are whole numbers, and the states are cells of a grid, counted from `origin`.
-fn grid_step(edit rng: random.Rng, count: Int, origin: u64) -> Sample {
-  Sample {
+fn grid_step(edit rng: random.Rng, count: Int, origin: u64) -> Step {
+  Step {
     scores: List.filled_by(count, _ => F32(-1000 - rng.below(40))),
     states: List.filled_by(count, _ => origin + u64((rng.below(20) << 32) + rng.below(20))),
     parents: List.filled_by(count, _ => u32(rng.below(5))),

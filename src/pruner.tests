@@ -1,30 +1,25 @@
 import random
 import ../tests/plain
-import ../tests/samples { Finishing, Parents, Sample, Scores, Shape, States, sample }
+import ../tests/samples { Finishing, Parents, Scores, Shape, States, sample }
+import ../tests/steps { Step }
 
 fn Pruner.arrivals(
   edit self,
-  step: Sample,
+  step: Step,
   parent_count: Int,
   width: Int,
   cap: Int?,
   finishing: [u32] = [],
 ) -> List<Int> {
-  Sample { scores, states, parents } = step
+  Step { scores, states, parents } = step
   candidates = Candidates { scores, states, parents, parent_count: u32(parent_count) }
   @select(candidates, finishing, width, cap else width)
   @ranked.map(arrival => Int(arrival))
 }
 
-fn Pruner.check(edit self, step: Sample, parent_count: Int, width: Int, cap: Int?) {
+fn Pruner.check(edit self, step: Step, parent_count: Int, width: Int, cap: Int?) {
   expected = plain.survivors(step.scores, step.states, step.parents, width, cap)
   expect @arrivals(step, parent_count, width, cap) == expected
-}
-
-fn Sample.add(edit self, score: Int, state: Int, parent: Int) {
-  @scores.push(F32(score))
-  @states.push(u64(state))
-  @parents.push(u32(parent))
 }
 
 type Count = Int where 1 <= it <= 1500
@@ -57,14 +52,14 @@ test "one pruner agrees with the plain version on steps of each shape and of cha
 // one. The larger sizes take more scans, and the last makes the cutoff rise in each.
 test "candidates below the cutoff come back when a full parent takes the leaders' states" {
   (size, parent_count) = (each(5, 12, 200, 500, 30_000), each(5, 50))
-  var step = Sample { scores: [], states: [], parents: [] }, pruner = Pruner.new(4)
+  var step = Step {}, pruner = Pruner.new(4)
   for state in 0..size { step.add(-state, state, 1 + state % parent_count) }
   for state in 0..size - 2 { step.add(9999 - state, state, 0) }
   expect pruner.arrivals(step, 1 + parent_count, 4, 1) == [size, size - 2, size - 1]
 }
 
 test "a candidate that's far over its parent's cap still takes its state from a leader" {
-  var step = Sample { scores: [], states: [], parents: [] }, pruner = Pruner.new(4)
+  var step = Step {}, pruner = Pruner.new(4)
   for state in 0..640 { step.add(1000 - state, state, 0) }
   step.add(1000 - 600, 600, 1)  // This ties with the other candidate for its state, but is later.
   step.add(1, 9999, 1)
@@ -135,7 +130,7 @@ test "a step that can't fill the beam merges few of its candidates" {
 // Parent 0 is far ahead, and takes the states of the first few of parent 1's children.
 test "a parent's spares stand in for children that lose their states, until they run out" {
   (stolen, width) = (each(0..20), each(3, 4, 5))
-  var step = Sample { scores: [], states: [], parents: [] }, pruner = Pruner.new(width)
+  var step = Step {}, pruner = Pruner.new(width)
   for child in 0..300 { step.add(9999 - child, child, 0) }
   for child in 0..100 {
     step.add(-child, if child < stolen { child } else { 1000 + child }, 1)
@@ -146,7 +141,7 @@ test "a parent's spares stand in for children that lose their states, until they
 }
 
 test "a candidate after the last whole family isn't missed" {
-  var step = Sample { scores: [], states: [], parents: [] }, pruner = Pruner.new(4)
+  var step = Step {}, pruner = Pruner.new(4)
   for at in 0..64 { step.add(-at, at, at / 32) }
   step.add(9, 64, 1)
   expect pruner.arrivals(step, 2, 4, 2) == [64, 0, 1, 32]
@@ -155,7 +150,7 @@ test "a candidate after the last whole family isn't missed" {
 // No floor can tell these apart, so the pool fills and the cutoff rises, as far as it can.
 test "steps whose scores are nearly all infinite agree with the plain version" {
   (most, last) = each((-F32.infinity(), F32(0)), (F32.infinity(), F32.infinity()))
-  var step = Sample { scores: [], states: [], parents: [] }, pruner = Pruner.new(4)
+  var step = Step {}, pruner = Pruner.new(4)
   for at in 0..3000 { step.add(0, at % 2500, at / 750) }
   step.scores.fill(most)
   step.scores[2999] = last

@@ -1,11 +1,12 @@
 import random
 import ../tests/plain
-import ../tests/samples { Sample, Shape, sample }
+import ../tests/samples { Shape, sample }
+import ../tests/steps { Step }
 
 test "it keeps each parent's best, which are those that reach its floor" (seed: u32, shape: Shape) {
   var rng = random.new(seed), best: List<SortKey> = [7]
   (count, quota) = (rng.between(1, 600), rng.between(1, 20))
-  Sample { scores, states, parents } = sample(edit rng, shape, count, 3)
+  Step { scores, states, parents } = sample(edit rng, shape, count, 3)
   floors = gather(Candidates { scores, states, parents, parent_count: 3 }, quota, edit best)
 
   all_different = List.filled_by(count, at => u64(at))

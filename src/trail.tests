@@ -1,4 +1,5 @@
 import random
+import ../tests/steps { states_of }
 
 fn step(parent: Int, state: Int) -> Survivor {
   Survivor { score: 0.0, state: u64(state), parent: u32(parent), arrival: u32(state) }
@@ -12,8 +13,6 @@ fn Trail.add(edit self, next: [Survivor]) {
 }
 
 fn Trail.node_count(self) -> Int { @start_of(@depth + 1) }
-
-fn states_of(steps: [Survivor]) -> List<u64> { steps.map(each_step => each_step.state) }
 
 test "a step is settled when the last survivor that disputes it drops out" {
   var trail = Trail.new(step(0, 0))

@@ -1,13 +1,12 @@
 // Searches in which candidates finish, as a caller sees them.
 
 import ../beam { Beam, ChangeRefusal, Refusal, Survivor }
+import ./steps { states_of }
 
 // Each candidate is a score, a state and a parent.
 fn Beam.pass(edit self, candidates: [(F32, u64, u32)], finishing: [u32]) {
   @advance(candidates.map(c => c.0), candidates.map(c => c.1), candidates.map(c => c.2), finishing)
 }
-
-fn states_of(steps: [Survivor]) -> List<u64> { steps.map(step => step.state) }
 
 fn Beam.survivor_paths(self) -> List<List<u64>> { @best_paths(99).map(path => states_of(path)) }
 

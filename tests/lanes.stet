@@ -3,7 +3,7 @@
 
 import random
 import ../beam { Beam, Survivor }
-import ./searches { Step }
+import ./steps { Step }
 
 // Which results are the best.
 pub type Order = earliest | latest | mixed

@@ -1,8 +1,7 @@
 // Makes steps of many shapes, for the tests that compare the package with the plain version.
 
 import random
-
-pub data Sample { scores: List<F32>, states: List<u64>, parents: List<u32> }
+import ./steps { Step }
 
 pub type Scores = scattered | few_values | rising | falling | all_equal | extreme | by_parent
 pub type States = distinct | mostly_distinct | crowded | same_for_each_parent
@@ -19,9 +18,9 @@ const extremes: List<F32> = [
   F32.infinity(),
 ]
 
-pub fn sample(edit rng: random.Rng, shape: Shape, count: Int, parent_count: Int) -> Sample {
+pub fn sample(edit rng: random.Rng, shape: Shape, count: Int, parent_count: Int) -> Step {
   children = count.ceil_div(parent_count)
-  var made = Sample { scores: [], states: [], parents: [] }
+  var made = Step {}
   for i in 0..count {
     (parent, child) = match shape.parents {
       :grouped => (i / children, i % children)

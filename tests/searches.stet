@@ -3,25 +3,7 @@
 
 import random
 import ../beam { Survivor }
-
-pub data Step { scores: List<F32> = [], states: List<u64> = [], parents: List<u32> = [] }
-
-fn Step.resize(edit self, size: Size) {
-  @scores.grow_to(size, 0.0)
-  @scores.truncate(size)
-  @states.grow_to(size, 0)
-  @states.truncate(size)
-  @parents.grow_to(size, 0)
-  @parents.truncate(size)
-}
-
-pub fn Step.clear(edit self) { @resize(0) }
-
-pub fn Step.add(edit self, score: Int, state: Int, parent: Int) {
-  @scores.push(F32(score))
-  @states.push(u64(state))
-  @parents.push(u32(parent))
-}
+import ./steps { Step }
 
 const letter_count = 100
 
