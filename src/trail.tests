@@ -1,130 +1,56 @@
 import random
-import ../tests/steps { states_of }
+import ../tests/steps { Step, states_of }
 
-fn step(parent: Int, state: Int) -> Survivor {
-  Survivor { score: 0.0, state: u64(state), parent: u32(parent), arrival: u32(state) }
-}
+const origin = Survivor { score: 0.0, state: 0, parent: 0, arrival: 0 }
 
-fn Trail.add(edit self, next: [Survivor]) {
-  (scores, states, parents) =
-    (next.map(one => one.score), states_of(next), next.map(one => one.parent))
-  candidates = Candidates { scores, states, parents, parent_count: u32(@survivor_count) }
-  @extend(candidates, List.filled_by(next.size, at => u32(at)), [], [])
+// State 21 is candidate 1 of the second step.
+fn state_at(depth: Int, arrival: Int) -> Int { 10 * depth + arrival }
+
+// Gives each of these parents a child. The last `result_count` become results, which it returns,
+// and the rest survive.
+fn Trail.advance(
+  edit self,
+  parents: [Int],
+  result_count: Int = 0,
+  displaced: [Finish] = [],
+) -> List<Finish> {
+  var step = Step {}
+  for at, parent in parents { step.add(0, state_at(@depth + 1, at), parent) }
+  candidates = Candidates {
+    scores: step.scores,
+    states: step.states,
+    parents: step.parents,
+    parent_count: u32(@survivor_count),
+  }
+
+  positions = List.filled_by(parents.size, at => u32(at))
+  count = parents.size - result_count
+  finishes = positions[count..].map(at => @finish_at(candidates, at))
+  @extend(candidates, positions[..count], finishes, displaced)
+  finishes
 }
 
 fn Trail.node_count(self) -> Int { @start_of(@depth + 1) }
 
-test "a step is settled when the last survivor that disputes it drops out" {
-  var trail = Trail.new(step(0, 0))
-  trail.add([step(0, 1), step(0, 2)])
-  trail.add([step(1, 3), step(0, 4)])
-  trail.add([step(0, 5), step(0, 6), step(1, 7)])
-  expect trail.settled().is_empty() and states_of(trail.unsettled(1)) == [2, 3, 6]
-
-  trail.add([step(1, 8), step(0, 9)])
-  expect states_of(trail.settled()) == [2, 3] and states_of(trail.unsettled(0)) == [6, 8]
-
-  trail.add([step(1, 10)])
-  expect states_of(trail.settled()) == [2, 3, 5, 9, 10] and trail.unsettled(0).is_empty()
-}
-
-// Takes a step in the trail and in a whole copy of each path, and compares the two.
-fn Trail.check_step(edit self, edit paths: List<List<Survivor>>, parents: [Int]) {
-  next = List.filled_by(parents.size, rank => step(parents[rank], rank))
-  paths = next.map(survivor => paths[survivor.parent] + [survivor])
-  @add(next)
-
-  var agreed = paths[0][..]
-  for rank, path in paths {
-    expect @path(rank) == path and @unsettled(rank)[..] == path[@settled().size..]
-    agreed = agreed.common_prefix(path)
-  }
-
-  expect @settled() == agreed and @survivors() == next[..]
-
-  var disputed = Set<(Int, u64)>(), swept = copy self
-  for path in paths {
-    for depth in agreed.size..path.size { disputed.add((depth, path[depth].state)) }
-  }
-
-  // The beam stays, even if it's settled.
-  swept.sweep(@depth)
-  expect swept.node_count() == max(disputed.size, 1)
-}
-
-// Each beam is its first survivor's choice of parent, and then the choices of the others.
-test "it agrees with a whole copy of each path, and a full sweep keeps no other node" (
-  beams: List<(u8, List<u8>)>,
-) {
-  var trail = Trail.new(step(0, 0)), paths: List<List<Survivor>> = [[]]
-  for (first, others) in beams {
-    choices: List<u8> = [first] + others.first_items(4)
-    parents = choices.map(choice => Int(choice) % paths.size)
-    trail.check_step(edit paths, parents)
-  }
-}
-
-// A survivor's parent is one of its neighbors, so the paths stay apart through many sweeps.
-test "it agrees with a whole copy of each path in long disputes" {
-  (width, steps) = each((3, 150), (12, 150), (70, 40))
-  var rng = random.new(8), trail = Trail.new(step(0, 0)), paths: List<List<Survivor>> = [[]]
-  for _ in 0..steps {
-    parents = List.filled_by(width + rng.below(2), rank => {
-      (rank + rng.below(3) - 1).clamp(0, paths.size - 1)
-    })
-
-    trail.check_step(edit paths, parents)
-  }
-}
-
-test "a long search reuses its nodes" {
-  var trail = Trail.new(step(0, 0))
-  for _ in 0..10_000 { trail.add([step(0, 1), step(0, 2), step(0, 3)]) }
-  expect trail.settled().size == 9_999 and trail.nodes.size <= 3 * (steps_per_sweep(3) + 1)
-}
-
-test "a dispute of 100,000 steps is settled by one" {
-  var trail = Trail.new(step(0, 0))
-  trail.add([step(0, 1), step(0, 2)])
-  for _ in 1..100_000 { trail.add([step(0, 1), step(1, 2)]) }
-  expect trail.settled().is_empty()
-
-  trail.add([step(1, 2)])
-  expect states_of(trail.settled()) == List.filled(100_001, u64(2))
-}
-
-test "a long dispute keeps few more nodes than are on its paths" {
-  var trail = Trail.new(step(0, 0))
-  trail.add([step(0, 0), step(0, 1)])
-  for _ in 0..3000 {
-    trail.add([step(0, 0), step(1, 1), step(0, 2), step(1, 3), step(0, 4)])
-  }
-
-  expect trail.settled().is_empty() and trail.nodes.size <= 2 * 3000 + 100
-}
-
-expect [1, 2048, 2049, 8192, 1 << 30].map(width => steps_per_sweep(width)) == [16, 16, 8, 4, 2]
-
-// A trail beside a whole copy of each path. A node's state is its arrival.
+// A trail beside a whole copy of each path.
 type Checked {
-  trail: Trail = Trail.new(step(0, 0)),
+  trail: Trail = Trail.new(origin),
   paths: List<List<Survivor>> = [[]],
   results: List<(Finish, List<Survivor>)> = [],
 }
 
-// The first `count` of the children survive, and the rest become results.
-fn Checked.advance(edit self, parents: [Int], count: Int, displaced: [Finish]) {
-  next = List.filled_by(parents.size, at => step(parents[at], at))
-  (scores, states, links) =
-    (next.map(one => one.score), states_of(next), next.map(one => one.parent))
-  candidates = Candidates { scores, states, parents: links, parent_count: u32(@paths.size) }
-  positions = List.filled_by(next.size, at => u32(at))
-  finishes = positions[count..].map(at => @trail.finish_at(candidates, at))
-  @trail.extend(candidates, positions[..count], finishes, displaced)
+fn Checked.advance(edit self, parents: [Int], result_count: Int = 0, displaced: [Finish] = []) {
+  finishes = @trail.advance(parents, result_count, displaced)
+  extended = List.filled_by(parents.size, at => {
+    path = @paths[parents[at]]
+    state = u64(state_at(path.size + 1, at))
+    path + [Survivor { score: 0.0, state, parent: u32(parents[at]), arrival: u32(at) }]
+  })
 
+  count = parents.size - result_count
   @results.retain(((one, _)) => not displaced.any(loser => loser.is_same_as(one)))
-  for new in finishes { @results.push((new, @paths[new.step.parent] + [new.step])) }
-  @paths = next[..count].map(one => @paths[one.parent] + [one])
+  for k, new in finishes { @results.push((new, extended[count + k])) }
+  @paths = copy extended[..count]
 }
 
 // Drops some of the results, or none, but never all.
@@ -136,7 +62,11 @@ fn Checked.drop_some(edit self, edit rng: random.Rng) {
 
 fn Checked.check(self) {
   settled = @trail.settled()
-  for rank, path in @paths { expect @trail.path(rank) == path }
+  expect @trail.survivors() == @paths.map(path => path[path.size - 1])[..]
+  for rank, path in @paths {
+    expect @trail.path(rank) == path and @trail.unsettled(rank)[..] == path[settled.size..]
+  }
+
   for (one, path) in @results {
     expect @trail.result_path(one) == path
       and @trail.result_unsettled(one)[..] == path[settled.size..]
@@ -169,6 +99,73 @@ fn Checked.check(self) {
   }
 }
 
+test "a step is settled when the last survivor that disputes it drops out" {
+  var trail = Trail.new(origin)
+  _ = trail.advance([0, 0])
+  _ = trail.advance([1, 0])
+  _ = trail.advance([0, 0, 1])
+  expect trail.settled().is_empty() and states_of(trail.unsettled(1)) == [11, 20, 31]
+
+  _ = trail.advance([1, 0])
+  expect states_of(trail.settled()) == [11, 20] and states_of(trail.unsettled(0)) == [31, 40]
+
+  _ = trail.advance([1])
+  expect states_of(trail.settled()) == [11, 20, 30, 41, 50] and trail.unsettled(0).is_empty()
+}
+
+// Each beam is its first survivor's choice of parent, and then the choices of the others.
+test "it agrees with a whole copy of each path, and a full sweep keeps no other node" (
+  beams: List<(u8, List<u8>)>,
+) {
+  var checked = Checked {}
+  for (first, others) in beams {
+    choices: List<u8> = [first] + others.first_items(4)
+    parents = choices.map(choice => Int(choice) % checked.paths.size)
+    checked.advance(parents)
+    checked.check()
+  }
+}
+
+// A survivor's parent is one of its neighbors, so the paths stay apart through many sweeps.
+test "it agrees with a whole copy of each path in long disputes" {
+  (width, steps) = each((3, 150), (12, 150), (70, 40))
+  var rng = random.new(8), checked = Checked {}
+  for _ in 0..steps {
+    parents = List.filled_by(width + rng.below(2), rank => {
+      (rank + rng.below(3) - 1).clamp(0, checked.paths.size - 1)
+    })
+
+    checked.advance(parents)
+    checked.check()
+  }
+}
+
+test "a long search reuses its nodes" {
+  var trail = Trail.new(origin)
+  for _ in 0..10_000 { _ = trail.advance([0, 0, 0]) }
+  expect trail.settled().size == 9_999 and trail.nodes.size <= 3 * (steps_per_sweep(3) + 1)
+}
+
+test "a dispute of 100,000 steps is settled by one" {
+  var trail = Trail.new(origin)
+  _ = trail.advance([0, 0])
+  for _ in 1..100_000 { _ = trail.advance([0, 1]) }
+  expect trail.settled().is_empty()
+
+  _ = trail.advance([1])
+  second_line = List.filled_by(100_000, done => u64(state_at(done + 1, 1)))
+  expect states_of(trail.settled()) == second_line + [u64(state_at(100_001, 0))]
+}
+
+test "a long dispute keeps few more nodes than are on its paths" {
+  var trail = Trail.new(origin)
+  _ = trail.advance([0, 0])
+  for _ in 0..3000 { _ = trail.advance([0, 1, 0, 1, 0]) }
+  expect trail.settled().is_empty() and trail.nodes.size <= 2 * 3000 + 100
+}
+
+expect [1, 2048, 2049, 8192, 1 << 30].map(width => steps_per_sweep(width)) == [16, 16, 8, 4, 2]
+
 type Few = Int where 1 <= it <= 5
 
 test "it keeps the paths of results until they're displaced or dropped, and to the end" (
@@ -188,7 +185,7 @@ test "it keeps the paths of results until they're displaced or dropped, and to t
 
     var held = checked.results.map(((one, _)) => one)
     rng.shuffle(edit held)
-    checked.advance(parents, count, held.first_items(max(held.size + added - wanted, 0)))
+    checked.advance(parents, added, held.first_items(max(held.size + added - wanted, 0)))
     checked.check()
     while is_dropping and checked.results.size > 1 and (left == 0 or rng.below(4) == 0) {
       checked.drop_some(edit rng)
@@ -199,11 +196,11 @@ test "it keeps the paths of results until they're displaced or dropped, and to t
 
 test "after the end, dropping results one by one leaves at most twice the nodes that are needed" {
   var checked = Checked {}
-  checked.advance(List.filled(12, 0), 12, [])
+  checked.advance(List.filled(12, 0))
 
   // A line finishes at each step, and the others go on.
   for count in reverse 0..12 {
-    checked.advance(List.filled_by(count + 1, rank => rank), count, [])
+    checked.advance(List.filled_by(count + 1, rank => rank), result_count: 1)
   }
 
   if each(false, true) { checked.results.reverse() }
