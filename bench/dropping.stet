@@ -3,7 +3,7 @@
 import beam { Beam }
 import random
 import ../tests/lanes { Lanes }
-import ../tests/steps { states_of }
+import ../tests/steps { result_states, states_of }
 
 data WrongAnswer { name: Text, wanted: Int }
 data TooSlow { name: Text, limit: Duration, left: Int }
@@ -22,9 +22,7 @@ fn drop_each(name: Str, edit search: Beam, limit: Duration, is_right: fn(Beam) -
 }
 
 fn result_paths(search: Beam) -> List<List<u64>> {
-  List.filled_by(search.results().size, rank => {
-    states_of(search.result_path(rank) else panic("a result has no path"))
-  })
+  List.filled_by(search.results().size, rank => result_states(search, rank))
 }
 
 const step_count = 50_000

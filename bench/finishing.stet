@@ -5,7 +5,7 @@ import beam { Beam, Survivor }
 import random
 import ../tests/plain
 import ../tests/searches { Layout, Reader }
-import ../tests/steps { Step, arrivals_of, states_of }
+import ../tests/steps { Step, arrivals_of, result_states }
 
 // Returns the microseconds that a step of bench/load.stet's reader takes.
 fn read_line(edit reader: Reader, layout: Layout, cap: Int?, wanted: Int) -> F64 {
@@ -82,10 +82,6 @@ fn run_long(
     "  {name.pad_end(38)}{times.sum().to_fixed(2)} s  {growth.to_fixed(2)}x from start to end"
   )
   (search, times.sum() < max_seconds and growth < 3.0)
-}
-
-fn result_states(search: Beam, rank: Int) -> List<u64> {
-  states_of(search.result_path(rank) else panic("a result is missing"))
 }
 
 fn time_long_searches() -> Bool {

@@ -25,6 +25,29 @@ pub fn states_of(steps: [Survivor]) -> List<u64> { steps.map(step => step.state)
 
 pub fn arrivals_of(steps: [Survivor]) -> List<Int> { steps.map(step => Int(step.arrival)) }
 
+pub fn survivor_paths(search: Beam) -> List<List<u64>> {
+  search.best_paths(Int.max_value()).map(path => states_of(path))
+}
+
+pub fn result_states(search: Beam, rank: Int) -> List<u64> {
+  states_of(search.result_path(rank) else panic("a result has no path"))
+}
+
+pub fn scored_results(search: Beam) -> List<(F32, List<u64>)> {
+  results = search.results()
+  List.filled_by(results.size, rank => (results[rank].score, result_states(search, rank)))
+}
+
+// Takes a step in which each candidate is written as a score, a state and a parent.
+pub fn pass(edit search: Beam, candidates: [(F32, u64, u32)], finishing: [u32]) {
+  search.advance(
+    candidates.map(c => c.0),
+    candidates.map(c => c.1),
+    candidates.map(c => c.2),
+    finishing,
+  )
+}
+
 // Takes a step with a candidate for each of these parents. They all tie, and each has a state of
 // its own.
 pub fn take_tied_step(edit search: Beam, parents: [u32]) {
