@@ -18,7 +18,11 @@ fn drop_each(name: Str, edit search: Beam, limit: Duration, is_right: fn(Beam) -
     if Clock.monotonic() - start > limit { fail TooSlow { name, limit, left: count } }
   }
 
-  Console.print("{(Clock.monotonic() - start).float_seconds().to_fixed(3)} s  {name}")
+  print_time(name, Clock.monotonic() - start)
+}
+
+fn print_time(name: Str, time: Duration) {
+  Console.print("{time.float_seconds().to_fixed(3)} s  {name}")
 }
 
 fn result_paths(search: Beam) -> List<List<u64>> {
@@ -92,6 +96,31 @@ fn time_wide_beam() {
   })
 }
 
+// Each of a million steps has a result, which is the best so far. Half are dropped before the end,
+// and the rest after it.
+fn time_million_results() {
+  (name, count, limit) = ("A million, across the end", 1_000_000, 20s)
+  var search = Beam.new(1, results_wanted: Int.max_value())
+  search.advance([0.0, 0.0], [1, 2], [0, 0], finishing: [1])
+  for n in 2..=count {
+    search.advance([0.0, F32(n)], [1, u64(n + 1)], [0, 0], finishing: [1])
+  }
+
+  start = Clock.monotonic()
+  for wanted in reverse 1..count {
+    search.set_results_wanted(wanted)
+    if wanted == count / 2 { search.advance([0.0], [0], [0], finishing: [0]) }
+  }
+
+  time = Clock.monotonic() - start
+  if search.results().size != 1 or search.result_path(0) != some(copy search.settled()) {
+    fail WrongAnswer { name, wanted: 1 }
+  }
+
+  if time >= limit { fail TooSlow { name, limit, left: 1 } }
+  print_time(name, time)
+}
+
 // One by one may take a few times as long as all at once, and a little more for each call. The last
 // part of the limit allows for a busy machine.
 fn compare_with_one_drop(name: Str, take search: Beam) {
@@ -119,5 +148,6 @@ fn main() {
   time_falling_scores()
   time_long_shared_path()
   time_wide_beam()
+  time_million_results()
   for seed in 0..40 { time_drawn_search(seed) }
 }

@@ -107,24 +107,7 @@ fn time_long_searches() -> Bool {
     panic("a long search has the wrong results")
   }
 
-  is_held_quick and is_sliding_quick and is_all_quick and time_dropping(all)
-}
-
-// Lowers the number one by one, for half of the results before the end and for the rest after it.
-fn time_dropping(take search: Beam) -> Bool {
-  start = Clock.monotonic()
-  for count in reverse 1..long_count {
-    search.set_results_wanted(count)
-    if count == long_count / 2 { search.advance([0.0], [0], [0], finishing: [0]) }
-  }
-
-  seconds = (Clock.monotonic() - start).float_seconds()
-  Console.print("  {"those are dropped one by one".pad_end(38)}{seconds.to_fixed(2)} s")
-  if search.results().size != 1 or search.result_path(0) != some(copy search.settled()) {
-    panic("dropping results left the wrong ones")
-  }
-
-  seconds < 20.0
+  is_held_quick and is_sliding_quick and is_all_quick
 }
 
 // Two million candidates finish at once, and are all wanted.
