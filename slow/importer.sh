@@ -14,7 +14,7 @@ cd importer
 stet add "$package" search/beam
 
 cat > src/main.stet <<'END'
-import search/beam { Beam }
+import search/beam { Beam, Survivor }
 
 fn survivor_count(scores: [F32], states: [u64], parents: [u32]) -> Int {
   claim never panics
@@ -45,10 +45,45 @@ fn lowered_count(scores: [F32], states: [u64], parents: [u32], finishing: [u32])
   search.results().size
 }
 
+// The next three rest on the claims that are written below a type, and not on a call.
+fn keeps_settled_steps(edit search: Beam, scores: [F32], states: [u64], parents: [u32]) {
+  claim search.settled().size >= (old search).settled().size
+  claim every at, step in (old search).settled() { identical(search.settled()[at], step) }
+
+  search.advance(scores, states, parents)
+}
+
+fn keeps_limits(edit search: Beam, scores: [F32], states: [u64], parents: [u32]) {
+  proved require search.has_limits(5, 2)
+  claim search.has_limits(5, 2)
+  claim if succeeds { search.survivors().size <= 5 }
+
+  search.advance(scores, states, parents)
+  search.advance(scores, states, parents)
+}
+
+fn best_results(search: Beam) -> List<Survivor> {
+  claim result.size <= search.wanted()
+  claim every j, step in result {
+    every i in 0..j { result[i].score >= step.score and result[i].state != step.state }
+  }
+
+  claim every one in search.finished() {
+    any step in result { step.score >= one.step.score }
+  }
+
+  search.results()
+}
+
 fn main() {
   Console.print("{survivor_count([-1.0, -3.0, -2.0], [7, 8, 9], [0, 0, 0])}")
   Console.print("{result_count([-1.0, -3.0, -2.0], [7, 8, 9], [0, 0, 0], [1])}")
   Console.print("{lowered_count([-1.0, -3.0, -2.0], [7, 8, 9], [0, 0, 0], [1, 2])}")
+
+  var search = Beam.new(width: 5, cap: 2)
+  keeps_limits(edit search, [-1.0], [7], [0])
+  keeps_settled_steps(edit search, [-2.0], [8], [0])
+  Console.print("{best_results(search).size}")
 }
 END
 
