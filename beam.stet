@@ -16,7 +16,6 @@ import ./src/finish { are_results, is_among, leaves_out_state }
 import ./src/keys { max_candidates }
 import ./src/model
 import ./src/network
-import ./src/proofs/survivors { beam_ends_if_all_finish, only_members_matter, survivors_fit_trail }
 import ./src/pruner { Pruner }
 import ./src/results { Results }
 import ./src/rules { Candidates, Invalid }
@@ -213,36 +212,26 @@ pub fn Beam.advance(edit self, scores: [F32], states: [u64], parents: [u32], fin
     fail :unknown_position(at)
   }
 
-  var positions = List<u32>(), new_results = List<Finish>(), displaced = List<Finish>()
-  if not finishing.is_empty() { positions = in_order(finishing) }
-
-  @pruner.select(candidates, positions, @width, @cap else @width) catch invalid {
-    fail refusal_for(invalid)
-  }
-
+  (positions, cap) = (in_order(finishing), @cap else @width)
+  @pruner.select(candidates, positions, @width, cap) catch invalid { fail refusal_for(invalid) }
   chosen = @pruner.ranked[..]
-  proof survivors_fit_trail(candidates, positions, chosen, @width, @cap else @width)
-  proof only_members_matter(candidates, positions, finishing, chosen, @width, @cap else @width)
-  proof beam_ends_if_all_finish(
-    model.Step { scores, states, parents, finishing },
-    chosen.map(at => Int(at)),
-    @width,
-    @cap else @width,
-  )
-  if not finishing.is_empty() {
+  proof chosen_fit_step(candidates, positions, finishing, chosen, @width, cap)
+
+  var new_results = List<Finish>(), displaced = List<Finish>()
+  if not positions.is_empty() {
     new_results = positions.map(at => @trail.finish_at(candidates, at))
     prove are_finishes(new_results, @chains(), scores, states, parents, finishing)
     displaced = @best.admit(edit new_results)
   }
 
   @trail.extend(candidates, chosen, new_results, displaced)
-  prove arrivals(@survivors()) == chosen.map(at => Int(at))
 
+  prove arrivals(@survivors()) == chosen.map(at => Int(at))
   proof survivors_do_no_harm(
     @survivors(),
     model.Step { scores, states, parents, finishing },
     @width,
-    @cap else @width,
+    cap,
   )
 }
 
@@ -428,12 +417,14 @@ fn refusal_for(invalid: Invalid) -> Refusal {
 }
 
 // Returns the positions in increasing order, once each.
-fn in_order(positions: [u32]) -> List<u32> {
+inline fn in_order(positions: [u32]) -> List<u32> {
   claim every j, at in result {
     positions.has(at) and every i in 0..j { result[i] < at }
   }
 
   claim every at in positions { result.has(at) }
+
+  if positions.is_empty() { return [] }
 
   var sorted = copy positions
   network.sort_short(edit sorted)
