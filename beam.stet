@@ -14,6 +14,7 @@ part src/terms, src/proofs/beam
 
 import ./src/finish { are_results, is_among, leaves_out_state }
 import ./src/keys { max_candidates }
+import ./src/limit
 import ./src/model
 import ./src/network
 import ./src/pruner { Pruner }
@@ -27,7 +28,9 @@ pub type Survivor = survivor.Survivor
 // This is only for claims. No call takes or returns one.
 pub type Finish = finish.Finish
 
-pub type Limit = Int where it >= 1
+// A width, a cap or a number of results, which is an Int from 1 up.
+pub type Limit = limit.Limit
+
 pub type PathCount = Int where it >= 0
 
 // Why a step was refused. A number is the position of the first candidate that's at fault.
@@ -71,15 +74,15 @@ ChangeRefusal is Shown {
 }
 
 // A search in progress.
-pub type Beam { width: Limit, cap: Limit?, trail: Trail, pruner: Pruner, best: Results }
+pub type Beam { width: Limit, cap: Limit?, trail: Trail, pruner: Pruner, kept_results: Results }
   claim @trail.is_valid()
   // The results are the best of all that have finished.
-  claim are_results(@best.ranked.items, @best.finished, @best.wanted)
+  claim are_results(@kept_results.ranked.items, @kept_results.finished, @kept_results.wanted)
   // The trail has the paths of just the results.
   claim every one: Finish {
-    @trail.endings.keeps(one) == is_among(one, @best.ranked.items)
+    @trail.endings.keeps(one) == is_among(one, @kept_results.ranked.items)
   }
-  claim @trail.paths.size == 0 or every one in @best.finished { one.depth <= @trail.depth }
+  claim @trail.paths.size == 0 or every one in @kept_results.finished { one.depth <= @trail.depth }
   // No call takes back a settled step or changes the limits, including one that's added later.
   claim every method {
     begins_with(@settled(), (old self).settled()) and @has_limits(old @width, old @cap)
@@ -115,7 +118,7 @@ pub fn Beam.new(
     cap,
     trail: Trail.new(Survivor { score: 0.0, state: start, parent: 0, arrival: 0 }),
     pruner: Pruner.new(width),
-    best: Results.new(results_wanted),
+    kept_results: Results.new(results_wanted),
   }
 }
 
@@ -136,7 +139,7 @@ pub fn Beam.advance(edit self, scores: [F32], states: [u64], parents: [u32], fin
   // What was settled stays settled, and a refusal leaves every path and result as it was.
   claim begins_with(@settled(), (old self).settled())
   claim if fails {
-    identical(@trail, old @trail) and identical(@best, old @best)
+    identical(@trail, old @trail) and identical(@kept_results, old @kept_results)
   }
 
   claim @width == old @width and @cap == old @cap
@@ -221,7 +224,7 @@ pub fn Beam.advance(edit self, scores: [F32], states: [u64], parents: [u32], fin
   if not positions.is_empty() {
     new_results = positions.map(at => @trail.finish_at(candidates, at))
     prove are_finishes(new_results, @chains(), scores, states, parents, finishing)
-    displaced = @best.admit(edit new_results)
+    displaced = @kept_results.admit(edit new_results)
   }
 
   @trail.extend(candidates, chosen, new_results, displaced)
@@ -241,7 +244,7 @@ pub fn Beam.results_wanted(self) -> Int {
   claim terminates
   claim result == @wanted() and @ranking().size <= result
 
-  @best.wanted
+  @kept_results.wanted
 }
 
 // Changes the most results that the search keeps, at any time. A lower number drops those beyond
@@ -274,11 +277,13 @@ pub fn Beam.set_results_wanted(edit self, count: Int) fails ChangeRefusal {
   claim if fails refusal { (refusal is :below_one) == (count < 1) }
 
   if count < 1 { fail :below_one }
-  if count == @best.wanted { return }
-  if count > @best.wanted and @best.has_left_out { fail :results_left_out }
+  if count == @kept_results.wanted { return }
+  if count > @kept_results.wanted and @kept_results.has_left_out { fail :results_left_out }
 
-  dropped = @best.set_wanted(count)
-  if not dropped.is_empty() { @trail.drop_results(dropped, best: @best.ranked.at(0)) }
+  dropped = @kept_results.set_wanted(count)
+  if not dropped.is_empty() {
+    @trail.drop_results(dropped, best: @kept_results.ranked.at(0))
+  }
 }
 
 // Returns the current beam, best first. It's empty once the search has ended.
@@ -362,7 +367,7 @@ pub fn Beam.results(self) -> List<Survivor> {
   claim result.size == @ranking().size
     and every rank, step in result { identical(step, @ranking()[rank].step) }
 
-  List.filled_by(@best.ranked.size(), rank => @best.ranked.at(rank).step)
+  List.filled_by(@kept_results.ranked.size(), rank => @kept_results.ranked.at(rank).step)
 }
 
 // Returns the whole path of the result with this rank, or none if there's no such result.
@@ -374,7 +379,11 @@ pub fn Beam.result_path(self, rank: Int) -> List<Survivor>? {
     identical(steps, @ranking()[rank].path) and begins_with(steps, @settled())
   }
 
-  if 0 <= rank < @best.ranked.size() { @trail.result_path(@best.ranked.at(rank)) } else { none }
+  if 0 <= rank < @kept_results.ranked.size() {
+    @trail.result_path(@kept_results.ranked.at(rank))
+  } else {
+    none
+  }
 }
 
 // Returns the rest of the path of the result with this rank, after the settled steps, or none if
@@ -385,8 +394,8 @@ pub fn Beam.result_unsettled(self, rank: Int) -> List<Survivor>? {
   claim (result is not none) == (0 <= rank < @ranking().size)
   claim if result is some(steps) { identical(@settled() + steps, @ranking()[rank].path) }
 
-  if 0 <= rank < @best.ranked.size() {
-    @trail.result_unsettled(@best.ranked.at(rank))
+  if 0 <= rank < @kept_results.ranked.size() {
+    @trail.result_unsettled(@kept_results.ranked.at(rank))
   } else {
     none
   }
@@ -404,7 +413,7 @@ pub fn Beam.can_stop(self) -> Bool {
         and @survivors()[0].score <= @ranking()[@wanted() - 1].step.score))
 
   leader = @survivors().first() else return true
-  @best.cutoff() is some(last) and leader.score <= last.step.score
+  @kept_results.cutoff() is some(last) and leader.score <= last.step.score
 }
 
 // The rest are helpers of `advance`.

@@ -8,11 +8,10 @@ import ./block_list { BlockList }
 import ./finish {
   Finish, are_in_time_order, are_results, came_first, is_among, leaves_out_state, outranks,
 }
-
-pub type Wanted = Int where it >= 1
+import ./limit { Limit }
 
 pub type Results {
-  pub readonly wanted: Wanted,
+  pub readonly wanted: Limit,
   // Best first.
   pub readonly ranked: BlockList<Finish> = BlockList.new(),
   by_state: Map<u64, Finish> = Map(),
@@ -31,7 +30,7 @@ pub type Results {
     result.step.state == state and is_among(result, @ranked.items)
   }
 
-pub fn Results.new(wanted: Wanted) -> Results {
+pub fn Results.new(wanted: Limit) -> Results {
   claim result.wanted == wanted and result.finished.size == 0 and result.ranked.items.size == 0
 
   Results { wanted }
@@ -46,7 +45,7 @@ pub fn Results.cutoff(self) -> Finish? {
 }
 
 // Changes how many are wanted, and returns the results that are beyond that.
-pub fn Results.set_wanted(edit self, wanted: Wanted) -> List<Finish> {
+pub fn Results.set_wanted(edit self, wanted: Limit) -> List<Finish> {
   proved require wanted <= @wanted or not @has_left_out
   claim @wanted == wanted and identical(@finished, old @finished)
   claim @ranked.items.size == min(wanted, old @ranked.items.size)

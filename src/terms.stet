@@ -8,14 +8,14 @@ pub spec fn Beam.chains(self) -> [List<Survivor>] { @trail.paths }
 
 // Every candidate that has finished, with the chain that led to it. The claims of `new` and
 // `advance` say what these are.
-pub spec fn Beam.finished(self) -> [Finish] { @best.finished }
+pub spec fn Beam.finished(self) -> [Finish] { @kept_results.finished }
 
 // Those that are the results. The claims of Beam say which.
-pub spec fn Beam.ranking(self) -> [Finish] { @best.ranked.items }
+pub spec fn Beam.ranking(self) -> [Finish] { @kept_results.ranked.items }
 
 pub spec fn Beam.result_chains(self) -> [List<Survivor>] { @ranking().map(one => one.path) }
 
-pub spec fn Beam.wanted(self) -> Int { @best.wanted }
+pub spec fn Beam.wanted(self) -> Int { @kept_results.wanted }
 
 pub spec fn Beam.has_limits(self, width: Int, cap: Int?) -> Bool { @width == width and @cap == cap }
 
