@@ -15,6 +15,9 @@ const routes = [
   Route { terrain: 3 << 50, row: 10_000, column: 20_000, goal_row: 12_500, goal_column: 16_000 },
 ]
 
+// The digests in test/real_size.sh depend on this, so it isn't taken from the package.
+const digest_multiplier: u64 = 0x9e37_79b9_7f4a_7c15
+
 type Tally { time: Duration = 0s, steps: Int = 0, candidates: Int = 0, digest: u64 = 0 }
 
 fn Tally.read(edit self, steps: [Survivor]) {
@@ -24,7 +27,7 @@ fn Tally.read(edit self, steps: [Survivor]) {
     sum +%= fields *% u64(2 * at + 1)
   }
 
-  @digest = (@digest.rotate_left(23) +% sum) *% 0x9e37_79b9_7f4a_7c15
+  @digest = (@digest.rotate_left(23) +% sum) *% digest_multiplier
 }
 
 fn Tally.run(edit self, take search: Beam, steps: Int, extend: fn([Survivor], edit Step)) {

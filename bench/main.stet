@@ -35,6 +35,9 @@ type Kind =
 
 data Search { name: Text, kind: Kind, width: Int, children: Int, steps: Int, cap: Int? = none }
 
+// Any large odd number scatters the states, and keeps them different.
+const state_hash: u64 = 0x9e37_79b9_7f4a_7c15
+
 const searches: List<Search> = [
   Search { name: "words", kind: :text, width: 16, children: 32_000, steps: 10 },
   Search { name: "words, cap 2", kind: :text, width: 16, children: 32_000, steps: 10, cap: 2 },
@@ -92,7 +95,7 @@ fn fill(edit step: Step, search: Search, survivors: [Survivor], edit rng: random
         (parent.score + fits[child] - F32(pair * pair % 101) / 16.0, pair)
       }
       :level => (F32(0), own_state)
-      :hashed => (parent.score + F32(3.0 * rng.normal()), own_state *% 0x9e37_79b9_7f4a_7c15)
+      :hashed => (parent.score + F32(3.0 * rng.normal()), own_state *% state_hash)
     }
 
     step.scores.push(score)

@@ -5,6 +5,7 @@
 // survivor's score as did in recent steps.
 
 import ./keys { level_of }
+import ./mixing { scatter }
 import ./rows { resize }
 
 const row_size = 16
@@ -12,6 +13,11 @@ const max_rows = 64
 
 // A step with fewer candidates isn't worth sampling.
 const min_candidates = 128
+
+// A guess is raised by this many average errors. Too low a guess costs a second scan, and too high
+// a one only a few more candidates to merge. If the errors are normal, this is enough for nine
+// steps in ten.
+const error_margin = 1.75
 
 pub type Forecast {
   // The sampled scores, as `level_of` gives them.
@@ -43,7 +49,7 @@ pub simd fn Forecast.take_sample(edit self, scores: [F32]) {
   @weight = F64(scores.size) / F64(@sample.size)
   stretch = scores.size / rows
   for row in 0..rows {
-    offset = Int((u64(row) *% 0x9e37_79b9_7f4a_7c15).mul_high(u64(stretch - row_size)))
+    offset = scatter(row, stretch - row_size)
     prove 0 <= offset <= stretch - row_size
     from = scores[row * stretch + offset..][..row_size]
     edit to = @sample[row * row_size..][..row_size]
@@ -54,7 +60,7 @@ pub simd fn Forecast.take_sample(edit self, scores: [F32]) {
 }
 
 // Returns how many candidates are likely to be enough.
-pub fn Forecast.enough(self) -> F64 { @needed + 1.75 * @error }
+pub fn Forecast.enough(self) -> F64 { @needed + error_margin * @error }
 
 // Returns a score that about `count` candidates reach.
 pub fn Forecast.floor_for(self, count: F64) -> F32 {

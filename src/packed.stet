@@ -14,6 +14,7 @@ part proofs/packed
 import masks
 import ./compaction
 import ./keys { level_of }
+import ./mixing { golden_multiplier, remix }
 import ./network
 import ./rows { each_row, load, store }
 import ./rules { Candidates, filter_is_distinct, is_listed, keys_follow_scores }
@@ -26,9 +27,6 @@ const slots_per_state = 2
 
 // No candidate's word is 0, since there's room for one more arrival than the step has.
 const empty: u64 = 0
-
-// Any odd multiplier keeps different states apart. This one turns each into another.
-const remix: u64 = 0xd134_2543_de82_ef95
 
 // How a step's short keys are made. A score is its level, without the `shift` low bits that all the
 // levels share, less `base`.
@@ -43,7 +41,7 @@ pub type Packer {
   // How many states the last call found, by which the next one sizes its table.
   state_count: Size = 1024,
   // This changes whenever it spills much. On a grid, one that spills nothing is soon found.
-  multiplier: u64 = 0x9e37_79b9_7f4a_7c15,
+  multiplier: u64 = golden_multiplier,
   // Every slot is empty between rounds.
   table: List<u64> = [],
   spills: List<u64> = [],

@@ -191,7 +191,12 @@ fn turned_away_limit(candidates: Candidates, width: Size, cap: Size) -> Size {
 
   count = candidates.scores.size
   listed = candidates.parent_count * min(shortlist_quota(cap), count)
-  if listed >= count / min_ratio_to_shortlist { count } else { 4 * width + count / 1024 + listed }
+  if listed >= count / min_ratio_to_shortlist { return count }
+
+  // Until then, scans cost little beside work that's done anyway. Any step merges a few times its
+  // width, merging one candidate in 1,024 adds little to sifting them all, and the shortlist would
+  // have to rank all that it lists. The factors are rough.
+  4 * width + count / 1024 + listed
 }
 
 // Each parent has spares, in case its best lose their states.

@@ -9,6 +9,7 @@ part proofs/states
 
 import ./compaction
 import ./keys { SortKey, key_of, make_keys, no_key }
+import ./mixing { golden_multiplier, remix }
 import ./rows { resize }
 import ./rules { Candidates, Invalid, filter_is_distinct, key_is_made, keys_follow_scores }
 import ./sieve
@@ -21,8 +22,9 @@ const slots_per_state = 8
 const max_sparse_slots = 1 << 19
 const dense_slots_per_state = 2
 
-// This is 2^64 over the golden ratio, which spreads states that count up most evenly.
-const first_multiplier: u64 = 0x9e37_79b9_7f4a_7c15
+// `drop_beaten` sifts out this many positions at a time. They take 4 kB, so they're still in the
+// nearest cache when it reads them.
+const rivals_per_batch = 1024
 
 pub type Merger {
   // How many states the last call found, by which the next one sizes its table.
@@ -64,7 +66,7 @@ pub fn Merger.merge(
   edit states = @states[..count]
   edit keys = best[..count]
 
-  hash = Hash.new(min(2 * @state_count, count), first_multiplier)
+  hash = Hash.new(min(2 * @state_count, count), golden_multiplier)
   @owners.grow_to(hash.slot_count(), 0)
   gather(candidates.states, positions, hash, edit @owners, edit states)
   if not make_keys(candidates.scores, positions, edit keys) { candidates.check() }
@@ -112,7 +114,7 @@ inline fn run_rounds(
       and are_left(states, keys, places[..left])
     decreases left
 
-    hash = Hash.new(left, hash.multiplier *% 0xd134_2543_de82_ef95)
+    hash = Hash.new(left, hash.multiplier *% remix)
     owners.grow_to(hash.slot_count(), 0)
     left = run_round(states, hash, edit owners, edit keys, edit places[..left])
   }
@@ -130,7 +132,7 @@ pub fn drop_beaten(candidates: Candidates, edit ranked: List<u32>, edit pool: Li
   last = ranked.last() else return
 
   // The flags spare most candidates a lookup in the map.
-  hash = Hash.new(4 * ranked.size, first_multiplier)
+  hash = Hash.new(4 * ranked.size, golden_multiplier)
   var flags = List.filled(hash.slot_count(), false), best_by_state = Map<u64, SortKey>()
   for rank, arrival in ranked {
     invariant flags.size == hash.slot_count() and best_by_state.size <= rank
@@ -148,11 +150,11 @@ pub fn drop_beaten(candidates: Candidates, edit ranked: List<u32>, edit pool: Li
     keys_follow_scores(candidates, at, last)
   }
 
-  pool.grow_to(1024, 0)
+  pool.grow_to(rivals_per_batch, 0)
   var at: Size = 0
   while at < scores.size {
     invariant at <= scores.size
-      and pool.size >= 1024
+      and pool.size >= rivals_per_batch
       and has_rivals(candidates, ranked, best_by_state)
     invariant every seen in 0..at {
       scores[seen] < scores[last] or is_noted(candidates, ranked, best_by_state, seen)
@@ -160,7 +162,7 @@ pub fn drop_beaten(candidates: Candidates, edit ranked: List<u32>, edit pool: Li
 
     decreases scores.size - at
 
-    (next, passed) = sieve.sift(candidates, at, scores[last], edit pool[..1024])
+    (next, passed) = sieve.sift(candidates, at, scores[last], edit pool[..rivals_per_batch])
     for done, arrival in pool[..passed] {
       invariant has_rivals(candidates, ranked, best_by_state)
       invariant every seen in 0..at {

@@ -24,7 +24,7 @@ test "a table that's far too small only takes more rounds" {
 
 test "states that are evenly spaced don't pile up" {
   shift = each(0..=53)
-  hash = Hash.new(2048, first_multiplier)
+  hash = Hash.new(2048, golden_multiplier)
   slots = Set.of(List.filled_by(2048, n => hash.slot_of(u64(n) << shift)))
   expect slots.size > 1024
 }

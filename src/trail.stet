@@ -15,6 +15,7 @@ import masks
 import ./compaction
 import ./endings { Endings }
 import ./finish { Finish, are_in_time_order, is_among }
+import ./mixing { scatter }
 import ./rows { resize }
 import ./rules { Candidates }
 import ./survivor { Survivor }

@@ -21,7 +21,7 @@ inline fn Pruner.select_unfinished(
 
   @copy_room.use(candidates.scores.size)
   var spare = replace(edit @spare, Spare {})
-  is_chosen = not (cap < width and are_in_the_way(candidates, finishing.size, cap))
+  is_chosen = not (cap < width and finishers_spoil_families(candidates, finishing.size, cap))
     and @try_sinking(candidates, finishing, width, cap, edit spare.scores)
   if not is_chosen {
     @select_from_copy(candidates, finishing, width, cap, edit spare)
@@ -35,7 +35,7 @@ type Spare { scores: List<F32> = [], states: List<u64> = [], parents: List<u32> 
 
 // Guesses whether the shortcut in families.stet only fits the step without its finishing ones, as
 // where each parent has an extra candidate that ends a word.
-fn are_in_the_way(candidates: Candidates, finishing_count: Size, cap: Int) -> Bool {
+fn finishers_spoil_families(candidates: Candidates, finishing_count: Size, cap: Int) -> Bool {
   Candidates { scores, states, parents, parent_count } = candidates
   left = scores.size - finishing_count
   if not families.may_fit(

@@ -17,7 +17,7 @@ inline fn Trail.settle(edit self) {
 
   // A new guide visits every unsettled node, so it should last. The best survivor may always be the
   // next to drop out, as where hypotheses expire with age, but one that's picked at random isn't.
-  rank = Int((u64(@depth) *% 0x9e37_79b9_7f4a_7c15).mul_high(u64(@survivor_count)))
+  rank = scatter(@depth, @survivor_count)
   @choose_guide(@depth, rank, proof_only(@paths[rank]))
   @find_extremes()
   @settle_up_to(@least_shared)
