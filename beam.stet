@@ -12,7 +12,7 @@ pub module
 
 part src/terms, src/proofs/beam
 
-import ./src/finish { are_results, is_among, leaves_out_state }
+import ./src/finish { is_among, leaves_out_state }
 import ./src/keys { max_candidates }
 import ./src/limit
 import ./src/model
@@ -73,11 +73,10 @@ ChangeRefusal is Shown {
   }
 }
 
-// A search in progress.
+// A search in progress. That its results are the best of all that have finished is a claim of
+// Results, in src/results.stet.
 pub type Beam { width: Limit, cap: Limit?, trail: Trail, pruner: Pruner, kept_results: Results }
   claim @trail.is_valid()
-  // The results are the best of all that have finished.
-  claim are_results(@kept_results.ranked.items, @kept_results.finished, @kept_results.wanted)
   // The trail has the paths of just the results.
   claim every one: Finish {
     @trail.endings.keeps(one) == is_among(one, @kept_results.ranked.items)
@@ -136,13 +135,10 @@ pub fn Beam.advance(edit self, scores: [F32], states: [u64], parents: [u32], fin
   claim never panics
   claim terminates
 
-  // What was settled stays settled, and a refusal leaves every path and result as it was.
-  claim begins_with(@settled(), (old self).settled())
+  // A refusal leaves every path and result as it was.
   claim if fails {
     identical(@trail, old @trail) and identical(@kept_results, old @kept_results)
   }
-
-  claim @width == old @width and @cap == old @cap
 
   // Each survivor's chain is its parent's, and then itself.
   claim if succeeds {

@@ -10,7 +10,7 @@ pub spec fn Beam.chains(self) -> [List<Survivor>] { @trail.paths }
 // `advance` say what these are.
 pub spec fn Beam.finished(self) -> [Finish] { @kept_results.finished }
 
-// Those that are the results. The claims of Beam say which.
+// Those that are the results. The claims of Results say which.
 pub spec fn Beam.ranking(self) -> [Finish] { @kept_results.ranked.items }
 
 pub spec fn Beam.result_chains(self) -> [List<Survivor>] { @ranking().map(one => one.path) }
