@@ -5,8 +5,14 @@
 //     search.advance(scores: [-1.0, -3.0, -2.0], states: [7, 8, 9], parents: [0, 0, 0])
 //     search.survivors()  // States 7 and 9, which are parents 0 and 1 of the next step.
 //
-// Each call begins with its claims, whose terms are in src/terms.stet. `stet doc beam.stet` lists
-// just the calls.
+// The calls of a Beam are these, in this order:
+// - `new` and `advance` begin a search and take its steps.
+// - `results_wanted` and `set_results_wanted` read and change how many results it keeps.
+// - `survivors`, `settled`, `unsettled`, `path`, `best_path` and `best_paths` read the beam.
+// - `results`, `result_path`, `result_unsettled` and `can_stop` read what has finished.
+//
+// Each begins with its claims, whose terms are in src/terms.stet. `stet doc beam.stet` prints the
+// calls without those.
 
 pub module
 
@@ -216,8 +222,9 @@ pub fn Beam.advance(edit self, scores: [F32], states: [u64], parents: [u32], fin
   chosen = @pruner.ranked[..]
   proof chosen_fit_step(candidates, positions, finishing, chosen, @width, cap)
 
+  // Testing `finishing`, and not `positions`, shortens the proofs of a caller that passes none.
   var new_results = List<Finish>(), displaced = List<Finish>()
-  if not positions.is_empty() {
+  if not finishing.is_empty() {
     new_results = positions.map(at => @trail.finish_at(candidates, at))
     prove are_finishes(new_results, @chains(), scores, states, parents, finishing)
     displaced = @kept_results.admit(edit new_results)
