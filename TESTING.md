@@ -18,7 +18,7 @@ The .stet files in tests/ are helpers, which the programs in bench/ use too:
 - samples.stet makes single steps of many shapes, searches.stet is a handwriting reader and a route finder, and lanes.stet draws long searches with results.
 
 ## Scripts
-test/ is for what only a built program shows, which is its speed, its memory and its real vector instructions. Each script there builds and runs programs from bench/, so every one of those can fail the gate.
+test/ is for what only a built program shows, which is its speed, its memory and its real vector instructions. Each script there builds and runs programs from bench/, so every one of those can fail the gate. PERFORMANCE.md gives their limits.
 
 | Script | Program in bench/ | It fails if |
 |-|-|-|
@@ -26,7 +26,7 @@ test/ is for what only a built program shows, which is its speed, its memory and
 | test/finishing_speed.sh | finishing.stet | Finishing candidates make a search too slow. |
 | test/dropping_speed.sh | dropping.stet | Dropping results one by one is too slow. |
 | test/memory.sh | memory.stet | The program has too much memory resident. It needs Linux. |
-| test/real_size.sh | main.stet, load.stet | An answer is wrong, with AVX-512 or without. |
+| test/real_size.sh | main.stet, load.stet | An answer differs from the plain version's, or from that of the package's first version, with AVX-512 or without. |
 
 Only main.stet and load.stet are benchmarks, whose times have no limit. The other five are really tests, and they check their answers too.
 

@@ -1,6 +1,6 @@
 #!/bin/sh
-# This fails if a step with a cap takes longer than the README says, measured against plainly sorting
-# the same step.
+# This fails if a step with a cap takes longer than PERFORMANCE.md says, measured against plainly
+# sorting the same step.
 set -e
 
 folder=$(mktemp -d)

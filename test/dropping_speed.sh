@@ -1,5 +1,5 @@
 #!/bin/sh
-# This fails if dropping results one by one takes longer than the README says.
+# This fails if dropping results one by one takes longer than PERFORMANCE.md says.
 set -e
 
 folder=$(mktemp -d)

@@ -1,5 +1,5 @@
 #!/bin/sh
-# This fails if a program that keeps a search has more memory resident than the README says. The
+# This fails if a program that keeps a search has more memory resident than PERFORMANCE.md says. The
 # other tests measure a copy of the search, which leaves out room that's reserved and unused.
 set -e
 
