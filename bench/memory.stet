@@ -92,8 +92,8 @@ fn release_freed_blocks() {
   if not block.contains("VmRSS:") { panic("there's no VmRSS") }
 }
 
-// An ended search may hold what PERFORMANCE.md gives for the results that it still has, however many it
-// had before, and however long or wide it was.
+// An ended search may hold what PERFORMANCE.md gives for the results that it still has, however
+// many it had before, and however long or wide it was.
 fn check_ended_search(seed: Int) {
   var rng = random.new(seed)
   shape = Lanes.draw(edit rng, 2_000_000)

@@ -33,6 +33,8 @@ proof fn chosen_fit_step(
   claim (chosen.size == 0) == step.is_last()
 
   survivors_fit_trail(candidates, positions, chosen, width, cap)
+
+  // The pruner was given the positions sorted, and without their repeats.
   only_members_matter(candidates, positions, finishing, chosen, width, cap)
   beam_ends_if_all_finish(step, chosen.map(at => Int(at)), width, cap)
 }
